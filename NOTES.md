@@ -1,0 +1,16 @@
+# Notes
+
+## Open questions
+- **What is "least disruptive"?** Taken as the least delay to guests who are already booked, then the least added to the trip, then the shortest ride for the new party. Each trip offers only its best placement, since the runners-up are mostly the same journey in another boarding order.
+- **Does a window cover the start of a stop, or all of it?** Taken as the start. If guests must be ashore by 10:00 and landing takes ten minutes, end the window at 9:50.
+- **May a trip's start move?** Taken as no. A trip has to end before the boat's next one starts, and no new trip is ever proposed.
+- **Should a boat wait for a faster hour?** Taken as no. It leaves as soon as a stop is done, and waits only for a window to open.
+
+## Rules that must always hold
+1. A party stays together on one trip, and is picked up before it's dropped off. Nobody who was booked is lost or reordered.
+2. No boat carries more guests than it has seats, or more baggage than its limit.
+3. No boat is out before sunrise or after sunset, or back too late for its next trip.
+4. No time window is broken, whether it was already promised or is the new party's.
+5. The times that we show are the river's times, for that direction, load and moment of departure.
+6. Asking for options never changes the schedule, and booking changes only what the option showed.
+7. If a trip can take the party, we offer its least disruptive way to. If a boat can't, we say why.

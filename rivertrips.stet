@@ -1,0 +1,1 @@
+// Fits a party's pickup and drop-off into a lodge's boat trips.
