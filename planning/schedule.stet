@@ -1,0 +1,97 @@
+// The lodge's boats, their trips and the parties that are booked on them.
+
+pub type LandingId = distinct Int
+pub type PartyId = distinct Int
+pub type TripId = distinct Int
+pub type BoatId = distinct Int
+
+pub type Guests = u32 where it >= 1
+pub type Span = Duration where it >= 0s
+
+// Both ends are included.
+pub data Window { earliest: Moment, latest: Moment } where earliest <= latest
+
+// One end of a party's ride. Boarding or going ashore begins inside `window`, and lasts `takes`.
+pub data Call { landing: LandingId, window: Window, takes: Span }
+
+// Guests who share one ride. Their ride back is another party, with another id.
+pub data Party { id: PartyId, guests: Guests, baggage_kg: u32, pickup: Call, dropoff: Call }
+
+pub type Action = pickup | dropoff
+
+// A stop moves a whole party, so there's no way to split one.
+pub data Stop { party: Party, action: Action }
+
+// The boat is empty at `origin` when the trip starts. It makes its stops, and goes to
+// `destination`.
+pub data Trip {
+  id: TripId,
+  origin: LandingId,
+  destination: LandingId,
+  starts: Moment,
+  daylight: Window,
+  stops: List<Stop>,
+}
+
+// The seats are those for guests, and the trips are in the order that they're made.
+pub data Boat { id: BoatId, seats: u32, baggage_limit_kg: u32, trips: List<Trip> }
+
+// What makes a schedule, or a request for it, meaningless.
+pub type Mistake =
+  | repeated_boat(BoatId)
+  | repeated_trip(TripId)
+  | trip_out_of_order(TripId)
+  | trip_starts_elsewhere(TripId)
+  | repeated_party(PartyId)
+  | unpaired_stop(PartyId)
+  | already_booked(PartyId)
+
+pub fn Stop.call(self) -> Call {
+  match @action {
+    :pickup => @party.pickup
+    :dropoff => @party.dropoff
+  }
+}
+
+// Fails unless the schedule makes sense, and doesn't have the newcomer in it yet.
+pub fn check_request(boats: [Boat], newcomer: PartyId) fails Mistake {
+  var boat_ids = Set<BoatId>(), trip_ids = Set<TripId>(), party_ids = Set<PartyId>()
+  for boat in boats {
+    if boat_ids.has(boat.id) { fail :repeated_boat(boat.id) }
+    boat_ids.add(boat.id)
+
+    for at, trip in boat.trips {
+      if trip_ids.has(trip.id) { fail :repeated_trip(trip.id) }
+      trip_ids.add(trip.id)
+
+      if at > 0 { check_follows(boat.trips[at - 1], trip) }
+      check_stops(trip.stops, edit party_ids)
+    }
+  }
+
+  if party_ids.has(newcomer) { fail :already_booked(newcomer) }
+}
+
+// A move between trips takes time too, so it has to be in the schedule, as a trip with no stops.
+fn check_follows(previous: Trip, trip: Trip) fails Mistake {
+  if trip.starts < previous.starts { fail :trip_out_of_order(trip.id) }
+  if trip.origin != previous.destination { fail :trip_starts_elsewhere(trip.id) }
+}
+
+// Each party has to be picked up once in the whole schedule, and leave that trip as it boarded.
+fn check_stops(stops: [Stop], edit party_ids: Set<PartyId>) fails Mistake {
+  var aboard = Map<PartyId, Party>()
+  for stop in stops {
+    id = stop.party.id
+    match stop.action {
+      :pickup => {
+        if party_ids.has(id) { fail :repeated_party(id) }
+        party_ids.add(id)
+        aboard[id] = stop.party
+      }
+      :dropoff => if aboard.swap_remove(id) != stop.party { fail :unpaired_stop(id) }
+    }
+  }
+
+  if aboard.keys().first() is some(id) { fail :unpaired_stop(id) }
+}
