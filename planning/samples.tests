@@ -1,8 +1,10 @@
 // A small lodge for the tests to share.
 
 import ./schedule {
-  Boat, BoatId, Call, Guests, LandingId, Party, PartyId, Stop, Trip, TripId, Window,
+  Boat, BoatId, Call, Guests, LandingId, Party, PartyId, Span, Stop, Trip, TripId, Window,
 }
+
+import ./timetable { Leg, River, RiverId }
 
 // A landing's id is how far upstream it is.
 pub const airstrip = LandingId(0)
@@ -38,4 +40,24 @@ pub fn round_trip(id: Int, starts: Moment, stops: [Stop]) -> Trip {
 // It has six seats, and takes 100 kg.
 pub fn boat(id: Int, trips: [Trip]) -> Boat {
   Boat { id: BoatId(id), seats: 6, baggage_limit_kg: 100, trips }
+}
+
+pub const high_water = RiverId(0)
+
+// No boat gets up to the falls with more than two guests.
+pub const low_water = RiverId(1)
+
+// From one landing to the next takes 20 minutes downstream and 30 upstream. A leg takes a minute
+// more for each guest and for each 10 kg, and half an hour more if it sets off in the noon storm.
+pub data SampleRiver {}
+
+pub SampleRiver is River {
+  fn travel_time(self, river: RiverId, leg: Leg) -> Span? {
+    if river == low_water and leg.to == falls and leg.load.guests > 2 { return none }
+
+    upstream = Int(leg.to) - Int(leg.from)
+    minutes = if upstream > 0 { upstream * 30 } else { -upstream * 20 }
+    storm = if clock(12) <= leg.departs < clock(13) { 30 } else { 0 }
+    (minutes + storm + leg.load.guests + leg.load.baggage_kg / 10) * 1m
+  }
 }

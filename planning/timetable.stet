@@ -1,0 +1,147 @@
+// Works out when a boat would reach and leave each stop, from the travel times that the lodge
+// gives.
+
+import ./obstacle { Obstacle, Reach }
+import ./schedule { Call, LandingId, Span, Stop, Trip }
+
+pub data Load { guests: Int, baggage_kg: Int }
+
+pub data Leg { from: LandingId, to: LandingId, departs: Moment, load: Load }
+
+// Stands for the river as the caller knows it during one request.
+pub type RiverId = distinct u64
+
+pub port River {
+  // How long the leg takes, or none if the boat can't make it. Nothing is assumed of the answers:
+  // a later start may arrive earlier, and a detour may beat the direct way.
+  travel_time(river: RiverId, leg: Leg) pure -> Span?
+}
+
+// The boat waits from `arrives` until `begins`, and `load` is what it leaves with.
+pub data Visit { arrives: Moment, begins: Moment, leaves: Moment, load: Load }
+
+// It has a visit for each of a trip's stops. At `ends`, the boat reaches the trip's destination.
+pub data Timetable { visits: List<Visit>, ends: Moment }
+
+// Times a trip. It gives up at sunset, so the river is never asked about leaving in the dark.
+pub fn sail(river: RiverId, trip: Trip) -> Timetable fails Obstacle {
+  claim if succeeds {
+    is_true_timetable(river, trip, result) and is_in_daylight(trip, result)
+  }
+
+  if trip.starts < trip.daylight.earliest { fail :before_sunrise }
+  if trip.starts > trip.daylight.latest { fail :after_sunset }
+
+  var visits = List<Visit>()
+  var from = trip.origin, departs = trip.starts, load = Load { guests: 0, baggage_kg: 0 }
+  for at, stop in trip.stops {
+    invariant visits.size == at
+      and identical(Leg { from, to: from, departs, load }, leg_to(from, trip, visits, at))
+    invariant load.guests == guests_aboard(trip.stops[..at])
+    invariant load.baggage_kg == baggage_aboard(trip.stops[..at])
+    invariant trip.starts <= departs <= trip.daylight.latest
+    invariant every k in 0..at { is_true_visit(river, trip, visits, k) }
+    invariant every visit in visits {
+      trip.starts <= visit.arrives <= visit.begins <= visit.leaves <= departs
+    }
+
+    call = stop.call()
+    arrives = arrival(river, Leg { from, to: call.landing, departs, load })
+    begins = max(arrives, call.window.earliest)
+    from = call.landing
+    departs = begins + call.takes
+    load = load.after(stop)
+    if departs > trip.daylight.latest { fail :after_sunset }
+    visits.push(Visit { arrives, begins, leaves: departs, load })
+  }
+
+  ends = arrival(river, Leg { from, to: trip.destination, departs, load })
+  if ends > trip.daylight.latest { fail :after_sunset }
+  Timetable { visits, ends }
+}
+
+pub fn Load.after(self, stop: Stop) -> Load {
+  guests = stop.party.guests
+  kg = stop.party.baggage_kg
+  match stop.action {
+    :pickup => Load { guests: @guests + guests, baggage_kg: @baggage_kg + kg }
+    :dropoff => Load { guests: @guests - guests, baggage_kg: @baggage_kg - kg }
+  }
+}
+
+fn arrival(river: RiverId, leg: Leg) -> Moment fails Obstacle {
+  if leg.from == leg.to { return leg.departs }
+
+  takes = River.travel_time(river, leg) else fail :impassable(Reach { from: leg.from, to: leg.to })
+  leg.departs + takes
+}
+
+// The rest says what a right timetable is, for the claims. It shares no code with `sail`.
+
+pub spec fn is_true_timetable(river: RiverId, trip: Trip, timetable: Timetable) -> Bool {
+  visits = timetable.visits
+  visits.size == trip.stops.size
+    and every at in 0..visits.size { is_true_visit(river, trip, visits, at) }
+    and ends_at(river, leg_to(trip.destination, trip, visits, visits.size), timetable.ends)
+}
+
+pub spec fn is_in_daylight(trip: Trip, timetable: Timetable) -> Bool {
+  trip.daylight.earliest <= trip.starts <= timetable.ends <= trip.daylight.latest
+    and every visit in timetable.visits {
+      trip.starts <= visit.arrives <= visit.begins <= visit.leaves <= timetable.ends
+    }
+}
+
+pub spec fn guests_aboard(made: [Stop]) -> Int {
+  made.sum(stop => if stop.action is :pickup {
+    Int(stop.party.guests)
+  } else {
+    -Int(stop.party.guests)
+  })
+}
+
+pub spec fn baggage_aboard(made: [Stop]) -> Int {
+  made.sum(stop => if stop.action is :pickup {
+    Int(stop.party.baggage_kg)
+  } else {
+    -Int(stop.party.baggage_kg)
+  })
+}
+
+pub spec fn call_of(stop: Stop) -> Call {
+  if stop.action is :pickup { stop.party.pickup } else { stop.party.dropoff }
+}
+
+pub spec fn is_true_visit(river: RiverId, trip: Trip, visits: [Visit], at: Int) -> Bool {
+  require 0 <= at < visits.size <= trip.stops.size
+
+  visit = visits[at]
+  call = call_of(trip.stops[at])
+  ends_at(river, leg_to(call.landing, trip, visits, at), visit.arrives)
+    and visit.begins == max(visit.arrives, call.window.earliest)
+    and visit.leaves == visit.begins + call.takes
+    and visit.load.guests == guests_aboard(trip.stops[..at + 1])
+    and visit.load.baggage_kg == baggage_aboard(trip.stops[..at + 1])
+}
+
+// The leg that the boat sets off on when it has made this many stops.
+pub spec fn leg_to(to: LandingId, trip: Trip, visits: [Visit], made: Int) -> Leg {
+  require 0 <= made <= visits.size <= trip.stops.size
+
+  if made == 0 {
+    return Leg {
+      from: trip.origin,
+      to,
+      departs: trip.starts,
+      load: Load { guests: 0, baggage_kg: 0 },
+    }
+  }
+
+  last = visits[made - 1]
+  Leg { from: call_of(trip.stops[made - 1]).landing, to, departs: last.leaves, load: last.load }
+}
+
+spec fn ends_at(river: RiverId, leg: Leg, arrives: Moment) -> Bool {
+  if leg.from == leg.to { return arrives == leg.departs }
+  River.travel_time(river, leg) is some(takes) and arrives == leg.departs + takes
+}
