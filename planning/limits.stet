@@ -1,0 +1,92 @@
+// Decides whether a boat can make a trip: its seats, its baggage, the windows and its other trips.
+
+import ./obstacle { Lateness, Obstacle }
+import ./schedule { Boat, Stop, Trip }
+import ./timetable {
+  Load, RiverId, Timetable, baggage_aboard, call_of, guests_aboard, is_in_daylight,
+  is_true_timetable, sail,
+}
+
+// Times `trip` in place of the boat's trip number `slot`, or fails with the first limit that it
+// breaks.
+pub fn check_trip(river: RiverId, boat: Boat, slot: Size, trip: Trip) -> Timetable fails Obstacle {
+  claim if succeeds { is_safe(river, boat, slot, trip, result) }
+
+  // The load comes first, so that the river is never asked about this boat overloaded.
+  check_load(boat, trip.stops)
+  timetable = sail(river, trip)
+  check_windows(trip.stops, timetable)
+  if boat.trips.get(slot + 1) is some(next) and timetable.ends > next.starts {
+    fail :next_trip(timetable.ends - next.starts)
+  }
+
+  timetable
+}
+
+// A trip's times mean nothing if the boat won't be there to start it. The lodge is trusted to put
+// right an earlier day's trouble overnight.
+pub fn check_boat_is_back(river: RiverId, boat: Boat, slot: Size) fails Obstacle {
+  require slot < boat.trips.size
+
+  for earlier, trip in boat.trips[..slot] {
+    if trip.daylight.latest < boat.trips[slot].starts { continue }
+
+    timetable = sail(river, trip) catch _ { fail :held_up(trip.id) }
+    if timetable.ends > boat.trips[earlier + 1].starts { fail :held_up(trip.id) }
+  }
+}
+
+fn check_load(boat: Boat, stops: [Stop]) fails Obstacle {
+  claim succeeds == is_within_capacity(boat, stops)
+
+  var load = Load { guests: 0, baggage_kg: 0 }, most_guests = 0, most_kg = 0
+  for stop in stops {
+    load = load.after(stop)
+    most_guests = max(most_guests, load.guests)
+    most_kg = max(most_kg, load.baggage_kg)
+  }
+
+  if most_guests > boat.seats { fail :seats(most_guests - boat.seats) }
+  if most_kg > boat.baggage_limit_kg { fail :baggage(most_kg - boat.baggage_limit_kg) }
+}
+
+fn check_windows(stops: [Stop], timetable: Timetable) fails Obstacle {
+  require stops.size == timetable.visits.size
+  claim succeeds
+    == every at, stop in stops { timetable.visits[at].begins <= call_of(stop).window.latest }
+
+  for at, stop in stops {
+    by = timetable.visits[at].begins - stop.call().window.latest
+    if by > 0s {
+      fail :late(Lateness { party: stop.party.id, action: stop.action, by })
+    }
+  }
+}
+
+// Rules 2 to 5 of NOTES.md.
+pub spec fn is_safe(
+  river: RiverId,
+  boat: Boat,
+  slot: Int,
+  trip: Trip,
+  timetable: Timetable,
+) -> Bool {
+  is_true_timetable(river, trip, timetable)
+    and is_within_capacity(boat, trip.stops)
+    and is_in_daylight(trip, timetable)
+    and keeps_windows(trip.stops, timetable)
+    and if boat.trips.get(slot + 1) is some(next) { timetable.ends <= next.starts }
+}
+
+spec fn is_within_capacity(boat: Boat, stops: [Stop]) -> Bool {
+  every at in 0..stops.size {
+    guests_aboard(stops[..at + 1]) <= boat.seats
+      and baggage_aboard(stops[..at + 1]) <= boat.baggage_limit_kg
+  }
+}
+
+spec fn keeps_windows(stops: [Stop], timetable: Timetable) -> Bool {
+  stops.size == timetable.visits.size and every at, stop in stops {
+    call_of(stop).window.earliest <= timetable.visits[at].begins <= call_of(stop).window.latest
+  }
+}
