@@ -22,3 +22,5 @@ pub type Obstacle =
   | next_trip(Duration)
   // This earlier trip of the same day won't get the boat back in time.
   | held_up(TripId)
+  // The boat has already gone by.
+  | passed

@@ -1,0 +1,120 @@
+// Puts a party's two stops at given places in a trip, and measures what that costs.
+
+import ./limits { check_trip, is_safe }
+import ./obstacle { Obstacle }
+import ./schedule { Boat, BoatId, Party, Stop, Trip }
+import ./timetable { RiverId, Timetable, is_true_timetable, is_true_visit }
+
+pub data Request { river: RiverId, party: Party, now: Moment }
+
+// Less is better, and each field only breaks the ties of those above it.
+pub data Disruption {
+  // How much later the trip's other stops begin, added up over every guest at each of them.
+  guest_delay: Duration,
+  // How much later the trip ends. It's negative if the new timing catches a faster hour.
+  extra_time: Duration,
+  // From when the new party begins to board until it begins to go ashore.
+  ride_time: Duration,
+}
+
+Disruption is Ordered
+
+// `trip` is the trip as it would be, with the new party's stops at `pickup_at` and `dropoff_at`.
+pub data Option {
+  boat: BoatId,
+  trip: Trip,
+  pickup_at: Size,
+  dropoff_at: Size,
+  timetable: Timetable,
+  disruption: Disruption,
+}
+
+// `current` is the timetable of the boat's trip number `slot` as it stands.
+pub fn place(
+  request: Request,
+  boat: Boat,
+  slot: Size,
+  current: Timetable,
+  pickup_at: Size,
+  dropoff_at: Size,
+) -> Option fails Obstacle {
+  require slot < boat.trips.size and current.visits.size == boat.trips[slot].stops.size
+  require pickup_at < dropoff_at < current.visits.size + 2
+  claim if succeeds and is_true_timetable(request.river, boat.trips[slot], current) {
+    is_sound(request, boat, slot, result)
+  }
+
+  claim if succeeds {
+    result.pickup_at == pickup_at and result.dropoff_at == dropoff_at
+  }
+
+  // A boat can't be turned round on the water, so it has to be still at the stop before.
+  var trip = copy boat.trips[slot]
+  sets_off = if pickup_at == 0 { trip.starts } else { current.visits[pickup_at - 1].leaves }
+  if sets_off < request.now { fail :passed }
+
+  trip.stops.insert(pickup_at, Stop { party: request.party, action: :pickup })
+  trip.stops.insert(dropoff_at, Stop { party: request.party, action: :dropoff })
+  timetable = check_trip(request.river, boat, slot, trip)
+  proof same_start(request.river, boat.trips[slot], current, trip, timetable, pickup_at)
+
+  var guest_delay = 0s
+  for at, stop in boat.trips[slot].stops {
+    moved_to = if at < pickup_at { at } else if at + 1 < dropoff_at { at + 1 } else { at + 2 }
+    delay = timetable.visits[moved_to].begins - current.visits[at].begins
+    guest_delay += max(delay, 0s) * stop.party.guests
+  }
+
+  disruption = Disruption {
+    guest_delay,
+    extra_time: timetable.ends - current.ends,
+    ride_time: timetable.visits[dropoff_at].begins - timetable.visits[pickup_at].begins,
+  }
+
+  Option { boat: boat.id, trip, pickup_at, dropoff_at, timetable, disruption }
+}
+
+// Rules 1 to 5 of NOTES.md, for an option on the boat's trip number `slot`. Nor is a guest ever
+// told of a pickup that's in the past.
+pub spec fn is_sound(request: Request, boat: Boat, slot: Int, option: Option) -> Bool {
+  0 <= slot < boat.trips.size
+    and option.boat == boat.id
+    and only_adds(request.party, boat.trips[slot], option)
+    and is_safe(request.river, boat, slot, option.trip, option.timetable)
+    and option.timetable.visits[option.pickup_at].arrives >= request.now
+}
+
+spec fn only_adds(party: Party, before: Trip, option: Option) -> Bool {
+  stops = option.trip.stops
+  option.pickup_at < option.dropoff_at < stops.size
+    and stops[option.pickup_at] == Stop { party, action: :pickup }
+    and stops[option.dropoff_at] == Stop { party, action: :dropoff }
+    and stops.without(option.dropoff_at).without(option.pickup_at) == before.stops
+    and Trip { ..option.trip, stops: before.stops } == before
+}
+
+// Two trips that begin with the same stops make them at the same times.
+proof fn same_start(
+  river: RiverId,
+  a: Trip,
+  a_times: Timetable,
+  b: Trip,
+  b_times: Timetable,
+  count: Int,
+) {
+  require a.origin == b.origin, a.starts == b.starts
+  require 0 <= count <= a.stops.size, count <= b.stops.size, a.stops[..count] == b.stops[..count]
+  claim if count > 0
+      and is_true_timetable(river, a, a_times)
+      and is_true_timetable(river, b, b_times) {
+    a_times.visits[count - 1] == b_times.visits[count - 1]
+  }
+
+  decreases count
+
+  if count > 0 and is_true_timetable(river, a, a_times) and is_true_timetable(river, b, b_times) {
+    same_start(river, a, a_times, b, b_times, count - 1)
+    prove is_true_visit(river, a, a_times.visits, count - 1)
+    prove is_true_visit(river, b, b_times.visits, count - 1)
+  }
+}
