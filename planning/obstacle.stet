@@ -24,3 +24,26 @@ pub type Obstacle =
   | held_up(TripId)
   // The boat has already gone by.
   | passed
+  // The party's windows close before the trip starts, or open after its sunset.
+  | other_time
+
+// Adds an obstacle to a list that keeps only the nearest miss of each limit.
+pub fn note(edit obstacles: List<Obstacle>, obstacle: Obstacle) {
+  claim not obstacles.is_empty()
+
+  if obstacles.any(known => known.is_as_near_as(obstacle)) { return }
+  obstacles.retain(known => not obstacle.is_as_near_as(known))
+  obstacles.push(obstacle)
+}
+
+// Whether both are misses of one limit, and this one is by no more than the other.
+fn Obstacle.is_as_near_as(self, other: Obstacle) -> Bool {
+  match self {
+    :seats(over) => other is :seats(other_over) and over <= other_over
+    :baggage(over) => other is :baggage(other_over) and over <= other_over
+    :next_trip(by) => other is :next_trip(other_by) and by <= other_by
+    :late(a) => other is :late(b) and a.party == b.party and a.action == b.action and a.by <= b.by
+    :impassable(_) | :before_sunrise | :after_sunset | :held_up(_) | :passed | :other_time =>
+      self == other
+  }
+}

@@ -1,0 +1,61 @@
+import ./obstacle { Lateness }
+import ./samples {
+  SampleRiver, airstrip, between, boat, clock, dropoff, high_water, lodge, party, pickup,
+  round_trip, village,
+}
+import ./schedule { PartyId }
+import ./timetable { River }
+
+with River = SampleRiver {}
+
+// Ana's party has to be at the airstrip by `deadline`, and is there at 8:07 if nothing changes.
+fn flight_run(deadline: Moment) -> Trip {
+  var ana = party(1, 2, lodge, airstrip)
+  ana.dropoff.window = between(clock(6), deadline)
+  round_trip(1, clock(7), [pickup(ana), dropoff(ana)])
+}
+
+fn best(trip: Trip, riders: Party, now: Moment = clock(6)) -> Option {
+  best_option(Request { river: high_water, party: riders, now }, boat(1, [trip]), 0)
+}
+
+fn refusal(obstacles: [Obstacle]) -> Refusal { Refusal { trip: TripId(1), obstacles } }
+
+test "it would rather add an hour to the trip than delay a booked guest" {
+  option = best(flight_run(clock(9)), party(2, 1, village, airstrip))
+  expect (option.pickup_at, option.dropoff_at) == (2, 3)
+}
+
+test "it delays a guest if that's the only way, but not past their window" {
+  var bo = party(2, 1, village, airstrip)
+  bo.pickup.window = between(clock(7, 45), clock(8))
+  option = best(flight_run(clock(8, 15)), bo)
+  expect (option.pickup_at, option.dropoff_at) == (1, 3)
+
+  expect best(flight_run(clock(8, 14)), bo) fails refusal([
+    :late(Lateness { party: PartyId(1), action: :dropoff, by: 1m }),
+    :late(Lateness { party: bo.id, action: :pickup, by: 42m }),
+  ])
+}
+
+test "a party that's too large for the boat is told only that" {
+  expect best(flight_run(clock(9)), party(2, 7, village, airstrip)) fails refusal([:seats(1)])
+}
+
+test "a trip that's already late takes nobody" {
+  late = Obstacle.late(Lateness { party: PartyId(1), action: :dropoff, by: 7m })
+  expect best(flight_run(clock(8)), party(2, 1, airstrip, lodge)) fails Refusal {
+    trip: TripId(1),
+    is_already_broken: true,
+    obstacles: [late],
+  }
+}
+
+test "a trip on another day is ruled out without asking the river" {
+  var bo = party(2, 1, village, airstrip)
+  expect best(flight_run(clock(9)), bo, now: clock(19)) fails refusal([:passed])
+
+  bo.dropoff.window = each(between(clock(30), clock(33)), between(clock(5), clock(6)))
+  expect best(flight_run(clock(9)), bo) fails refusal([:other_time])
+  expect River.travel_time never called
+}
