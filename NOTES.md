@@ -1,7 +1,7 @@
 # Notes
 
 ## Open questions
-- **What is "least disruptive"?** Taken as the least delay to guests who are already booked, then the least added to the trip, then the shortest ride for the new party. Each trip offers only its best placement, since the runners-up are mostly the same journey in another boarding order.
+- **What is "least disruptive"?** Taken as the least total of two things: the delay to each booked guest at each of their stops, and the time added to the trip. So a minute of the boat's counts the same as a minute of one guest's. Ties go to less delay for guests, and then to the shorter ride for the new party. Each trip offers only its best placement, since the runners-up are mostly the same journey in another boarding order.
 - **Does a window cover the start of a stop, or all of it?** Taken as the start. If guests must be ashore by 10:00 and landing takes ten minutes, end the window at 9:50.
 - **May a trip's start move?** Taken as no. A trip has to end before the boat's next one starts, and no new trip is ever proposed.
 - **Should a boat wait for a faster hour?** Taken as no. It leaves as soon as a stop is done, and waits only for a window to open.

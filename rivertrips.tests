@@ -22,7 +22,7 @@ test "each trip that can take the party offers one option, least disruptive firs
     boat(3, [round_trip(4, clock(7), [])]),
   ]
   answer = find_options(boats, asking(newcomers))
-  expect answer.options.map(option => Int(option.trip.id)) == [1, 3, 4, 2]
+  expect answer.options.map(option => Int(option.trip.id)) == [2, 1, 3, 4]
   expect answer.ruled_out.is_empty()
 }
 

@@ -9,12 +9,15 @@ pub data Request { river: RiverId, party: Party, now: Moment }
 
 // Less is better, and each field only breaks the ties of those above it.
 pub data Disruption {
+  // `guest_delay` plus `extra_time`, as if the crew were one more guest. Putting guests strictly
+  // first would send a boat on a second round trip to save one of them a minute.
+  total: Duration,
   // How much later the trip's other stops begin, added up over every guest at each of them.
   guest_delay: Duration,
-  // How much later the trip ends. It's negative if the new timing catches a faster hour.
-  extra_time: Duration,
   // From when the new party begins to board until it begins to go ashore.
   ride_time: Duration,
+  // How much later the trip ends. It's negative if the new timing catches a faster hour.
+  extra_time: Duration,
 }
 
 Disruption is Ordered
@@ -65,11 +68,9 @@ pub fn place(
     guest_delay += max(delay, 0s) * stop.party.guests
   }
 
-  disruption = Disruption {
-    guest_delay,
-    extra_time: timetable.ends - current.ends,
-    ride_time: timetable.visits[dropoff_at].begins - timetable.visits[pickup_at].begins,
-  }
+  extra_time = timetable.ends - current.ends
+  ride_time = timetable.visits[dropoff_at].begins - timetable.visits[pickup_at].begins
+  disruption = Disruption { total: guest_delay + extra_time, guest_delay, ride_time, extra_time }
 
   Option { boat: boat.id, trip, pickup_at, dropoff_at, timetable, disruption }
 }

@@ -22,12 +22,13 @@ test "a stop on the way delays each guest after it" {
   expect option.trip.stops == [pickup(ana), pickup(bo), dropoff(ana), dropoff(bo)]
   expect option.timetable.visits.map(visit => visit.begins)
     == [clock(7), clock(7, 47), clock(8, 15), clock(8, 20)]
-  expect option.disruption == Disruption { guest_delay: 16m, extra_time: 13m, ride_time: 33m }
+  expect option.disruption
+    == Disruption { total: 29m, guest_delay: 16m, extra_time: 13m, ride_time: 33m }
 }
 
 test "going back for the party afterward delays nobody" {
   expect place_bo(morning, 2, 3).disruption
-    == Disruption { guest_delay: 0s, extra_time: 61m, ride_time: 26m }
+    == Disruption { total: 61m, guest_delay: 0s, extra_time: 61m, ride_time: 26m }
 }
 
 test "a wait absorbs a detour" {
@@ -35,7 +36,7 @@ test "a wait absorbs a detour" {
   patient.dropoff.window = between(clock(9), clock(10))
   trip = Trip { ..morning, stops: [pickup(patient), dropoff(patient)] }
   expect place_bo(trip, 1, 2).disruption
-    == Disruption { guest_delay: 0s, extra_time: 0s, ride_time: 28m }
+    == Disruption { total: 0s, guest_delay: 0s, extra_time: 0s, ride_time: 28m }
 }
 
 test "a boat that's under way takes new stops only after the one that it's making for" {

@@ -21,8 +21,13 @@ fn best(trip: Trip, riders: Party, now: Moment = clock(6)) -> Option {
 
 fn refusal(obstacles: [Obstacle]) -> Refusal { Refusal { trip: TripId(1), obstacles } }
 
-test "it would rather add an hour to the trip than delay a booked guest" {
+test "it would rather delay two guests by minutes than add an hour to the trip" {
   option = best(flight_run(clock(9)), party(2, 1, village, airstrip))
+  expect (option.pickup_at, option.dropoff_at) == (1, 3)
+}
+
+test "it goes back for the party if a booked guest has no time to spare" {
+  option = best(flight_run(clock(8, 10)), party(2, 1, village, airstrip))
   expect (option.pickup_at, option.dropoff_at) == (2, 3)
 }
 
