@@ -4,6 +4,7 @@
 import ./planning/placement { Option, Request, is_sound }
 import ./planning/schedule { Boat, BoatId, Mistake, check_request }
 import ./planning/search { Refusal, best_option }
+import ./planning/timetable { RiverId }
 
 // A boat that has no option. It has a refusal for each of its trips, so none if it has no trips.
 pub data RuledOut { boat: BoatId, refusals: List<Refusal> }
@@ -60,6 +61,41 @@ export fn find_options(boats: [Boat], request: Request) -> Answer fails Mistake 
 
   options.sort_with((a, b) => a.disruption < b.disruption)
   Answer { options, ruled_out }
+}
+
+// Returns the schedule with the option in it. The option is worked out afresh and has to come out
+// the same, since another party may have taken the seats, or the boat may have left.
+export fn book(boats: [Boat], option: Option, river: RiverId, now: Moment) -> List<Boat>
+    fails Mistake {
+  claim if succeeds {
+    option.pickup_at < option.trip.stops.size and any at, boat in boats {
+      any slot in 0..boat.trips.size {
+        is_sound(
+          Request { river, party: option.trip.stops[option.pickup_at].party, now },
+          boat,
+          slot,
+          option,
+        )
+          and result == boats.with_item_at(at, Boat {
+            ..boat,
+            trips: boat.trips.with_item_at(slot, option.trip),
+          })
+      }
+    }
+  }
+
+  pickup = option.trip.stops.get(option.pickup_at) else fail :stale_option
+  request = Request { river, party: pickup.party, now }
+  check_request(boats, request.party.id)
+
+  at = boats.find_where(boat => boat.id == option.boat) else fail :stale_option
+  slot = boats[at].trips.find_where(trip => trip.id == option.trip.id) else fail :stale_option
+  fresh = best_option(request, boats[at], slot) catch _ { fail :stale_option }
+  if fresh != option { fail :stale_option }
+
+  var booked = copy boats
+  booked[at].trips[slot] = option.trip
+  booked
 }
 
 spec fn is_sound_on(request: Request, boat: Boat, option: Option) -> Bool {

@@ -1,5 +1,6 @@
 import ./planning/samples {
-  SampleRiver, airstrip, boat, clock, dropoff, high_water, lodge, party, pickup, round_trip,
+  SampleRiver, airstrip, boat, clock, dropoff, high_water, lodge, low_water, falls, party, pickup,
+  round_trip,
 }
 import ./planning/schedule { Party, Trip, TripId }
 import ./planning/timetable { River }
@@ -44,4 +45,39 @@ test "a boat is ruled out only if all of its trips are" {
 test "a party that's already booked gets no options" {
   boats = [boat(1, [airstrip_run(9, clock(7), guests: 3)])]
   expect find_options(boats, asking(newcomers)) fails :already_booked(newcomers.id)
+}
+
+const one_run = [boat(1, [airstrip_run(1, clock(14), guests: 3)])]
+
+fn first_option(riders: Party) -> Option { find_options(one_run, asking(riders)).options[0] }
+
+test "two parties that were offered the last seats can't both have them" {
+  first = first_option(newcomers)
+  second = first_option(party(8, 3, lodge, airstrip))
+  booked = book(one_run, first, high_water, clock(6))
+  expect booked == [boat(1, [first.trip])]
+  expect book(booked, second, high_water, clock(6)) fails :stale_option
+  expect book(booked, first, high_water, clock(6)) fails :already_booked(newcomers.id)
+}
+
+test "an option lapses when the boat leaves, the river drops or the trip is taken away" {
+  option = first_option(newcomers)
+  expect book(one_run, option, high_water, clock(14, 30)) fails :stale_option
+  expect book([boat(1, [])], option, high_water, clock(6)) fails :stale_option
+  expect book([], option, high_water, clock(6)) fails :stale_option
+
+  idle = [boat(1, [round_trip(1, clock(7), [])])]
+  hike = find_options(idle, asking(party(7, 3, lodge, falls))).options[0]
+  expect book(idle, hike, low_water, clock(6)) fails :stale_option
+}
+
+test "an option that was tampered with isn't booked" {
+  var option = first_option(newcomers)
+  match each(0..3) {
+    0 => option.pickup_at = 99
+    1 => option.trip.stops.truncate(2)
+    else => option.trip.daylight.latest = clock(23)
+  }
+
+  expect book(one_run, option, high_water, clock(6)) fails :stale_option
 }

@@ -36,7 +36,7 @@ pub data Trip {
 // The seats are those for guests, and the trips are in the order that they're made.
 pub data Boat { id: BoatId, seats: u32, baggage_limit_kg: u32, trips: List<Trip> }
 
-// What makes a schedule, or a request for it, meaningless.
+// What's wrong with a schedule, or with what was asked of it.
 pub type Mistake =
   | repeated_boat(BoatId)
   | repeated_trip(TripId)
@@ -45,6 +45,8 @@ pub type Mistake =
   | repeated_party(PartyId)
   | unpaired_stop(PartyId)
   | already_booked(PartyId)
+  // The option isn't one that would be offered now.
+  | stale_option
 
 pub fn Stop.call(self) -> Call {
   match @action {

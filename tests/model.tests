@@ -2,7 +2,7 @@
 // NOTES.md, and uses only the library's types.
 
 import random
-import /rivertrips { find_options }
+import /rivertrips { book, find_options }
 import /planning/obstacle { Lateness, Obstacle, Reach }
 import /planning/placement { Disruption, Request }
 import /planning/samples { between, clock, dropoff, pickup }
@@ -258,6 +258,16 @@ fn compare_on_a_lodge(edit rng: random.Rng) -> Int {
   })
 
   expect offered == expected.sorted_by(rank)
+
+  for option in answer.options {
+    booked = book(boats, option, request.river, request.now)
+    expect booked.flat_map(boat => boat.trips)
+      == boats
+        .flat_map(boat => boat.trips)
+        .map(trip => if trip.id == option.trip.id { option.trip } else { trip })
+    expect find_options(booked, request) fails :already_booked(party.id)
+  }
+
   offered.size
 }
 
