@@ -1,0 +1,91 @@
+package rivertrips
+
+// #include "lib/rivertrips.h"
+import "C"
+
+import (
+	"time"
+	"unsafe"
+)
+
+// A decoder copies the library's values into Go's, with their times in the lodge's zone.
+type decoder struct{ zone *time.Location }
+
+// payload reads the member of a C union that its kind names.
+func payload[T, Union any](union *Union) T { return *(*T)(unsafe.Pointer(union)) }
+
+func decodeAll[From, To any](data *From, size C.size_t, decode func(From) To) []To {
+	var decoded []To
+	for _, item := range unsafe.Slice(data, size) {
+		decoded = append(decoded, decode(item))
+	}
+	return decoded
+}
+
+// duration stops at 292 years, the longest that Go has, as Time.Sub does.
+func duration(d C.rivertrips_Duration) time.Duration {
+	return time.UnixMicro(int64(d)).Sub(time.UnixMicro(0))
+}
+
+func load(l C.rivertrips_Load) Load { return Load{int(l.guests), int(l.baggage_kg)} }
+
+func (d decoder) time(m C.rivertrips_Moment) time.Time { return time.UnixMicro(int64(m)).In(d.zone) }
+
+func (d decoder) leg(l C.rivertrips_Leg) Leg {
+	return Leg{From: LandingID(l.from), To: LandingID(l.to), Departs: d.time(l.departs), Load: load(l.load)}
+}
+
+func (d decoder) call(c C.rivertrips_Call) Call {
+	call := Call{Landing: LandingID(c.landing), Latest: d.time(c.window.latest), Takes: duration(c.takes)}
+	if earliest := d.time(c.window.earliest); !earliest.IsZero() {
+		call.Earliest = earliest
+	}
+	return call
+}
+
+func (d decoder) stop(s C.rivertrips_Stop) Stop {
+	return Stop{Action: Action(s.action), Party: Party{
+		ID:        PartyID(s.party.id),
+		Guests:    int(s.party.guests),
+		BaggageKg: int(s.party.baggage_kg),
+		Pickup:    d.call(s.party.pickup),
+		Dropoff:   d.call(s.party.dropoff),
+	}}
+}
+
+func (d decoder) trip(t C.rivertrips_Trip) Trip {
+	return Trip{
+		ID:          TripID(t.id),
+		Origin:      LandingID(t.origin),
+		Destination: LandingID(t.destination),
+		Starts:      d.time(t.starts),
+		Sunrise:     d.time(t.daylight.earliest),
+		Sunset:      d.time(t.daylight.latest),
+		Stops:       decodeAll(t.stops.data, t.stops.size, d.stop),
+	}
+}
+
+func (d decoder) visit(v C.rivertrips_Visit) Visit {
+	return Visit{Arrives: d.time(v.arrives), Begins: d.time(v.begins), Leaves: d.time(v.leaves), Load: load(v.load)}
+}
+
+func (d decoder) option(o C.rivertrips_Option) Option {
+	return Option{
+		Boat:      BoatID(o.boat),
+		Trip:      d.trip(o.trip),
+		PickupAt:  int(o.pickup_at),
+		DropoffAt: int(o.dropoff_at),
+		Visits:    decodeAll(o.timetable.visits.data, o.timetable.visits.size, d.visit),
+		Ends:      d.time(o.timetable.ends),
+		Disruption: Disruption{
+			Total:      duration(o.disruption.total),
+			GuestDelay: duration(o.disruption.guest_delay),
+			RideTime:   duration(o.disruption.ride_time),
+			ExtraTime:  duration(o.disruption.extra_time),
+		},
+	}
+}
+
+func (d decoder) answer(a C.rivertrips_Answer) Answer {
+	return Answer{Options: decodeAll(a.options.data, a.options.size, d.option)}
+}

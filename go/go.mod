@@ -1,0 +1,3 @@
+module rivertrips
+
+go 1.22

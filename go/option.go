@@ -1,0 +1,41 @@
+package rivertrips
+
+import "time"
+
+// An Answer has the best option of each trip that can take the party, least disruptive first.
+type Answer struct {
+	Options []Option
+}
+
+// An Option is a trip as it would be with the new party on it.
+type Option struct {
+	Boat BoatID
+	Trip Trip
+	// Where the new party is in Trip.Stops and in Visits.
+	PickupAt, DropoffAt int
+	// There's a visit for each stop. At Ends, the boat reaches the trip's destination.
+	Visits     []Visit
+	Ends       time.Time
+	Disruption Disruption
+}
+
+// A Visit is the timing of a stop. The boat waits from Arrives until Begins, and leaves with Load.
+type Visit struct {
+	Arrives, Begins, Leaves time.Time
+	Load                    Load
+}
+
+// A Load is what a boat carries.
+type Load struct{ Guests, BaggageKg int }
+
+// Disruption ranks options by Total, then by GuestDelay, and then by RideTime.
+type Disruption struct {
+	// GuestDelay plus ExtraTime.
+	Total time.Duration
+	// How much later the trip's other stops begin, added up over every guest at each of them.
+	GuestDelay time.Duration
+	// From when the new party begins to board until it begins to go ashore.
+	RideTime time.Duration
+	// How much later the trip ends. It's negative if the new timing catches a faster hour.
+	ExtraTime time.Duration
+}

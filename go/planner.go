@@ -1,0 +1,126 @@
+// Package rivertrips fits a party's pickup and drop-off into a lodge's boat trips.
+//
+// The caller keeps the schedule, and says how long each leg takes. Nothing here changes or keeps
+// its arguments. Times count to the microsecond.
+package rivertrips
+
+// #cgo LDFLAGS: ${SRCDIR}/lib/librivertrips.a
+// #include <stdlib.h>
+// #include "lib/rivertrips.h"
+import "C"
+
+import (
+	_ "embed"
+	"errors"
+	"fmt"
+	"runtime"
+	"runtime/cgo"
+	"time"
+	"unsafe"
+)
+
+// Go's cache doesn't look at an archive in LDFLAGS, so this makes it notice a new build.
+//
+//go:embed lib/librivertrips.a
+var _ string
+
+var (
+	// ErrInvalid is wrapped by the error for a planner, a schedule or a party that makes no sense.
+	ErrInvalid = errors.New("invalid input")
+	// ErrAlreadyBooked means that the schedule already has a party with this id.
+	ErrAlreadyBooked = errors.New("the party is already booked")
+)
+
+// A Planner has no state, so goroutines may share one if they may share its TravelTime.
+type Planner struct {
+	// The lodge's time zone. Every time that comes out is in it, so Leg.Departs.Hour() is local.
+	Zone *time.Location
+	// TravelTime says how long a leg takes, or returns ErrImpassable if the boat can't make it.
+	// Any other error ends the request. Within a request, it's asked about each leg only once.
+	TravelTime func(Leg) (time.Duration, error)
+}
+
+// Options finds the ways to fit a party into the boats' trips, leaving alone what they have done
+// by now.
+func (p Planner) Options(boats []Boat, party Party, now time.Time) (answer Answer, err error) {
+	var in encoder
+	defer in.pins.Unpin()
+	schedule := in.boats(boats)
+	request := C.rivertrips_Request{party: in.party(party), now: in.moment("now", now)}
+	if in.err != nil {
+		return Answer{}, in.err
+	}
+
+	var result C.rivertrips_AnswerOrMistake
+	err = p.run(func(heap *C.rivertrips_Heap, river C.uint64_t) C.rivertrips_TryStatus {
+		request.river = river
+		return C.rivertrips_try_find_options(heap, schedule, &request, &result)
+	}, func(out decoder) error {
+		if result.kind != C.rivertrips_AnswerOrMistake_ok {
+			return mistake(payload[C.rivertrips_Mistake](&result.anon0))
+		}
+		answer = out.answer(payload[C.rivertrips_Answer](&result.anon0))
+		return nil
+	})
+	return answer, err
+}
+
+// run makes one call of the library, and lets read copy its result before that's freed.
+func (p Planner) run(
+	call func(*C.rivertrips_Heap, C.uint64_t) C.rivertrips_TryStatus,
+	read func(decoder) error,
+) error {
+	if p.Zone == nil || p.TravelTime == nil {
+		return fmt.Errorf("%w: a Planner needs a Zone and a TravelTime", ErrInvalid)
+	}
+
+	asked := &river{planner: p, answers: map[C.rivertrips_Leg]C.rivertrips_DurationOrNone{}}
+	handle := cgo.NewHandle(asked)
+	defer handle.Delete()
+
+	heap := (*C.rivertrips_Heap)(C.calloc(1, C.sizeof_rivertrips_Heap))
+	defer C.free(unsafe.Pointer(heap))
+	defer C.rivertrips_free_heap(heap)
+
+	// Why a call stopped belongs to its thread. The unlock isn't deferred, so that if TravelTime
+	// ends the goroutine, Go throws away the thread and the library's half-finished call with it.
+	var stopped error
+	runtime.LockOSThread()
+	if call(heap, C.uint64_t(handle)) != C.rivertrips_RETURNED {
+		stopped = fmt.Errorf("the library stopped: %s", C.GoString(C.rivertrips_stopped()))
+	}
+	runtime.UnlockOSThread()
+
+	switch {
+	case asked.panicked != nil:
+		panic(asked.panicked)
+	case asked.err != nil:
+		return asked.err
+	case stopped != nil:
+		return stopped
+	}
+	return read(decoder{p.Zone})
+}
+
+func mistake(m C.rivertrips_Mistake) error {
+	invalid := func(format string) error {
+		return fmt.Errorf("%w: "+format, ErrInvalid, payload[C.int64_t](&m.anon0))
+	}
+	switch m.kind {
+	case C.rivertrips_Mistake_repeated_boat:
+		return invalid("two boats have the id %d")
+	case C.rivertrips_Mistake_repeated_trip:
+		return invalid("two trips have the id %d")
+	case C.rivertrips_Mistake_trip_out_of_order:
+		return invalid("trip %d starts earlier than the trip before it")
+	case C.rivertrips_Mistake_trip_starts_elsewhere:
+		return invalid("trip %d doesn't start where the trip before it ends")
+	case C.rivertrips_Mistake_repeated_party:
+		return invalid("party %d is picked up twice")
+	case C.rivertrips_Mistake_unpaired_stop:
+		return invalid("party %d needs a pickup and then a matching drop-off on one trip")
+	case C.rivertrips_Mistake_already_booked:
+		return ErrAlreadyBooked
+	}
+	panic(fmt.Sprintf("rivertrips: unknown mistake %d", m.kind))
+}
