@@ -4,6 +4,7 @@ package rivertrips
 import "C"
 
 import (
+	"fmt"
 	"time"
 	"unsafe"
 )
@@ -87,5 +88,48 @@ func (d decoder) option(o C.rivertrips_Option) Option {
 }
 
 func (d decoder) answer(a C.rivertrips_Answer) Answer {
-	return Answer{Options: decodeAll(a.options.data, a.options.size, d.option)}
+	return Answer{
+		Options:  decodeAll(a.options.data, a.options.size, d.option),
+		RuledOut: decodeAll(a.ruled_out.data, a.ruled_out.size, ruledOut),
+	}
+}
+
+func ruledOut(r C.rivertrips_RuledOut) RuledOut {
+	return RuledOut{Boat: BoatID(r.boat), Refusals: decodeAll(r.refusals.data, r.refusals.size, refusal)}
+}
+
+func refusal(r C.rivertrips_Refusal) Refusal {
+	return Refusal{
+		Trip:          TripID(r.trip),
+		AlreadyBroken: bool(r.is_already_broken),
+		Obstacles:     decodeAll(r.obstacles.data, r.obstacles.size, obstacle),
+	}
+}
+
+func obstacle(o C.rivertrips_Obstacle) Obstacle {
+	switch o.kind {
+	case C.rivertrips_Obstacle_seats:
+		return TooFewSeats{int(payload[C.int64_t](&o.anon0))}
+	case C.rivertrips_Obstacle_baggage:
+		return TooMuchBaggage{int(payload[C.int64_t](&o.anon0))}
+	case C.rivertrips_Obstacle_late:
+		late := payload[C.rivertrips_Lateness](&o.anon0)
+		return MissedWindow{PartyID(late.party), Action(late.action), duration(late.by)}
+	case C.rivertrips_Obstacle_before_sunrise:
+		return BeforeSunrise{}
+	case C.rivertrips_Obstacle_after_sunset:
+		return AfterSunset{}
+	case C.rivertrips_Obstacle_next_trip:
+		return LateForNextTrip{duration(payload[C.rivertrips_Duration](&o.anon0))}
+	case C.rivertrips_Obstacle_held_up:
+		return HeldUp{TripID(payload[C.int64_t](&o.anon0))}
+	case C.rivertrips_Obstacle_impassable:
+		reach := payload[C.rivertrips_Reach](&o.anon0)
+		return Impassable{LandingID(reach.from), LandingID(reach.to)}
+	case C.rivertrips_Obstacle_passed:
+		return Passed{}
+	case C.rivertrips_Obstacle_other_time:
+		return OtherTime{}
+	}
+	panic(fmt.Sprintf("rivertrips: unknown obstacle %d", o.kind))
 }

@@ -3,8 +3,10 @@ package rivertrips
 import "time"
 
 // An Answer has the best option of each trip that can take the party, least disruptive first.
+// Every boat that has none is in RuledOut.
 type Answer struct {
-	Options []Option
+	Options  []Option
+	RuledOut []RuledOut
 }
 
 // An Option is a trip as it would be with the new party on it.
