@@ -66,6 +66,15 @@ func (d decoder) trip(t C.rivertrips_Trip) Trip {
 	}
 }
 
+func (d decoder) boat(b C.rivertrips_Boat) Boat {
+	return Boat{
+		ID:             BoatID(b.id),
+		Seats:          int(b.seats),
+		BaggageLimitKg: int(b.baggage_limit_kg),
+		Trips:          decodeAll(b.trips.data, b.trips.size, d.trip),
+	}
+}
+
 func (d decoder) visit(v C.rivertrips_Visit) Visit {
 	return Visit{Arrives: d.time(v.arrives), Begins: d.time(v.begins), Leaves: d.time(v.leaves), Load: load(v.load)}
 }

@@ -126,3 +126,31 @@ func (e *encoder) boats(boats []Boat) (slice C.rivertrips_BoatSlice) {
 	slice.data, slice.size = encodeAll(e, boats, e.boat)
 	return slice
 }
+
+func (e *encoder) visit(v Visit) C.rivertrips_Visit {
+	return C.rivertrips_Visit{
+		arrives: e.moment("Arrives", v.Arrives),
+		begins:  e.moment("Begins", v.Begins),
+		leaves:  e.moment("Leaves", v.Leaves),
+		load:    C.rivertrips_Load{guests: C.int64_t(v.Load.Guests), baggage_kg: C.int64_t(v.Load.BaggageKg)},
+	}
+}
+
+func (e *encoder) option(o Option) C.rivertrips_Option {
+	defer e.blame("option for boat", int64(o.Boat))()
+	option := C.rivertrips_Option{
+		boat:       C.int64_t(o.Boat),
+		trip:       e.trip(o.Trip),
+		pickup_at:  C.int64_t(e.count("PickupAt", o.PickupAt)),
+		dropoff_at: C.int64_t(e.count("DropoffAt", o.DropoffAt)),
+		timetable:  C.rivertrips_Timetable{ends: e.moment("Ends", o.Ends)},
+		disruption: C.rivertrips_Disruption{
+			total:       micros(o.Disruption.Total),
+			guest_delay: micros(o.Disruption.GuestDelay),
+			ride_time:   micros(o.Disruption.RideTime),
+			extra_time:  micros(o.Disruption.ExtraTime),
+		},
+	}
+	option.timetable.visits.data, option.timetable.visits.size = encodeAll(e, o.Visits, e.visit)
+	return option
+}

@@ -29,6 +29,8 @@ var (
 	ErrInvalid = errors.New("invalid input")
 	// ErrAlreadyBooked means that the schedule already has a party with this id.
 	ErrAlreadyBooked = errors.New("the party is already booked")
+	// ErrStale means that an option is no longer on offer, so ask for options again.
+	ErrStale = errors.New("the option is no longer on offer")
 )
 
 // A Planner has no state, so goroutines may share one if they may share its TravelTime.
@@ -63,6 +65,31 @@ func (p Planner) Options(boats []Boat, party Party, now time.Time) (answer Answe
 		return nil
 	})
 	return answer, err
+}
+
+// Book returns a new schedule with the option in it. The option is worked out afresh, and unless
+// it comes out the same, the error is ErrStale. If goroutines share a schedule, hold a lock from
+// reading it until you have stored Book's result.
+func (p Planner) Book(boats []Boat, option Option, now time.Time) (booked []Boat, err error) {
+	var in encoder
+	defer in.pins.Unpin()
+	schedule, chosen, moment := in.boats(boats), in.option(option), in.moment("now", now)
+	if in.err != nil {
+		return nil, in.err
+	}
+
+	var result C.rivertrips_BoatListOrMistake
+	err = p.run(func(heap *C.rivertrips_Heap, river C.uint64_t) C.rivertrips_TryStatus {
+		return C.rivertrips_try_book(heap, schedule, &chosen, river, moment, &result)
+	}, func(out decoder) error {
+		if result.kind != C.rivertrips_BoatListOrMistake_ok {
+			return mistake(payload[C.rivertrips_Mistake](&result.anon0))
+		}
+		list := payload[C.rivertrips_BoatList](&result.anon0)
+		booked = decodeAll(list.data, list.size, out.boat)
+		return nil
+	})
+	return booked, err
 }
 
 // run makes one call of the library, and lets read copy its result before that's freed.
@@ -121,6 +148,8 @@ func mistake(m C.rivertrips_Mistake) error {
 		return invalid("party %d needs a pickup and then a matching drop-off on one trip")
 	case C.rivertrips_Mistake_already_booked:
 		return ErrAlreadyBooked
+	case C.rivertrips_Mistake_stale_option:
+		return ErrStale
 	}
 	panic(fmt.Sprintf("rivertrips: unknown mistake %d", m.kind))
 }
