@@ -1,0 +1,99 @@
+// Command lodge fits a late party into a sample day at a lodge. Run it with -h for its flags.
+package main
+
+import (
+	"flag"
+	"fmt"
+	"io"
+	"os"
+	"time"
+
+	"rivertrips"
+)
+
+func main() {
+	if err := run(os.Args[1:], os.Stdout); err != nil {
+		fmt.Fprintln(os.Stderr, "lodge:", err)
+		os.Exit(1)
+	}
+}
+
+func run(args []string, out io.Writer) error {
+	now := clock(6, 0)
+	party := rivertrips.Party{
+		ID:      100,
+		Pickup:  call(village, clock(7, 30), clock(11, 0)),
+		Dropoff: call(airstrip, time.Time{}, clock(11, 0)),
+	}
+
+	flags := flag.NewFlagSet("lodge", flag.ExitOnError)
+	flags.IntVar(&party.Guests, "guests", 2, "guests in the party")
+	flags.IntVar(&party.BaggageKg, "kg", 30, "their baggage")
+	flags.Func("from", "airstrip, village, lodge or falls (default village)", setLanding(&party.Pickup.Landing))
+	flags.Func("to", "the same (default airstrip)", setLanding(&party.Dropoff.Landing))
+	flags.Func("ready", "earliest pickup (default 07:30)", setTime(&party.Pickup.Earliest))
+	flags.Func("by", "latest drop-off (default 11:00)", setTime(&party.Dropoff.Latest))
+	flags.Func("now", "the time of the request (default 06:00)", setTime(&now))
+	book := flags.Bool("book", false, "book the best option")
+	flags.Parse(args)
+	party.Pickup.Latest = party.Dropoff.Latest
+
+	planner := rivertrips.Planner{Zone: manaus, TravelTime: travelTime}
+	boats := schedule()
+	answer, err := planner.Options(boats, party, now)
+	if err != nil {
+		return err
+	}
+	printAnswer(out, answer)
+
+	if *book && len(answer.Options) > 0 {
+		best := answer.Options[0]
+		// A real program would store the schedule that this returns.
+		if _, err := planner.Book(boats, best, now); err != nil {
+			return err
+		}
+		fmt.Fprintf(out, "Booked party %d on trip %d.\n", party.ID, best.Trip.ID)
+	}
+	return nil
+}
+
+func printAnswer(out io.Writer, answer rivertrips.Answer) {
+	for n, option := range answer.Options {
+		fmt.Fprintf(out, "%d. %s, trip %d: %.0f guest-minutes of delay, %.0f minutes longer\n",
+			n+1, boatNames[option.Boat], option.Trip.ID,
+			option.Disruption.GuestDelay.Minutes(), option.Disruption.ExtraTime.Minutes())
+		for at, stop := range option.Trip.Stops {
+			mark, visit := " ", option.Visits[at]
+			if at == option.PickupAt || at == option.DropoffAt {
+				mark = "+"
+			}
+			fmt.Fprintf(out, " %s %s %-8s %-8v party %-3d %d aboard\n", mark, visit.Begins.Format("15:04"),
+				landings[stop.Call().Landing].name, stop.Action, stop.Party.ID, visit.Load.Guests)
+		}
+		fmt.Fprintf(out, "   %s %s\n", option.Ends.Format("15:04"), landings[option.Trip.Destination].name)
+	}
+
+	for _, boat := range answer.RuledOut {
+		fmt.Fprintf(out, "%s is ruled out:\n", boatNames[boat.Boat])
+		for _, refusal := range boat.Refusals {
+			for _, obstacle := range refusal.Obstacles {
+				fmt.Fprintf(out, "   trip %d: %v\n", refusal.Trip, obstacle)
+			}
+		}
+	}
+}
+
+func setLanding(landing *rivertrips.LandingID) func(string) error {
+	return func(name string) (err error) {
+		*landing, err = findLanding(name)
+		return err
+	}
+}
+
+func setTime(moment *time.Time) func(string) error {
+	return func(text string) error {
+		parsed, err := time.Parse("15:04", text)
+		*moment = clock(parsed.Hour(), parsed.Minute())
+		return err
+	}
+}

@@ -1,0 +1,46 @@
+package main
+
+import (
+	"strings"
+	"testing"
+)
+
+func TestRequests(t *testing.T) {
+	for args, want := range map[string]string{
+		"-guests 5 -kg 20 -book": `1. Arara, trip 11: 0 guest-minutes of delay, 0 minutes longer
+   07:00 lodge    pickup   party 1   4 aboard
+   08:03 airstrip drop-off party 1   0 aboard
+ + 08:39 village  pickup   party 100 5 aboard
+ + 09:09 airstrip drop-off party 100 0 aboard
+   09:30 airstrip pickup   party 2   6 aboard
+   11:05 lodge    drop-off party 2   0 aboard
+   11:10 lodge
+Boto is ruled out:
+   trip 21: seats short by 1
+Tucano is ruled out:
+   trip 31: seats short by 3
+Booked party 100 on trip 11.
+`,
+		"-guests 5 -from lodge -to falls -ready 13:00 -by 17:00 -book": `Arara is ruled out:
+   trip 11: can't get from landing 2 to 3
+   trip 11: seats short by 1
+   trip 12: can't get from landing 2 to 3
+Boto is ruled out:
+   trip 21: seats short by 1
+Tucano is ruled out:
+   trip 31: seats short by 3
+`,
+	} {
+		var out strings.Builder
+		if err := run(strings.Fields(args), &out); err != nil || out.String() != want {
+			t.Errorf("lodge %s: got %v and\n%s", args, err, &out)
+		}
+	}
+}
+
+func TestABadRequestIsAnError(t *testing.T) {
+	var out strings.Builder
+	if err := run([]string{"-guests", "0"}, &out); err == nil || out.Len() > 0 {
+		t.Errorf("got %v and %q", err, &out)
+	}
+}
