@@ -14,3 +14,14 @@
 5. The times that we show are the river's times, for that direction, load and moment of departure.
 6. Asking for options never changes the schedule, and booking changes only what the option showed.
 7. If a trip can take the party, we offer its least disruptive way to. If a boat can't, we say why.
+
+## Other rules
+- Stops at one landing are made one after another, with no travel between them.
+- Time that a boat would have spent waiting is free, so a detour that fits into a wait costs nothing. Fuel isn't counted.
+- A boat's position at `now` comes from its timetable, and not from any report. New stops go only after the stop that it's at or making for. Once a trip has made its last stop, it takes nobody, even if the boat is idle.
+- A trip that already breaks a limit takes nobody, and is reported as already broken.
+- If a trip can't be finished, or overruns the next one's start, the boat's later trips that day take nobody. The next day's aren't affected.
+- The river is never asked about leaving after sunset, or about a trip whose day is over.
+- A party may be picked up and dropped off at the same landing, as on an outing.
+- Booking refuses an option if anything in it would now differ, even by a minute.
+- A boat that has an option on one trip gets no reasons for its other trips.
