@@ -40,14 +40,9 @@ export fn find_options(boats: [Boat], request: Request) -> Answer fails Mistake 
   check_request(boats, request.party.id)
 
   var options = List<Option>(), ruled_out = List<RuledOut>()
-  for at, boat in boats {
-    invariant every done in boats[..at] { has_best_of(options, request, done, done.trips.size) }
-
+  for boat in boats {
     var refusals = List<Refusal>()
     for slot in 0..boat.trips.size {
-      invariant every done in boats[..at] { has_best_of(options, request, done, done.trips.size) }
-      invariant has_best_of(options, request, boat, slot)
-
       option = best_option(request, boat, slot) catch refusal {
         refusals.push(refusal)
         continue

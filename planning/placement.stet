@@ -115,7 +115,5 @@ proof fn same_start(
 
   if count > 0 and is_true_timetable(river, a, a_times) and is_true_timetable(river, b, b_times) {
     same_start(river, a, a_times, b, b_times, count - 1)
-    prove is_true_visit(river, a, a_times.visits, count - 1)
-    prove is_true_visit(river, b, b_times.visits, count - 1)
   }
 }

@@ -38,6 +38,7 @@ pub fn best_option(request: Request, boat: Boat, slot: Size) -> Option fails Ref
   // One miss says nothing about the next placement, since a later leg may be a faster one.
   var best: Option? = none, obstacles = List<Obstacle>()
   for dropoff_at in 1..current.visits.size + 2 {
+    // `best` is as good as every placement with an earlier drop-off.
     invariant every d in 1..dropoff_at {
       every p in 0..d {
         if place(request, boat, slot, current, p, d) returns other { is_as_good(best, other) }
@@ -51,6 +52,7 @@ pub fn best_option(request: Request, boat: Boat, slot: Size) -> Option fails Ref
         }
       }
 
+      // It's also as good as those with this drop-off and an earlier pickup.
       invariant every p in 0..pickup_at {
         if place(request, boat, slot, current, p, dropoff_at) returns other {
           is_as_good(best, other)

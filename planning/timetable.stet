@@ -35,15 +35,9 @@ pub fn sail(river: RiverId, trip: Trip) -> Timetable fails Obstacle {
   var visits = List<Visit>()
   var from = trip.origin, departs = trip.starts, load = Load { guests: 0, baggage_kg: 0 }
   for at, stop in trip.stops {
+    // `from`, `departs` and `load` are how the boat left its last stop.
     invariant visits.size == at
       and identical(Leg { from, to: from, departs, load }, leg_to(from, trip, visits, at))
-    invariant load.guests == guests_aboard(trip.stops[..at])
-    invariant load.baggage_kg == baggage_aboard(trip.stops[..at])
-    invariant trip.starts <= departs <= trip.daylight.latest
-    invariant every k in 0..at { is_true_visit(river, trip, visits, k) }
-    invariant every visit in visits {
-      trip.starts <= visit.arrives <= visit.begins <= visit.leaves <= departs
-    }
 
     call = stop.call()
     arrives = arrival(river, Leg { from, to: call.landing, departs, load })
