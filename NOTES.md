@@ -25,3 +25,4 @@
 - A party may be picked up and dropped off at the same landing, as on an outing.
 - Booking refuses an option if anything in it would now differ, even by a minute.
 - A boat that has an option on one trip gets no reasons for its other trips.
+- Times count to the microsecond. Go drops anything finer, from every trip in the schedule that `Book` returns too.
