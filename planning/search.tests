@@ -3,7 +3,7 @@ import ./samples {
   SampleRiver, airstrip, between, boat, clock, dropoff, high_water, lodge, party, pickup,
   round_trip, village,
 }
-import ./schedule { PartyId }
+import ./schedule { Call, PartyId }
 import ./timetable { River }
 
 with River = SampleRiver {}
@@ -63,4 +63,22 @@ test "a trip on another day is ruled out without asking the river" {
   bo.dropoff.window = each(between(clock(30), clock(33)), between(clock(5), clock(6)))
   expect best(flight_run(clock(9)), bo) fails refusal([:other_time])
   expect River.travel_time never called
+}
+
+// Its stops take no time and it never leaves the lodge, so it fits into a single moment.
+fn visitor_at(moment: Moment) -> Party {
+  call = Call { landing: lodge, window: between(moment, moment), takes: 0s }
+  Party { id: PartyId(2), guests: 1, baggage_kg: 0, pickup: call, dropoff: call }
+}
+
+test "a party's windows may close as the trip starts, or open at sunset" {
+  idle = round_trip(1, clock(7), [])
+  expect best(idle, visitor_at(each(clock(7), clock(18)))) succeeds
+  expect best(idle, visitor_at(each(clock(7) - 1us, clock(18) + 1us))) fails refusal([:other_time])
+}
+
+test "a trip takes requests until sunset" {
+  last_trip = round_trip(1, clock(18), [])
+  expect best(last_trip, visitor_at(clock(18)), now: each(clock(15, 1), clock(18))) succeeds
+  expect best(last_trip, visitor_at(clock(18)), now: clock(18) + 1us) fails refusal([:passed])
 }

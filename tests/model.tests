@@ -2,13 +2,14 @@
 // NOTES.md, and uses only the library's types.
 
 import random
-import /rivertrips { book, find_options }
+import /rivertrips { Answer, book, find_options }
 import /planning/obstacle { Lateness, Obstacle, Reach }
 import /planning/placement { Disruption, Request }
 import /planning/samples { between, clock, dropoff, pickup }
 import /planning/schedule {
   Boat, BoatId, Call, LandingId, Party, PartyId, Span, Stop, Trip, TripId,
 }
+import /planning/search { Refusal }
 import /planning/timetable { Leg, Load, River, RiverId }
 
 // No rule of thumb holds on this river: any change of hour or load gives an unrelated answer.
@@ -56,6 +57,11 @@ fn run(river: RiverId, boat: Boat, slot: Int, stops: [Stop]) -> Run {
 
   if time < trip.daylight.earliest {
     out.broken.push(:before_sunrise)
+    return out
+  }
+
+  if time > trip.daylight.latest {
+    out.broken.push(:after_sunset)
     return out
   }
 
@@ -107,22 +113,39 @@ fn run(river: RiverId, boat: Boat, slot: Int, stops: [Stop]) -> Run {
   out
 }
 
+// The one limit that a run is blamed for, of all that it breaks.
+fn first_limit(broken: [Obstacle]) -> Obstacle {
+  first = broken.min_by(obstacle => match obstacle {
+    :seats(over) => (0, -over)
+    :baggage(over) => (1, -over)
+    :before_sunrise | :after_sunset | :impassable(_) => (2, 0)
+    :late(_) => (3, 0)
+    :next_trip(_) => (4, 0)
+    :held_up(_) | :passed | :other_time => panic("no run breaks these")
+  })
+
+  first else panic("the run broke a limit")
+}
+
 data Offer { boat: BoatId, stops: List<Stop>, begins: List<Moment>, disruption: Disruption }
 
-// Every way that a trip could take the party, and every limit that the other ways break.
-data Ways { offers: List<Offer> = [], broken: List<Obstacle> = [] }
+// Every way that a trip could take the party, and the limit that stops each of the other ways.
+data Ways { offers: List<Offer> = [], misses: List<Obstacle> = [], is_already_broken: Bool = false }
 
 fn ways(request: Request, boat: Boat, slot: Int) -> Ways {
+  trip = boat.trips[slot]
   for earlier in 0..slot {
+    is_same_day = trip.starts <= boat.trips[earlier].daylight.latest
     back = run(request.river, boat, earlier, boat.trips[earlier].stops).ends
-    if not (back is some(time) and time <= boat.trips[earlier + 1].starts) {
-      return Ways { broken: [:held_up(boat.trips[earlier].id)] }
+    if is_same_day and not (back is some(time) and time <= boat.trips[earlier + 1].starts) {
+      return Ways { misses: [:held_up(boat.trips[earlier].id)], is_already_broken: true }
     }
   }
 
-  trip = boat.trips[slot]
   before = run(request.river, boat, slot, trip.stops)
-  if not before.broken.is_empty() { return Ways { broken: before.broken } }
+  if not before.broken.is_empty() {
+    return Ways { misses: [first_limit(before.broken)], is_already_broken: true }
+  }
 
   var found = Ways {}
   for last in 0..=trip.stops.size {
@@ -134,7 +157,7 @@ fn ways(request: Request, boat: Boat, slot: Int) -> Ways {
       }
 
       if leaves < request.now {
-        found.broken.push(:passed)
+        found.misses.push(:passed)
         continue
       }
 
@@ -145,7 +168,7 @@ fn ways(request: Request, boat: Boat, slot: Int) -> Ways {
       stops.extend(trip.stops[last..])
       after = run(request.river, boat, slot, stops)
       if not after.broken.is_empty() {
-        found.broken.extend(after.broken)
+        found.misses.push(first_limit(after.broken))
         continue
       }
 
@@ -173,6 +196,33 @@ fn ways(request: Request, boat: Boat, slot: Int) -> Ways {
   found
 }
 
+// Only the wording of a refusal depends on this. Whether there's an offer is left to `ways`.
+fn refusal_of(request: Request, trip: Trip, found: Ways) -> Refusal {
+  boards = request.party.pickup.window
+  lands = request.party.dropoff.window
+  if request.now > trip.daylight.latest { return Refusal { trip: trip.id, obstacles: [:passed] } }
+  if min(boards.latest, lands.latest) < trip.starts
+      or max(boards.earliest, lands.earliest) > trip.daylight.latest {
+    return Refusal { trip: trip.id, obstacles: [:other_time] }
+  }
+
+  var nearest = List<Obstacle>()
+  for miss in found.misses {
+    if not found.misses.any(other => is_nearer(other, miss)) { nearest.push_unique(miss) }
+  }
+
+  Refusal { trip: trip.id, is_already_broken: found.is_already_broken, obstacles: nearest }
+}
+
+fn is_nearer(a: Obstacle, b: Obstacle) -> Bool {
+  match (a, b) {
+    (:seats(x), :seats(y)) | (:baggage(x), :baggage(y)) => x < y
+    (:next_trip(x), :next_trip(y)) => x < y
+    (:late(x), :late(y)) => x.party == y.party and x.action == y.action and x.by < y.by
+    else => false
+  }
+}
+
 fn rank(offer: Offer) -> (Duration, Duration, Duration) {
   (offer.disruption.total, offer.disruption.guest_delay, offer.disruption.ride_time)
 }
@@ -197,39 +247,53 @@ fn random_party(edit rng: random.Rng, id: Int, from: Moment) -> Party {
   }
 }
 
-fn random_boat(edit rng: random.Rng, id: Int) -> Boat {
-  var trips = List<Trip>(), starts = clock(5, 55) + rng.below(24) * 5m, origin = LandingId(0)
-  for slot in 0..rng.below(4) {
-    var stops = List<Stop>()
-    for n in 0..rng.below(4) {
-      riders = random_party(edit rng, id * 100 + slot * 10 + n, starts)
-      at = rng.below(stops.size + 1)
-      stops.insert(at, pickup(riders))
-      stops.insert(at + 1 + rng.below(stops.size - at), dropoff(riders))
-    }
-
-    destination = LandingId(rng.below(4))
-    daylight = between(clock(6), clock(18))
-    trips.push(Trip { id: TripId(id * 10 + slot), origin, destination, starts, daylight, stops })
-    starts = min(starts + (24 + rng.below(48)) * 5m, clock(18))
-    origin = destination
-  }
+fn random_boat(edit rng: random.Rng, id: Int, days: Int) -> Boat {
+  var trips = List<Trip>()
+  for day in 0..days { add_random_day(edit rng, edit trips, id, day) }
 
   seats = u32(2 + rng.below(6))
   Boat { id: BoatId(id), seats, baggage_limit_kg: u32(30 + 10 * rng.below(8)), trips }
 }
 
-// Returns how many options there were.
-fn compare_on_a_lodge(edit rng: random.Rng) -> Int {
-  var boats = List<Boat>()
-  for id in 1..=3 { boats.push(random_boat(edit rng, id)) }
-  party = random_party(edit rng, 1, clock(5 + rng.below(14)))
-  request = Request {
-    river: RiverId(u64(rng.below(1000))),
-    party,
-    now: clock(4) + rng.below(72) * 5m,
+// Most days begin at about sunrise. The others begin at any hour, until just after sunset.
+fn add_random_day(edit rng: random.Rng, edit trips: List<Trip>, boat: Int, day: Int) {
+  daylight = between(clock(24 * day + 6), clock(24 * day + 18) - day * 10m)
+  var starts = daylight.earliest + (rng.below(if rng.below(3) == 0 { 148 } else { 24 }) - 1) * 5m
+  for _ in 0..rng.below(4) {
+    id = boat * 10 + trips.size
+    var stops = List<Stop>()
+    for n in 0..rng.below(4) {
+      riders = random_party(edit rng, id * 10 + n, starts)
+      at = rng.below(stops.size + 1)
+      stops.insert(at, pickup(riders))
+      stops.insert(at + 1 + rng.below(stops.size - at), dropoff(riders))
+    }
+
+    origin = trips.last()?.destination else LandingId(0)
+    destination = LandingId(rng.below(4))
+    trips.push(Trip { id: TripId(id), origin, destination, starts, daylight, stops })
+    starts = max(starts, min(starts + (24 + rng.below(48)) * 5m, daylight.latest))
+  }
+}
+
+// Half of the requests come by 10:00 on the first day, and the rest at any time of the party's day.
+fn random_request(edit rng: random.Rng, days: Int) -> Request {
+  day = rng.below(days)
+  party = random_party(edit rng, 1, clock(24 * day + 5 + rng.below(14)))
+  now = if rng.below(2) == 0 {
+    clock(4) + rng.below(72) * 5m
+  } else {
+    clock(24 * day + 4) + rng.below(180) * 5m
   }
 
+  Request { river: RiverId(u64(rng.below(1000))), party, now }
+}
+
+fn compare_on_a_lodge(edit rng: random.Rng) -> (Request, Answer) {
+  days = 1 + rng.below(3)
+  var boats = List<Boat>()
+  for id in 1..=3 { boats.push(random_boat(edit rng, id, days)) }
+  request = random_request(edit rng, days)
   answer = find_options(boats, request)
 
   var expected = List<Offer>()
@@ -244,8 +308,11 @@ fn compare_on_a_lodge(edit rng: random.Rng) -> Int {
     for out in ruled_out {
       expect out.refusals.map(refusal => refusal.trip) == boat.trips.map(trip => trip.id)
       for slot, refusal in out.refusals {
-        expect refusal.obstacles == [:other_time]
-          or refusal.obstacles.all(obstacle => all_ways[slot].broken.has(obstacle))
+        // The obstacles may come in any order.
+        reasons = refusal_of(request, boat.trips[slot], all_ways[slot])
+        expect refusal.is_already_broken == reasons.is_already_broken
+        expect refusal.obstacles.size == reasons.obstacles.size
+        expect reasons.obstacles.all(obstacle => refusal.obstacles.has(obstacle))
       }
     }
   }
@@ -265,10 +332,10 @@ fn compare_on_a_lodge(edit rng: random.Rng) -> Int {
       == boats
         .flat_map(boat => boat.trips)
         .map(trip => if trip.id == option.trip.id { option.trip } else { trip })
-    expect find_options(booked, request) fails :already_booked(party.id)
+    expect find_options(booked, request) fails :already_booked(request.party.id)
   }
 
-  offered.size
+  (request, answer)
 }
 
 test "the library agrees with the model" (seed: u32) {
@@ -279,8 +346,31 @@ test "the library agrees with the model" (seed: u32) {
 test "the random lodges often have options, and often have none" {
   var rng = random.new(1), without_options = 0
   for _ in 0..1_000 {
-    if compare_on_a_lodge(edit rng) == 0 { without_options += 1 }
+    if compare_on_a_lodge(edit rng).1.options.is_empty() { without_options += 1 }
   }
 
   expect 200 <= without_options <= 800
+}
+
+test "the random lodges reach later days, late requests, exact fits and every obstacle" {
+  var rng = random.new(2), seen = Set<Text>()
+  for _ in 0..10_000 {
+    (request, answer) = compare_on_a_lodge(edit rng)
+    for option in answer.options {
+      sunset = option.trip.daylight.latest
+      if option.trip.starts > clock(48) { seen.add("third day") }
+      if request.now > sunset - 2h { seen.add("asked late") }
+      if option.timetable.ends == sunset { seen.add("ends at sunset") }
+      if request.party.pickup.window.latest == option.trip.starts { seen.add("closes at start") }
+    }
+
+    for refusal in answer.ruled_out.flat_map(out => out.refusals) {
+      for obstacle in refusal.obstacles { seen.add("{obstacle}".cut('(').0) }
+    }
+  }
+
+  expect seen.keys().sorted() == [
+    "after_sunset", "asked late", "baggage", "before_sunrise", "closes at start", "ends at sunset",
+    "held_up", "impassable", "late", "next_trip", "other_time", "passed", "seats", "third day",
+  ]
 }
