@@ -82,8 +82,34 @@ fn check_follows(previous: Trip, trip: Trip) fails Mistake {
 
 // Each party has to be picked up once in the whole schedule, and leave that trip as it boarded.
 fn check_stops(stops: [Stop], edit party_ids: Set<PartyId>) fails Mistake {
+  claim succeeds
+    == (is_paired(stops) and every stop in stops { not (old party_ids).has(stop.party.id) })
+  claim if succeeds {
+    every id: PartyId {
+      party_ids.has(id) == ((old party_ids).has(id) or has_party(stops, id))
+    }
+  }
+
   var aboard = Map<PartyId, Party>()
-  for stop in stops {
+  for at, stop in stops {
+    invariant every id: PartyId {
+      party_ids.has(id) == ((old party_ids).has(id) or any i in 0..at { stops[i].party.id == id })
+    }
+
+    invariant every i in 0..at { not (old party_ids).has(stops[i].party.id) }
+    invariant is_paired_so_far(stops, at)
+
+    // `aboard` has just those who have boarded and haven't left.
+    invariant every i in 0..at {
+      if is_aboard(stops, at, i) { aboard.get(stops[i].party.id) == stops[i].party }
+    }
+
+    invariant every id: PartyId {
+      if aboard.has(id) {
+        any i in 0..at { stops[i].party.id == id and is_aboard(stops, at, i) }
+      }
+    }
+
     id = stop.party.id
     match stop.action {
       :pickup => {
@@ -96,4 +122,44 @@ fn check_stops(stops: [Stop], edit party_ids: Set<PartyId>) fails Mistake {
   }
 
   if aboard.keys().first() is some(id) { fail :unpaired_stop(id) }
+}
+
+// The rest says what a schedule that makes sense is, for the claims.
+
+// Each party has two stops: its pickup, and later a drop-off of the very same party.
+pub spec fn is_paired(stops: [Stop]) -> Bool {
+  is_paired_so_far(stops, stops.size)
+    and every i in 0..stops.size { not is_aboard(stops, stops.size, i) }
+}
+
+// The same of the first `made` stops, except that a party may still be aboard.
+pub spec fn is_paired_so_far(stops: [Stop], made: Int) -> Bool {
+  require made <= stops.size
+
+  every j in 0..made {
+    every i in 0..j {
+      if stops[i].party.id == stops[j].party.id { is_ride(stops[i], stops[j]) }
+    }
+  }
+    and every j in 0..made {
+      if stops[j].action is :dropoff {
+        any i in 0..j { stops[i].party.id == stops[j].party.id }
+      }
+    }
+}
+
+// Whether stop `at` picked up a party that's still in the boat after the first `made` stops.
+pub spec fn is_aboard(stops: [Stop], made: Int, at: Int) -> Bool {
+  require 0 <= at < made <= stops.size
+
+  stops[at].action is :pickup
+    and every j in at + 1..made { stops[j].party.id != stops[at].party.id }
+}
+
+pub spec fn is_ride(first: Stop, second: Stop) -> Bool {
+  first.action is :pickup and second.action is :dropoff and first.party == second.party
+}
+
+pub spec fn has_party(stops: [Stop], id: PartyId) -> Bool {
+  any stop in stops { stop.party.id == id }
 }

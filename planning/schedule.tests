@@ -27,6 +27,21 @@ test "a party has to board, and then leave as it boarded" {
   expect check_request(with_stops(stops), stranger) fails :unpaired_stop(ana.id)
 }
 
+test "nothing about a party may differ between its two stops" {
+  var changed = copy ana
+  match each(0..6) {
+    0 => changed.guests += 1
+    1 => changed.baggage_kg += 1
+    2 => changed.pickup.landing = village
+    3 => changed.dropoff.landing = village
+    4 => changed.dropoff.window.latest += 1us
+    else => changed.dropoff.takes += 1us
+  }
+
+  stops: List<Stop> = each([pickup(ana), dropoff(changed)], [pickup(changed), dropoff(ana)])
+  expect check_request(with_stops(stops), stranger) fails :unpaired_stop(ana.id)
+}
+
 test "a party is booked only once" {
   ride = [pickup(ana), dropoff(ana)]
   boats = [boat(1, [round_trip(1, clock(7), ride)]), boat(2, [round_trip(2, clock(7), ride)])]
