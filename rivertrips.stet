@@ -2,7 +2,7 @@
 // provides the port River.
 
 import ./planning/placement { Option, Request, is_sound }
-import ./planning/schedule { Boat, BoatId, Mistake, check_request }
+import ./planning/schedule { Boat, BoatId, Mistake, check_request, is_booked, is_valid_schedule }
 import ./planning/search { Refusal, best_option }
 import ./planning/timetable { RiverId }
 
@@ -14,7 +14,7 @@ pub data Answer { options: List<Option>, ruled_out: List<RuledOut> }
 
 // Offers the best option of each trip that can take the party, and says why the other boats can't.
 export fn find_options(boats: [Boat], request: Request) -> Answer fails Mistake {
-  claim fails == (check_request(boats, request.party.id) fails _)
+  claim succeeds == (is_valid_schedule(boats) and not is_booked(boats, request.party.id))
 
   claim if succeeds {
     every option in result.options {

@@ -57,21 +57,64 @@ pub fn Stop.call(self) -> Call {
 
 // Fails unless the schedule makes sense, and doesn't have the newcomer in it yet.
 pub fn check_request(boats: [Boat], newcomer: PartyId) fails Mistake {
+  claim succeeds == (is_valid_schedule(boats) and not is_booked(boats, newcomer))
+
   var boat_ids = Set<BoatId>(), trip_ids = Set<TripId>(), party_ids = Set<PartyId>()
-  for boat in boats {
+  for done, boat in boats {
+    invariant is_valid_schedule(boats[..done])
+    invariant every id: BoatId {
+      boat_ids.has(id) == any other in boats[..done] { other.id == id }
+    }
+
+    invariant every id: TripId {
+      trip_ids.has(id) == any other in boats[..done] { has_trip(other.trips, id) }
+    }
+
+    invariant every id: PartyId { party_ids.has(id) == is_booked(boats[..done], id) }
+
     if boat_ids.has(boat.id) { fail :repeated_boat(boat.id) }
     boat_ids.add(boat.id)
 
-    for at, trip in boat.trips {
-      if trip_ids.has(trip.id) { fail :repeated_trip(trip.id) }
-      trip_ids.add(trip.id)
-
-      if at > 0 { check_follows(boat.trips[at - 1], trip) }
-      check_stops(trip.stops, edit party_ids)
-    }
+    check_trips(boat.trips, edit trip_ids, edit party_ids)
   }
 
   if party_ids.has(newcomer) { fail :already_booked(newcomer) }
+}
+
+fn check_trips(trips: [Trip], edit trip_ids: Set<TripId>, edit party_ids: Set<PartyId>)
+    fails Mistake {
+  claim succeeds
+    == (are_valid_trips(trips)
+      and every trip in trips { is_new(trip, old trip_ids, old party_ids) })
+  claim if succeeds {
+    every id: TripId {
+      trip_ids.has(id) == ((old trip_ids).has(id) or has_trip(trips, id))
+    }
+  }
+
+  claim if succeeds {
+    every id: PartyId {
+      party_ids.has(id) == ((old party_ids).has(id) or carries(trips, id))
+    }
+  }
+
+  for at, trip in trips {
+    invariant are_valid_trips(trips[..at])
+    invariant every i in 0..at { is_new(trips[i], old trip_ids, old party_ids) }
+    invariant every id: TripId {
+      trip_ids.has(id) == ((old trip_ids).has(id) or has_trip(trips[..at], id))
+    }
+
+    invariant every id: PartyId {
+      party_ids.has(id) == ((old party_ids).has(id) or carries(trips[..at], id))
+    }
+
+    if trip_ids.has(trip.id) { fail :repeated_trip(trip.id) }
+    trip_ids.add(trip.id)
+
+    if at > 0 { check_follows(trips[at - 1], trip) }
+    check_stops(trip.stops, edit party_ids)
+  }
 }
 
 // A move between trips takes time too, so it has to be in the schedule, as a trip with no stops.
@@ -126,6 +169,32 @@ fn check_stops(stops: [Stop], edit party_ids: Set<PartyId>) fails Mistake {
 
 // The rest says what a schedule that makes sense is, for the claims.
 
+pub spec fn is_valid_schedule(boats: [Boat]) -> Bool {
+  every boat in boats { are_valid_trips(boat.trips) } and every j in 0..boats.size {
+    every i in 0..j { are_separate_boats(boats[i], boats[j]) }
+  }
+}
+
+pub spec fn are_valid_trips(trips: [Trip]) -> Bool {
+  every trip in trips { is_paired(trip.stops) }
+    and every i in 1..trips.size {
+      trips[i - 1].starts <= trips[i].starts and trips[i - 1].destination == trips[i].origin
+    }
+    and every j in 0..trips.size {
+      every i in 0..j { are_separate_trips(trips[i], trips[j]) }
+    }
+}
+
+pub spec fn are_separate_boats(a: Boat, b: Boat) -> Bool {
+  a.id != b.id and every first in a.trips {
+    every second in b.trips { are_separate_trips(first, second) }
+  }
+}
+
+pub spec fn are_separate_trips(a: Trip, b: Trip) -> Bool {
+  a.id != b.id and every stop in b.stops { not has_party(a.stops, stop.party.id) }
+}
+
 // Each party has two stops: its pickup, and later a drop-off of the very same party.
 pub spec fn is_paired(stops: [Stop]) -> Bool {
   is_paired_so_far(stops, stops.size)
@@ -162,4 +231,20 @@ pub spec fn is_ride(first: Stop, second: Stop) -> Bool {
 
 pub spec fn has_party(stops: [Stop], id: PartyId) -> Bool {
   any stop in stops { stop.party.id == id }
+}
+
+pub spec fn is_booked(boats: [Boat], id: PartyId) -> Bool {
+  any boat in boats { carries(boat.trips, id) }
+}
+
+pub spec fn carries(trips: [Trip], id: PartyId) -> Bool {
+  any trip in trips { has_party(trip.stops, id) }
+}
+
+spec fn has_trip(trips: [Trip], id: TripId) -> Bool {
+  any trip in trips { trip.id == id }
+}
+
+spec fn is_new(trip: Trip, trip_ids: Set<TripId>, party_ids: Set<PartyId>) -> Bool {
+  not trip_ids.has(trip.id) and every stop in trip.stops { not party_ids.has(stop.party.id) }
 }
