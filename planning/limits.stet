@@ -11,6 +11,9 @@ import ./timetable {
 // breaks.
 pub fn check_trip(river: RiverId, boat: Boat, slot: Size, trip: Trip) -> Timetable fails Obstacle {
   claim if succeeds { is_safe(river, boat, slot, trip, result) }
+  claim every other: Timetable {
+    if is_safe(river, boat, slot, trip, other) { succeeds and result == other }
+  }
 
   // The load comes first, so that the river is never asked about this boat overloaded.
   check_load(boat, trip.stops)
@@ -27,6 +30,7 @@ pub fn check_trip(river: RiverId, boat: Boat, slot: Size, trip: Trip) -> Timetab
 // right an earlier day's trouble overnight.
 pub fn check_boat_is_back(river: RiverId, boat: Boat, slot: Size) fails Obstacle {
   require slot < boat.trips.size
+  claim succeeds == is_back(river, boat, slot)
 
   for earlier, trip in boat.trips[..slot] {
     if trip.daylight.latest < boat.trips[slot].starts { continue }
@@ -76,6 +80,26 @@ pub spec fn is_safe(
     and is_in_daylight(trip, timetable)
     and keeps_windows(trip.stops, timetable)
     and if boat.trips.get(slot + 1) is some(next) { timetable.ends <= next.starts }
+}
+
+// The rest of rule 3: each of the day's earlier trips is made in daylight, and in time for the
+// next.
+pub spec fn is_back(river: RiverId, boat: Boat, slot: Int) -> Bool {
+  require 0 <= slot < boat.trips.size
+
+  every earlier in 0..slot {
+    if boat.trips[slot].starts <= boat.trips[earlier].daylight.latest {
+      ends_by(river, boat.trips[earlier], boat.trips[earlier + 1].starts)
+    }
+  }
+}
+
+spec fn ends_by(river: RiverId, trip: Trip, deadline: Moment) -> Bool {
+  any timetable: Timetable {
+    is_true_timetable(river, trip, timetable)
+      and is_in_daylight(trip, timetable)
+      and timetable.ends <= deadline
+  }
 }
 
 spec fn is_within_capacity(boat: Boat, stops: [Stop]) -> Bool {

@@ -29,6 +29,15 @@ pub fn sail(river: RiverId, trip: Trip) -> Timetable fails Obstacle {
     is_true_timetable(river, trip, result) and is_in_daylight(trip, result)
   }
 
+  // It never gives up on a trip that can be made in daylight.
+  claim every other: Timetable {
+    if is_true_timetable(river, trip, other) and is_in_daylight(trip, other) {
+      succeeds and result == other
+    }
+  }
+
+  claim before River.travel_time(_, leg) { leg.departs <= trip.daylight.latest }
+
   if trip.starts < trip.daylight.earliest { fail :before_sunrise }
   if trip.starts > trip.daylight.latest { fail :after_sunset }
 
@@ -38,6 +47,10 @@ pub fn sail(river: RiverId, trip: Trip) -> Timetable fails Obstacle {
     // `from`, `departs` and `load` are how the boat left its last stop.
     invariant visits.size == at
       and identical(Leg { from, to: from, departs, load }, leg_to(from, trip, visits, at))
+
+    invariant every other: Timetable {
+      if is_true_timetable(river, trip, other) { visits == other.visits[..at] }
+    }
 
     call = stop.call()
     arrives = arrival(river, Leg { from, to: call.landing, departs, load })
