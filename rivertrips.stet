@@ -1,7 +1,7 @@
 // Fits a party's pickup and drop-off into a lodge's boat trips. The caller keeps the schedule, and
 // provides the port River.
 
-import ./planning/placement { Option, Request, is_sound }
+import ./planning/placement { Option, Request, is_no_worse, is_sound }
 import ./planning/schedule { Boat, BoatId, Mistake, check_request, is_booked, is_valid_schedule }
 import ./planning/search { Refusal, best_option }
 import ./planning/timetable { RiverId }
@@ -25,6 +25,7 @@ export fn find_options(boats: [Boat], request: Request) -> Answer fails Mistake 
   claim if succeeds {
     every i in 1..result.options.size {
       result.options[i - 1].disruption <= result.options[i].disruption
+        and is_no_worse(result.options[i - 1].disruption, result.options[i].disruption)
     }
   }
 

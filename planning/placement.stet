@@ -3,7 +3,7 @@
 import ./limits { check_trip, is_safe }
 import ./obstacle { Obstacle }
 import ./schedule { Boat, BoatId, Party, Stop, Trip }
-import ./timetable { RiverId, Timetable, is_true_timetable, is_true_visit }
+import ./timetable { RiverId, Timetable, Visit, is_true_timetable, is_true_visit }
 
 pub data Request { river: RiverId, party: Party, now: Moment }
 
@@ -51,6 +51,8 @@ pub fn place(
     result.pickup_at == pickup_at and result.dropoff_at == dropoff_at
   }
 
+  claim if succeeds { is_true_disruption(boat.trips[slot].stops, current, result) }
+
   // A boat can't be turned round on the water, so it has to be still at the stop before.
   var trip = copy boat.trips[slot]
   sets_off = if pickup_at == 0 { trip.starts } else { current.visits[pickup_at - 1].leaves }
@@ -61,8 +63,12 @@ pub fn place(
   timetable = check_trip(request.river, boat, slot, trip)
   proof same_start(request.river, boat.trips[slot], current, trip, timetable, pickup_at)
 
+  spec kept = timetable.visits.without(dropoff_at).without(pickup_at)
   var guest_delay = 0s
   for at, stop in boat.trips[slot].stops {
+    invariant guest_delay.micros()
+      == min(delay_to_guests(boat.trips[slot].stops, current.visits, kept, at), longest_micros)
+
     moved_to = if at < pickup_at { at } else if at + 1 < dropoff_at { at + 1 } else { at + 2 }
     delay = timetable.visits[moved_to].begins - current.visits[at].begins
     guest_delay += max(delay, 0s) * stop.party.guests
@@ -92,6 +98,41 @@ spec fn only_adds(party: Party, before: Trip, option: Option) -> Bool {
     and stops[option.dropoff_at] == Stop { party, action: :dropoff }
     and stops.without(option.dropoff_at).without(option.pickup_at) == before.stops
     and Trip { ..option.trip, stops: before.stops } == before
+}
+
+// The disruption that NOTES.md defines, for a trip that had these stops and this timetable.
+pub spec fn is_true_disruption(stops: [Stop], current: Timetable, option: Option) -> Bool {
+  visits = option.timetable.visits
+  if current.visits.size != stops.size or visits.size != stops.size + 2 { return false }
+  if not (option.pickup_at < option.dropoff_at < visits.size) { return false }
+
+  kept = visits.without(option.dropoff_at).without(option.pickup_at)
+  cost = option.disruption
+  cost.guest_delay.micros()
+      == min(delay_to_guests(stops, current.visits, kept, stops.size), longest_micros)
+    and cost.extra_time == option.timetable.ends - current.ends
+    and cost.ride_time == visits[option.dropoff_at].begins - visits[option.pickup_at].begins
+    and cost.total == cost.guest_delay + cost.extra_time
+}
+
+// A Duration stops at this, which is about 36,000 years.
+const longest_micros = 1 << 60
+
+// In microseconds, over each guest at each of the first `count` stops. Being early makes up for
+// nothing.
+spec fn delay_to_guests(stops: [Stop], before: [Visit], after: [Visit], count: Int) -> Int {
+  require 0 <= count <= stops.size, stops.size == before.size, stops.size == after.size
+
+  range_list(0, count).sum(at => {
+    max(after[at].begins.micros() - before[at].begins.micros(), 0) * stops[at].party.guests
+  })
+}
+
+// The ranking that NOTES.md defines. The code's own comes from the order of Disruption's fields.
+pub spec fn is_no_worse(a: Disruption, b: Disruption) -> Bool {
+  if a.total != b.total { return a.total < b.total }
+  if a.guest_delay != b.guest_delay { return a.guest_delay < b.guest_delay }
+  a.ride_time <= b.ride_time
 }
 
 // Two trips that begin with the same stops make them at the same times.
