@@ -1,9 +1,9 @@
 // Fits a party's pickup and drop-off into a lodge's boat trips. The caller keeps the schedule, and
 // provides the port River.
 
-import ./planning/placement { Option, Request, is_no_worse, is_sound }
+import ./planning/placement { Option, Request, is_no_worse }
 import ./planning/schedule { Boat, BoatId, Mistake, check_request, is_booked, is_valid_schedule }
-import ./planning/search { Refusal, best_option }
+import ./planning/search { Refusal, best_option, is_best, is_hopeless }
 import ./planning/timetable { RiverId }
 
 // A boat that has no option. It has a refusal for each of its trips, so none if it has no trips.
@@ -18,7 +18,7 @@ export fn find_options(boats: [Boat], request: Request) -> Answer fails Mistake 
 
   claim if succeeds {
     every option in result.options {
-      any boat in boats { is_sound_on(request, boat, option) }
+      any boat in boats { is_best_on(request, boat, option) }
     }
   }
 
@@ -29,7 +29,7 @@ export fn find_options(boats: [Boat], request: Request) -> Answer fails Mistake 
     }
   }
 
-  // No trip's option is dropped, and no boat goes unmentioned.
+  // Each trip that can take the party makes an offer, and no boat goes unmentioned.
   claim if succeeds {
     every boat in boats { has_best_of(result.options, request, boat, boat.trips.size) }
   }
@@ -38,12 +38,42 @@ export fn find_options(boats: [Boat], request: Request) -> Answer fails Mistake 
     every boat in boats { is_mentioned(result, boat) }
   }
 
+  // A boat is ruled out only if none of its trips can take the party, and each has a reason.
+  claim if succeeds {
+    every out in result.ruled_out {
+      any boat in boats {
+        out.boat == boat.id and refuses_all(out.refusals, request, boat)
+      }
+    }
+  }
+
   check_request(boats, request.party.id)
 
   var options = List<Option>(), ruled_out = List<RuledOut>()
-  for boat in boats {
+  for done, boat in boats {
+    invariant every option in options {
+      any other in boats { is_best_on(request, other, option) }
+    }
+
+    invariant every i in 0..done { has_best_of(options, request, boats[i], boats[i].trips.size) }
+    invariant every i in 0..done { is_mentioned(Answer { options, ruled_out }, boats[i]) }
+    invariant every out in ruled_out {
+      any other in boats {
+        out.boat == other.id and refuses_all(out.refusals, request, other)
+      }
+    }
+
+    spec earlier = options
     var refusals = List<Refusal>()
     for slot in 0..boat.trips.size {
+      invariant earlier.is_prefix_of(options)
+        and options.size - earlier.size + refusals.size == slot
+      invariant every i in earlier.size..options.size { is_best_on(request, boat, options[i]) }
+      invariant has_best_of(options, request, boat, slot)
+      invariant if refusals.size == slot {
+        every at, refusal in refusals { refuses(refusal, request, boat, at) }
+      }
+
       option = best_option(request, boat, slot) catch refusal {
         refusals.push(refusal)
         continue
@@ -66,7 +96,7 @@ export fn book(boats: [Boat], option: Option, river: RiverId, now: Moment) -> Li
   claim if succeeds {
     option.pickup_at < option.trip.stops.size and any at, boat in boats {
       any slot in 0..boat.trips.size {
-        is_sound(
+        is_best(
           Request { river, party: option.trip.stops[option.pickup_at].party, now },
           boat,
           slot,
@@ -94,8 +124,8 @@ export fn book(boats: [Boat], option: Option, river: RiverId, now: Moment) -> Li
   booked
 }
 
-spec fn is_sound_on(request: Request, boat: Boat, option: Option) -> Bool {
-  any slot in 0..boat.trips.size { is_sound(request, boat, slot, option) }
+spec fn is_best_on(request: Request, boat: Boat, option: Option) -> Bool {
+  any slot in 0..boat.trips.size { is_best(request, boat, slot, option) }
 }
 
 spec fn is_mentioned(answer: Answer, boat: Boat) -> Bool {
@@ -107,6 +137,20 @@ spec fn has_best_of(options: [Option], request: Request, boat: Boat, trip_count:
   require trip_count <= boat.trips.size
 
   every slot in 0..trip_count {
-    if best_option(request, boat, slot) returns best { options.has(best) }
+    is_hopeless(request, boat, slot)
+      or any option in options { is_best(request, boat, slot, option) }
   }
+}
+
+spec fn refuses_all(refusals: [Refusal], request: Request, boat: Boat) -> Bool {
+  refusals.size == boat.trips.size
+    and every slot, refusal in refusals { refuses(refusal, request, boat, slot) }
+}
+
+spec fn refuses(refusal: Refusal, request: Request, boat: Boat, slot: Int) -> Bool {
+  require 0 <= slot < boat.trips.size
+
+  is_hopeless(request, boat, slot)
+    and refusal.trip == boat.trips[slot].id
+    and not refusal.obstacles.is_empty()
 }

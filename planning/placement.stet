@@ -1,6 +1,6 @@
 // Puts a party's two stops at given places in a trip, and measures what that costs.
 
-import ./limits { check_trip, is_safe }
+import ./limits { check_trip, is_back, is_safe }
 import ./obstacle { Obstacle }
 import ./schedule { Boat, BoatId, Party, Stop, Trip }
 import ./timetable { RiverId, Timetable, Visit, is_true_timetable, is_true_visit }
@@ -44,7 +44,20 @@ pub fn place(
   require slot < boat.trips.size and current.visits.size == boat.trips[slot].stops.size
   require pickup_at < dropoff_at < current.visits.size + 2
   claim if succeeds and is_true_timetable(request.river, boat.trips[slot], current) {
-    is_sound(request, boat, slot, result)
+    is_sound(request, boat, slot, result) and is_ahead(request.now, result)
+  }
+
+  // It's refused only if no option with these two places keeps the rules.
+  claim if is_true_timetable(request.river, boat.trips[slot], current) {
+    every other: Option {
+      if other.pickup_at == pickup_at
+          and other.dropoff_at == dropoff_at
+          and is_sound(request, boat, slot, other)
+          and is_ahead(request.now, other) {
+        succeeds
+          and if is_true_disruption(boat.trips[slot].stops, current, other) { result == other }
+      }
+    }
   }
 
   claim if succeeds {
@@ -56,10 +69,28 @@ pub fn place(
   // A boat can't be turned round on the water, so it has to be still at the stop before.
   var trip = copy boat.trips[slot]
   sets_off = if pickup_at == 0 { trip.starts } else { current.visits[pickup_at - 1].leaves }
+  prove every other: Option {
+    if is_true_timetable(request.river, trip, current)
+        and other.pickup_at == pickup_at
+        and is_sound(request, boat, slot, other) {
+      is_ahead(request.now, other) == (sets_off >= request.now)
+    }
+  } by {
+    same_start(request.river, trip, current, other.trip, other.timetable, pickup_at)
+  }
+
   if sets_off < request.now { fail :passed }
 
   trip.stops.insert(pickup_at, Stop { party: request.party, action: :pickup })
   trip.stops.insert(dropoff_at, Stop { party: request.party, action: :dropoff })
+  prove every other: Option {
+    if other.pickup_at == pickup_at
+        and other.dropoff_at == dropoff_at
+        and only_adds(request.party, boat.trips[slot], other) {
+      other.trip == trip
+    }
+  }
+
   timetable = check_trip(request.river, boat, slot, trip)
   proof same_start(request.river, boat.trips[slot], current, trip, timetable, pickup_at)
 
@@ -81,6 +112,28 @@ pub fn place(
   Option { boat: boat.id, trip, pickup_at, dropoff_at, timetable, disruption }
 }
 
+// What it means for a trip to be able to take the party this way. Any Option may be tried, and its
+// disruption doesn't matter here.
+pub spec fn is_workable(request: Request, boat: Boat, slot: Int, option: Option) -> Bool {
+  is_sound(request, boat, slot, option)
+    and is_ahead(request.now, option)
+    and is_back(request.river, boat, slot)
+    and is_unbroken(request.river, boat, slot)
+}
+
+// The boat hasn't yet left the place that it would fetch the party from.
+pub spec fn is_ahead(now: Moment, option: Option) -> Bool {
+  if option.pickup_at == 0 { return now <= option.trip.starts }
+  option.timetable.visits.get(option.pickup_at - 1) is some(visit) and now <= visit.leaves
+}
+
+// The trip keeps every limit without the new party.
+pub spec fn is_unbroken(river: RiverId, boat: Boat, slot: Int) -> Bool {
+  require 0 <= slot < boat.trips.size
+
+  any current: Timetable { is_safe(river, boat, slot, boat.trips[slot], current) }
+}
+
 // Rules 1 to 5 of NOTES.md, for an option on the boat's trip number `slot`. Nor is a guest ever
 // told of a pickup that's in the past.
 pub spec fn is_sound(request: Request, boat: Boat, slot: Int, option: Option) -> Bool {
@@ -98,6 +151,13 @@ spec fn only_adds(party: Party, before: Trip, option: Option) -> Bool {
     and stops[option.dropoff_at] == Stop { party, action: :dropoff }
     and stops.without(option.dropoff_at).without(option.pickup_at) == before.stops
     and Trip { ..option.trip, stops: before.stops } == before
+}
+
+// The option's disruption is measured against the river's times for the trip as it stands.
+pub spec fn is_measured(river: RiverId, trip: Trip, option: Option) -> Bool {
+  any current: Timetable {
+    is_true_timetable(river, trip, current) and is_true_disruption(trip.stops, current, option)
+  }
 }
 
 // The disruption that NOTES.md defines, for a trip that had these stops and this timetable.

@@ -1,8 +1,10 @@
 // Tries every placement of a party in one trip.
 
-import ./limits { check_boat_is_back, check_trip }
+import ./limits { check_boat_is_back, check_trip, is_back, is_safe }
 import ./obstacle { Obstacle, note }
-import ./placement { Option, Request, is_sound, place }
+import ./placement {
+  Option, Request, is_measured, is_no_worse, is_true_disruption, is_workable, place,
+}
 import ./schedule { Boat, Party, Trip, TripId }
 import ./timetable { Timetable, is_true_timetable }
 
@@ -17,20 +19,11 @@ pub data Refusal {
 
 pub fn best_option(request: Request, boat: Boat, slot: Size) -> Option fails Refusal {
   require slot < boat.trips.size
-  claim if succeeds { is_sound(request, boat, slot, result) }
+  claim if succeeds { is_best(request, boat, slot, result) }
+  claim if fails { is_hopeless(request, boat, slot) }
+
   claim if fails refusal {
     refusal.trip == boat.trips[slot].id and not refusal.obstacles.is_empty()
-  }
-
-  // If any placement passes, there's an option, and no placement that passes is less disruptive.
-  claim if open_trip(request, boat, slot) returns current {
-    every dropoff_at in 1..current.visits.size + 2 {
-      every pickup_at in 0..dropoff_at {
-        if place(request, boat, slot, current, pickup_at, dropoff_at) returns other {
-          succeeds and result.disruption <= other.disruption
-        }
-      }
-    }
   }
 
   current = open_trip(request, boat, slot)
@@ -38,26 +31,10 @@ pub fn best_option(request: Request, boat: Boat, slot: Size) -> Option fails Ref
   // One miss says nothing about the next placement, since a later leg may be a faster one.
   var best: Option? = none, obstacles = List<Obstacle>()
   for dropoff_at in 1..current.visits.size + 2 {
-    // `best` is as good as every placement with an earlier drop-off.
-    invariant every d in 1..dropoff_at {
-      every p in 0..d {
-        if place(request, boat, slot, current, p, d) returns other { is_as_good(best, other) }
-      }
-    }
+    invariant is_best_so_far(request, boat, slot, current, best, 0, dropoff_at)
 
     for pickup_at in 0..dropoff_at {
-      invariant every d in 1..dropoff_at {
-        every p in 0..d {
-          if place(request, boat, slot, current, p, d) returns other { is_as_good(best, other) }
-        }
-      }
-
-      // It's also as good as those with this drop-off and an earlier pickup.
-      invariant every p in 0..pickup_at {
-        if place(request, boat, slot, current, p, dropoff_at) returns other {
-          is_as_good(best, other)
-        }
-      }
+      invariant is_best_so_far(request, boat, slot, current, best, pickup_at, dropoff_at)
 
       option = place(request, boat, slot, current, pickup_at, dropoff_at) catch obstacle {
         note(edit obstacles, obstacle)
@@ -75,7 +52,19 @@ pub fn best_option(request: Request, boat: Boat, slot: Size) -> Option fails Ref
 // Returns the trip's timetable as it stands, unless no placement is worth trying.
 pub fn open_trip(request: Request, boat: Boat, slot: Size) -> Timetable fails Refusal {
   require slot < boat.trips.size
-  claim if succeeds { is_true_timetable(request.river, boat.trips[slot], result) }
+  claim if succeeds {
+    is_safe(request.river, boat, slot, boat.trips[slot], result)
+      and is_back(request.river, boat, slot)
+  }
+
+  claim if succeeds {
+    every other: Timetable {
+      if is_true_timetable(request.river, boat.trips[slot], other) { other == result }
+    }
+  }
+
+  // The shortcuts lose nothing.
+  claim if fails { is_hopeless(request, boat, slot) }
 
   // These two come first, so that a season's other days cost no questions to the river.
   trip = boat.trips[slot]
@@ -98,6 +87,56 @@ fn is_at_other_time(party: Party, trip: Trip) -> Bool {
   })
 }
 
-spec fn is_as_good(best: Option?, other: Option) -> Bool {
-  best is some(leader) and leader.disruption <= other.disruption
+// Rule 7 of NOTES.md: the option keeps the rules, and no other that keeps them is less disruptive.
+pub spec fn is_best(request: Request, boat: Boat, slot: Int, option: Option) -> Bool {
+  opaque
+
+  claim if result { 0 <= slot < boat.trips.size and option.boat == boat.id }
+
+  is_workable(request, boat, slot, option)
+    and is_measured(request.river, boat.trips[slot], option)
+    and every other: Option {
+      if is_workable(request, boat, slot, other)
+          and is_measured(request.river, boat.trips[slot], other) {
+        is_no_worse(option.disruption, other.disruption)
+      }
+    }
+}
+
+// No option at all keeps the rules on this trip.
+pub spec fn is_hopeless(request: Request, boat: Boat, slot: Int) -> Bool {
+  opaque
+
+  every other: Option { not is_workable(request, boat, slot, other) }
+}
+
+// `best` is workable, and as good as every option that the search meets before these two places.
+spec fn is_best_so_far(
+  request: Request,
+  boat: Boat,
+  slot: Int,
+  current: Timetable,
+  best: Option?,
+  pickup_at: Int,
+  dropoff_at: Int,
+) -> Bool {
+  require 0 <= slot < boat.trips.size
+
+  stops = boat.trips[slot].stops
+  if best is some(leader)
+      and not (is_workable(request, boat, slot, leader)
+        and is_true_disruption(stops, current, leader)) {
+    return false
+  }
+
+  every other: Option {
+    if is_workable(request, boat, slot, other)
+        and (other.dropoff_at < dropoff_at
+          or (other.dropoff_at == dropoff_at and other.pickup_at < pickup_at)) {
+      best is some(leader)
+        and if is_true_disruption(stops, current, other) {
+          is_no_worse(leader.disruption, other.disruption)
+        }
+    }
+  }
 }

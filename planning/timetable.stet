@@ -36,6 +36,13 @@ pub fn sail(river: RiverId, trip: Trip) -> Timetable fails Obstacle {
     }
   }
 
+  // A trip has only one true timetable.
+  claim if succeeds {
+    every other: Timetable {
+      if is_true_timetable(river, trip, other) { other == result }
+    }
+  }
+
   claim before River.travel_time(_, leg) { leg.departs <= trip.daylight.latest }
 
   if trip.starts < trip.daylight.earliest { fail :before_sunrise }
