@@ -144,7 +144,7 @@ pub spec fn is_sound(request: Request, boat: Boat, slot: Int, option: Option) ->
     and option.timetable.visits[option.pickup_at].arrives >= request.now
 }
 
-spec fn only_adds(party: Party, before: Trip, option: Option) -> Bool {
+pub spec fn only_adds(party: Party, before: Trip, option: Option) -> Bool {
   stops = option.trip.stops
   option.pickup_at < option.dropoff_at < stops.size
     and stops[option.pickup_at] == Stop { party, action: :pickup }

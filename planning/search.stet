@@ -3,7 +3,7 @@
 import ./limits { check_boat_is_back, check_trip, is_back, is_safe }
 import ./obstacle { Obstacle, note }
 import ./placement {
-  Option, Request, is_measured, is_no_worse, is_true_disruption, is_workable, place,
+  Option, Request, is_measured, is_no_worse, is_sound, is_true_disruption, is_workable, place,
 }
 import ./schedule { Boat, Party, Trip, TripId }
 import ./timetable { Timetable, is_true_timetable }
@@ -91,7 +91,7 @@ fn is_at_other_time(party: Party, trip: Trip) -> Bool {
 pub spec fn is_best(request: Request, boat: Boat, slot: Int, option: Option) -> Bool {
   opaque
 
-  claim if result { 0 <= slot < boat.trips.size and option.boat == boat.id }
+  claim if result { is_sound(request, boat, slot, option) }
 
   is_workable(request, boat, slot, option)
     and is_measured(request.river, boat.trips[slot], option)

@@ -1,0 +1,153 @@
+// What a lodge can rely on, from its guests' side. These follow from the claims on the exports.
+
+import ./planning/limits { is_safe }
+import ./planning/placement { Option, Request, is_sound, only_adds }
+import ./planning/schedule {
+  Boat, Party, Stop, Trip, has_party, is_aboard, is_paired, is_ride, is_booked, is_valid_schedule,
+}
+import ./planning/search { is_best }
+import ./planning/timetable { baggage_aboard, guests_aboard }
+import ./rivertrips { find_options }
+
+// Rules 1 and 2. Everyone who boards goes ashore once, and those who are in the boat always fit.
+pub proof fn nobody_is_stranded_or_crowded(boats: [Boat], request: Request) {
+  claim if find_options(boats, request) returns answer {
+    every option in answer.options {
+      is_paired(option.trip.stops)
+        and any boat in boats { boat.id == option.boat and has_room(boat, option.trip.stops) }
+    }
+  }
+
+  prove every option: Option {
+    every boat in boats {
+      every slot in 0..boat.trips.size {
+        if is_valid_schedule(boats)
+            and not is_booked(boats, request.party.id)
+            and is_best(request, boat, slot, option) {
+          is_paired(option.trip.stops) and has_room(boat, option.trip.stops)
+        }
+      }
+    }
+  } by {
+    sound_option_has_room(request, boat, slot, option)
+  }
+}
+
+// Adds up the parties that are in the boat, where the code keeps a running total.
+spec fn has_room(boat: Boat, stops: [Stop]) -> Bool {
+  every made in 1..=stops.size {
+    guests_riding(stops, made, made) <= boat.seats
+      and baggage_riding(stops, made, made) <= boat.baggage_limit_kg
+  }
+}
+
+spec fn guests_riding(stops: [Stop], made: Int, count: Int) -> Int {
+  require 0 <= count <= made <= stops.size
+
+  range_list(0, count)
+    .sum(at => if is_aboard(stops, made, at) { Int(stops[at].party.guests) } else { 0 })
+}
+
+spec fn baggage_riding(stops: [Stop], made: Int, count: Int) -> Int {
+  require 0 <= count <= made <= stops.size
+
+  range_list(0, count)
+    .sum(at => if is_aboard(stops, made, at) { Int(stops[at].party.baggage_kg) } else { 0 })
+}
+
+proof fn sound_option_has_room(request: Request, boat: Boat, slot: Int, option: Option) {
+  require is_sound(request, boat, slot, option)
+  require is_paired(boat.trips[slot].stops), not has_party(boat.trips[slot].stops, request.party.id)
+  claim is_paired(option.trip.stops) and has_room(boat, option.trip.stops)
+
+  stops = option.trip.stops
+  stays_paired(request.party, boat.trips[slot], option)
+  prove every made in 1..=stops.size {
+    guests_riding(stops, made, made) == guests_aboard(stops[..made])
+      and baggage_riding(stops, made, made) == baggage_aboard(stops[..made])
+  } by {
+    total_is_who_is_aboard(stops, made)
+  }
+}
+
+proof fn stays_paired(party: Party, before: Trip, option: Option) {
+  require only_adds(party, before, option),
+    is_paired(before.stops),
+    not has_party(before.stops, party.id)
+  claim is_paired(option.trip.stops)
+
+  stops = option.trip.stops
+  prove stops.size == before.stops.size + 2
+  prove every at in 0..before.stops.size { stops[moved_to(option, at)] == before.stops[at] }
+  prove every at in 0..stops.size {
+    if at != option.pickup_at and at != option.dropoff_at {
+      stops[at] == before.stops[came_from(option, at)] and stops[at].party.id != party.id
+    }
+  }
+
+  prove every j in 0..stops.size {
+    every i in 0..j {
+      if stops[i].party.id == stops[j].party.id { is_ride(stops[i], stops[j]) }
+    }
+  }
+
+  prove every j in 0..stops.size {
+    if stops[j].action is :dropoff {
+      any i in 0..j { stops[i].party.id == stops[j].party.id }
+    }
+  } by {
+    if j != option.dropoff_at
+        and before.stops.find_where(stop => stop.party.id == stops[j].party.id) is some(i) {
+      prove i < came_from(option, j)
+      prove moved_to(option, i) < j and stops[moved_to(option, i)].party.id == stops[j].party.id
+    }
+  }
+
+  prove every i in 0..stops.size { not is_aboard(stops, stops.size, i) } by {
+    if i != option.pickup_at
+        and stops[i].action is :pickup
+        and before.stops.find_last_where(stop => stop.party.id == stops[i].party.id) is some(j) {
+      prove not is_aboard(before.stops, before.stops.size, came_from(option, i))
+      prove came_from(option, i) < j
+      prove i < moved_to(option, j) and stops[moved_to(option, j)].party.id == stops[i].party.id
+    }
+  }
+}
+
+// Where a booked stop is in the option's trip, and the reverse.
+spec fn moved_to(option: Option, at: Int) -> Int {
+  if at < option.pickup_at { at } else if at + 1 < option.dropoff_at { at + 1 } else { at + 2 }
+}
+
+spec fn came_from(option: Option, at: Int) -> Int {
+  if at < option.pickup_at { at } else if at < option.dropoff_at { at - 1 } else { at - 2 }
+}
+
+proof fn total_is_who_is_aboard(stops: [Stop], made: Int) {
+  require is_paired(stops), 0 <= made <= stops.size
+  claim guests_riding(stops, made, made) == guests_aboard(stops[..made])
+  claim baggage_riding(stops, made, made) == baggage_aboard(stops[..made])
+  decreases made
+
+  if made > 0 {
+    total_is_who_is_aboard(stops, made - 1)
+    last = stops[made - 1]
+    if last.action is :pickup {
+      prove every at in 0..made - 1 { is_aboard(stops, made, at) == is_aboard(stops, made - 1, at) }
+      prove guests_riding(stops, made, made - 1) == guests_riding(stops, made - 1, made - 1)
+      prove baggage_riding(stops, made, made - 1) == baggage_riding(stops, made - 1, made - 1)
+    } else if stops.find_where(stop => stop.party.id == last.party.id) is some(boarded) {
+      prove boarded < made - 1
+        and stops[boarded].party == last.party
+        and is_aboard(stops, made - 1, boarded)
+      prove every at in 0..made - 1 {
+        is_aboard(stops, made, at) == (at != boarded and is_aboard(stops, made - 1, at))
+      }
+
+      prove guests_riding(stops, made, made - 1)
+        == guests_riding(stops, made - 1, made - 1) - last.party.guests
+      prove baggage_riding(stops, made, made - 1)
+        == baggage_riding(stops, made - 1, made - 1) - last.party.baggage_kg
+    }
+  }
+}
