@@ -27,3 +27,4 @@
 - A boat that has an option on one trip gets no reasons for its other trips.
 - Times count to the microsecond. Go drops anything finer, from every trip in the schedule that `Book` returns too.
 - A placement that breaks several limits is blamed for one: the boat having gone by, then seats, baggage, daylight or a closed passage, the first missed window, and the next trip.
+- If a trip's placements tie on everything, the one with the earliest drop-off among its stops is offered, and then the one with the earliest pickup.

@@ -7,7 +7,7 @@ import ./planning/schedule {
 }
 import ./planning/search { is_best }
 import ./planning/timetable { baggage_aboard, guests_aboard }
-import ./rivertrips { find_options }
+import ./rivertrips { book, find_options }
 
 // Rules 1 and 2. Everyone who boards goes ashore once, and those who are in the boat always fit.
 pub proof fn nobody_is_stranded_or_crowded(boats: [Boat], request: Request) {
@@ -30,6 +30,13 @@ pub proof fn nobody_is_stranded_or_crowded(boats: [Boat], request: Request) {
     }
   } by {
     sound_option_has_room(request, boat, slot, option)
+  }
+}
+
+// An option can be booked, so long as the schedule, the river and the time are the same.
+pub proof fn an_offer_can_be_booked(boats: [Boat], request: Request, option: Option) {
+  claim if find_options(boats, request) returns answer and answer.options.has(option) {
+    book(boats, option, request.river, request.now) succeeds
   }
 }
 

@@ -96,12 +96,7 @@ export fn book(boats: [Boat], option: Option, river: RiverId, now: Moment) -> Li
   claim if succeeds {
     option.pickup_at < option.trip.stops.size and any at, boat in boats {
       any slot in 0..boat.trips.size {
-        is_best(
-          Request { river, party: option.trip.stops[option.pickup_at].party, now },
-          boat,
-          slot,
-          option,
-        )
+        is_best(request_of(option, river, now), boat, slot, option)
           and result == boats.with_item_at(at, Boat {
             ..boat,
             trips: boat.trips.with_item_at(slot, option.trip),
@@ -109,6 +104,11 @@ export fn book(boats: [Boat], option: Option, river: RiverId, now: Moment) -> Li
       }
     }
   }
+
+  // It refuses nothing that would be offered now.
+  claim succeeds
+    == (option.pickup_at < option.trip.stops.size
+      and is_on_offer(boats, request_of(option, river, now), option))
 
   pickup = option.trip.stops.get(option.pickup_at) else fail :stale_option
   request = Request { river, party: pickup.party, now }
@@ -122,6 +122,18 @@ export fn book(boats: [Boat], option: Option, river: RiverId, now: Moment) -> Li
   var booked = copy boats
   booked[at].trips[slot] = option.trip
   booked
+}
+
+pub spec fn request_of(option: Option, river: RiverId, now: Moment) -> Request {
+  require option.pickup_at < option.trip.stops.size
+
+  Request { river, party: option.trip.stops[option.pickup_at].party, now }
+}
+
+spec fn is_on_offer(boats: [Boat], request: Request, option: Option) -> Bool {
+  is_valid_schedule(boats)
+    and not is_booked(boats, request.party.id)
+    and any boat in boats { is_best_on(request, boat, option) }
 }
 
 spec fn is_best_on(request: Request, boat: Boat, option: Option) -> Bool {

@@ -192,7 +192,10 @@ spec fn delay_to_guests(stops: [Stop], before: [Visit], after: [Visit], count: I
 pub spec fn is_no_worse(a: Disruption, b: Disruption) -> Bool {
   if a.total != b.total { return a.total < b.total }
   if a.guest_delay != b.guest_delay { return a.guest_delay < b.guest_delay }
-  a.ride_time <= b.ride_time
+  if a.ride_time != b.ride_time { return a.ride_time < b.ride_time }
+
+  // These can differ only if the totals have reached the longest Duration.
+  a.extra_time <= b.extra_time
 }
 
 // Two trips that begin with the same stops make them at the same times.

@@ -22,6 +22,11 @@ pub fn best_option(request: Request, boat: Boat, slot: Size) -> Option fails Ref
   claim if succeeds { is_best(request, boat, slot, result) }
   claim if fails { is_hopeless(request, boat, slot) }
 
+  // So a trip has at most one best option, which is what lets `book` work it out again.
+  claim every other: Option {
+    if is_best(request, boat, slot, other) { succeeds and result == other }
+  }
+
   claim if fails refusal {
     refusal.trip == boat.trips[slot].id and not refusal.obstacles.is_empty()
   }
@@ -98,9 +103,23 @@ pub spec fn is_best(request: Request, boat: Boat, slot: Int, option: Option) -> 
     and every other: Option {
       if is_workable(request, boat, slot, other)
           and is_measured(request.river, boat.trips[slot], other) {
-        is_no_worse(option.disruption, other.disruption)
+        wins_over(option, other)
       }
     }
+}
+
+// Of a trip's options that tie, the one with the earliest drop-off wins, and then the earliest
+// pickup.
+spec fn wins_over(option: Option, other: Option) -> Bool {
+  is_no_worse(option.disruption, other.disruption)
+    and if option.disruption == other.disruption {
+      option == other or is_before(option, other.pickup_at, other.dropoff_at)
+    }
+}
+
+spec fn is_before(option: Option, pickup_at: Int, dropoff_at: Int) -> Bool {
+  option.dropoff_at < dropoff_at
+    or (option.dropoff_at == dropoff_at and option.pickup_at < pickup_at)
 }
 
 // No option at all keeps the rules on this trip.
@@ -125,18 +144,15 @@ spec fn is_best_so_far(
   stops = boat.trips[slot].stops
   if best is some(leader)
       and not (is_workable(request, boat, slot, leader)
+        and is_before(leader, pickup_at, dropoff_at)
         and is_true_disruption(stops, current, leader)) {
     return false
   }
 
   every other: Option {
-    if is_workable(request, boat, slot, other)
-        and (other.dropoff_at < dropoff_at
-          or (other.dropoff_at == dropoff_at and other.pickup_at < pickup_at)) {
+    if is_workable(request, boat, slot, other) and is_before(other, pickup_at, dropoff_at) {
       best is some(leader)
-        and if is_true_disruption(stops, current, other) {
-          is_no_worse(leader.disruption, other.disruption)
-        }
+        and if is_true_disruption(stops, current, other) { wins_over(leader, other) }
     }
   }
 }
