@@ -1,13 +1,14 @@
 // What a lodge can rely on, from its guests' side. These follow from the claims on the exports.
 
-import ./planning/limits { is_safe }
-import ./planning/placement { Option, Request, is_sound, only_adds }
+import ./planning/limits { is_back, is_safe }
+import ./planning/placement { Option, Request, is_sound, is_unbroken, only_adds }
 import ./planning/schedule {
-  Boat, Party, Stop, Trip, has_party, is_aboard, is_paired, is_ride, is_booked, is_valid_schedule,
+  Boat, Party, Stop, Trip, are_separate_boats, are_separate_trips, are_valid_trips, has_party,
+  is_aboard, is_paired, is_ride, is_booked, is_valid_schedule,
 }
 import ./planning/search { is_best }
-import ./planning/timetable { baggage_aboard, guests_aboard }
-import ./rivertrips { book, find_options }
+import ./planning/timetable { RiverId, Timetable, baggage_aboard, guests_aboard }
+import ./rivertrips { book, find_options, request_of }
 
 // Rules 1 and 2. Everyone who boards goes ashore once, and those who are in the boat always fit.
 pub proof fn nobody_is_stranded_or_crowded(boats: [Boat], request: Request) {
@@ -38,6 +39,93 @@ pub proof fn an_offer_can_be_booked(boats: [Boat], request: Request, option: Opt
   claim if find_options(boats, request) returns answer and answer.options.has(option) {
     book(boats, option, request.river, request.now) succeeds
   }
+}
+
+// The schedule that comes back makes sense, so the next request can be made of it. A trip that
+// kept its promises before still does, on the same river.
+pub proof fn booking_spoils_nothing(boats: [Boat], option: Option, river: RiverId, now: Moment) {
+  claim if book(boats, option, river, now) returns booked {
+    is_valid_schedule(booked) and keeps_promises(river, boats, booked)
+  }
+
+  if option.pickup_at < option.trip.stops.size {
+    request = request_of(option, river, now)
+    prove every at, boat in boats {
+      every slot in 0..boat.trips.size {
+        if is_valid_schedule(boats)
+            and not is_booked(boats, request.party.id)
+            and is_best(request, boat, slot, option) {
+          booked = boats.with_item_at(at, with_trip(boat, slot, option.trip))
+          is_valid_schedule(booked) and keeps_promises(river, boats, booked)
+        }
+      }
+    } by {
+      stays_valid(boats, at, slot, request.party, option)
+      other_trips_are_unharmed(request, boat, slot, option)
+    }
+  }
+}
+
+spec fn keeps_promises(river: RiverId, before: [Boat], after: [Boat]) -> Bool {
+  before.size == after.size and every at, boat in before { still_runs(river, boat, after[at]) }
+}
+
+spec fn still_runs(river: RiverId, before: Boat, after: Boat) -> Bool {
+  before.trips.size == after.trips.size and every slot in 0..before.trips.size {
+    (if is_unbroken(river, before, slot) { is_unbroken(river, after, slot) })
+      and if is_back(river, before, slot) { is_back(river, after, slot) }
+  }
+}
+
+spec fn with_trip(boat: Boat, slot: Int, trip: Trip) -> Boat {
+  require 0 <= slot < boat.trips.size
+
+  Boat { ..boat, trips: boat.trips.with_item_at(slot, trip) }
+}
+
+proof fn other_trips_are_unharmed(request: Request, boat: Boat, slot: Int, option: Option) {
+  require is_sound(request, boat, slot, option)
+  claim still_runs(request.river, boat, with_trip(boat, slot, option.trip))
+
+  after = with_trip(boat, slot, option.trip)
+  prove is_safe(request.river, after, slot, option.trip, option.timetable)
+  prove every other in 0..boat.trips.size {
+    every timetable: Timetable {
+      if other != slot and is_safe(request.river, boat, other, boat.trips[other], timetable) {
+        is_safe(request.river, after, other, after.trips[other], timetable)
+      }
+    }
+  }
+}
+
+proof fn stays_valid(boats: [Boat], at: Int, slot: Int, party: Party, option: Option) {
+  require 0 <= at < boats.size, 0 <= slot < boats[at].trips.size
+  require is_valid_schedule(boats), not is_booked(boats, party.id)
+  require only_adds(party, boats[at].trips[slot], option)
+  claim is_valid_schedule(boats.with_item_at(at, with_trip(boats[at], slot, option.trip)))
+
+  before = boats[at].trips[slot]
+  stays_paired(party, before, option)
+  prove every i, stop in option.trip.stops {
+    stop.party.id == party.id or has_party(before.stops, stop.party.id)
+  } by {
+    if i != option.pickup_at and i != option.dropoff_at {
+      prove stop == before.stops[came_from(option, i)]
+    }
+  }
+
+  prove every boat in boats {
+    every trip in boat.trips {
+      if are_separate_trips(trip, before) or are_separate_trips(before, trip) {
+        are_separate_trips(trip, option.trip) and are_separate_trips(option.trip, trip)
+      }
+    }
+  }
+
+  after = with_trip(boats[at], slot, option.trip)
+  prove are_valid_trips(after.trips)
+  prove every i in 0..at { are_separate_boats(boats[i], after) }
+  prove every i in at + 1..boats.size { are_separate_boats(after, boats[i]) }
 }
 
 // Adds up the parties that are in the boat, where the code keeps a running total.
