@@ -4,7 +4,10 @@
 import ./planning/placement { Option, Request, is_no_worse }
 import ./planning/schedule { Boat, BoatId, Mistake, check_request, is_booked, is_valid_schedule }
 import ./planning/search { Refusal, best_option, is_best, is_hopeless }
-import ./planning/timetable { RiverId }
+import ./planning/timetable { River, RiverId, sail }
+
+// So what `sail` claims about its questions to the river holds for the whole library.
+claim never uses River except [sail]
 
 // A boat that has no option. It has a refusal for each of its trips, so none if it has no trips.
 pub data RuledOut { boat: BoatId, refusals: List<Refusal> }
