@@ -1,13 +1,13 @@
 // What a lodge can rely on, from its guests' side. These follow from the claims on the exports.
 
-import ./planning/limits { is_back, is_safe }
+import ./planning/limits { is_back }
 import ./planning/placement { Option, Request, is_sound, is_unbroken, only_adds }
 import ./planning/schedule {
   Boat, Party, Stop, Trip, are_separate_boats, are_separate_trips, are_valid_trips, has_party,
-  is_aboard, is_paired, is_ride, is_booked, is_valid_schedule,
+  is_aboard, is_paired, is_booked, is_valid_schedule,
 }
 import ./planning/search { is_best }
-import ./planning/timetable { RiverId, Timetable, baggage_aboard, guests_aboard }
+import ./planning/timetable { RiverId, baggage_aboard, guests_aboard }
 import ./rivertrips { book, find_options, request_of }
 
 // Rules 1 and 2. Everyone who boards goes ashore once, and those who are in the boat always fit.
@@ -86,16 +86,6 @@ spec fn with_trip(boat: Boat, slot: Int, trip: Trip) -> Boat {
 proof fn other_trips_are_unharmed(request: Request, boat: Boat, slot: Int, option: Option) {
   require is_sound(request, boat, slot, option)
   claim still_runs(request.river, boat, with_trip(boat, slot, option.trip))
-
-  after = with_trip(boat, slot, option.trip)
-  prove is_safe(request.river, after, slot, option.trip, option.timetable)
-  prove every other in 0..boat.trips.size {
-    every timetable: Timetable {
-      if other != slot and is_safe(request.river, boat, other, boat.trips[other], timetable) {
-        is_safe(request.river, after, other, after.trips[other], timetable)
-      }
-    }
-  }
 }
 
 proof fn stays_valid(boats: [Boat], at: Int, slot: Int, party: Party, option: Option) {
@@ -124,8 +114,6 @@ proof fn stays_valid(boats: [Boat], at: Int, slot: Int, party: Party, option: Op
 
   after = with_trip(boats[at], slot, option.trip)
   prove are_valid_trips(after.trips)
-  prove every i in 0..at { are_separate_boats(boats[i], after) }
-  prove every i in at + 1..boats.size { are_separate_boats(after, boats[i]) }
 }
 
 // Adds up the parties that are in the boat, where the code keeps a running total.
@@ -172,48 +160,14 @@ proof fn stays_paired(party: Party, before: Trip, option: Option) {
   claim is_paired(option.trip.stops)
 
   stops = option.trip.stops
-  prove stops.size == before.stops.size + 2
-  prove every at in 0..before.stops.size { stops[moved_to(option, at)] == before.stops[at] }
   prove every at in 0..stops.size {
     if at != option.pickup_at and at != option.dropoff_at {
       stops[at] == before.stops[came_from(option, at)] and stops[at].party.id != party.id
     }
   }
-
-  prove every j in 0..stops.size {
-    every i in 0..j {
-      if stops[i].party.id == stops[j].party.id { is_ride(stops[i], stops[j]) }
-    }
-  }
-
-  prove every j in 0..stops.size {
-    if stops[j].action is :dropoff {
-      any i in 0..j { stops[i].party.id == stops[j].party.id }
-    }
-  } by {
-    if j != option.dropoff_at
-        and before.stops.find_where(stop => stop.party.id == stops[j].party.id) is some(i) {
-      prove i < came_from(option, j)
-      prove moved_to(option, i) < j and stops[moved_to(option, i)].party.id == stops[j].party.id
-    }
-  }
-
-  prove every i in 0..stops.size { not is_aboard(stops, stops.size, i) } by {
-    if i != option.pickup_at
-        and stops[i].action is :pickup
-        and before.stops.find_last_where(stop => stop.party.id == stops[i].party.id) is some(j) {
-      prove not is_aboard(before.stops, before.stops.size, came_from(option, i))
-      prove came_from(option, i) < j
-      prove i < moved_to(option, j) and stops[moved_to(option, j)].party.id == stops[i].party.id
-    }
-  }
 }
 
-// Where a booked stop is in the option's trip, and the reverse.
-spec fn moved_to(option: Option, at: Int) -> Int {
-  if at < option.pickup_at { at } else if at + 1 < option.dropoff_at { at + 1 } else { at + 2 }
-}
-
+// Where one of the option's other stops was, before the party's two were added.
 spec fn came_from(option: Option, at: Int) -> Int {
   if at < option.pickup_at { at } else if at < option.dropoff_at { at - 1 } else { at - 2 }
 }

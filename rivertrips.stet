@@ -54,12 +54,17 @@ export fn find_options(boats: [Boat], request: Request) -> Answer fails Mistake 
 
   var options = List<Option>(), ruled_out = List<RuledOut>()
   for done, boat in boats {
+    // Each option is its trip's best.
     invariant every option in options {
       any other in boats { is_best_on(request, other, option) }
     }
 
     invariant every i in 0..done { has_best_of(options, request, boats[i], boats[i].trips.size) }
+
+    // Each boat so far has an option or is ruled out.
     invariant every i in 0..done { is_mentioned(Answer { options, ruled_out }, boats[i]) }
+
+    // No boat is ruled out wrongly.
     invariant every out in ruled_out {
       any other in boats {
         out.boat == other.id and refuses_all(out.refusals, request, other)
@@ -72,7 +77,6 @@ export fn find_options(boats: [Boat], request: Request) -> Answer fails Mistake 
       invariant earlier.is_prefix_of(options)
         and options.size - earlier.size + refusals.size == slot
       invariant every i in earlier.size..options.size { is_best_on(request, boat, options[i]) }
-      invariant has_best_of(options, request, boat, slot)
       invariant if refusals.size == slot {
         every at, refusal in refusals { refuses(refusal, request, boat, at) }
       }
