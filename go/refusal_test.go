@@ -64,3 +64,14 @@ func TestEveryBoatAndTripIsAccountedFor(t *testing.T) {
 		{Boat: 8},
 	}})
 }
+
+// There's no room beside the booked party, and no time to carry the new one before or after them.
+func TestARefusalHasEachOfItsObstacles(t *testing.T) {
+	expectEqual(t, ask(t, planner, schedule(), party(2, 5, lodge, airstrip)).RuledOut, []RuledOut{
+		{7, []Refusal{{70, false, []Obstacle{
+			MissedWindow{1, Pickup, 104 * time.Minute},
+			TooFewSeats{1},
+			MissedWindow{2, Pickup, 101 * time.Minute},
+		}}}},
+	})
+}
