@@ -23,7 +23,7 @@
 - If a trip can't be finished, or overruns the next one's start, the boat's later trips that day take nobody. Those that start after its sunset count as another day's, and aren't affected.
 - The river is never asked about leaving after sunset.
 - A party may be picked up and dropped off at the same landing, as on an outing.
-- Booking refuses an option if anything in it would now differ, even by a minute.
+- Booking refuses an option if anything in it would now differ, even by a microsecond.
 - A boat that has an option on one trip gets no reasons for its other trips.
 - Times count to the microsecond. Go drops anything finer, from every trip in the schedule that `Book` returns too.
 - A placement that breaks several limits is blamed for one: the boat having gone by, then seats, baggage, daylight or a closed passage, the first missed window, and the next trip.

@@ -81,16 +81,40 @@ func main() {
 `go doc -all` in go/ describes the rest. With a quick `TravelTime`, a request took 3 ms for ten trips of 12 stops, and 0.1 s for a year of 20 boats. The work grows with the cube of a trip's stops: one of 200 took a second, and one of 500 about half a minute.
 
 ## What's proved
-For every schedule that's accepted, and any travel times:
-- An option adds the whole party's pickup, and later its drop-off, to one trip. The trip's other stops stay, in their order.
-- In an option, the boat is never over its seats or its baggage limit. Every stop begins inside its window. The trip stays between sunrise and sunset, and ends by the start of the boat's next one. The new pickup isn't in the past.
-- An option's times are what your travel times give, for each leg's direction, load and moment of departure.
-- Of a trip's placements that pass the library's checks, one with the least disruption is offered. Options come in order of disruption, and a boat that has none is listed as ruled out.
-- Booking replaces one trip with the option's, which meets the first three points, and changes nothing else. For that, the option is checked again on every call.
+These hold of the Stet library, for any schedule, party and travel times.
 
-The proofs assume that a leg gets the same answer throughout a request, so the Go package remembers each one. They cover calls that return.
+**Schedules.** A request is answered exactly when the schedule makes sense and doesn't have the party yet. That means that ids aren't repeated, that each trip starts where the one before it ends and no earlier than that one starts, and that each party is picked up once, and later dropped off on that trip with the same guests, baggage and windows.
+
+**Every option keeps the rules.**
+1. It adds the whole party's pickup, and later its drop-off, to one trip. The trip's other stops stay, in their order, and everyone who boards goes ashore.
+2. The parties that are aboard never have more guests than the boat has seats, or more baggage than its limit.
+3. The trip stays between sunrise and sunset, and ends by the start of the boat's next one. Each of the boat's earlier trips that day ends in daylight, and in time for the one after it.
+4. Every stop begins inside its window.
+5. Its times are what your travel times give, for each leg's direction, load and moment of departure.
+6. The pickup isn't in the past, and the boat isn't turned round on the water for it.
+
+**No way to take the party is missed.**
+- A trip makes an offer exactly when it keeps its limits as it stands, and some placement of the party meets those six points.
+- Its offer is the least disruptive of all such placements, and options come in order of disruption. Disruption is added up and ranked as NOTES.md defines it.
+- A boat is listed as ruled out exactly when none of its trips can take the party. Each of its trips is then named, with at least one obstacle.
+
+**Booking.**
+- It succeeds exactly when the option is one that would be offered at that moment. For that, the option is worked out again on every call.
+- It replaces one trip with the option's, and changes nothing else.
+- The new schedule makes sense, and every trip that kept its limits still does.
+
+**The river** is never asked about leaving after the sunset of the trip that's being timed.
+
+### Where the proofs stop
+- They end at the library's two exports, and don't cover the Go package.
+- They assume that a leg gets the same answer throughout a request, so the Go package remembers each one.
+- They cover calls that return, and say nothing of how long one takes.
+- A disruption stops at about 36,000 years, and at 292 years on its way to Go. An option that goes beyond 292 years can't be booked from Go.
 
 ## What's only tested
-- Against a plain model, on random lodges: that the checks refuse no workable placement, how disruption is added up, that the reasons for a refusal are true, that a boat isn't turned round on the water, and that it's back from its earlier trips in time.
-- That a nonsensical schedule is refused, such as one that drops a party off before picking it up. The proofs count those aboard as pickups less drop-offs, so they rely on this.
-- All of the Go package, including clerks who race for the last seats, and that asking leaves your schedule untouched. The library itself is only given it to read.
+- Which obstacles a refusal gives, by how much each is missed, and whether it calls the trip already broken. Also that a trip makes only one offer, and that offers which tie are in the schedule's order. These are compared with a plain model, on random lodges of up to three days.
+- Which mistake is named when a schedule or a booking is refused.
+- All of the Go package: that times cross to the microsecond and the largest ids and loads unchanged, that a leg is remembered by all of its parts and for one request only, clerks who race for the last seats, and that asking leaves your schedule untouched. The library itself is only given it to read.
+
+## What's checked at run time
+Go refuses a value that's out of range, a window that closes before it opens and a negative travel time, with `ErrInvalid`. The library tests any index or sum that isn't proved safe, and if one failed, the call would return an error.
