@@ -1,6 +1,6 @@
 import ./planning/samples {
-  SampleRiver, airstrip, boat, clock, dropoff, high_water, lodge, low_water, falls, party, pickup,
-  round_trip,
+  SampleRiver, airstrip, between, boat, clock, dropoff, high_water, lodge, low_water, falls, party,
+  pickup, round_trip,
 }
 import ./planning/schedule { Party, Trip, TripId }
 import ./planning/timetable { River }
@@ -40,6 +40,20 @@ test "a boat is ruled out only if all of its trips are" {
   expect answer.ruled_out[0].refusals.map(refusal => refusal.trip) == [TripId(2), TripId(1)]
   expect answer.ruled_out[0].refusals[1].obstacles == [:after_sunset]
   expect answer.ruled_out[1].refusals.is_empty()
+}
+
+test "a boat that's still out isn't offered, whatever daylight its earlier trip was given" {
+  // It isn't back until 18:42. The sun sets a little sooner at the airstrip, or the trip was copied
+  // from yesterday's.
+  still_out = Trip {
+    ..airstrip_run(1, clock(16), guests: 2),
+    daylight: each(between(clock(6), clock(17, 45)), between(clock(-18), clock(-6))),
+  }
+
+  boats = [boat(1, [still_out, round_trip(2, clock(17, 50), [])])]
+  answer = find_options(boats, asking(party(9, 1, lodge, lodge)))
+  expect answer.options.is_empty()
+  expect answer.ruled_out[0].refusals[1].obstacles == [:held_up(still_out.id)]
 }
 
 test "a party that's already booked gets no options" {
