@@ -7,7 +7,7 @@ import ./planning/schedule {
   is_aboard, is_paired, is_booked, is_valid_schedule,
 }
 import ./planning/search { is_best }
-import ./planning/timetable { RiverId, baggage_aboard, guests_aboard }
+import ./planning/timetable { RiverId, Timetable, baggage_aboard, guests_aboard, is_true_timetable }
 import ./rivertrips { book, find_options, request_of }
 
 // Rules 1 and 2. Everyone who boards goes ashore once, and those who are in the boat always fit.
@@ -31,6 +31,33 @@ pub proof fn nobody_is_stranded_or_crowded(boats: [Boat], request: Request) {
     }
   } by {
     sound_option_has_room(request, boat, slot, option)
+  }
+}
+
+// Rule 3. A boat that has set off since sunrise is back before any later trip that's offered,
+// whatever daylight the earlier trip was given.
+pub proof fn no_boat_is_in_two_places(boats: [Boat], request: Request) {
+  claim if find_options(boats, request) returns answer {
+    every option in answer.options {
+      any boat in boats {
+        any slot, trip in boat.trips {
+          trip.id == option.trip.id and are_over_before(request.river, boat.trips[..slot], trip)
+        }
+      }
+    }
+  }
+
+  prove every option: Option {
+    every boat in boats {
+      every slot in 0..boat.trips.size {
+        if is_valid_schedule(boats) and is_best(request, boat, slot, option) {
+          boat.trips[slot].id == option.trip.id
+            and are_over_before(request.river, boat.trips[..slot], boat.trips[slot])
+        }
+      }
+    }
+  } by {
+    best_option_has_its_boat(request, boat, slot, option)
   }
 }
 
@@ -64,6 +91,34 @@ pub proof fn booking_spoils_nothing(boats: [Boat], option: Option, river: RiverI
       other_trips_are_unharmed(request, boat, slot, option)
     }
   }
+}
+
+spec fn are_over_before(river: RiverId, earlier: [Trip], trip: Trip) -> Bool {
+  every other in earlier {
+    if other.starts >= trip.daylight.earliest {
+      any times: Timetable {
+        is_true_timetable(river, other, times) and times.ends <= trip.starts
+      }
+    }
+  }
+}
+
+proof fn best_option_has_its_boat(request: Request, boat: Boat, slot: Int, option: Option) {
+  require is_best(request, boat, slot, option), are_valid_trips(boat.trips)
+  claim are_over_before(request.river, boat.trips[..slot], boat.trips[slot])
+
+  prove is_back(request.river, boat, slot) by { unfold is_best(request, boat, slot, option) }
+  prove every i in 0..=slot { boat.trips[i].starts <= boat.trips[slot].starts } by {
+    starts_in_order(boat.trips, i, slot)
+  }
+}
+
+proof fn starts_in_order(trips: [Trip], first: Int, last: Int) {
+  require are_valid_trips(trips), 0 <= first <= last < trips.size
+  claim trips[first].starts <= trips[last].starts
+  decreases last - first
+
+  if first < last { starts_in_order(trips, first, last - 1) }
 }
 
 spec fn keeps_promises(river: RiverId, before: [Boat], after: [Boat]) -> Bool {

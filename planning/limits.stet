@@ -83,12 +83,13 @@ pub spec fn is_safe(
 }
 
 // The rest of rule 3: each of the day's earlier trips is made in daylight, and in time for the
-// next.
+// next. A trip is of that day if it starts, or its sun sets, once this one's sun has risen.
 pub spec fn is_back(river: RiverId, boat: Boat, slot: Int) -> Bool {
   require 0 <= slot < boat.trips.size
 
+  sunrise = boat.trips[slot].daylight.earliest
   every earlier in 0..slot {
-    if boat.trips[slot].starts <= boat.trips[earlier].daylight.latest {
+    if sunrise <= boat.trips[earlier].starts or sunrise <= boat.trips[earlier].daylight.latest {
       ends_by(river, boat.trips[earlier], boat.trips[earlier + 1].starts)
     }
   }

@@ -7,7 +7,7 @@ import /planning/obstacle { Lateness, Obstacle, Reach }
 import /planning/placement { Disruption, Request }
 import /planning/samples { between, clock, dropoff, pickup }
 import /planning/schedule {
-  Boat, BoatId, Call, LandingId, Party, PartyId, Span, Stop, Trip, TripId,
+  Boat, BoatId, Call, LandingId, Party, PartyId, Span, Stop, Trip, TripId, Window,
 }
 import /planning/search { Refusal }
 import /planning/timetable { Leg, Load, River, RiverId }
@@ -132,10 +132,13 @@ data Offer { boat: BoatId, stops: List<Stop>, begins: List<Moment>, disruption: 
 // Every way that a trip could take the party, and the limit that stops each of the other ways.
 data Ways { offers: List<Offer> = [], misses: List<Obstacle> = [], is_already_broken: Bool = false }
 
+// The library has no calendar, and has to tell the days apart by their daylight.
+fn day_of(moment: Moment) -> Int { (moment - clock(0)) / 24h }
+
 fn ways(request: Request, boat: Boat, slot: Int) -> Ways {
   trip = boat.trips[slot]
   for earlier in 0..slot {
-    is_same_day = trip.starts <= boat.trips[earlier].daylight.latest
+    is_same_day = day_of(boat.trips[earlier].starts) == day_of(trip.starts)
     back = run(request.river, boat, earlier, boat.trips[earlier].stops).ends
     if is_same_day and not (back is some(time) and time <= boat.trips[earlier + 1].starts) {
       return Ways { misses: [:held_up(boat.trips[earlier].id)], is_already_broken: true }
@@ -271,9 +274,16 @@ fn add_random_day(edit rng: random.Rng, edit trips: List<Trip>, boat: Int, day: 
 
     origin = trips.last()?.destination else LandingId(0)
     destination = LandingId(rng.below(4))
-    trips.push(Trip { id: TripId(id), origin, destination, starts, daylight, stops })
+    given = random_daylight(edit rng, daylight)
+    trips.push(Trip { id: TripId(id), origin, destination, starts, daylight: given, stops })
     starts = max(starts, min(starts + (24 + rng.below(48)) * 5m, daylight.latest))
   }
+}
+
+// Most trips are given their day's own daylight. A few have to be over sooner.
+fn random_daylight(edit rng: random.Rng, day: Window) -> Window {
+  if rng.below(6) > 0 { return day }
+  between(day.earliest, day.latest - rng.below(120) * 5m)
 }
 
 // Half of the requests come by 10:00 on the first day, and the rest at any time of the party's day.
