@@ -20,7 +20,7 @@
 - Time that a boat would have spent waiting is free, so a detour that fits into a wait costs nothing. Fuel isn't counted.
 - A boat's position at `now` comes from its timetable, and not from any report. New stops go only after the stop that it's at or making for. Once a trip has made its last stop, it takes nobody, even if the boat is idle.
 - A trip that already breaks a limit takes nobody, and is reported as already broken.
-- If a trip can't be finished, or overruns the next one's start, the boat's later trips that day take nobody. Those that start after its sunset count as another day's, and aren't affected.
+- If a trip can't be finished, or overruns the next one's start, the boat's later trips that day take nobody. A later trip is another day's, and isn't affected, if its sunrise is after both the start and the sunset of that one.
 - The river is never asked about leaving after sunset.
 - A party may be picked up and dropped off at the same landing, as on an outing.
 - Booking refuses an option if anything in it would now differ, even by a microsecond.

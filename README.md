@@ -88,7 +88,7 @@ These hold of the Stet library, for any schedule, party and travel times.
 **Every option keeps the rules.**
 1. It adds the whole party's pickup, and later its drop-off, to one trip. The trip's other stops stay, in their order, and everyone who boards goes ashore.
 2. The parties that are aboard never have more guests than the boat has seats, or more baggage than its limit.
-3. The trip stays between sunrise and sunset, and ends by the start of the boat's next one. Each of the boat's earlier trips that day ends in daylight, and in time for the one after it.
+3. The trip stays between sunrise and sunset, and ends by the start of the boat's next one. Each of the boat's earlier trips that day ends in daylight, and in time for the one after it. That's every trip that starts, or whose sun sets, at or after this one's sunrise.
 4. Every stop begins inside its window.
 5. Its times are what your travel times give, for each leg's direction, load and moment of departure.
 6. The pickup isn't in the past, and the boat isn't turned round on the water for it.

@@ -33,7 +33,8 @@ pub fn check_boat_is_back(river: RiverId, boat: Boat, slot: Size) fails Obstacle
   claim succeeds == is_back(river, boat, slot)
 
   for earlier, trip in boat.trips[..slot] {
-    if trip.daylight.latest < boat.trips[slot].starts { continue }
+    // One day's trips needn't share a sunset, so only a sunrise tells that a night has gone by.
+    if max(trip.starts, trip.daylight.latest) < boat.trips[slot].daylight.earliest { continue }
 
     timetable = sail(river, trip) catch _ { fail :held_up(trip.id) }
     if timetable.ends > boat.trips[earlier + 1].starts { fail :held_up(trip.id) }
