@@ -43,6 +43,27 @@ test "it delays a guest if that's the only way, but not past their window" {
   ])
 }
 
+// The boat is at the airstrip from 8:00, and waits there for a flight that lands at 11:00.
+fn meeting_a_flight() -> Trip {
+  var ana = party(1, 2, airstrip, lodge)
+  ana.pickup.window = between(clock(11), clock(11, 30))
+  round_trip(1, clock(7), [pickup(ana), dropoff(ana)])
+}
+
+test "a boat takes a party from the landing that it's making for, or waiting at" {
+  var bo = party(2, 1, airstrip, village)
+  bo.pickup.window = between(clock(8, 30), clock(9))
+  now = each(clock(7, 1), clock(8, 10), clock(8, 30))
+  expect best(meeting_a_flight(), bo, now) == best(meeting_a_flight(), bo, now: clock(6))
+}
+
+test "so does a boat that has no stops left, until its trip ends" {
+  to_airstrip = Trip { ..round_trip(1, clock(7), []), destination: airstrip }
+  bo = party(2, 1, airstrip, village)
+  expect best(to_airstrip, bo, now: each(clock(7, 1), clock(8))) succeeds
+  expect best(to_airstrip, bo, now: clock(8) + 1us) fails refusal([:passed])
+}
+
 test "a party that's too large for the boat is told only that" {
   expect best(flight_run(clock(9)), party(2, 7, village, airstrip)) fails refusal([:seats(1)])
 }
