@@ -3,7 +3,7 @@
 import ./limits { check_trip, is_back, is_safe }
 import ./obstacle { Obstacle }
 import ./schedule { Boat, BoatId, Party, Stop, Trip }
-import ./timetable { RiverId, Timetable, Visit, is_true_timetable, is_true_visit }
+import ./timetable { RiverId, Timetable, Visit, call_of, is_true_timetable, is_true_visit }
 
 pub data Request { river: RiverId, party: Party, now: Moment }
 
@@ -44,7 +44,7 @@ pub fn place(
   require slot < boat.trips.size and current.visits.size == boat.trips[slot].stops.size
   require pickup_at < dropoff_at < current.visits.size + 2
   claim if succeeds and is_true_timetable(request.river, boat.trips[slot], current) {
-    is_sound(request, boat, slot, result) and is_ahead(request.now, result)
+    is_sound(request, boat, slot, result) and is_ahead(request, boat.trips[slot], result)
   }
 
   // It's refused only if no option with these two places keeps the rules.
@@ -53,7 +53,7 @@ pub fn place(
       if other.pickup_at == pickup_at
           and other.dropoff_at == dropoff_at
           and is_sound(request, boat, slot, other)
-          and is_ahead(request.now, other) {
+          and is_ahead(request, boat.trips[slot], other) {
         succeeds
           and if is_true_disruption(boat.trips[slot].stops, current, other) { result == other }
       }
@@ -73,7 +73,7 @@ pub fn place(
     if is_true_timetable(request.river, trip, current)
         and other.pickup_at == pickup_at
         and is_sound(request, boat, slot, other) {
-      is_ahead(request.now, other) == (sets_off >= request.now)
+      is_ahead(request, trip, other) == (sets_off >= request.now)
     }
   } by {
     same_start(request.river, trip, current, other.trip, other.timetable, pickup_at)
@@ -116,15 +116,26 @@ pub fn place(
 // disruption doesn't matter here.
 pub spec fn is_workable(request: Request, boat: Boat, slot: Int, option: Option) -> Bool {
   is_sound(request, boat, slot, option)
-    and is_ahead(request.now, option)
+    and is_ahead(request, boat.trips[slot], option)
     and is_back(request.river, boat, slot)
     and is_unbroken(request.river, boat, slot)
 }
 
-// The boat hasn't yet left the place that it would fetch the party from.
-pub spec fn is_ahead(now: Moment, option: Option) -> Bool {
-  if option.pickup_at == 0 { return now <= option.trip.starts }
-  option.timetable.visits.get(option.pickup_at - 1) is some(visit) and now <= visit.leaves
+// The boat hasn't yet left the place that it would fetch the party from. Or else it's bound for the
+// party's landing anyway, and hasn't begun its stop there or ended its trip.
+pub spec fn is_ahead(request: Request, before: Trip, option: Option) -> Bool {
+  at = option.pickup_at
+  visits = option.timetable.visits
+  if at >= visits.size { return false }
+  if request.now <= if at == 0 { before.starts } else { visits[at - 1].leaves } { return true }
+
+  landing = request.party.pickup.landing
+  if before.stops.get(at) is some(stop) {
+    call = call_of(stop)
+    call.landing == landing and request.now <= max(visits[at].arrives, call.window.earliest)
+  } else {
+    before.destination == landing and request.now <= visits[at].arrives
+  }
 }
 
 // The trip keeps every limit without the new party.
@@ -141,7 +152,7 @@ pub spec fn is_sound(request: Request, boat: Boat, slot: Int, option: Option) ->
     and option.boat == boat.id
     and only_adds(request.party, boat.trips[slot], option)
     and is_safe(request.river, boat, slot, option.trip, option.timetable)
-    and option.timetable.visits[option.pickup_at].arrives >= request.now
+    and option.timetable.visits[option.pickup_at].begins >= request.now
 }
 
 pub spec fn only_adds(party: Party, before: Trip, option: Option) -> Bool {

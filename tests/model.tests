@@ -33,8 +33,20 @@ WildRiver is River {
 
 with River = WildRiver {}
 
+// What someone on the bank would see the boat do.
+type Event = sets_off(Leg) | begins(Stop) | ends
+
 // `broken` has each limit that the run breaks, up to where the boat could go no further.
-data Run { begins: List<Moment> = [], ends: Moment? = none, broken: List<Obstacle> = [] }
+data Run {
+  begins: List<Moment> = [],
+  ends: Moment? = none,
+  broken: List<Obstacle> = [],
+  events: List<(Moment, Event)> = [],
+}
+
+fn Run.done_by(self, now: Moment) -> List<(Moment, Event)> {
+  @events.filter(((time, _)) => time < now)
+}
 
 fn load_after(made: [Stop]) -> Load {
   aboard = made.filter(stop => made.count(other => other.party.id == stop.party.id) == 1)
@@ -70,12 +82,9 @@ fn run(river: RiverId, boat: Boat, slot: Int, stops: [Stop]) -> Run {
   for made in 0..=stops.size {
     to = calls.get(made)?.landing else trip.destination
     if to != here {
-      takes = wild_time(river, Leg {
-        from: here,
-        to,
-        departs: time,
-        load: load_after(stops[..made]),
-      }) else {
+      leg = Leg { from: here, to, departs: time, load: load_after(stops[..made]) }
+      out.events.push((time, :sets_off(leg)))
+      takes = wild_time(river, leg) else {
         out.broken.push(:impassable(Reach { from: here, to }))
         return out
       }
@@ -96,6 +105,7 @@ fn run(river: RiverId, boat: Boat, slot: Int, stops: [Stop]) -> Run {
       }
 
       out.begins.push(time)
+      out.events.push((time, :begins(stops[made])))
       time += call.takes
     }
 
@@ -106,6 +116,7 @@ fn run(river: RiverId, boat: Boat, slot: Int, stops: [Stop]) -> Run {
   }
 
   out.ends = time
+  out.events.push((time, :ends))
   if boat.trips.get(slot + 1) is some(next) and time > next.starts {
     out.broken.push(:next_trip(time - next.starts))
   }
@@ -153,23 +164,17 @@ fn ways(request: Request, boat: Boat, slot: Int) -> Ways {
   var found = Ways {}
   for last in 0..=trip.stops.size {
     for first in 0..=last {
-      var leaves = trip.starts
-      if trip.stops[..first].last() is some(stop) {
-        leaves = before.begins[first - 1]
-          + if stop.action == :pickup { stop.party.pickup.takes } else { stop.party.dropoff.takes }
-      }
-
-      if leaves < request.now {
-        found.misses.push(:passed)
-        continue
-      }
-
       var stops = copy trip.stops[..first]
       stops.push(pickup(request.party))
       stops.extend(trip.stops[first..last])
       stops.push(dropoff(request.party))
       stops.extend(trip.stops[last..])
       after = run(request.river, boat, slot, stops)
+      if after.done_by(request.now) != before.done_by(request.now) {
+        found.misses.push(:passed)
+        continue
+      }
+
       if not after.broken.is_empty() {
         found.misses.push(first_limit(after.broken))
         continue
