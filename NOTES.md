@@ -18,7 +18,7 @@
 ## Other rules
 - Stops at one landing are made one after another, with no travel between them.
 - Time that a boat would have spent waiting is free, so a detour that fits into a wait costs nothing. Fuel isn't counted.
-- A boat's position at `now` comes from its timetable, and not from any report. New stops go only after the stop that it's at or making for. Once a trip has made its last stop, it takes nobody, even if the boat is idle.
+- A boat's position at `now` comes from its timetable, and not from any report. A pickup goes after the stop that it's at or making for, or before that stop if it's at the same landing and the stop hasn't begun. The trip's destination counts as a last stop.
 - A trip that already breaks a limit takes nobody, and is reported as already broken.
 - If a trip can't be finished, or overruns the next one's start, the boat's later trips that day take nobody. A later trip is another day's, and isn't affected, if its sunrise is after both the start and the sunset of that one.
 - The river is never asked about leaving after sunset.

@@ -91,7 +91,7 @@ These hold of the Stet library, for any schedule, party and travel times.
 3. The trip stays between sunrise and sunset, and ends by the start of the boat's next one. Each of the boat's earlier trips that day ends in daylight, and in time for the one after it. That's every trip that starts, or whose sun sets, at or after this one's sunrise.
 4. Every stop begins inside its window.
 5. Its times are what your travel times give, for each leg's direction, load and moment of departure.
-6. The pickup isn't in the past, and the boat isn't turned round on the water for it.
+6. The pickup doesn't begin in the past. By its timetable, the boat has yet to finish the stop before the pickup, or to start if there's none. Or else it's making for the party's landing or waiting there, and hasn't begun its stop there or ended its trip.
 
 **No way to take the party is missed.**
 - A trip makes an offer exactly when it keeps its limits as it stands, and some placement of the party meets those six points.

@@ -66,20 +66,19 @@ pub fn place(
 
   claim if succeeds { is_true_disruption(boat.trips[slot].stops, current, result) }
 
-  // A boat can't be turned round on the water, so it has to be still at the stop before.
   var trip = copy boat.trips[slot]
-  sets_off = if pickup_at == 0 { trip.starts } else { current.visits[pickup_at - 1].leaves }
+  is_too_late = has_gone_by(request, trip, current, pickup_at)
   prove every other: Option {
     if is_true_timetable(request.river, trip, current)
         and other.pickup_at == pickup_at
         and is_sound(request, boat, slot, other) {
-      is_ahead(request, trip, other) == (sets_off >= request.now)
+      is_ahead(request, trip, other) == not is_too_late
     }
   } by {
     same_start(request.river, trip, current, other.trip, other.timetable, pickup_at)
   }
 
-  if sets_off < request.now { fail :passed }
+  if is_too_late { fail :passed }
 
   trip.stops.insert(pickup_at, Stop { party: request.party, action: :pickup })
   trip.stops.insert(dropoff_at, Stop { party: request.party, action: :dropoff })
@@ -110,6 +109,25 @@ pub fn place(
   disruption = Disruption { total: guest_delay + extra_time, guest_delay, ride_time, extra_time }
 
   Option { boat: boat.id, trip, pickup_at, dropoff_at, timetable, disruption }
+}
+
+// Whether a pickup at this place would change something that the boat has already done.
+fn has_gone_by(request: Request, trip: Trip, current: Timetable, pickup_at: Size) -> Bool {
+  require pickup_at <= trip.stops.size, trip.stops.size == current.visits.size
+
+  sets_off = if pickup_at == 0 { trip.starts } else { current.visits[pickup_at - 1].leaves }
+  if request.now <= sets_off { return false }
+
+  // A boat can't be turned round on the water, so the party has to be where it's going anyway.
+  (landing, arrives, waits_until) = if current.visits.get(pickup_at) is some(visit) {
+    (trip.stops[pickup_at].call().landing, visit.arrives, visit.begins)
+  } else {
+    (trip.destination, current.ends, current.ends)
+  }
+
+  pickup = request.party.pickup
+  boards = max(arrives, pickup.window.earliest)
+  pickup.landing != landing or waits_until < request.now or boards < request.now
 }
 
 // What it means for a trip to be able to take the party this way. Any Option may be tried, and its

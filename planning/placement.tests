@@ -39,7 +39,7 @@ test "a wait absorbs a detour" {
     == Disruption { total: 0s, guest_delay: 0s, extra_time: 0s, ride_time: 28m }
 }
 
-test "a boat that's under way takes new stops only after the one that it's making for" {
+test "a boat that's under way isn't turned round for a new stop" {
   expect place_bo(morning, 0, 1, now: clock(7)) succeeds
   expect place_bo(morning, 0, 1, now: clock(7, 1)) fails :passed
   expect place_bo(morning, 1, 3, now: clock(7, 5)) succeeds

@@ -57,7 +57,20 @@ test "a boat takes a party from the landing that it's making for, or waiting at"
   expect best(meeting_a_flight(), bo, now) == best(meeting_a_flight(), bo, now: clock(6))
 }
 
-test "so does a boat that has no stops left, until its trip ends" {
+test "but not at a time that has passed, or ahead of a stop that has begun" {
+  var bo = party(2, 1, airstrip, village)
+  bo.pickup.window = between(clock(8, 30), clock(12))
+  expect best(meeting_a_flight(), bo, now: clock(8, 30) + 1us).pickup_at == 1
+
+  bo.pickup.window = between(clock(11, 2), clock(11, 2))
+  expect best(meeting_a_flight(), bo, now: clock(11)).pickup_at == 0
+  expect best(meeting_a_flight(), bo, now: clock(11) + 1us) fails refusal([
+    :passed,
+    :late(Lateness { party: bo.id, action: :pickup, by: 3m }),
+  ])
+}
+
+test "a boat that has no stops left takes a party at its destination, until its trip ends" {
   to_airstrip = Trip { ..round_trip(1, clock(7), []), destination: airstrip }
   bo = party(2, 1, airstrip, village)
   expect best(to_airstrip, bo, now: each(clock(7, 1), clock(8))) succeeds
