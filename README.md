@@ -93,6 +93,8 @@ These hold of the Stet library, for any schedule, party and travel times.
 5. Its times are what your travel times give, for each leg's direction, load and moment of departure.
 6. The pickup doesn't begin in the past. By its timetable, the boat has yet to finish the stop before the pickup, or to start if there's none. Or else it's making for the party's landing or waiting there, and hasn't begun its stop there or ended its trip.
 
+So no option changes a leg that the boat has set off on or a stop that it has begun, or reopens a trip that has ended.
+
 **No way to take the party is missed.**
 - A trip makes an offer exactly when it keeps its limits as it stands, and some placement of the party meets those six points.
 - Its offer is the least disruptive of all such placements, and options come in order of disruption. Disruption is added up and ranked as NOTES.md defines it.

@@ -1,13 +1,17 @@
 // What a lodge can rely on, from its guests' side. These follow from the claims on the exports.
 
 import ./planning/limits { is_back }
-import ./planning/placement { Option, Request, is_sound, is_unbroken, only_adds }
+import ./planning/placement {
+  Option, Request, is_ahead, is_sound, is_unbroken, only_adds, same_start,
+}
 import ./planning/schedule {
   Boat, Party, Stop, Trip, are_separate_boats, are_separate_trips, are_valid_trips, has_party,
   is_aboard, is_paired, is_booked, is_valid_schedule,
 }
 import ./planning/search { is_best }
-import ./planning/timetable { RiverId, Timetable, baggage_aboard, guests_aboard, is_true_timetable }
+import ./planning/timetable {
+  Leg, RiverId, Timetable, baggage_aboard, call_of, guests_aboard, is_true_timetable, leg_to,
+}
 import ./rivertrips { book, find_options, request_of }
 
 // Rules 1 and 2. Everyone who boards goes ashore once, and those who are in the boat always fit.
@@ -58,6 +62,31 @@ pub proof fn no_boat_is_in_two_places(boats: [Boat], request: Request) {
     }
   } by {
     best_option_has_its_boat(request, boat, slot, option)
+  }
+}
+
+// No option asks the crew to have done something else than they have done by now.
+pub proof fn the_past_is_left_alone(boats: [Boat], request: Request) {
+  claim if find_options(boats, request) returns answer {
+    every option in answer.options {
+      any boat in boats {
+        any trip in boat.trips {
+          trip.id == option.trip.id and keeps_past(request, trip, option)
+        }
+      }
+    }
+  }
+
+  prove every option: Option {
+    every boat in boats {
+      every slot in 0..boat.trips.size {
+        if is_best(request, boat, slot, option) {
+          boat.trips[slot].id == option.trip.id and keeps_past(request, boat.trips[slot], option)
+        }
+      }
+    }
+  } by {
+    best_option_keeps_past(request, boat, slot, option)
   }
 }
 
@@ -119,6 +148,82 @@ proof fn starts_in_order(trips: [Trip], first: Int, last: Int) {
   decreases last - first
 
   if first < last { starts_in_order(trips, first, last - 1) }
+}
+
+spec fn keeps_past(request: Request, trip: Trip, option: Option) -> Bool {
+  every current: Timetable {
+    if is_true_timetable(request.river, trip, current) {
+      request.now <= current.ends and every made in 0..=trip.stops.size {
+        keeps_step(request.now, trip, current, option, made)
+      }
+    }
+  }
+}
+
+// The leg after this many stops is the same if it has begun, and so is the stop at its end.
+spec fn keeps_step(now: Moment, trip: Trip, current: Timetable, option: Option, made: Int) -> Bool {
+  require 0 <= made <= trip.stops.size, trip.stops.size == current.visits.size
+
+  visits = option.timetable.visits
+  if not (made < visits.size and visits.size == option.trip.stops.size) { return false }
+
+  leg = next_leg(trip, current, made)
+  (if leg.departs < now { next_leg(option.trip, option.timetable, made) == leg })
+    and if made < trip.stops.size and current.visits[made].begins < now {
+      option.trip.stops[made] == trip.stops[made] and visits[made] == current.visits[made]
+    }
+}
+
+spec fn next_leg(trip: Trip, times: Timetable, made: Int) -> Leg {
+  require 0 <= made <= trip.stops.size, trip.stops.size == times.visits.size
+
+  to = if made < trip.stops.size { call_of(trip.stops[made]).landing } else { trip.destination }
+  leg_to(to, trip, times.visits, made)
+}
+
+proof fn best_option_keeps_past(request: Request, boat: Boat, slot: Int, option: Option) {
+  require is_best(request, boat, slot, option)
+  claim keeps_past(request, boat.trips[slot], option)
+
+  trip = boat.trips[slot]
+  prove is_ahead(request, trip, option) by { unfold is_best(request, boat, slot, option) }
+  prove every current: Timetable {
+    every made in 0..=trip.stops.size {
+      if is_true_timetable(request.river, trip, current) {
+        request.now <= current.ends and keeps_step(request.now, trip, current, option, made)
+      }
+    }
+  } by {
+    step_is_kept(request, trip, current, option, made)
+  }
+}
+
+proof fn step_is_kept(request: Request, trip: Trip, current: Timetable, option: Option, made: Int) {
+  require is_true_timetable(request.river, trip, current), 0 <= made <= trip.stops.size
+  require is_true_timetable(request.river, option.trip, option.timetable)
+  require only_adds(request.party, trip, option), is_ahead(request, trip, option)
+  claim request.now <= current.ends and keeps_step(request.now, trip, current, option, made)
+
+  at = option.pickup_at
+  same_start(request.river, trip, current, option.trip, option.timetable, at)
+  prove request.now <= if at < trip.stops.size { current.visits[at].begins } else { current.ends }
+  if at < trip.stops.size {
+    time_runs_forward(request.river, trip, current, at, trip.stops.size)
+  }
+
+  if made > at { time_runs_forward(request.river, trip, current, at, made) }
+  if made < at {
+    same_start(request.river, trip, current, option.trip, option.timetable, made)
+    same_start(request.river, trip, current, option.trip, option.timetable, made + 1)
+  }
+}
+
+proof fn time_runs_forward(river: RiverId, trip: Trip, times: Timetable, at: Int, made: Int) {
+  require is_true_timetable(river, trip, times), 0 <= at < made <= trip.stops.size
+  claim times.visits[at].begins <= times.visits[made - 1].leaves
+  decreases made
+
+  if at < made - 1 { time_runs_forward(river, trip, times, at, made - 1) }
 }
 
 spec fn keeps_promises(river: RiverId, before: [Boat], after: [Boat]) -> Bool {

@@ -228,7 +228,7 @@ pub spec fn is_no_worse(a: Disruption, b: Disruption) -> Bool {
 }
 
 // Two trips that begin with the same stops make them at the same times.
-proof fn same_start(
+pub proof fn same_start(
   river: RiverId,
   a: Trip,
   a_times: Timetable,
