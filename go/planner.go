@@ -10,7 +10,7 @@ package rivertrips
 import "C"
 
 import (
-	_ "embed"
+	"embed"
 	"errors"
 	"fmt"
 	"runtime"
@@ -19,10 +19,11 @@ import (
 	"unsafe"
 )
 
-// Go's cache doesn't look at an archive in LDFLAGS, so this makes it notice a new build.
+// Go doesn't follow an #include or LDFLAGS into lib. This makes its cache notice a new build, and
+// makes go mod vendor copy the files.
 //
-//go:embed lib/librivertrips.a
-var _ string
+//go:embed lib
+var _ embed.FS
 
 var (
 	// ErrInvalid is wrapped by the error for a planner, a schedule or a party that makes no sense.
