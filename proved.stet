@@ -136,18 +136,7 @@ proof fn best_option_has_its_boat(request: Request, boat: Boat, slot: Int, optio
   require is_best(request, boat, slot, option), are_valid_trips(boat.trips)
   claim are_over_before(request.river, boat.trips[..slot], boat.trips[slot])
 
-  prove is_back(request.river, boat, slot) by { unfold is_best(request, boat, slot, option) }
-  prove every i in 0..=slot { boat.trips[i].starts <= boat.trips[slot].starts } by {
-    starts_in_order(boat.trips, i, slot)
-  }
-}
-
-proof fn starts_in_order(trips: [Trip], first: Int, last: Int) {
-  require are_valid_trips(trips), 0 <= first <= last < trips.size
-  claim trips[first].starts <= trips[last].starts
-  decreases last - first
-
-  if first < last { starts_in_order(trips, first, last - 1) }
+  prove every i in 0..=slot { boat.trips[i].starts <= boat.trips[slot].starts }
 }
 
 spec fn keeps_past(request: Request, trip: Trip, option: Option) -> Bool {
@@ -186,7 +175,6 @@ proof fn best_option_keeps_past(request: Request, boat: Boat, slot: Int, option:
   claim keeps_past(request, boat.trips[slot], option)
 
   trip = boat.trips[slot]
-  prove is_ahead(request, trip, option) by { unfold is_best(request, boat, slot, option) }
   prove every current: Timetable {
     every made in 0..=trip.stops.size {
       if is_true_timetable(request.river, trip, current) {
@@ -214,7 +202,6 @@ proof fn step_is_kept(request: Request, trip: Trip, current: Timetable, option: 
   if made > at { time_runs_forward(request.river, trip, current, at, made) }
   if made < at {
     same_start(request.river, trip, current, option.trip, option.timetable, made)
-    same_start(request.river, trip, current, option.trip, option.timetable, made + 1)
   }
 }
 
