@@ -5,6 +5,10 @@
 - **Does a window cover the start of a stop, or all of it?** Taken as the start. If guests must be ashore by 10:00 and landing takes ten minutes, end the window at 9:50.
 - **May a trip's start move?** Taken as no. A trip has to end before the boat's next one starts, and no new trip is ever proposed.
 - **Should a boat wait for a faster hour?** Taken as no. It leaves as soon as a stop is done, and waits only for a window to open.
+- **May an idle boat be sent out?** Taken as no, since a schedule has no way to say when it was sent. A trip that has ended takes nobody, and an empty one from the lodge and back ends as it starts. A boat that's waiting for a window isn't sent to another landing. It takes a party where it is only if their pickup window opens at `now` or later. The other way is to write a time into the schedule, with some notice for the crew.
+- **Should an overloaded trip hold up the boat's later ones?** Taken as no. It's timed as it stands, so the river is asked about a load that the boat can't carry, and an error from there ends the whole request. The other way is to refuse the rest of that boat's day.
+- **Does trouble that's over still count?** Taken as yes, within the day. The past is timed afresh on every request, so a window that was missed this morning closes its trip, and a start at five minutes before sunrise closes the boat's whole day. The other way is to be told where each boat really is.
+- **Is a boat always back by morning?** Taken as yes, even if yesterday's trip couldn't be finished. The other way is to refuse the boat until that trip has been put right.
 
 ## Rules that must always hold
 1. A party stays together on one trip, and is picked up before it's dropped off. Nobody who was booked is lost or reordered.

@@ -78,7 +78,7 @@ func main() {
 }
 ```
 
-`go doc -all` in go/ describes the rest. With a quick `TravelTime`, a request took 3 ms for ten trips of 12 stops, and 0.1 s for a year of 20 boats. The work grows with the cube of a trip's stops: one of 200 took a second, and one of 500 about half a minute.
+`go doc -all` in go/ describes the rest. With a quick `TravelTime`, a request took 3 ms for ten trips of 12 stops, and 0.1 s for a year of 20 boats. The work grows with the cube of a trip's stops: one of 200 took a second, and one of 500 about half a minute. So can the memory for the legs that are remembered: 160 MB for 200 stops and 680 MB for 300, on a river where hardly any leg came up twice.
 
 ## What's proved
 These hold of the Stet library, for any schedule, party and travel times.
@@ -110,6 +110,7 @@ So no option changes a leg that the boat has set off on or a stop that it has be
 ### Where the proofs stop
 - They end at the library's two exports, and don't cover the Go package.
 - They assume that a leg gets the same answer throughout a request, so the Go package remembers each one.
+- They take each boat to be where its timetable says, and to be back by morning from an earlier day's trips. They say nothing of the load on a boat's other trips.
 - They cover calls that return, and say nothing of how long one takes.
 - A disruption stops at about 36,000 years, and at 292 years on its way to Go. An option that goes beyond 292 years can't be booked from Go.
 

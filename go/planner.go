@@ -44,7 +44,8 @@ type Planner struct {
 }
 
 // Options finds the ways to fit a party into the boats' trips, leaving alone what they have done
-// by now.
+// by now. For a boat that's already waiting at the party's landing to take them at once, set
+// Pickup.Earliest late enough that it's still ahead when you book.
 func (p Planner) Options(boats []Boat, party Party, now time.Time) (answer Answer, err error) {
 	var in encoder
 	defer in.pins.Unpin()

@@ -44,7 +44,7 @@ type (
 	HeldUp struct{ Trip TripID }
 	// Impassable is a leg for which TravelTime returned ErrImpassable.
 	Impassable struct{ From, To LandingID }
-	// Passed means that the boat has already gone by.
+	// Passed means that the pickup would change something that the boat has already done.
 	Passed struct{}
 	// OtherTime means that the party's windows close before the trip starts, or open after sunset.
 	OtherTime struct{}

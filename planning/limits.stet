@@ -15,7 +15,7 @@ pub fn check_trip(river: RiverId, boat: Boat, slot: Size, trip: Trip) -> Timetab
     if is_safe(river, boat, slot, trip, other) { succeeds and result == other }
   }
 
-  // The load comes first, so that the river is never asked about this boat overloaded.
+  // The load comes first, so that the river isn't asked about a placement that's overloaded.
   check_load(boat, trip.stops)
   timetable = sail(river, trip)
   check_windows(trip.stops, timetable)
@@ -27,7 +27,7 @@ pub fn check_trip(river: RiverId, boat: Boat, slot: Size, trip: Trip) -> Timetab
 }
 
 // A trip's times mean nothing if the boat won't be there to start it. The lodge is trusted to put
-// right an earlier day's trouble overnight.
+// right an earlier day's trouble overnight. An earlier trip is timed even if it's overloaded.
 pub fn check_boat_is_back(river: RiverId, boat: Boat, slot: Size) fails Obstacle {
   require slot < boat.trips.size
   claim succeeds == is_back(river, boat, slot)

@@ -22,7 +22,7 @@ pub type Obstacle =
   | next_trip(Duration)
   // This earlier trip of the same day won't get the boat back in time.
   | held_up(TripId)
-  // The boat has already gone by.
+  // The pickup would change something that the boat has already done.
   | passed
   // The party's windows close before the trip starts, or open after its sunset.
   | other_time
