@@ -1,14 +1,7 @@
 # Notes
 
 ## Open questions
-- **What is "least disruptive"?** Taken as the least total of two things: the delay to each booked guest at each of their stops, and the time added to the trip. So a minute of the boat's counts the same as a minute of one guest's. Ties go to less delay for guests, and then to the shorter ride for the new party. Each trip offers only its best placement, since the runners-up are mostly the same journey in another boarding order.
-- **Does a window cover the start of a stop, or all of it?** Taken as the start. If guests must be ashore by 10:00 and landing takes ten minutes, end the window at 9:50.
-- **May a trip's start move?** Taken as no. A trip has to end before the boat's next one starts, and no new trip is ever proposed.
-- **Should a boat wait for a faster hour?** Taken as no. It leaves as soon as a stop is done, and waits only for a window to open.
-- **May an idle boat be sent out?** Taken as no, since a schedule has no way to say when it was sent. A trip that has ended takes nobody, and an empty one from the lodge and back ends as it starts. A boat that's waiting for a window isn't sent to another landing. It takes a party where it is only if their pickup window opens at `now` or later. The other way is to write a time into the schedule, with some notice for the crew.
-- **Should an overloaded trip hold up the boat's later ones?** Taken as no. It's timed as it stands, so the river is asked about a load that the boat can't carry, and an error from there ends the whole request. The other way is to refuse the rest of that boat's day.
-- **Does trouble that's over still count?** Taken as yes, within the day. The past is timed afresh on every request, so a window that was missed this morning closes its trip, and a start at five minutes before sunrise closes the boat's whole day. The other way is to be told where each boat really is.
-- **Is a boat always back by morning?** Taken as yes, even if yesterday's trip couldn't be finished. The other way is to refuse the boat until that trip has been put right.
+None.
 
 ## Rules that must always hold
 1. A party stays together on one trip, and is picked up before it's dropped off. Nobody who was booked is lost or reordered.
@@ -20,6 +13,14 @@
 7. If a trip can take the party, we offer its least disruptive way to. If a boat can't, we say why.
 
 ## Other rules
+- The least disruptive option has the least total of two things: the delay to each booked guest at each of their stops, and the time added to the trip. So a minute of the boat's counts the same as a minute of one guest's. Ties go to less delay for guests, and then to the shorter ride for the new party. Each trip offers only its best placement.
+- A window covers the start of a stop. If guests must be ashore by 10:00 and landing takes ten minutes, end the window at 9:50.
+- A trip's start never moves. A trip has to end before the boat's next one starts, and no new trip is ever proposed.
+- A boat leaves as soon as a stop is done. It waits only for a window to open, and never for a faster hour.
+- An idle boat isn't sent out. A trip that has ended takes nobody, and an empty one from the lodge and back ends as it starts. A boat that's waiting for a window isn't sent to another landing to fetch a party.
+- An overloaded trip doesn't hold up the boat's later ones. It's timed as it stands, so the river is asked about a load that the boat can't carry, and an error from there ends the whole request.
+- Trouble that's over still counts, within the day. The past is timed afresh on every request, so a window that was missed this morning closes its trip, and a start at five minutes before sunrise closes the boat's whole day.
+- A boat is always taken to be back by morning, even if yesterday's trip couldn't be finished.
 - Stops at one landing are made one after another, with no travel between them.
 - Time that a boat would have spent waiting is free, so a detour that fits into a wait costs nothing. Fuel isn't counted.
 - A boat's position at `now` comes from its timetable, and not from any report. A pickup goes after the stop that it's at or making for, or before that stop if it's at the same landing and the stop hasn't begun. The trip's destination counts as a last stop.
