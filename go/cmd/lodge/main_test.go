@@ -44,3 +44,17 @@ func TestABadRequestIsAnError(t *testing.T) {
 		t.Errorf("got %v and %q", err, &out)
 	}
 }
+
+// Arara is tied up at the airstrip from 08:08 until 09:30.
+func TestBeingReadySoonerDoesNotCostTheRide(t *testing.T) {
+	for _, ready := range []string{"08:15", "08:25"} {
+		args := "-now 08:22 -from airstrip -to village -by 09:20 -book -ready " + ready
+		var out strings.Builder
+		err := run(strings.Fields(args), &out)
+		for _, want := range []string{"+ 08:25 airstrip pickup", "+ 09:03 village  drop-off", "Booked party 100 on trip 11."} {
+			if err != nil || !strings.Contains(out.String(), want) {
+				t.Errorf("lodge %s: wanted %q, but got %v and\n%s", args, want, err, &out)
+			}
+		}
+	}
+}

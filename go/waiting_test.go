@@ -1,0 +1,153 @@
+package rivertrips
+
+import (
+	"slices"
+	"testing"
+	"time"
+)
+
+// Either way and with any load, the lodge is 60 minutes from the airstrip and 40 from the village,
+// and the airstrip is 20 from the village.
+var steadyRiver = onRiver(func(leg Leg) (time.Duration, error) {
+	return time.Duration(max(leg.To-leg.From, leg.From-leg.To)) * 20 * time.Minute, nil
+})
+
+func callAt(landing LandingID, earliest, latest time.Time) Call {
+	return Call{Landing: landing, Earliest: earliest, Latest: latest, Takes: 5 * time.Minute}
+}
+
+var flight = Party{ID: 1, Guests: 4, BaggageKg: 70,
+	Pickup: callAt(airstrip, clock(9, 30), clock(10, 0)), Dropoff: callAt(lodge, time.Time{}, clock(12, 0))}
+
+// The boat waits at the airstrip from 8:00. The flight boards at 9:30, and goes ashore at 10:35.
+func meetingTheFlight() []Boat {
+	trip := idle(70, lodge, 7)
+	trip.Stops = []Stop{{flight, Pickup}, {flight, Dropoff}}
+	return []Boat{{ID: 7, Seats: 8, BaggageLimitKg: 160, Trips: []Trip{trip}}}
+}
+
+var bystanders = Party{ID: 2, Guests: 2, BaggageKg: 30,
+	Pickup: callAt(airstrip, clock(8, 15), clock(8, 45)), Dropoff: callAt(village, time.Time{}, clock(9, 20))}
+
+func withWindow(riders Party, earliest, latest time.Time) Party {
+	riders.Pickup.Earliest, riders.Pickup.Latest = earliest, latest
+	return riders
+}
+
+func askAt(t *testing.T, riders Party, now time.Time) Answer {
+	t.Helper()
+	answer, err := steadyRiver.Options(meetingTheFlight(), riders, now)
+	if err != nil {
+		t.Fatal(err)
+	}
+	return answer
+}
+
+// expectOffer checks the option's stops and when each begins, and that it can be booked at once.
+func expectOffer(t *testing.T, riders Party, now time.Time, stops []Stop, begins ...time.Time) Option {
+	t.Helper()
+	answer := askAt(t, riders, now)
+	if len(answer.Options) != 1 {
+		t.Fatalf("got %+v", answer)
+	}
+	option := answer.Options[0]
+	expectEqual(t, option.Trip.Stops, stops)
+	for at, visit := range option.Visits {
+		expectEqual(t, visit.Begins, begins[at])
+	}
+	_, err := steadyRiver.Book(meetingTheFlight(), option, now)
+	expectEqual(t, err, nil)
+	return option
+}
+
+// expectSideTrip checks that the party gets to the village and the boat back, in time for the
+// flight. In the option, the party's pickup window has this opening.
+func expectSideTrip(t *testing.T, riders Party, now, opening, boards time.Time) Option {
+	t.Helper()
+	booked := withWindow(riders, opening, riders.Pickup.Latest)
+	option := expectOffer(t, riders, now,
+		[]Stop{{booked, Pickup}, {booked, Dropoff}, {flight, Pickup}, {flight, Dropoff}},
+		boards, boards.Add(25*time.Minute), clock(9, 30), clock(10, 35))
+	expectEqual(t, option.Ends, clock(10, 40))
+	expectEqual(t, option.Disruption, Disruption{RideTime: 25 * time.Minute})
+	return option
+}
+
+func obstaclesAt(t *testing.T, riders Party, now time.Time) []Obstacle {
+	t.Helper()
+	answer := askAt(t, riders, now)
+	if len(answer.Options) > 0 {
+		t.Fatalf("got %+v", answer.Options)
+	}
+	return answer.RuledOut[0].Refusals[0].Obstacles
+}
+
+func TestAWaitingBoatTakesGuestsWhoAreOnItsLanding(t *testing.T) {
+	option := expectSideTrip(t, bystanders, clock(8, 22), clock(8, 25), clock(8, 25))
+	noOpening := withWindow(bystanders, time.Time{}, clock(8, 45))
+	expectEqual(t, askAt(t, noOpening, clock(8, 22)).Options, []Option{option})
+}
+
+func TestBoardingBeginsOnTheFirstMarkThatIsNowOrLater(t *testing.T) {
+	expectSideTrip(t, bystanders, clock(8, 20), clock(8, 20), clock(8, 20))
+	expectSideTrip(t, bystanders, clock(8, 20).Add(tick), clock(8, 25), clock(8, 25))
+}
+
+func TestAClerkHasUntilBoardingBegins(t *testing.T) {
+	option := expectSideTrip(t, bystanders, clock(8, 22), clock(8, 25), clock(8, 25))
+	want := meetingTheFlight()
+	want[0].Trips[0] = option.Trip
+	for _, now := range []time.Time{clock(8, 24), clock(8, 25)} {
+		booked, err := steadyRiver.Book(meetingTheFlight(), option, now)
+		expectEqual(t, err, nil)
+		expectEqual(t, booked, want)
+	}
+
+	late := clock(8, 25).Add(time.Second)
+	_, err := steadyRiver.Book(meetingTheFlight(), option, late)
+	expectError(t, err, ErrStale, "")
+	expectSideTrip(t, bystanders, late, clock(8, 30), clock(8, 30))
+}
+
+func TestBoardingBeginsAsTheWindowClosesIfThatIsSooner(t *testing.T) {
+	expectSideTrip(t, withWindow(bystanders, clock(8, 15), clock(8, 23)), clock(8, 22), clock(8, 23), clock(8, 23))
+}
+
+func TestAWindowThatHasClosedStaysClosed(t *testing.T) {
+	expectEqual(t, obstaclesAt(t, withWindow(bystanders, clock(8, 15), clock(8, 21)), clock(8, 22)),
+		[]Obstacle{Passed{}, MissedWindow{2, Pickup, 74 * time.Minute}})
+}
+
+func TestBoardingAWaitingBoatIsRankedLikeAnyOtherPlacement(t *testing.T) {
+	riders := withWindow(bystanders, clock(8, 15), clock(10, 0))
+	riders.Dropoff = flight.Dropoff
+
+	first := withWindow(riders, clock(8, 25), clock(10, 0))
+	option := expectOffer(t, riders, clock(8, 22),
+		[]Stop{{first, Pickup}, {flight, Pickup}, {flight, Dropoff}, {first, Dropoff}},
+		clock(8, 25), clock(9, 30), clock(10, 35), clock(10, 40))
+	expectEqual(t, option.Disruption.Total, 5*time.Minute)
+
+	option = expectOffer(t, riders, clock(9, 27),
+		[]Stop{{flight, Pickup}, {riders, Pickup}, {flight, Dropoff}, {riders, Dropoff}},
+		clock(9, 30), clock(9, 35), clock(10, 40), clock(10, 45))
+	expectEqual(t, option.Disruption.Total, 30*time.Minute)
+}
+
+func TestAWaitingBoatIsBlamedForTheLimitThatItWouldBreak(t *testing.T) {
+	crowd := bystanders
+	crowd.Guests = 9
+	expectEqual(t, obstaclesAt(t, crowd, clock(8, 22)), []Obstacle{TooFewSeats{1}})
+}
+
+func TestABoatThatIsOnItsWayLeavesTheWindowAlone(t *testing.T) {
+	expectSideTrip(t, withWindow(bystanders, time.Time{}, clock(8, 45)), clock(7, 30), time.Time{}, clock(8, 0))
+}
+
+func TestAWaitingBoatIsNotSentToAnotherLanding(t *testing.T) {
+	riders := bystanders
+	riders.Pickup.Landing, riders.Dropoff.Landing = village, airstrip
+	if obstacles := obstaclesAt(t, riders, clock(8, 22)); !slices.Contains(obstacles, Obstacle(Passed{})) {
+		t.Errorf("got %v", obstacles)
+	}
+}
