@@ -2,7 +2,8 @@
 
 import ./planning/limits { is_back }
 import ./planning/placement {
-  Option, Request, is_ahead, is_sound, is_unbroken, only_adds, same_start,
+  Option, Request, is_ahead, is_sound, is_unbroken, is_workable, only_adds, same_start,
+  with_opening,
 }
 import ./planning/schedule {
   Boat, Party, Stop, Trip, are_separate_boats, are_separate_trips, are_valid_trips, has_party,
@@ -87,6 +88,28 @@ pub proof fn the_past_is_left_alone(boats: [Boat], request: Request) {
     }
   } by {
     best_option_keeps_past(request, boat, slot, option)
+  }
+}
+
+// If a boat that's already there would take guests who'll be ready at the next five-minute mark, it
+// also takes them if they were ready before now.
+pub proof fn being_ready_sooner_loses_no_ride(
+  boats: [Boat],
+  request: Request,
+  option: Option,
+  ready: Moment,
+) {
+  spec mark = request.party.pickup.window.earliest
+  spec sooner = Request { ..request, party: with_opening(request.party, ready) }
+
+  require ready < request.now <= mark < request.now + 5m, mark.micros() % 300_000_000 == 0
+  require option.timetable.visits.get(option.pickup_at) is some(visit)
+    and visit.arrives < request.now
+
+  claim if find_options(boats, request) returns answer
+      and answer.options.has(option)
+      and find_options(boats, sooner) returns sooner_answer {
+    any other in sooner_answer.options { other.trip.id == option.trip.id }
   }
 }
 

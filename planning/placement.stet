@@ -2,7 +2,7 @@
 
 import ./limits { check_trip, is_back, is_safe }
 import ./obstacle { Obstacle }
-import ./schedule { Boat, BoatId, Party, Stop, Trip }
+import ./schedule { Boat, BoatId, Call, Party, Stop, Trip, Window }
 import ./timetable { RiverId, Timetable, Visit, call_of, is_true_timetable, is_true_visit }
 
 pub data Request { river: RiverId, party: Party, now: Moment }
@@ -168,9 +168,36 @@ pub spec fn is_unbroken(river: RiverId, boat: Boat, slot: Int) -> Bool {
 pub spec fn is_sound(request: Request, boat: Boat, slot: Int, option: Option) -> Bool {
   0 <= slot < boat.trips.size
     and option.boat == boat.id
-    and only_adds(request.party, boat.trips[slot], option)
+    and only_adds(as_placed(request, boat.trips[slot], option), boat.trips[slot], option)
     and is_safe(request.river, boat, slot, option.trip, option.timetable)
     and option.timetable.visits[option.pickup_at].begins >= request.now
+}
+
+// The party as the option has to have it. To board a waiting boat, its pickup window opens on the
+// first five-minute mark from now on, or as it closes if that's sooner.
+pub spec fn as_placed(request: Request, before: Trip, option: Option) -> Party {
+  if not boards_waiting_boat(request, before, option) { return request.party }
+
+  to_mark = (-request.now.micros()).floor_mod(5 * 60 * 1_000_000)
+  with_opening(request.party, request.now + to_mark * 1us)
+}
+
+// The boat is already waiting for the stop that the pickup goes before, at the party's landing, and
+// the party's window is already open.
+pub spec fn boards_waiting_boat(request: Request, before: Trip, option: Option) -> Bool {
+  stop = before.stops.get(option.pickup_at) else return false
+  visit = option.timetable.visits.get(option.pickup_at) else return false
+  pickup = request.party.pickup
+  call_of(stop).landing == pickup.landing
+    and visit.arrives < request.now <= call_of(stop).window.earliest
+    and pickup.window.earliest < request.now <= pickup.window.latest
+}
+
+// The same party, but its pickup window opens at this moment, or as it closes if that's sooner.
+pub spec fn with_opening(party: Party, opens: Moment) -> Party {
+  latest = party.pickup.window.latest
+  window = Window { earliest: min(opens, latest), latest }
+  Party { ..party, pickup: Call { ..party.pickup, window } }
 }
 
 pub spec fn only_adds(party: Party, before: Trip, option: Option) -> Bool {

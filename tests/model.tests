@@ -38,6 +38,7 @@ type Event = sets_off(Leg) | begins(Stop) | ends
 
 // `broken` has each limit that the run breaks, up to where the boat could go no further.
 data Run {
+  arrives: List<Moment> = [],
   begins: List<Moment> = [],
   ends: Moment? = none,
   broken: List<Obstacle> = [],
@@ -54,6 +55,10 @@ fn load_after(made: [Stop]) -> Load {
     guests: aboard.sum(stop => Int(stop.party.guests)),
     baggage_kg: aboard.sum(stop => Int(stop.party.baggage_kg)),
   }
+}
+
+fn call_at(stop: Stop) -> Call {
+  if stop.action == :pickup { stop.party.pickup } else { stop.party.dropoff }
 }
 
 fn run(river: RiverId, boat: Boat, slot: Int, stops: [Stop]) -> Run {
@@ -77,8 +82,7 @@ fn run(river: RiverId, boat: Boat, slot: Int, stops: [Stop]) -> Run {
     return out
   }
 
-  calls =
-    stops.map(stop => if stop.action == :pickup { stop.party.pickup } else { stop.party.dropoff })
+  calls = stops.map(call_at)
   for made in 0..=stops.size {
     to = calls.get(made)?.landing else trip.destination
     if to != here {
@@ -94,6 +98,7 @@ fn run(river: RiverId, boat: Boat, slot: Int, stops: [Stop]) -> Run {
     }
 
     if calls.get(made) is some(call) {
+      out.arrives.push(time)
       if time < call.window.earliest { time = call.window.earliest }
       by = time - call.window.latest
       if by > 0s {
@@ -146,6 +151,22 @@ data Ways { offers: List<Offer> = [], misses: List<Obstacle> = [], is_already_br
 // The library has no calendar, and has to tell the days apart by their daylight.
 fn day_of(moment: Moment) -> Int { (moment - clock(0)) / 24h }
 
+// The party as it's written down, if it's picked up just before stop `at` of the run `before`.
+fn written_down(request: Request, trip: Trip, before: Run, at: Int) -> Party {
+  var riders = request.party
+  window = riders.pickup.window
+  if at < trip.stops.size
+      and call_at(trip.stops[at]).landing == riders.pickup.landing
+      and before.arrives[at] < request.now <= before.begins[at]
+      and window.earliest < request.now <= window.latest {
+    var mark = clock(0)
+    while mark < request.now { mark += 5m }
+    riders.pickup.window = between(min(mark, window.latest), window.latest)
+  }
+
+  riders
+}
+
 fn ways(request: Request, boat: Boat, slot: Int) -> Ways {
   trip = boat.trips[slot]
   for earlier in 0..slot {
@@ -164,10 +185,11 @@ fn ways(request: Request, boat: Boat, slot: Int) -> Ways {
   var found = Ways {}
   for last in 0..=trip.stops.size {
     for first in 0..=last {
+      riders = written_down(request, trip, before, first)
       var stops = copy trip.stops[..first]
-      stops.push(pickup(request.party))
+      stops.push(pickup(riders))
       stops.extend(trip.stops[first..last])
-      stops.push(dropoff(request.party))
+      stops.push(dropoff(riders))
       stops.extend(trip.stops[last..])
       after = run(request.river, boat, slot, stops)
       if after.done_by(request.now) != before.done_by(request.now) {
@@ -255,17 +277,24 @@ fn random_party(edit rng: random.Rng, id: Int, from: Moment) -> Party {
   }
 }
 
-fn random_boat(edit rng: random.Rng, id: Int, days: Int) -> Boat {
+fn random_boat(edit rng: random.Rng, id: Int, days: Int, shift: Duration = 0s) -> Boat {
   var trips = List<Trip>()
-  for day in 0..days { add_random_day(edit rng, edit trips, id, day) }
+  for day in 0..days { add_random_day(edit rng, edit trips, id, day, shift) }
 
   seats = u32(2 + rng.below(6))
   Boat { id: BoatId(id), seats, baggage_limit_kg: u32(30 + 10 * rng.below(8)), trips }
 }
 
-// Most days begin at about sunrise. The others begin at any hour, until just after sunset.
-fn add_random_day(edit rng: random.Rng, edit trips: List<Trip>, boat: Int, day: Int) {
-  daylight = between(clock(24 * day + 6), clock(24 * day + 18) - day * 10m)
+// Most days begin at about sunrise. The others begin at any hour, until just after sunset. All
+// of the day's times are later by `shift`.
+fn add_random_day(
+  edit rng: random.Rng,
+  edit trips: List<Trip>,
+  boat: Int,
+  day: Int,
+  shift: Duration,
+) {
+  daylight = between(clock(24 * day + 6) + shift, clock(24 * day + 18) - day * 10m + shift)
   var starts = daylight.earliest + (rng.below(if rng.below(3) == 0 { 148 } else { 24 }) - 1) * 5m
   for _ in 0..rng.below(4) {
     id = boat * 10 + trips.size
@@ -309,6 +338,10 @@ fn compare_on_a_lodge(edit rng: random.Rng) -> (Request, Answer) {
   var boats = List<Boat>()
   for id in 1..=3 { boats.push(random_boat(edit rng, id, days)) }
   request = random_request(edit rng, days)
+  (request, compare(boats, request))
+}
+
+fn compare(boats: [Boat], request: Request) -> Answer {
   answer = find_options(boats, request)
 
   var expected = List<Offer>()
@@ -350,7 +383,7 @@ fn compare_on_a_lodge(edit rng: random.Rng) -> (Request, Answer) {
     expect find_options(booked, request) fails :already_booked(request.party.id)
   }
 
-  (request, answer)
+  answer
 }
 
 test "the library agrees with the model" (seed: u32) {
@@ -388,4 +421,70 @@ test "the random lodges reach later days, late requests, exact fits and every ob
     "after_sunset", "asked late", "baggage", "before_sunrise", "closes at start", "ends at sunset",
     "held_up", "impassable", "late", "next_trip", "other_time", "passed", "seats", "third day",
   ]
+}
+
+// A moment at either end of a stretch of time or just beside it, or on any minute of it.
+fn random_moment(edit rng: random.Rng, from: Moment, to: Moment) -> Moment {
+  match rng.below(4) {
+    0 => from + (rng.below(3) - 1) * 1us
+    1 => to + (rng.below(3) - 1) * 1us
+    else => from + rng.below((to - from) / 1m + 1) * 1m
+  }
+}
+
+// A boat that's waiting for a stop, and a request from about then and mostly from that landing.
+// Neither keeps to the five-minute marks.
+fn random_wait(edit rng: random.Rng) -> (Boat, Request) {
+  loop {
+    river = RiverId(u64(rng.below(1000)))
+    boat = random_boat(edit rng, 1, days: 1, shift: rng.below(5) * 1m)
+    if boat.trips.is_empty() { continue }
+
+    slot = rng.below(boat.trips.size)
+    stops = boat.trips[slot].stops
+    times = run(river, boat, slot, stops)
+    waits =
+      List.filled_by(times.begins.size, at => at).filter(at => times.arrives[at] < times.begins[at])
+    at = rng.choice(waits) else continue
+
+    now = random_moment(edit rng, times.arrives[at], times.begins[at])
+    var party = random_party(edit rng, 1, now)
+    if rng.below(8) > 0 { party.pickup.landing = call_at(stops[at]).landing }
+
+    opens = random_moment(edit rng, now - 30m, now)
+    closes = random_moment(edit rng, now, now + if rng.below(2) == 0 { 5m } else { 3h })
+    party.pickup.window = between(min(opens, closes), closes)
+    return (boat, Request { river, party, now })
+  }
+}
+
+test "the library agrees with the model about boats that are waiting" (seed: u32) {
+  var rng = random.new(seed)
+  for _ in 0..10 {
+    (boat, request) = random_wait(edit rng)
+    _ = compare([boat], request)
+  }
+}
+
+test "the random waits reach each way to board" {
+  var rng = random.new(3), seen = Set<Text>()
+  for _ in 0..3_000 {
+    (boat, request) = random_wait(edit rng)
+    for option in compare([boat], request).options {
+      window = option.trip.stops[option.pickup_at].party.pickup.window
+      if window == request.party.pickup.window {
+        seen.add("as asked")
+        continue
+      }
+
+      seen.add(if window.earliest < window.latest { "on a mark" } else { "as it closes" })
+      if window.earliest == request.now { seen.add("at once") }
+      if option.trip.stops[option.pickup_at + 1].call().window.earliest < window.earliest {
+        seen.add("after the stop was due")
+      }
+    }
+  }
+
+  expect seen.keys().sorted()
+    == ["after the stop was due", "as asked", "as it closes", "at once", "on a mark"]
 }
