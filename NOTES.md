@@ -18,6 +18,7 @@ None.
 - A trip's start never moves. A trip has to end before the boat's next one starts, and no new trip is ever proposed.
 - A boat leaves as soon as a stop is done. It waits only for a window to open, and never for a faster hour.
 - An idle boat isn't sent out. A trip that has ended takes nobody, and an empty one from the lodge and back ends as it starts. A boat that's waiting for a window isn't sent to another landing to fetch a party.
+- A boat is waiting for a stop from when it arrives for that stop. While it's still making an earlier one at the same landing, a party can board straight after that, with its window as it was asked for.
 - An overloaded trip doesn't hold up the boat's later ones. It's timed as it stands, so the river is asked about a load that the boat can't carry, and an error from there ends the whole request.
 - Trouble that's over still counts, within the day. The past is timed afresh on every request, so a window that was missed this morning closes its trip, and a start at five minutes before sunrise closes the boat's whole day.
 - A boat is always taken to be back by morning, even if yesterday's trip couldn't be finished.

@@ -80,6 +80,13 @@ func main() {
 
 `go doc -all` in go/ describes the rest. With a quick `TravelTime`, a request took 3 ms for ten trips of 12 stops, and 0.1 s for a year of 20 boats. The work grows with the cube of a trip's stops: one of 200 took a second, and one of 500 about half a minute. So can the memory for the legs that are remembered: 160 MB for 200 stops and 680 MB for 300, on a river where hardly any leg came up twice.
 
+### Guests who are beside a waiting boat
+A boat may be waiting at the party's landing: it got there before now, for a stop that begins now or later. If the party's pickup window opened before now, or has no opening, and hasn't closed, they may board just before that stop.
+- Boarding begins at the first five-minute mark (08:20, 08:25 and so on, counted in UTC) that is now or later, or as the window closes if that's sooner.
+- In that option, and in the schedule once it's booked, the party's pickup window opens at that moment, so the trip gives the same times whenever it's timed again. The option has `WindowMoved` set. Every other placement leaves the window as it was asked for.
+- It has to keep every limit, and is ranked like any other placement.
+- The clerk has until boarding begins to book it, or until the boat's stop begins if that's sooner.
+
 ## What's proved
 These hold of the Stet library, for any schedule, party and travel times.
 

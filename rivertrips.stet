@@ -1,7 +1,7 @@
 // Fits a party's pickup and drop-off into a lodge's boat trips. The caller keeps the schedule, and
 // provides the port River.
 
-import ./planning/placement { Option, Request, is_no_worse }
+import ./planning/placement { Option, Request, is_no_worse, with_opening }
 import ./planning/schedule { Boat, BoatId, Mistake, check_request, is_booked, is_valid_schedule }
 import ./planning/search { Refusal, best_option, is_best, is_hopeless }
 import ./planning/timetable { River, RiverId, sail }
@@ -96,6 +96,9 @@ export fn find_options(boats: [Boat], request: Request) -> Answer fails Mistake 
   Answer { options, ruled_out }
 }
 
+// The first Moment that there is.
+const long_ago = Moment.from_ms(-576_460_752_303_424)
+
 // Returns the schedule with the option in it. The option is worked out afresh and has to come out
 // the same, since another party may have taken the seats, or the boat may have left.
 export fn book(boats: [Boat], option: Option, river: RiverId, now: Moment) -> List<Boat>
@@ -118,7 +121,11 @@ export fn book(boats: [Boat], option: Option, river: RiverId, now: Moment) -> Li
       and is_on_offer(boats, request_of(option, river, now), option))
 
   pickup = option.trip.stops.get(option.pickup_at) else fail :stale_option
-  request = Request { river, party: pickup.party, now }
+
+  // The trip's other placements have to be tried as they were for the request, and a moved window
+  // would make some of them wait. Any opening that's past gives the same options.
+  party = if option.is_window_moved { pickup.party.ready_at(long_ago) } else { pickup.party }
+  request = Request { river, party, now }
   check_request(boats, request.party.id)
 
   at = boats.find_where(boat => boat.id == option.boat) else fail :stale_option
@@ -134,7 +141,12 @@ export fn book(boats: [Boat], option: Option, river: RiverId, now: Moment) -> Li
 pub spec fn request_of(option: Option, river: RiverId, now: Moment) -> Request {
   require option.pickup_at < option.trip.stops.size
 
-  Request { river, party: option.trip.stops[option.pickup_at].party, now }
+  party = option.trip.stops[option.pickup_at].party
+  Request {
+    river,
+    party: if option.is_window_moved { with_opening(party, long_ago) } else { party },
+    now,
+  }
 }
 
 spec fn is_on_offer(boats: [Boat], request: Request, option: Option) -> Bool {

@@ -81,12 +81,13 @@ func (d decoder) visit(v C.rivertrips_Visit) Visit {
 
 func (d decoder) option(o C.rivertrips_Option) Option {
 	return Option{
-		Boat:      BoatID(o.boat),
-		Trip:      d.trip(o.trip),
-		PickupAt:  int(o.pickup_at),
-		DropoffAt: int(o.dropoff_at),
-		Visits:    decodeAll(o.timetable.visits.data, o.timetable.visits.size, d.visit),
-		Ends:      d.time(o.timetable.ends),
+		Boat:        BoatID(o.boat),
+		Trip:        d.trip(o.trip),
+		PickupAt:    int(o.pickup_at),
+		DropoffAt:   int(o.dropoff_at),
+		WindowMoved: bool(o.is_window_moved),
+		Visits:      decodeAll(o.timetable.visits.data, o.timetable.visits.size, d.visit),
+		Ends:        d.time(o.timetable.ends),
 		Disruption: Disruption{
 			Total:      duration(o.disruption.total),
 			GuestDelay: duration(o.disruption.guest_delay),

@@ -139,11 +139,12 @@ func (e *encoder) visit(v Visit) C.rivertrips_Visit {
 func (e *encoder) option(o Option) C.rivertrips_Option {
 	defer e.blame("option for boat", int64(o.Boat))()
 	option := C.rivertrips_Option{
-		boat:       C.int64_t(o.Boat),
-		trip:       e.trip(o.Trip),
-		pickup_at:  C.int64_t(e.count("PickupAt", o.PickupAt)),
-		dropoff_at: C.int64_t(e.count("DropoffAt", o.DropoffAt)),
-		timetable:  C.rivertrips_Timetable{ends: e.moment("Ends", o.Ends)},
+		boat:            C.int64_t(o.Boat),
+		trip:            e.trip(o.Trip),
+		pickup_at:       C.int64_t(e.count("PickupAt", o.PickupAt)),
+		dropoff_at:      C.int64_t(e.count("DropoffAt", o.DropoffAt)),
+		is_window_moved: C.bool(o.WindowMoved),
+		timetable:       C.rivertrips_Timetable{ends: e.moment("Ends", o.Ends)},
 		disruption: C.rivertrips_Disruption{
 			total:       micros(o.Disruption.Total),
 			guest_delay: micros(o.Disruption.GuestDelay),

@@ -15,6 +15,9 @@ type Option struct {
 	Trip Trip
 	// Where the new party is in Trip.Stops and in Visits.
 	PickupAt, DropoffAt int
+	// The party boards a boat that's already waiting. Its pickup window had opened before the
+	// request, and in Trip it opens as boarding begins. Book needs this to repeat the request.
+	WindowMoved bool
 	// There's a visit for each stop. At Ends, the boat reaches the trip's destination.
 	Visits     []Visit
 	Ends       time.Time

@@ -44,8 +44,14 @@ type Planner struct {
 }
 
 // Options finds the ways to fit a party into the boats' trips, leaving alone what they have done
-// by now. For a boat that's already waiting at the party's landing to take them at once, set
-// Pickup.Earliest late enough that it's still ahead when you book.
+// by now.
+//
+// A boat may be waiting at the party's landing: it got there before now, for a stop that begins now
+// or later. If the party's pickup window opened before now, or has no opening, and hasn't closed,
+// they may board just before that stop. Boarding begins at the first five-minute mark, counted in
+// UTC, that is now or later, or as the window closes if that's sooner. In that option, and in the
+// schedule once it's booked, their Pickup.Earliest is that moment. It can be booked until boarding
+// begins, or until the boat's stop begins if that's sooner.
 func (p Planner) Options(boats []Boat, party Party, now time.Time) (answer Answer, err error) {
 	var in encoder
 	defer in.pins.Unpin()

@@ -28,9 +28,16 @@ pub data Option {
   trip: Trip,
   pickup_at: Size,
   dropoff_at: Size,
+  // The party boards a boat that's already waiting. Its pickup window had opened before the
+  // request, and in `trip` it opens as boarding begins.
+  is_window_moved: Bool,
   timetable: Timetable,
   disruption: Disruption,
 }
+
+// Guests board a waiting boat on a multiple of this, and not at once, so that the option stays the
+// same while the clerk books it.
+const boarding_mark = 5m
 
 // `current` is the timetable of the boat's trip number `slot` as it stands.
 pub fn place(
@@ -67,7 +74,8 @@ pub fn place(
   claim if succeeds { is_true_disruption(boat.trips[slot].stops, current, result) }
 
   var trip = copy boat.trips[slot]
-  is_too_late = has_gone_by(request, trip, current, pickup_at)
+  is_window_moved = are_both_waiting(request, trip, current, pickup_at)
+  is_too_late = not is_window_moved and has_gone_by(request, trip, current, pickup_at)
   prove every other: Option {
     if is_true_timetable(request.river, trip, current)
         and other.pickup_at == pickup_at
@@ -80,12 +88,18 @@ pub fn place(
 
   if is_too_late { fail :passed }
 
-  trip.stops.insert(pickup_at, Stop { party: request.party, action: :pickup })
-  trip.stops.insert(dropoff_at, Stop { party: request.party, action: :dropoff })
+  // A trip is timed by its windows alone, so the party's has to say when it boards.
+  var party = request.party
+  if is_window_moved {
+    party = party.ready_at(min(request.now.round_up(boarding_mark), party.pickup.window.latest))
+  }
+
+  trip.stops.insert(pickup_at, Stop { party, action: :pickup })
+  trip.stops.insert(dropoff_at, Stop { party, action: :dropoff })
   prove every other: Option {
     if other.pickup_at == pickup_at
         and other.dropoff_at == dropoff_at
-        and only_adds(request.party, boat.trips[slot], other) {
+        and only_adds(party, boat.trips[slot], other) {
       other.trip == trip
     }
   }
@@ -108,10 +122,22 @@ pub fn place(
   ride_time = timetable.visits[dropoff_at].begins - timetable.visits[pickup_at].begins
   disruption = Disruption { total: guest_delay + extra_time, guest_delay, ride_time, extra_time }
 
-  Option { boat: boat.id, trip, pickup_at, dropoff_at, timetable, disruption }
+  Option { boat: boat.id, trip, pickup_at, dropoff_at, is_window_moved, timetable, disruption }
 }
 
-// Whether a pickup at this place would change something that the boat has already done.
+// Whether the boat is waiting to make the stop at this place, and the party is waiting beside it.
+fn are_both_waiting(request: Request, trip: Trip, current: Timetable, pickup_at: Size) -> Bool {
+  require trip.stops.size == current.visits.size
+
+  visit = current.visits.get(pickup_at) else return false
+  pickup = request.party.pickup
+  visit.arrives < request.now <= visit.begins
+    and pickup.window.earliest < request.now <= pickup.window.latest
+    and pickup.landing == trip.stops[pickup_at].call().landing
+}
+
+// Whether a pickup at this place, in the window that was asked for, would change something that the
+// boat has already done.
 fn has_gone_by(request: Request, trip: Trip, current: Timetable, pickup_at: Size) -> Bool {
   require pickup_at <= trip.stops.size, trip.stops.size == current.visits.size
 
@@ -168,6 +194,7 @@ pub spec fn is_unbroken(river: RiverId, boat: Boat, slot: Int) -> Bool {
 pub spec fn is_sound(request: Request, boat: Boat, slot: Int, option: Option) -> Bool {
   0 <= slot < boat.trips.size
     and option.boat == boat.id
+    and option.is_window_moved == boards_waiting_boat(request, boat.trips[slot], option)
     and only_adds(as_placed(request, boat.trips[slot], option), boat.trips[slot], option)
     and is_safe(request.river, boat, slot, option.trip, option.timetable)
     and option.timetable.visits[option.pickup_at].begins >= request.now

@@ -55,6 +55,13 @@ pub fn Stop.call(self) -> Call {
   }
 }
 
+// The same party, with a pickup window that opens at another time.
+pub fn Party.ready_at(self, earliest: Moment) -> Party {
+  require earliest <= @pickup.window.latest
+
+  Party { ..self, pickup: Call { ..@pickup, window: Window { ..@pickup.window, earliest } } }
+}
+
 // Fails unless the schedule makes sense, and doesn't have the newcomer in it yet.
 pub fn check_request(boats: [Boat], newcomer: PartyId) fails Mistake {
   claim succeeds == (is_valid_schedule(boats) and not is_booked(boats, newcomer))

@@ -60,7 +60,8 @@ test "a boat takes a party from the landing that it's making for, or waiting at"
 test "but not at a time that has passed, or ahead of a stop that has begun" {
   var bo = party(2, 1, airstrip, village)
   bo.pickup.window = between(clock(8, 30), clock(12))
-  expect best(meeting_a_flight(), bo, now: clock(8, 30) + 1us).pickup_at == 1
+  option = best(meeting_a_flight(), bo, now: clock(8, 30) + 1us)
+  expect option.pickup_at == 0 and option.timetable.visits[0].begins == clock(8, 35)
 
   bo.pickup.window = between(clock(11, 2), clock(11, 2))
   expect best(meeting_a_flight(), bo, now: clock(11)).pickup_at == 0
