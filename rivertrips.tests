@@ -2,7 +2,7 @@ import ./planning/samples {
   SampleRiver, airstrip, between, boat, clock, dropoff, high_water, lodge, low_water, falls, party,
   pickup, round_trip,
 }
-import ./planning/schedule { Party, Trip, TripId }
+import ./planning/schedule { Call, Party, Trip, TripId }
 import ./planning/timetable { River }
 
 with River = SampleRiver {}
@@ -85,11 +85,46 @@ test "an option lapses when the boat leaves, the river drops or the trip is take
   expect book(idle, hike, low_water, clock(6)) fails :stale_option
 }
 
+// The boat waits at the airstrip from 12:00, for a guest who steps aboard at 12:53.
+fn waiting_in_the_storm() -> List<Boat> {
+  var ana = party(1, 1, airstrip, lodge)
+  ana.pickup = Call { landing: airstrip, window: between(clock(12, 53), clock(14)), takes: 1m }
+  [boat(1, [round_trip(1, clock(11), [pickup(ana), dropoff(ana)])])]
+}
+
+fn option_in_the_storm(riders: Party) -> Option {
+  request = Request { river: high_water, party: riders, now: clock(12, 52) }
+  find_options(waiting_in_the_storm(), request).options[0]
+}
+
+test "a moved window is booked as the request that it came from" {
+  riders = party(9, 1, airstrip, lodge)
+  option = option_in_the_storm(riders)
+  expect option.is_window_moved and option.pickup_at == 0
+
+  // Had they asked for 12:55, boarding second would have kept the boat in until the storm was over.
+  expect option_in_the_storm(riders.ready_at(clock(12, 55))).pickup_at == 1
+  expect book(waiting_in_the_storm(), option, high_water, clock(12, 52)) succeeds
+}
+
+test "an option on a waiting boat lapses when the boat's stop begins, and isn't good any earlier" {
+  boats = waiting_in_the_storm()
+  option = option_in_the_storm(party(9, 1, airstrip, lodge))
+  expect book(boats, option, high_water, clock(12, 53)) succeeds
+  expect book(
+    boats,
+    option,
+    high_water,
+    each(clock(12, 53) + 1us, clock(12, 50)),
+  ) fails :stale_option
+}
+
 test "an option that was tampered with isn't booked" {
   var option = first_option(newcomers)
-  match each(0..3) {
+  match each(0..4) {
     0 => option.pickup_at = 99
     1 => option.trip.stops.truncate(2)
+    2 => option.is_window_moved = true
     else => option.trip.daylight.latest = clock(23)
   }
 

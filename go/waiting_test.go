@@ -1,6 +1,7 @@
 package rivertrips
 
 import (
+	"encoding/json"
 	"slices"
 	"testing"
 	"time"
@@ -91,6 +92,24 @@ func TestAWaitingBoatTakesGuestsWhoAreOnItsLanding(t *testing.T) {
 func TestBoardingBeginsOnTheFirstMarkThatIsNowOrLater(t *testing.T) {
 	expectSideTrip(t, bystanders, clock(8, 20), clock(8, 20), clock(8, 20))
 	expectSideTrip(t, bystanders, clock(8, 20).Add(tick), clock(8, 25), clock(8, 25))
+}
+
+func TestTheMarksAreCountedInUTC(t *testing.T) {
+	p := steadyRiver
+	p.Zone = time.FixedZone("odd", 2*60)
+	answer, err := p.Options(meetingTheFlight(), bystanders, clock(8, 22).In(p.Zone))
+	expectEqual(t, err, nil)
+	expectEqual(t, answer.Options[0].Visits[0].Begins, clock(8, 25).In(p.Zone))
+}
+
+func TestAnOptionWithAMovedWindowCanBeKeptAsJSON(t *testing.T) {
+	saved, err := json.Marshal(askAt(t, bystanders, clock(8, 22)).Options[0])
+	expectEqual(t, err, nil)
+	var option Option
+	expectEqual(t, json.Unmarshal(saved, &option), nil)
+	expectEqual(t, option.WindowMoved, true)
+	_, err = steadyRiver.Book(meetingTheFlight(), option, clock(8, 24))
+	expectEqual(t, err, nil)
 }
 
 func TestAClerkHasUntilBoardingBegins(t *testing.T) {

@@ -466,6 +466,24 @@ test "the library agrees with the model about boats that are waiting" (seed: u32
   }
 }
 
+test "an option is booked exactly when its request would be offered it again" (seed: u32) {
+  var rng = random.new(seed)
+  for _ in 0..20 {
+    (boat, request) = random_wait(edit rng)
+    for option in find_options([boat], request).options {
+      var again = Request { ..request, now: random_moment(edit rng, request.now, request.now + 5m) }
+      again.now = max(again.now, request.now)
+      if rng.below(4) == 0 { again.river = RiverId(u64(rng.below(1000))) }
+
+      if compare([boat], again).options.has(option) {
+        expect book([boat], option, again.river, again.now) succeeds
+      } else {
+        expect book([boat], option, again.river, again.now) fails :stale_option
+      }
+    }
+  }
+}
+
 test "the random waits reach each way to board" {
   var rng = random.new(3), seen = Set<Text>()
   for _ in 0..3_000 {
