@@ -2,14 +2,14 @@
 
 import ./planning/limits { is_back }
 import ./planning/placement {
-  Option, Request, is_ahead, is_sound, is_unbroken, is_workable, only_adds, same_start,
-  with_opening,
+  Option, Request, as_placed, is_ahead, is_measured, is_sound, is_unbroken, is_workable, only_adds,
+  same_start, with_opening,
 }
 import ./planning/schedule {
   Boat, Party, Stop, Trip, are_separate_boats, are_separate_trips, are_valid_trips, has_party,
   is_aboard, is_paired, is_booked, is_valid_schedule,
 }
-import ./planning/search { is_best }
+import ./planning/search { is_best, is_hopeless, wins_over }
 import ./planning/timetable {
   Leg, RiverId, Timetable, baggage_aboard, call_of, guests_aboard, is_true_timetable, leg_to,
 }
@@ -111,12 +111,32 @@ pub proof fn being_ready_sooner_loses_no_ride(
       and find_options(boats, sooner) returns sooner_answer {
     any other in sooner_answer.options { other.trip.id == option.trip.id }
   }
+
+  prove every boat in boats {
+    every slot in 0..boat.trips.size {
+      if is_best(request, boat, slot, option) { not is_hopeless(sooner, boat, slot) }
+    }
+  } by {
+    prove is_workable(sooner, boat, slot, Option { ..option, is_window_moved: true })
+  }
 }
 
 // An option can be booked, so long as the schedule, the river and the time are the same.
 pub proof fn an_offer_can_be_booked(boats: [Boat], request: Request, option: Option) {
   claim if find_options(boats, request) returns answer and answer.options.has(option) {
     book(boats, option, request.river, request.now) succeeds
+  }
+
+  prove every boat in boats {
+    every slot in 0..boat.trips.size {
+      if is_best(request, boat, slot, option) {
+        is_best(request_of(option, request.river, request.now), boat, slot, option)
+      }
+    }
+  } by {
+    if option.is_window_moved {
+      best_for_either(request, request_of(option, request.river, request.now), boat, slot, option)
+    }
   }
 }
 
@@ -139,7 +159,7 @@ pub proof fn booking_spoils_nothing(boats: [Boat], option: Option, river: RiverI
         }
       }
     } by {
-      stays_valid(boats, at, slot, request.party, option)
+      stays_valid(boats, at, slot, as_placed(request, boat.trips[slot], option), option)
       other_trips_are_unharmed(request, boat, slot, option)
     }
   }
@@ -212,7 +232,7 @@ proof fn best_option_keeps_past(request: Request, boat: Boat, slot: Int, option:
 proof fn step_is_kept(request: Request, trip: Trip, current: Timetable, option: Option, made: Int) {
   require is_true_timetable(request.river, trip, current), 0 <= made <= trip.stops.size
   require is_true_timetable(request.river, option.trip, option.timetable)
-  require only_adds(request.party, trip, option), is_ahead(request, trip, option)
+  require only_adds(as_placed(request, trip, option), trip, option), is_ahead(request, trip, option)
   claim request.now <= current.ends and keeps_step(request.now, trip, current, option, made)
 
   at = option.pickup_at
@@ -234,6 +254,60 @@ proof fn time_runs_forward(river: RiverId, trip: Trip, times: Timetable, at: Int
   decreases made
 
   if at < made - 1 { time_runs_forward(river, trip, times, at, made - 1) }
+}
+
+// The two requests are the same, but for how long the party's pickup window has been open.
+spec fn are_both_ready(a: Request, b: Request) -> Bool {
+  opens = b.party.pickup.window.earliest
+  b == Request { ..a, party: with_opening(a.party, opens) }
+    and a.party.pickup.window.earliest < a.now
+    and opens < a.now
+}
+
+// The same placement, as it would be offered to this party.
+spec fn made_out_to(party: Party, option: Option) -> Option {
+  if option.is_window_moved or not (option.pickup_at < option.dropoff_at < option.trip.stops.size) {
+    return option
+  }
+
+  stops = option.trip.stops
+    .with_item_at(option.pickup_at, Stop { party, action: :pickup })
+    .with_item_at(option.dropoff_at, Stop { party, action: :dropoff })
+  Option { ..option, trip: Trip { ..option.trip, stops } }
+}
+
+proof fn best_for_either(a: Request, b: Request, boat: Boat, slot: Int, option: Option) {
+  require are_both_ready(a, b), option.is_window_moved, is_best(a, boat, slot, option)
+  claim is_best(b, boat, slot, option)
+
+  workable_for_either(a, b, boat, slot, option)
+  prove every other: Option {
+    if is_workable(b, boat, slot, other) and is_measured(b.river, boat.trips[slot], other) {
+      wins_over(option, other)
+    }
+  } by {
+    workable_for_either(b, a, boat, slot, other)
+    prove is_measured(a.river, boat.trips[slot], made_out_to(a.party, other))
+    prove wins_over(option, made_out_to(a.party, other))
+  }
+}
+
+proof fn workable_for_either(a: Request, b: Request, boat: Boat, slot: Int, option: Option) {
+  require are_both_ready(a, b), is_workable(a, boat, slot, option)
+  claim is_workable(b, boat, slot, made_out_to(b.party, option))
+
+  if not option.is_window_moved {
+    twin = made_out_to(b.party, option)
+    stops = option.trip.stops
+    prove only_adds(b.party, boat.trips[slot], twin)
+    prove every made in 0..=stops.size {
+      guests_aboard(twin.trip.stops[..made]) == guests_aboard(stops[..made])
+        and baggage_aboard(twin.trip.stops[..made]) == baggage_aboard(stops[..made])
+    }
+
+    prove is_true_timetable(b.river, twin.trip, option.timetable)
+    prove is_sound(b, boat, slot, twin)
+  }
 }
 
 spec fn keeps_promises(river: RiverId, before: [Boat], after: [Boat]) -> Bool {
@@ -314,7 +388,7 @@ proof fn sound_option_has_room(request: Request, boat: Boat, slot: Int, option: 
   claim is_paired(option.trip.stops) and has_room(boat, option.trip.stops)
 
   stops = option.trip.stops
-  stays_paired(request.party, boat.trips[slot], option)
+  stays_paired(as_placed(request, boat.trips[slot], option), boat.trips[slot], option)
   prove every made in 1..=stops.size {
     guests_riding(stops, made, made) == guests_aboard(stops[..made])
       and baggage_riding(stops, made, made) == baggage_aboard(stops[..made])

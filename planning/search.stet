@@ -110,7 +110,7 @@ pub spec fn is_best(request: Request, boat: Boat, slot: Int, option: Option) -> 
 
 // Of a trip's options that tie, the one with the earliest drop-off wins, and then the earliest
 // pickup.
-spec fn wins_over(option: Option, other: Option) -> Bool {
+pub spec fn wins_over(option: Option, other: Option) -> Bool {
   is_no_worse(option.disruption, other.disruption)
     and if option.disruption == other.disruption {
       option == other or is_before(option, other.pickup_at, other.dropoff_at)
