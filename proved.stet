@@ -11,7 +11,7 @@ import ./planning/schedule {
 }
 import ./planning/search { is_best, is_hopeless, wins_over }
 import ./planning/timetable {
-  Leg, RiverId, Timetable, baggage_aboard, call_of, guests_aboard, is_true_timetable, leg_to,
+  Leg, RiverId, Timetable, baggage_aboard, call_of, guests_aboard, is_true_timetable, leg_to, sail,
 }
 import ./rivertrips { book, find_options, request_of }
 
@@ -137,6 +137,67 @@ pub proof fn an_offer_can_be_booked(boats: [Boat], request: Request, option: Opt
     if option.is_window_moved {
       best_for_either(request, request_of(option, request.river, request.now), boat, slot, option)
     }
+  }
+}
+
+// Then or later, whatever has become of the schedule and the river, an option is booked exactly
+// when the party that asked for it would be offered it again.
+pub proof fn booking_repeats_the_request(
+  boats: [Boat],
+  request: Request,
+  option: Option,
+  later_boats: [Boat],
+  later: Request,
+) {
+  require later.party == request.party, later.now >= request.now
+  claim if find_options(boats, request) returns answer and answer.options.has(option) {
+    (book(later_boats, option, later.river, later.now) succeeds)
+      == (find_options(later_boats, later) returns again and again.options.has(option))
+  }
+
+  if any boat in boats {
+    any slot in 0..boat.trips.size { is_best(request, boat, slot, option) }
+  } {
+    repeated = request_of(option, later.river, later.now)
+    prove if option.is_window_moved {
+      are_both_ready(later, repeated) and are_both_ready(repeated, later)
+    } else {
+      later == repeated
+    }
+
+    prove every boat in later_boats {
+      every slot in 0..boat.trips.size {
+        is_best(later, boat, slot, option) == is_best(repeated, boat, slot, option)
+      }
+    } by {
+      if option.is_window_moved and is_best(later, boat, slot, option) {
+        best_for_either(later, repeated, boat, slot, option)
+      }
+
+      if option.is_window_moved and is_best(repeated, boat, slot, option) {
+        best_for_either(repeated, later, boat, slot, option)
+      }
+    }
+
+    // A trip has one best option, so that's the one that it offers.
+    prove every boat in later_boats {
+      every slot in 0..boat.trips.size {
+        if is_best(later, boat, slot, option) {
+          not is_hopeless(later, boat, slot) and every other: Option {
+            if is_best(later, boat, slot, other) { other == option }
+          }
+        }
+      }
+    }
+  }
+}
+
+// The trip that's booked has the times that its option showed, whenever it's timed on that river.
+pub proof fn a_booking_keeps_its_times(boats: [Boat], option: Option, river: RiverId, now: Moment) {
+  claim if book(boats, option, river, now) returns booked {
+    any boat in booked { boat.trips.has(option.trip) }
+      and sail(river, option.trip) returns times
+      and times == option.timetable
   }
 }
 
