@@ -170,6 +170,7 @@ pub proof fn booking_repeats_the_request(
         is_best(later, boat, slot, option) == is_best(repeated, boat, slot, option)
       }
     } by {
+      // It takes the same lemma in each direction.
       if option.is_window_moved and is_best(later, boat, slot, option) {
         best_for_either(later, repeated, boat, slot, option)
       }
@@ -341,6 +342,7 @@ proof fn best_for_either(a: Request, b: Request, boat: Boat, slot: Int, option: 
   require are_both_ready(a, b), option.is_window_moved, is_best(a, boat, slot, option)
   claim is_best(b, boat, slot, option)
 
+  // The option works for b too, and each of its rivals there is one that it beat for a.
   workable_for_either(a, b, boat, slot, option)
   prove every other: Option {
     if is_workable(b, boat, slot, other) and is_measured(b.river, boat.trips[slot], other) {
@@ -349,7 +351,6 @@ proof fn best_for_either(a: Request, b: Request, boat: Boat, slot: Int, option: 
   } by {
     workable_for_either(b, a, boat, slot, other)
     prove is_measured(a.river, boat.trips[slot], made_out_to(a.party, other))
-    prove wins_over(option, made_out_to(a.party, other))
   }
 }
 
