@@ -1,7 +1,7 @@
 # Notes
 
 ## Open questions
-None.
+- **Should guests board between the marks, if waiting for one costs them the ride?** Taken as no, as the rule in README.md has it. So being ready sooner can still lose a ride that has under five minutes to spare. With `lodge -now 08:22 -from airstrip -to village -by 09:00`, `-ready 08:22` gets Arara, and `-ready 08:15` is three minutes late.
 
 ## Rules that must always hold
 1. A party stays together on one trip, and is picked up before it's dropped off. Nobody who was booked is lost or reordered.
@@ -11,6 +11,9 @@ None.
 5. The times that we show are the river's times, for that direction, load and moment of departure.
 6. Asking for options never changes the schedule, and booking changes only what the option showed.
 7. If a trip can take the party, we offer its least disruptive way to. If a boat can't, we say why.
+8. Guests are never told to board in the past, and no option changes what a boat has already done.
+9. A booked trip, timed again on the same river, gives the times that its option showed.
+10. Whatever is offered can be booked at that moment.
 
 ## Other rules
 - The least disruptive option has the least total of two things: the delay to each booked guest at each of their stops, and the time added to the trip. So a minute of the boat's counts the same as a minute of one guest's. Ties go to less delay for guests, and then to the shorter ride for the new party. Each trip offers only its best placement.
@@ -30,6 +33,7 @@ None.
 - The river is never asked about leaving after sunset.
 - A party may be picked up and dropped off at the same landing, as on an outing.
 - Booking refuses an option if anything in it would now differ, even by a microsecond.
+- An option whose pickup window was moved is the same however long the window had been open. So booking takes it to have opened already, even if `now` is set back to before the request.
 - A boat that has an option on one trip gets no reasons for its other trips.
 - Times count to the microsecond. Go drops anything finer, from every trip in the schedule that `Book` returns too.
 - A placement that breaks several limits is blamed for one: the boat having gone by, then seats, baggage, daylight or a closed passage, the first missed window, and the next trip.

@@ -93,7 +93,7 @@ These hold of the Stet library, for any schedule, party and travel times.
 **Schedules.** A request is answered exactly when the schedule makes sense and doesn't have the party yet. That means that ids aren't repeated, that each trip starts where the one before it ends and no earlier than that one starts, and that each party is picked up once, and later dropped off on that trip with the same guests, baggage and windows.
 
 **Every option keeps the rules.**
-1. It adds the whole party's pickup, and later its drop-off, to one trip. The trip's other stops stay, in their order, and everyone who boards goes ashore.
+1. It adds the whole party's pickup, and later its drop-off, to one trip. The trip's other stops stay, in their order, and everyone who boards goes ashore. The party is as it was asked for, except that its pickup window opens as boarding begins, just where and when the rule for a waiting boat says.
 2. The parties that are aboard never have more guests than the boat has seats, or more baggage than its limit.
 3. The trip stays between sunrise and sunset, and ends by the start of the boat's next one. Each of the boat's earlier trips that day ends in daylight, and in time for the one after it. That's every trip that starts, or whose sun sets, at or after this one's sunrise.
 4. Every stop begins inside its window.
@@ -106,10 +106,11 @@ So no option changes a leg that the boat has set off on or a stop that it has be
 - A trip makes an offer exactly when it keeps its limits as it stands, and some placement of the party meets those six points.
 - Its offer is the least disruptive of all such placements, and options come in order of disruption. Disruption is added up and ranked as NOTES.md defines it.
 - A boat is listed as ruled out exactly when none of its trips can take the party. Each of its trips is then named, with at least one obstacle.
+- If a boat that's already there would take guests who'll be ready at the next five-minute mark, that trip also takes them if they were ready before now.
 
 **Booking.**
-- It succeeds exactly when the option is one that would be offered at that moment. For that, the option is worked out again on every call.
-- It replaces one trip with the option's, and changes nothing else.
+- At the time of the request or later, it succeeds exactly when the same request would be offered that option at that moment. An option that no request would be offered is refused. For that, the option is worked out again on every call.
+- It replaces one trip with the option's, and changes nothing else. Timed again on the same river, that trip gives the times that the option showed.
 - The new schedule makes sense, and every trip that kept its limits still does.
 
 **The river** is never asked about leaving after the sunset of the trip that's being timed.
@@ -123,6 +124,7 @@ So no option changes a leg that the boat has set off on or a stop that it has be
 
 ## What's only tested
 - Which obstacles a refusal gives, by how much each is missed, and whether it calls the trip already broken. Also that a trip makes only one offer, and that offers which tie are in the schedule's order. These are compared with a plain model, on random lodges of up to three days.
+- That an option on a waiting boat stays on offer until boarding or the boat's stop begins.
 - Which mistake is named when a schedule or a booking is refused.
 - All of the Go package: that times cross to the microsecond and the largest ids and loads unchanged, that a leg is remembered by all of its parts and for one request only, clerks who race for the last seats, and that asking leaves your schedule untouched. The library itself is only given it to read.
 
