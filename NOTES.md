@@ -1,7 +1,7 @@
 # Notes
 
 ## Open questions
-- **Should guests board between the marks, if waiting for one costs them the ride?** Taken as no, as the rule in README.md has it. So being ready sooner can still lose a ride that has under five minutes to spare. With `lodge -now 08:22 -from airstrip -to village -by 09:00`, `-ready 08:22` gets Arara, and `-ready 08:15` is three minutes late.
+- **Does an option on an existing trip go stale when the id in its request's terms is taken?** Taken as no. The same request would be invalid by then, but the option doesn't use that id, so it's the same with or without terms and is booked as before.
 
 ## Rules that must always hold
 1. A party stays together on one trip, and is picked up before it's dropped off. Nobody who was booked is lost or reordered.
@@ -10,17 +10,19 @@
 4. No time window is broken, whether it was already promised or is the new party's.
 5. The times that we show are the river's times, for that direction, load and moment of departure.
 6. Asking for options never changes the schedule, and booking changes only what the option showed.
-7. If a trip can take the party, we offer its least disruptive way to. If a boat can't, we say why.
+7. If a trip can take the party, we offer its least disruptive way to. If the request has terms and a boat could make a new trip, we offer its best. If a boat can do neither, we say why.
 8. Guests are never told to board in the past, and no option changes what a boat has already done.
 9. A booked trip, timed again on the same river, gives the times that its option showed.
 10. Whatever is offered can be booked at that moment.
+11. A new trip keeps all of the rules above. It never moves or spoils another trip, and never has its boat in two places.
+12. No new trip starts before the crew has had its notice.
 
 ## Other rules
 - The least disruptive option has the least total of two things: the delay to each booked guest at each of their stops, and the time added to the trip. So a minute of the boat's counts the same as a minute of one guest's. Ties go to less delay for guests, and then to the shorter ride for the new party. Each trip offers only its best placement.
 - A window covers the start of a stop. If guests must be ashore by 10:00 and landing takes ten minutes, end the window at 9:50.
-- A trip's start never moves. A trip has to end before the boat's next one starts, and no new trip is ever proposed.
+- A trip's start never moves. A trip has to end before the boat's next one starts.
 - A boat leaves as soon as a stop is done. It waits only for a window to open, and never for a faster hour.
-- An idle boat isn't sent out. A trip that has ended takes nobody, and an empty one from the lodge and back ends as it starts. A boat that's waiting for a window isn't sent to another landing to fetch a party.
+- An idle boat is sent out only on a new trip, for a request that has terms. A trip that has ended takes nobody, and an empty one from the lodge and back ends as it starts. A boat that's waiting for a window isn't sent to another landing to fetch a party.
 - A boat is waiting for a stop from when it arrives for that stop. While it's still making an earlier one at the same landing, a party can board straight after that, with its window as it was asked for.
 - An overloaded trip doesn't hold up the boat's later ones. It's timed as it stands, so the river is asked about a load that the boat can't carry, and an error from there ends the whole request.
 - Trouble that's over still counts, within the day. The past is timed afresh on every request, so a window that was missed this morning closes its trip, and a start at five minutes before sunrise closes the boat's whole day.
@@ -34,7 +36,11 @@
 - A party may be picked up and dropped off at the same landing, as on an outing.
 - Booking refuses an option if anything in it would now differ, even by a microsecond.
 - An option whose pickup window was moved is the same however long the window had been open. So booking takes it to have opened already, even if `now` is set back to before the request.
-- A boat that has an option on one trip gets no reasons for its other trips.
+- A boat that has an option on one trip, existing or new, gets no reasons for the others.
 - Times count to the microsecond. Go drops anything finer, from every trip in the schedule that `Book` returns too.
 - A placement that breaks several limits is blamed for one: the boat having gone by, then seats, baggage, daylight or a closed passage, the first missed window, and the next trip.
 - If a trip's placements tie on everything, the one with the earliest drop-off among its stops is offered, and then the one with the earliest pickup.
+- A new trip delays no guests. Its extra time is its whole length, and its total is that plus the charge. Of a boat's starts that tie, the earliest is offered. The party's wait inside its window costs nothing, so a later start wins if the river is faster then.
+- Of options that tie on total, delay and ride, existing trips come before new ones, and then the schedule's order decides.
+- A refused start is blamed for the first earlier trip that the boat isn't back from in time, or else for what a placement would be. A new trip is never called already broken.
+- A party that's already booked is told so, even if the new trip's id is taken too. So booking a new trip twice says that, and not that the option is stale.
