@@ -83,6 +83,7 @@ func main() {
 ### Guests who are beside a waiting boat
 A boat may be waiting at the party's landing: it got there before now, for a stop that begins now or later. If the party's pickup window opened before now, or has no opening, and hasn't closed, they may board just before that stop.
 - Boarding begins at the first five-minute mark (08:20, 08:25 and so on, counted in UTC) that is now or later, or as the window closes if that's sooner.
+- Guests don't board between the marks to save a ride. So being ready sooner can still lose one that has under five minutes to spare. With `lodge -now 08:22 -from airstrip -to village -by 09:00`, `-ready 08:22` gets Arara, and `-ready 08:15` is three minutes late.
 - In that option, and in the schedule once it's booked, the party's pickup window opens at that moment, so the trip gives the same times whenever it's timed again. The option has `WindowMoved` set. Every other placement leaves the window as it was asked for.
 - It has to keep every limit, and is ranked like any other placement.
 - The clerk has until boarding begins to book it, or until the boat's stop begins if that's sooner.

@@ -51,7 +51,8 @@ type Planner struct {
 // they may board just before that stop. Boarding begins at the first five-minute mark, counted in
 // UTC, that is now or later, or as the window closes if that's sooner. In that option, and in the
 // schedule once it's booked, their Pickup.Earliest is that moment. It can be booked until boarding
-// begins, or until the boat's stop begins if that's sooner.
+// begins, or until the boat's stop begins if that's sooner. Guests don't board between the marks to
+// save a ride, so being ready sooner can still lose one that has under five minutes to spare.
 func (p Planner) Options(boats []Boat, party Party, now time.Time) (answer Answer, err error) {
 	var in encoder
 	defer in.pins.Unpin()
