@@ -379,7 +379,9 @@ spec fn keeps_promises(river: RiverId, before: [Boat], after: [Boat]) -> Bool {
 spec fn still_runs(river: RiverId, before: Boat, after: Boat) -> Bool {
   before.trips.size == after.trips.size and every slot in 0..before.trips.size {
     (if is_unbroken(river, before, slot) { is_unbroken(river, after, slot) })
-      and if is_back(river, before, slot) { is_back(river, after, slot) }
+      and if is_back(river, before, slot, before.trips[slot]) {
+        is_back(river, after, slot, after.trips[slot])
+      }
   }
 }
 

@@ -7,37 +7,40 @@ import ./timetable {
   is_true_timetable, sail,
 }
 
-// Times `trip` in place of the boat's trip number `slot`, or fails with the first limit that it
-// breaks.
-pub fn check_trip(river: RiverId, boat: Boat, slot: Size, trip: Trip) -> Timetable fails Obstacle {
-  claim if succeeds { is_safe(river, boat, slot, trip, result) }
+// Times `trip`, which goes just before the boat's trip number `next_slot` if it has one, or fails
+// with the first limit that it breaks.
+pub fn check_trip(river: RiverId, boat: Boat, next_slot: Size, trip: Trip) -> Timetable
+    fails Obstacle {
+  claim if succeeds { is_safe(river, boat, next_slot, trip, result) }
   claim every other: Timetable {
-    if is_safe(river, boat, slot, trip, other) { succeeds and result == other }
+    if is_safe(river, boat, next_slot, trip, other) { succeeds and result == other }
   }
 
   // The load comes first, so that the river isn't asked about a placement that's overloaded.
   check_load(boat, trip.stops)
   timetable = sail(river, trip)
   check_windows(trip.stops, timetable)
-  if boat.trips.get(slot + 1) is some(next) and timetable.ends > next.starts {
+  if boat.trips.get(next_slot) is some(next) and timetable.ends > next.starts {
     fail :next_trip(timetable.ends - next.starts)
   }
 
   timetable
 }
 
-// A trip's times mean nothing if the boat won't be there to start it. The lodge is trusted to put
-// right an earlier day's trouble overnight. An earlier trip is timed even if it's overloaded.
-pub fn check_boat_is_back(river: RiverId, boat: Boat, slot: Size) fails Obstacle {
-  require slot < boat.trips.size
-  claim succeeds == is_back(river, boat, slot)
+// A trip's times mean nothing if the boat won't be there to start it, after its first `slot` trips.
+// The lodge is trusted to put right an earlier day's trouble overnight. An earlier trip is timed
+// even if it's overloaded.
+pub fn check_boat_is_back(river: RiverId, boat: Boat, slot: Size, trip: Trip) fails Obstacle {
+  require slot <= boat.trips.size
+  claim succeeds == is_back(river, boat, slot, trip)
 
-  for earlier, trip in boat.trips[..slot] {
+  for at, earlier in boat.trips[..slot] {
     // One day's trips needn't share a sunset, so only a sunrise tells that a night has gone by.
-    if max(trip.starts, trip.daylight.latest) < boat.trips[slot].daylight.earliest { continue }
+    if max(earlier.starts, earlier.daylight.latest) < trip.daylight.earliest { continue }
 
-    timetable = sail(river, trip) catch _ { fail :held_up(trip.id) }
-    if timetable.ends > boat.trips[earlier + 1].starts { fail :held_up(trip.id) }
+    timetable = sail(river, earlier) catch _ { fail :held_up(earlier.id) }
+    due_back = if at + 1 < slot { boat.trips[at + 1].starts } else { trip.starts }
+    if timetable.ends > due_back { fail :held_up(earlier.id) }
   }
 }
 
@@ -72,7 +75,7 @@ fn check_windows(stops: [Stop], timetable: Timetable) fails Obstacle {
 pub spec fn is_safe(
   river: RiverId,
   boat: Boat,
-  slot: Int,
+  next_slot: Int,
   trip: Trip,
   timetable: Timetable,
 ) -> Bool {
@@ -80,18 +83,22 @@ pub spec fn is_safe(
     and is_within_capacity(boat, trip.stops)
     and is_in_daylight(trip, timetable)
     and keeps_windows(trip.stops, timetable)
-    and if boat.trips.get(slot + 1) is some(next) { timetable.ends <= next.starts }
+    and if boat.trips.get(next_slot) is some(next) { timetable.ends <= next.starts }
 }
 
 // The rest of rule 3: each of the day's earlier trips is made in daylight, and in time for the
 // next. A trip is of that day if it starts, or its sun sets, once this one's sun has risen.
-pub spec fn is_back(river: RiverId, boat: Boat, slot: Int) -> Bool {
-  require 0 <= slot < boat.trips.size
+pub spec fn is_back(river: RiverId, boat: Boat, slot: Int, trip: Trip) -> Bool {
+  require 0 <= slot <= boat.trips.size
 
-  sunrise = boat.trips[slot].daylight.earliest
+  sunrise = trip.daylight.earliest
   every earlier in 0..slot {
     if sunrise <= boat.trips[earlier].starts or sunrise <= boat.trips[earlier].daylight.latest {
-      ends_by(river, boat.trips[earlier], boat.trips[earlier + 1].starts)
+      ends_by(
+        river,
+        boat.trips[earlier],
+        if earlier == slot - 1 { trip.starts } else { boat.trips[earlier + 1].starts },
+      )
     }
   }
 }

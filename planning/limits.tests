@@ -12,7 +12,7 @@ const morning = round_trip(1, clock(7), [pickup(ana), dropoff(ana)])
 
 fn check_stops(stops: [Stop]) -> Timetable {
   trip = Trip { ..morning, stops }
-  check_trip(high_water, boat(1, [trip]), 0, trip)
+  check_trip(high_water, boat(1, [trip]), 1, trip)
 }
 
 fn check_with_ana(guests: u8, kg: u8) -> Timetable {
@@ -48,12 +48,16 @@ test "a stop may begin at the last moment of its window" {
 fn followed_at(starts: Moment) -> Boat { boat(1, [morning, round_trip(2, starts, [])]) }
 
 test "a trip has to end by the time that the next one starts" {
-  expect check_trip(high_water, followed_at(clock(9, 45)), 0, morning) succeeds
-  expect check_trip(high_water, followed_at(clock(9, 30)), 0, morning) fails :next_trip(15m)
+  expect check_trip(high_water, followed_at(clock(9, 45)), 1, morning) succeeds
+  expect check_trip(high_water, followed_at(clock(9, 30)), 1, morning) fails :next_trip(15m)
+}
+
+fn check_back_for(launch: Boat, slot: Size) {
+  check_boat_is_back(high_water, launch, slot, launch.trips[slot])
 }
 
 test "a trip that overruns holds up the rest of the day, but not the next day" {
-  expect check_boat_is_back(high_water, followed_at(clock(9, 45)), 1) succeeds
+  expect check_back_for(followed_at(clock(9, 45)), 1) succeeds
 
   var overrun = followed_at(clock(9, 30))
   overrun.trips.push(round_trip(3, clock(15), []))
@@ -62,12 +66,12 @@ test "a trip that overruns holds up the rest of the day, but not the next day" {
     daylight: between(clock(30), clock(42)),
   })
 
-  expect check_boat_is_back(high_water, overrun, each(0, 3)) succeeds
-  expect check_boat_is_back(high_water, overrun, each(1, 2)) fails :held_up(morning.id)
+  expect check_back_for(overrun, each(0, 3)) succeeds
+  expect check_back_for(overrun, each(1, 2)) fails :held_up(morning.id)
 }
 
 test "so does a trip that can't be made at all" {
   too_early = Trip { ..morning, starts: clock(5) }
   launch = boat(1, [too_early, round_trip(2, clock(15), [])])
-  expect check_boat_is_back(high_water, launch, 1) fails :held_up(morning.id)
+  expect check_back_for(launch, 1) fails :held_up(morning.id)
 }

@@ -104,7 +104,7 @@ pub fn place(
     }
   }
 
-  timetable = check_trip(request.river, boat, slot, trip)
+  timetable = check_trip(request.river, boat, slot + 1, trip)
   proof same_start(request.river, boat.trips[slot], current, trip, timetable, pickup_at)
 
   spec kept = timetable.visits.without(dropoff_at).without(pickup_at)
@@ -161,7 +161,7 @@ fn has_gone_by(request: Request, trip: Trip, current: Timetable, pickup_at: Size
 pub spec fn is_workable(request: Request, boat: Boat, slot: Int, option: Option) -> Bool {
   is_sound(request, boat, slot, option)
     and is_ahead(request, boat.trips[slot], option)
-    and is_back(request.river, boat, slot)
+    and is_back(request.river, boat, slot, boat.trips[slot])
     and is_unbroken(request.river, boat, slot)
 }
 
@@ -186,7 +186,7 @@ pub spec fn is_ahead(request: Request, before: Trip, option: Option) -> Bool {
 pub spec fn is_unbroken(river: RiverId, boat: Boat, slot: Int) -> Bool {
   require 0 <= slot < boat.trips.size
 
-  any current: Timetable { is_safe(river, boat, slot, boat.trips[slot], current) }
+  any current: Timetable { is_safe(river, boat, slot + 1, boat.trips[slot], current) }
 }
 
 // Rules 1 to 5 of NOTES.md, for an option on the boat's trip number `slot`. Nor is a guest ever
@@ -196,7 +196,7 @@ pub spec fn is_sound(request: Request, boat: Boat, slot: Int, option: Option) ->
     and option.boat == boat.id
     and option.is_window_moved == boards_waiting_boat(request, boat.trips[slot], option)
     and only_adds(as_placed(request, boat.trips[slot], option), boat.trips[slot], option)
-    and is_safe(request.river, boat, slot, option.trip, option.timetable)
+    and is_safe(request.river, boat, slot + 1, option.trip, option.timetable)
     and option.timetable.visits[option.pickup_at].begins >= request.now
 }
 
