@@ -26,6 +26,8 @@ pub type Obstacle =
   | passed
   // The party's windows close before the trip starts, or open after its sunset.
   | other_time
+  // No mark is in daylight, gives the crew its notice, and comes by the pickup window's close.
+  | no_start_left
 
 // Adds an obstacle to a list that keeps only the nearest miss of each limit.
 pub fn note(edit obstacles: List<Obstacle>, obstacle: Obstacle) {
@@ -43,7 +45,12 @@ fn Obstacle.is_as_near_as(self, other: Obstacle) -> Bool {
     :baggage(over) => other is :baggage(other_over) and over <= other_over
     :next_trip(by) => other is :next_trip(other_by) and by <= other_by
     :late(a) => other is :late(b) and a.party == b.party and a.action == b.action and a.by <= b.by
-    :impassable(_) | :before_sunrise | :after_sunset | :held_up(_) | :passed | :other_time =>
-      self == other
+    :impassable(_)
+      | :before_sunrise
+      | :after_sunset
+      | :held_up(_)
+      | :passed
+      | :other_time
+      | :no_start_left => self == other
   }
 }

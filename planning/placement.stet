@@ -2,7 +2,7 @@
 
 import ./limits { check_trip, is_back, is_safe }
 import ./obstacle { Obstacle }
-import ./schedule { Boat, BoatId, Call, Party, Stop, Trip, Window }
+import ./schedule { Boat, BoatId, Call, Party, Stop, Terms, Trip, Window }
 import ./timetable { RiverId, Timetable, Visit, call_of, is_true_timetable, is_true_visit }
 
 pub data Request { river: RiverId, party: Party, now: Moment }
@@ -26,6 +26,8 @@ Disruption is Ordered
 pub data Option {
   boat: BoatId,
   trip: Trip,
+  // If the trip is new, the terms that it was offered on. Booking needs them to repeat the request.
+  new_trip: Terms? = none,
   pickup_at: Size,
   dropoff_at: Size,
   // The party boards a boat that's already waiting. Its pickup window had opened before the
@@ -194,6 +196,7 @@ pub spec fn is_unbroken(river: RiverId, boat: Boat, slot: Int) -> Bool {
 pub spec fn is_sound(request: Request, boat: Boat, slot: Int, option: Option) -> Bool {
   0 <= slot < boat.trips.size
     and option.boat == boat.id
+    and option.new_trip is none
     and option.is_window_moved == boards_waiting_boat(request, boat.trips[slot], option)
     and only_adds(as_placed(request, boat.trips[slot], option), boat.trips[slot], option)
     and is_safe(request.river, boat, slot + 1, option.trip, option.timetable)

@@ -1,7 +1,7 @@
 // A small lodge for the tests to share.
 
 import ./schedule {
-  Boat, BoatId, Call, Guests, LandingId, Party, PartyId, Span, Stop, Trip, TripId, Window,
+  Boat, BoatId, Call, Guests, LandingId, Party, PartyId, Span, Stop, Terms, Trip, TripId, Window,
 }
 
 import ./timetable { Leg, River, RiverId }
@@ -40,6 +40,14 @@ pub fn round_trip(id: Int, starts: Moment, stops: [Stop]) -> Trip {
 // It has six seats, and takes 100 kg.
 pub fn boat(id: Int, trips: [Trip]) -> Boat {
   Boat { id: BoatId(id), seats: 6, baggage_limit_kg: 100, trips }
+}
+
+pub const call_out = Terms {
+  id: TripId(50),
+  daylight: between(clock(6), clock(18)),
+  notice: 20m,
+  charge: 30m,
+  home: lodge,
 }
 
 pub const high_water = RiverId(0)

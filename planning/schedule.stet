@@ -36,6 +36,18 @@ pub data Trip {
 // The seats are those for guests, and the trips are in the order that they're made.
 pub data Boat { id: BoatId, seats: u32, baggage_limit_kg: u32, trips: List<Trip> }
 
+// What the lodge allows of a new trip.
+pub data Terms {
+  id: TripId,
+  daylight: Window,
+  // How long the crew needs, from the request until the trip starts.
+  notice: Span,
+  // What calling the crew out adds to the option's total.
+  charge: Span,
+  // Where a boat lies if it has no trips.
+  home: LandingId,
+} where daylight.latest - daylight.earliest <= 24h
+
 // What's wrong with a schedule, or with what was asked of it.
 pub type Mistake =
   | repeated_boat(BoatId)

@@ -86,6 +86,7 @@ test "a trip that's already late takes nobody" {
   late = Obstacle.late(Lateness { party: PartyId(1), action: :dropoff, by: 7m })
   expect best(flight_run(clock(8)), party(2, 1, airstrip, lodge)) fails Refusal {
     trip: TripId(1),
+    is_new_trip: false,
     is_already_broken: true,
     obstacles: [late],
   }

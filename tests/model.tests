@@ -137,7 +137,7 @@ fn first_limit(broken: [Obstacle]) -> Obstacle {
     :before_sunrise | :after_sunset | :impassable(_) => (2, 0)
     :late(_) => (3, 0)
     :next_trip(_) => (4, 0)
-    :held_up(_) | :passed | :other_time => panic("no run breaks these")
+    :held_up(_) | :passed | :other_time | :no_start_left => panic("no run breaks these")
   })
 
   first else panic("the run broke a limit")
