@@ -1,22 +1,29 @@
-// Fits a party's pickup and drop-off into a lodge's boat trips. The caller keeps the schedule, and
-// provides the port River.
+// Fits a party's pickup and drop-off into a lodge's boat trips, or into a new one. The caller keeps
+// the schedule, and provides the port River.
 
+import ./planning/new_trip { best_new_trip, slot_for }
 import ./planning/placement { Option, Request, is_no_worse, with_opening }
-import ./planning/schedule { Boat, BoatId, Mistake, check_request, is_booked, is_valid_schedule }
+import ./planning/schedule {
+  Boat, BoatId, Mistake, Terms, check_request, is_booked, is_taken, is_valid_schedule,
+}
 import ./planning/search { Refusal, best_option, is_best, is_hopeless }
 import ./planning/timetable { River, RiverId, sail }
 
 // So what `sail` claims about its questions to the river holds for the whole library.
 claim never uses River except [sail]
 
-// A boat that has no option. It has a refusal for each of its trips, so none if it has no trips.
+// A boat that has no option. It has a refusal for each of its trips, and then one for the new trip
+// if the request has terms.
 pub data RuledOut { boat: BoatId, refusals: List<Refusal> }
 
-// The options are least disruptive first, and those that tie are in the schedule's order.
+// The options are least disruptive first. Of those that tie, existing trips come before new ones,
+// and then the schedule's order decides.
 pub data Answer { options: List<Option>, ruled_out: List<RuledOut> }
 
-// Offers the best option of each trip that can take the party, and says why the other boats can't.
-export fn find_options(boats: [Boat], request: Request) -> Answer fails Mistake {
+// Offers the best option of each trip that can take the party, and with terms, each boat's best new
+// trip. It says why the other boats have none.
+export fn find_options(boats: [Boat], request: Request, terms: Terms? = none) -> Answer
+    fails Mistake {
   claim succeeds == (is_valid_schedule(boats) and not is_booked(boats, request.party.id))
 
   claim if succeeds {
@@ -51,6 +58,7 @@ export fn find_options(boats: [Boat], request: Request) -> Answer fails Mistake 
   }
 
   check_request(boats, request.party.id)
+  if terms is some(given) and is_taken(boats, given.id) { fail :trip_id_taken(given.id) }
 
   var options = List<Option>(), ruled_out = List<RuledOut>()
   for done, boat in boats {
@@ -72,6 +80,7 @@ export fn find_options(boats: [Boat], request: Request) -> Answer fails Mistake 
     }
 
     spec earlier = options
+    offered = options.size
     var refusals = List<Refusal>()
     for slot in 0..boat.trips.size {
       invariant earlier.is_prefix_of(options)
@@ -89,10 +98,14 @@ export fn find_options(boats: [Boat], request: Request) -> Answer fails Mistake 
       options.push(option)
     }
 
-    if refusals.size == boat.trips.size { ruled_out.push(RuledOut { boat: boat.id, refusals }) }
+    if terms is some(given) {
+      options.push(best_new_trip(request, given, boat)) catch refusal { refusals.push(refusal) }
+    }
+
+    if options.size == offered { ruled_out.push(RuledOut { boat: boat.id, refusals }) }
   }
 
-  options.sort_with((a, b) => a.disruption < b.disruption)
+  options.sort_with((a, b) => a.rank() < b.rank())
   Answer { options, ruled_out }
 }
 
@@ -129,6 +142,16 @@ export fn book(boats: [Boat], option: Option, river: RiverId, now: Moment) -> Li
   check_request(boats, request.party.id)
 
   at = boats.find_where(boat => boat.id == option.boat) else fail :stale_option
+  if option.new_trip is some(terms) {
+    if is_taken(boats, terms.id) { fail :stale_option }
+    fresh = best_new_trip(request, terms, boats[at]) catch _ { fail :stale_option }
+    if fresh != option { fail :stale_option }
+
+    var booked = copy boats
+    booked[at].trips.insert(slot_for(boats[at], option.trip.starts), option.trip)
+    return booked
+  }
+
   slot = boats[at].trips.find_where(trip => trip.id == option.trip.id) else fail :stale_option
   fresh = best_option(request, boats[at], slot) catch _ { fail :stale_option }
   if fresh != option { fail :stale_option }

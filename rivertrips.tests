@@ -1,6 +1,6 @@
 import ./planning/samples {
-  SampleRiver, airstrip, between, boat, clock, dropoff, high_water, lodge, low_water, falls, party,
-  pickup, round_trip,
+  SampleRiver, airstrip, between, boat, call_out, clock, dropoff, high_water, lodge, low_water,
+  falls, party, pickup, round_trip,
 }
 import ./planning/schedule { Call, Party, Trip, TripId }
 import ./planning/timetable { River }
@@ -125,6 +125,57 @@ test "an option that was tampered with isn't booked" {
     0 => option.pickup_at = 99
     1 => option.trip.stops.truncate(2)
     2 => option.is_window_moved = true
+    else => option.trip.daylight.latest = clock(23)
+  }
+
+  expect book(one_run, option, high_water, clock(6)) fails :stale_option
+}
+
+test "an existing trip comes before a new one that ties with it, though the new one is shorter" {
+  var riders = copy newcomers
+  riders.pickup.window = between(clock(8), clock(8))
+  boats = [boat(1, []), boat(2, [round_trip(2, clock(7, 30), [])])]
+  options = find_options(boats, asking(riders), call_out).options
+  expect options.map(option => option.disruption.total) == [193m, 193m, 193m]
+  expect options.map(option => (Int(option.boat), Int(option.trip.id)))
+    == [(2, 2), (1, 50), (2, 50)]
+}
+
+test "a boat that has neither kind of option gives the new trip's refusal last" {
+  answer = find_options(one_run, asking(party(9, 7, lodge, airstrip)), call_out)
+  expect answer.ruled_out.map(out => out.refusals) == [
+    [
+      Refusal { trip: TripId(1), obstacles: [:seats(1)] },
+      Refusal { trip: call_out.id, is_new_trip: true, obstacles: [:seats(1), :held_up(TripId(1))] },
+    ],
+  ]
+}
+
+fn extra_run() -> Option {
+  find_options(one_run, asking(newcomers), call_out).options[1]
+}
+
+test "a new trip is booked into its place, while the crew can still have its notice" {
+  option = extra_run()
+  expect book(one_run, option, high_water, clock(6))
+    == [boat(1, [option.trip, one_run[0].trips[0]])]
+  expect book(one_run, option, high_water, clock(6) + 1us) fails :stale_option
+}
+
+test "a new trip's id has to be free on every boat" {
+  boats = [one_run[0], boat(2, [round_trip(50, clock(7), [])])]
+  expect find_options(boats, asking(newcomers), call_out) fails :trip_id_taken(call_out.id)
+  expect book(boats, extra_run(), high_water, clock(6)) fails :stale_option
+}
+
+test "a new trip that was tampered with isn't booked" {
+  var option = extra_run()
+  match each(0..6) {
+    0 => option.new_trip = none
+    1 => option.new_trip = Terms { ..call_out, charge: 0s }
+    2 => option.trip.id = TripId(1)
+    3 => option.trip.destination = airstrip
+    4 => option.is_window_moved = true
     else => option.trip.daylight.latest = clock(23)
   }
 

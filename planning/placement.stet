@@ -10,13 +10,15 @@ pub data Request { river: RiverId, party: Party, now: Moment }
 // Less is better, and each field only breaks the ties of those above it.
 pub data Disruption {
   // `guest_delay` plus `extra_time`, as if the crew were one more guest. Putting guests strictly
-  // first would send a boat on a second round trip to save one of them a minute.
+  // first would send a boat on a second round trip to save one of them a minute. A new trip's has
+  // the call-out charge too.
   total: Duration,
   // How much later the trip's other stops begin, added up over every guest at each of them.
   guest_delay: Duration,
   // From when the new party begins to board until it begins to go ashore.
   ride_time: Duration,
-  // How much later the trip ends. It's negative if the new timing catches a faster hour.
+  // How much later the trip ends. It's negative if the new timing catches a faster hour. A new
+  // trip's is its whole length.
   extra_time: Duration,
 }
 
@@ -35,6 +37,13 @@ pub data Option {
   is_window_moved: Bool,
   timetable: Timetable,
   disruption: Disruption,
+}
+
+// An answer is sorted by this. Of options that tie on total, delay and ride, a new trip comes last,
+// however short it is.
+pub fn Option.rank(self) -> (Duration, Duration, Duration, Bool, Duration) {
+  cost = @disruption
+  (cost.total, cost.guest_delay, cost.ride_time, @new_trip is not none, cost.extra_time)
 }
 
 // Guests board a waiting boat on a multiple of this, and not at once, so that the option stays the

@@ -57,6 +57,8 @@ pub type Mistake =
   | repeated_party(PartyId)
   | unpaired_stop(PartyId)
   | already_booked(PartyId)
+  // The terms for a new trip give it an id that a trip already has.
+  | trip_id_taken(TripId)
   // The option isn't one that would be offered now.
   | stale_option
 
@@ -98,6 +100,10 @@ pub fn check_request(boats: [Boat], newcomer: PartyId) fails Mistake {
   }
 
   if party_ids.has(newcomer) { fail :already_booked(newcomer) }
+}
+
+pub fn is_taken(boats: [Boat], id: TripId) -> Bool {
+  boats.any(boat => boat.trips.any(trip => trip.id == id))
 }
 
 fn check_trips(trips: [Trip], edit trip_ids: Set<TripId>, edit party_ids: Set<PartyId>)
