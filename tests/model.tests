@@ -4,10 +4,10 @@
 import random
 import /rivertrips { Answer, book, find_options }
 import /planning/obstacle { Lateness, Obstacle, Reach }
-import /planning/placement { Disruption, Request }
+import /planning/placement { Disruption, Option, Request }
 import /planning/samples { between, clock, dropoff, pickup }
 import /planning/schedule {
-  Boat, BoatId, Call, LandingId, Party, PartyId, Span, Stop, Trip, TripId, Window,
+  Boat, BoatId, Call, LandingId, Party, PartyId, Span, Stop, Terms, Trip, TripId, Window,
 }
 import /planning/search { Refusal }
 import /planning/timetable { Leg, Load, River, RiverId }
@@ -143,7 +143,7 @@ fn first_limit(broken: [Obstacle]) -> Obstacle {
   first else panic("the run broke a limit")
 }
 
-data Offer { boat: BoatId, stops: List<Stop>, begins: List<Moment>, disruption: Disruption }
+data Offer { boat: BoatId, trip: Trip, is_new: Bool, begins: List<Moment>, disruption: Disruption }
 
 // Every way that a trip could take the party, and the limit that stops each of the other ways.
 data Ways { offers: List<Offer> = [], misses: List<Obstacle> = [], is_already_broken: Bool = false }
@@ -219,11 +219,89 @@ fn ways(request: Request, boat: Boat, slot: Int) -> Ways {
         extra_time,
       }
 
-      found.offers.push(Offer { boat: boat.id, stops, begins: after.begins, disruption })
+      found.offers.push(Offer {
+        boat: boat.id,
+        trip: Trip { ..trip, stops },
+        is_new: false,
+        begins: after.begins,
+        disruption,
+      })
     }
   }
 
   found
+}
+
+// The boat with a new trip in its place, and where that is.
+fn with_new_trip(boat: Boat, trip: Trip) -> (Boat, Int) {
+  earlier = boat.trips.filter(other => other.starts <= trip.starts)
+  later = boat.trips.filter(other => other.starts > trip.starts)
+  (Boat { ..boat, trips: earlier + [trip] + later }, earlier.size)
+}
+
+fn new_ways(request: Request, terms: Terms, boat: Boat) -> Ways {
+  var found = Ways {}
+  midnight = clock(24 * day_of(terms.daylight.earliest))
+  marks = List.filled_by(2 * 24 * 12, n => midnight + n * 5m).filter(mark => {
+    terms.daylight.earliest <= mark <= terms.daylight.latest
+      and request.now + terms.notice <= mark <= request.party.pickup.window.latest
+  })
+
+  if marks.is_empty() { found.misses.push(:no_start_left) }
+
+  stops: List<Stop> = [pickup(request.party), dropoff(request.party)]
+  for starts in marks {
+    var lies_at = boat.trips.first()?.origin else terms.home
+    for other in boat.trips {
+      if other.starts <= starts { lies_at = other.destination }
+    }
+
+    trip = Trip {
+      id: terms.id,
+      origin: lies_at,
+      destination: lies_at,
+      starts,
+      daylight: terms.daylight,
+      stops,
+    }
+
+    (planned, slot) = with_new_trip(boat, trip)
+    if still_out(request.river, planned, slot) is some(id) {
+      found.misses.push_unique(:held_up(id))
+      continue
+    }
+
+    times = run(request.river, planned, slot, stops)
+    if not times.broken.is_empty() {
+      found.misses.push_unique(first_limit(times.broken))
+      continue
+    }
+
+    length = (times.ends else panic("it ended")) - starts
+    disruption = Disruption {
+      total: length + terms.charge,
+      guest_delay: 0s,
+      ride_time: times.begins[1] - times.begins[0],
+      extra_time: length,
+    }
+
+    found.offers.push(Offer { boat: boat.id, trip, is_new: true, begins: times.begins, disruption })
+  }
+
+  found
+}
+
+// The first trip that the boat isn't back from in time. A new trip's daylight may span two dates,
+// so here the calendar can't tell which trips are of its day.
+fn still_out(river: RiverId, boat: Boat, slot: Int) -> TripId? {
+  sunrise = boat.trips[slot].daylight.earliest
+  for at, trip in boat.trips[..slot] {
+    if sunrise > trip.starts and sunrise > trip.daylight.latest { continue }
+    back = run(river, boat, at, trip.stops).ends else return trip.id
+    if back > boat.trips[at + 1].starts { return trip.id }
+  }
+
+  none
 }
 
 // Only the wording of a refusal depends on this. Whether there's an offer is left to `ways`.
@@ -236,12 +314,20 @@ fn refusal_of(request: Request, trip: Trip, found: Ways) -> Refusal {
     return Refusal { trip: trip.id, obstacles: [:other_time] }
   }
 
+  Refusal {
+    trip: trip.id,
+    is_already_broken: found.is_already_broken,
+    obstacles: found.nearest_misses(),
+  }
+}
+
+fn Ways.nearest_misses(self) -> List<Obstacle> {
   var nearest = List<Obstacle>()
-  for miss in found.misses {
-    if not found.misses.any(other => is_nearer(other, miss)) { nearest.push_unique(miss) }
+  for miss in @misses {
+    if not @misses.any(other => is_nearer(other, miss)) { nearest.push_unique(miss) }
   }
 
-  Refusal { trip: trip.id, is_already_broken: found.is_already_broken, obstacles: nearest }
+  nearest
 }
 
 fn is_nearer(a: Obstacle, b: Obstacle) -> Bool {
@@ -253,8 +339,8 @@ fn is_nearer(a: Obstacle, b: Obstacle) -> Bool {
   }
 }
 
-fn rank(offer: Offer) -> (Duration, Duration, Duration) {
-  (offer.disruption.total, offer.disruption.guest_delay, offer.disruption.ride_time)
+fn rank(offer: Offer) -> (Duration, Duration, Duration, Bool) {
+  (offer.disruption.total, offer.disruption.guest_delay, offer.disruption.ride_time, offer.is_new)
 }
 
 // Times are whole multiples of five minutes, so that they often fall exactly on a limit.
@@ -341,12 +427,25 @@ fn compare_on_a_lodge(edit rng: random.Rng) -> (Request, Answer) {
   (request, compare(boats, request))
 }
 
-fn compare(boats: [Boat], request: Request) -> Answer {
-  answer = find_options(boats, request)
+fn compare(boats: [Boat], request: Request, terms: Terms? = none) -> Answer {
+  answer = find_options(boats, request, terms)
 
   var expected = List<Offer>()
   for boat in boats {
-    all_ways = List.filled_by(boat.trips.size, slot => ways(request, boat, slot))
+    var all_ways = List.filled_by(boat.trips.size, slot => ways(request, boat, slot))
+    var refusals =
+      List.filled_by(boat.trips.size, slot => refusal_of(request, boat.trips[slot], all_ways[slot]))
+    if terms is some(given) {
+      starts = new_ways(request, given, boat)
+      refusals.push(Refusal {
+        trip: given.id,
+        is_new_trip: true,
+        obstacles: starts.nearest_misses(),
+      })
+
+      all_ways.push(starts)
+    }
+
     for each_trip in all_ways {
       if each_trip.offers.min_by(rank) is some(best) { expected.push(best) }
     }
@@ -354,10 +453,11 @@ fn compare(boats: [Boat], request: Request) -> Answer {
     ruled_out = answer.ruled_out.filter(out => out.boat == boat.id)
     expect ruled_out.size == if all_ways.all(found => found.offers.is_empty()) { 1 } else { 0 }
     for out in ruled_out {
-      expect out.refusals.map(refusal => refusal.trip) == boat.trips.map(trip => trip.id)
+      expect out.refusals.map(refusal => refusal.trip) == refusals.map(refusal => refusal.trip)
       for slot, refusal in out.refusals {
         // The obstacles may come in any order.
-        reasons = refusal_of(request, boat.trips[slot], all_ways[slot])
+        reasons = refusals[slot]
+        expect refusal.is_new_trip == reasons.is_new_trip
         expect refusal.is_already_broken == reasons.is_already_broken
         expect refusal.obstacles.size == reasons.obstacles.size
         expect reasons.obstacles.all(obstacle => refusal.obstacles.has(obstacle))
@@ -367,7 +467,8 @@ fn compare(boats: [Boat], request: Request) -> Answer {
 
   offered = answer.options.map(option => Offer {
     boat: option.boat,
-    stops: option.trip.stops,
+    trip: option.trip,
+    is_new: option.new_trip is not none,
     begins: option.timetable.visits.map(visit => visit.begins),
     disruption: option.disruption,
   })
@@ -376,10 +477,19 @@ fn compare(boats: [Boat], request: Request) -> Answer {
 
   for option in answer.options {
     booked = book(boats, option, request.river, request.now)
-    expect booked.flat_map(boat => boat.trips)
-      == boats
-        .flat_map(boat => boat.trips)
-        .map(trip => if trip.id == option.trip.id { option.trip } else { trip })
+    if option.new_trip is none {
+      expect booked.flat_map(boat => boat.trips)
+        == boats
+          .flat_map(boat => boat.trips)
+          .map(trip => if trip.id == option.trip.id { option.trip } else { trip })
+    } else {
+      expect booked == boats.map(boat => if boat.id == option.boat {
+        with_new_trip(boat, option.trip).0
+      } else {
+        boat
+      })
+    }
+
     expect find_options(booked, request) fails :already_booked(request.party.id)
   }
 
@@ -505,4 +615,105 @@ test "the random waits reach each way to board" {
 
   expect seen.keys().sorted()
     == ["after the stop was due", "as asked", "as it closes", "at once", "on a mark"]
+}
+
+// Most have the daylight of the party's day. The rest have any stretch of up to 24 hours.
+fn random_terms(edit rng: random.Rng, request: Request) -> Terms {
+  midnight = clock(24 * day_of(request.party.pickup.window.earliest))
+  var daylight = between(midnight + 6h, midnight + 18h)
+  if rng.below(4) == 0 {
+    sunrise = random_moment(edit rng, midnight + 1h, midnight + 19h)
+    daylight = between(sunrise, sunrise + rng.below(25) * 1h)
+  }
+
+  notice = rng.below(90) * 1m
+  Terms {
+    id: TripId(99),
+    daylight,
+    notice,
+    charge: rng.below(4) * 5m,
+    home: LandingId(rng.below(4)),
+  }
+}
+
+fn random_call_out(edit rng: random.Rng) -> (List<Boat>, Request, Terms) {
+  days = 1 + rng.below(3)
+  var boats = List<Boat>()
+  for id in 1..=2 {
+    boats.push(random_boat(edit rng, id, days, shift: rng.below(2) * 2m))
+  }
+
+  request = random_request(edit rng, days)
+  (boats, request, random_terms(edit rng, request))
+}
+
+test "the library agrees with the model about new trips" (seed: u32) {
+  var rng = random.new(seed)
+  for _ in 0..3 {
+    (boats, request, terms) = random_call_out(edit rng)
+    options = compare(boats, request, terms).options
+    expect options.filter(option => option.new_trip is none) == find_options(boats, request).options
+  }
+}
+
+test "a new trip is booked exactly when its request would be offered it again" (seed: u32) {
+  var rng = random.new(seed)
+  (boats, request, terms) = random_call_out(edit rng)
+  for option in find_options(boats, request, terms).options {
+    if option.new_trip is none { continue }
+
+    deadline = option.trip.starts - terms.notice
+    expect book(boats, option, request.river, deadline) succeeds
+    expect book(boats, option, request.river, deadline + 1us) fails :stale_option
+
+    var again = Request { ..request, now: random_moment(edit rng, request.now - 10m, deadline) }
+    var changed = copy boats
+    match rng.below(4) {
+      0 => again.river = RiverId(u64(rng.below(1000)))
+      1 => changed[0] = random_boat(edit rng, 1, days: 1)
+      2 => changed[0].trips.clear()
+      else => {}
+    }
+
+    if compare(changed, again, terms).options.has(option) {
+      expect book(changed, option, again.river, again.now) succeeds
+    } else {
+      expect book(changed, option, again.river, again.now) fails :stale_option
+    }
+  }
+}
+
+test "the random new trips reach each place among a boat's trips, ties, and each obstacle" {
+  var rng = random.new(4), seen = Set<Text>()
+  for _ in 0..600 {
+    (boats, request, terms) = random_call_out(edit rng)
+    answer = compare(boats, request, terms)
+    for option in answer.options.filter(option => option.new_trip is not none) {
+      (boat, slot) = with_new_trip(boats[Int(option.boat) - 1], option.trip)
+      seen.add(match (slot == 0, slot == boat.trips.size - 1) {
+        (true, true) => "alone"
+        (true, false) => "first"
+        (false, false) => "between"
+        (false, true) => "last"
+      })
+
+      if answer.options.any(other => other.new_trip is none and is_tie(option, other)) {
+        seen.add("tie")
+      }
+    }
+
+    for refusal in answer.ruled_out.flat_map(out => out.refusals) {
+      if not refusal.is_new_trip { continue }
+      for obstacle in refusal.obstacles { seen.add("{obstacle}".cut('(').0) }
+    }
+  }
+
+  expect seen.keys().sorted() == [
+    "after_sunset", "alone", "baggage", "between", "first", "held_up", "impassable", "last", "late",
+    "next_trip", "no_start_left", "seats", "tie",
+  ]
+}
+
+fn is_tie(a: Option, b: Option) -> Bool {
+  Disruption { ..a.disruption, extra_time: b.disruption.extra_time } == b.disruption
 }
