@@ -75,6 +75,20 @@ func (d decoder) boat(b C.rivertrips_Boat) Boat {
 	}
 }
 
+func (d decoder) terms(t C.rivertrips_TermsOrNone) *Terms {
+	if !t.is_some {
+		return nil
+	}
+	return &Terms{
+		ID:      TripID(t.value.id),
+		Sunrise: d.time(t.value.daylight.earliest),
+		Sunset:  d.time(t.value.daylight.latest),
+		Notice:  duration(t.value.notice),
+		Charge:  duration(t.value.charge),
+		Home:    LandingID(t.value.home),
+	}
+}
+
 func (d decoder) visit(v C.rivertrips_Visit) Visit {
 	return Visit{Arrives: d.time(v.arrives), Begins: d.time(v.begins), Leaves: d.time(v.leaves), Load: load(v.load)}
 }
@@ -83,6 +97,7 @@ func (d decoder) option(o C.rivertrips_Option) Option {
 	return Option{
 		Boat:        BoatID(o.boat),
 		Trip:        d.trip(o.trip),
+		NewTrip:     d.terms(o.new_trip),
 		PickupAt:    int(o.pickup_at),
 		DropoffAt:   int(o.dropoff_at),
 		WindowMoved: bool(o.is_window_moved),
@@ -111,6 +126,7 @@ func ruledOut(r C.rivertrips_RuledOut) RuledOut {
 func refusal(r C.rivertrips_Refusal) Refusal {
 	return Refusal{
 		Trip:          TripID(r.trip),
+		NewTrip:       bool(r.is_new_trip),
 		AlreadyBroken: bool(r.is_already_broken),
 		Obstacles:     decodeAll(r.obstacles.data, r.obstacles.size, obstacle),
 	}
@@ -140,6 +156,8 @@ func obstacle(o C.rivertrips_Obstacle) Obstacle {
 		return Passed{}
 	case C.rivertrips_Obstacle_other_time:
 		return OtherTime{}
+	case C.rivertrips_Obstacle_no_start_left:
+		return NoStartLeft{}
 	}
 	panic(fmt.Sprintf("rivertrips: unknown obstacle %d", o.kind))
 }

@@ -94,6 +94,12 @@ func (e *encoder) stop(s Stop) C.rivertrips_Stop {
 	return C.rivertrips_Stop{party: e.party(s.Party), action: C.rivertrips_Action(s.Action)}
 }
 
+func (e *encoder) daylight(sunrise, sunset time.Time) C.rivertrips_Window {
+	window := C.rivertrips_Window{earliest: e.moment("Sunrise", sunrise), latest: e.moment("Sunset", sunset)}
+	e.check(window.earliest <= window.latest, "Sunset", "is before Sunrise")
+	return window
+}
+
 func (e *encoder) trip(t Trip) C.rivertrips_Trip {
 	defer e.blame("trip", int64(t.ID))()
 	trip := C.rivertrips_Trip{
@@ -101,12 +107,8 @@ func (e *encoder) trip(t Trip) C.rivertrips_Trip {
 		origin:      C.int64_t(t.Origin),
 		destination: C.int64_t(t.Destination),
 		starts:      e.moment("Starts", t.Starts),
-		daylight: C.rivertrips_Window{
-			earliest: e.moment("Sunrise", t.Sunrise),
-			latest:   e.moment("Sunset", t.Sunset),
-		},
+		daylight:    e.daylight(t.Sunrise, t.Sunset),
 	}
-	e.check(trip.daylight.earliest <= trip.daylight.latest, "Sunset", "is before Sunrise")
 	trip.stops.data, trip.stops.size = encodeAll(e, t.Stops, e.stop)
 	return trip
 }
@@ -127,6 +129,25 @@ func (e *encoder) boats(boats []Boat) (slice C.rivertrips_BoatSlice) {
 	return slice
 }
 
+func (e *encoder) terms(t *Terms) C.rivertrips_TermsOrNone {
+	if t == nil {
+		return C.rivertrips_TermsOrNone{is_some: false}
+	}
+	defer e.blame("terms for trip", int64(t.ID))()
+	daylight := e.daylight(t.Sunrise, t.Sunset)
+	e.check(int64(daylight.latest-daylight.earliest) <= (24*time.Hour).Microseconds(),
+		"Sunset", "is over 24 hours after Sunrise")
+	e.check(t.Notice >= 0, "Notice", "is negative")
+	e.check(t.Charge >= 0, "Charge", "is negative")
+	return C.rivertrips_TermsOrNone{is_some: true, value: C.rivertrips_Terms{
+		id:       C.int64_t(t.ID),
+		daylight: daylight,
+		notice:   micros(t.Notice),
+		charge:   micros(t.Charge),
+		home:     C.int64_t(t.Home),
+	}}
+}
+
 func (e *encoder) visit(v Visit) C.rivertrips_Visit {
 	return C.rivertrips_Visit{
 		arrives: e.moment("Arrives", v.Arrives),
@@ -141,6 +162,7 @@ func (e *encoder) option(o Option) C.rivertrips_Option {
 	option := C.rivertrips_Option{
 		boat:            C.int64_t(o.Boat),
 		trip:            e.trip(o.Trip),
+		new_trip:        e.terms(o.NewTrip),
 		pickup_at:       C.int64_t(e.count("PickupAt", o.PickupAt)),
 		dropoff_at:      C.int64_t(e.count("DropoffAt", o.DropoffAt)),
 		is_window_moved: C.bool(o.WindowMoved),

@@ -42,7 +42,7 @@ func TestALegMayTakeNoTimeOrAllDayOrForever(t *testing.T) {
 	expectEqual(t, taking(12 * time.Hour).Options[0].Ends, clock(18, 0))
 	for _, takes := range []time.Duration{12*time.Hour + tick, 25 * time.Hour, math.MaxInt64} {
 		expectEqual(t, taking(takes), Answer{RuledOut: []RuledOut{
-			{7, []Refusal{{70, true, []Obstacle{AfterSunset{}}}}},
+			{7, []Refusal{{Trip: 70, AlreadyBroken: true, Obstacles: []Obstacle{AfterSunset{}}}}},
 		}})
 	}
 }

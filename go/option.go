@@ -2,8 +2,10 @@ package rivertrips
 
 import "time"
 
-// An Answer has the best option of each trip that can take the party, least disruptive first.
-// Every boat that has none is in RuledOut.
+// An Answer has the best option of each trip that can take the party, and each boat's best new trip
+// if there were terms for one. They're least disruptive first. Of those that tie, existing trips
+// come before new ones, and then the schedule's order decides. Every boat that has none is in
+// RuledOut.
 type Answer struct {
 	Options  []Option
 	RuledOut []RuledOut
@@ -13,6 +15,9 @@ type Answer struct {
 type Option struct {
 	Boat BoatID
 	Trip Trip
+	// If the trip is new, the terms that it was offered on, which Book needs to repeat the request.
+	// It's nil for a trip that's already in the schedule.
+	NewTrip *Terms
 	// Where the new party is in Trip.Stops and in Visits.
 	PickupAt, DropoffAt int
 	// The party boards a boat that's already waiting. Its pickup window had opened before the
@@ -35,12 +40,13 @@ type Load struct{ Guests, BaggageKg int }
 
 // Disruption ranks options by Total, then by GuestDelay, and then by RideTime.
 type Disruption struct {
-	// GuestDelay plus ExtraTime.
+	// GuestDelay plus ExtraTime, and for a new trip, the Charge.
 	Total time.Duration
 	// How much later the trip's other stops begin, added up over every guest at each of them.
 	GuestDelay time.Duration
 	// From when the new party begins to board until it begins to go ashore.
 	RideTime time.Duration
-	// How much later the trip ends. It's negative if the new timing catches a faster hour.
+	// How much later the trip ends. It's negative if the new timing catches a faster hour. For a new
+	// trip, it's the whole length.
 	ExtraTime time.Duration
 }

@@ -1,4 +1,4 @@
-// Package rivertrips fits a party's pickup and drop-off into a lodge's boat trips.
+// Package rivertrips fits a party's pickup and drop-off into a lodge's boat trips, or into a new one.
 //
 // The caller keeps the schedule, and says how long each leg takes. Nothing here changes or keeps
 // its arguments. Times count to the microsecond.
@@ -26,7 +26,8 @@ import (
 var _ embed.FS
 
 var (
-	// ErrInvalid is wrapped by the error for a planner, a schedule or a party that makes no sense.
+	// ErrInvalid is wrapped by the error for a planner, a schedule, a party or terms that make no
+	// sense.
 	ErrInvalid = errors.New("invalid input")
 	// ErrAlreadyBooked means that the schedule already has a party with this id.
 	ErrAlreadyBooked = errors.New("the party is already booked")
@@ -53,11 +54,28 @@ type Planner struct {
 // schedule once it's booked, their Pickup.Earliest is that moment. It can be booked until boarding
 // begins, or until the boat's stop begins if that's sooner. Guests don't board between the marks to
 // save a ride, so being ready sooner can still lose one that has under five minutes to spare.
-func (p Planner) Options(boats []Boat, party Party, now time.Time) (answer Answer, err error) {
+func (p Planner) Options(boats []Boat, party Party, now time.Time) (Answer, error) {
+	return p.options(boats, party, nil, now)
+}
+
+// OptionsWithNewTrips is like Options, but each boat also offers its best new trip, if it has one.
+//
+// A new trip may start on any five-minute mark, counted in UTC, from the later of sunrise and now
+// plus the notice, to the sooner of sunset and the close of the pickup window. It goes after each of
+// the boat's trips that starts no later, and before the rest. It carries just this party, from where
+// the boat lies and back: the previous trip's destination, or else the next trip's origin, or else
+// Home. Of the starts that keep every limit, the least disruptive is offered, and the earliest if
+// they tie. It can be booked for as long as the crew would still have its notice.
+func (p Planner) OptionsWithNewTrips(boats []Boat, party Party, terms Terms, now time.Time) (Answer, error) {
+	return p.options(boats, party, &terms, now)
+}
+
+func (p Planner) options(boats []Boat, party Party, terms *Terms, now time.Time) (answer Answer, err error) {
 	var in encoder
 	defer in.pins.Unpin()
 	schedule := in.boats(boats)
 	request := C.rivertrips_Request{party: in.party(party), now: in.moment("now", now)}
+	newTrip := in.terms(terms)
 	if in.err != nil {
 		return Answer{}, in.err
 	}
@@ -65,7 +83,7 @@ func (p Planner) Options(boats []Boat, party Party, now time.Time) (answer Answe
 	var result C.rivertrips_AnswerOrMistake
 	err = p.run(func(heap *C.rivertrips_Heap, river C.uint64_t) C.rivertrips_TryStatus {
 		request.river = river
-		return C.rivertrips_try_find_options(heap, schedule, &request, &result)
+		return C.rivertrips_try_find_options(heap, schedule, &request, newTrip, &result)
 	}, func(out decoder) error {
 		if result.kind != C.rivertrips_AnswerOrMistake_ok {
 			return mistake(payload[C.rivertrips_Mistake](&result.anon0))
@@ -157,6 +175,8 @@ func mistake(m C.rivertrips_Mistake) error {
 		return invalid("party %d needs a pickup and then a matching drop-off on one trip")
 	case C.rivertrips_Mistake_already_booked:
 		return ErrAlreadyBooked
+	case C.rivertrips_Mistake_trip_id_taken:
+		return invalid("a trip already has the id %d")
 	case C.rivertrips_Mistake_stale_option:
 		return ErrStale
 	}

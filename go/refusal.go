@@ -5,7 +5,8 @@ import (
 	"time"
 )
 
-// RuledOut is a boat with no option. It has a refusal for each trip, so none if it has no trips.
+// RuledOut is a boat with no option. It has a refusal for each of its trips, and then one for the
+// new trip if there were terms.
 type RuledOut struct {
 	Boat     BoatID
 	Refusals []Refusal
@@ -14,6 +15,8 @@ type RuledOut struct {
 // A Refusal says why a trip can't take the party.
 type Refusal struct {
 	Trip TripID
+	// It's the new trip that the terms were for, and its starts take the place of placements.
+	NewTrip bool
 	// The trip breaks a limit even without the new party, and Obstacles says which.
 	AlreadyBroken bool
 	// Each placement stops at the first limit that it breaks. These are the nearest misses of those.
@@ -48,6 +51,9 @@ type (
 	Passed struct{}
 	// OtherTime means that the party's windows close before the trip starts, or open after sunset.
 	OtherTime struct{}
+	// NoStartLeft means that no five-minute mark is in daylight, gives the crew its notice, and comes
+	// by the close of the party's pickup window.
+	NoStartLeft struct{}
 )
 
 func (o TooFewSeats) String() string    { return fmt.Sprintf("seats short by %d", o.Over) }
@@ -57,6 +63,7 @@ func (AfterSunset) String() string      { return "out after sunset" }
 func (o HeldUp) String() string         { return fmt.Sprintf("not back from trip %d in time", o.Trip) }
 func (Passed) String() string           { return "already gone by" }
 func (OtherTime) String() string        { return "runs at another time" }
+func (NoStartLeft) String() string      { return "no start is left" }
 
 func (o MissedWindow) String() string {
 	return fmt.Sprintf("party %d's %v late by %v", o.Party, o.Action, o.By)

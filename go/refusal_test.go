@@ -48,7 +48,7 @@ func TestEachObstacleReachesGo(t *testing.T) {
 		if err != nil || len(answer.Options) != 0 {
 			t.Fatalf("%v: got %+v, %v", c.want, answer, err)
 		}
-		expectEqual(t, answer.RuledOut[0].Refusals[0], Refusal{70, c.broken, []Obstacle{c.want}})
+		expectEqual(t, answer.RuledOut[0].Refusals[0], Refusal{Trip: 70, AlreadyBroken: c.broken, Obstacles: []Obstacle{c.want}})
 		expectEqual(t, c.want.String(), c.text)
 	}
 }
@@ -58,8 +58,8 @@ func TestEveryBoatAndTripIsAccountedFor(t *testing.T) {
 	boats[0].Trips = append(boats[0].Trips, idle(71, village, 8))
 	expectEqual(t, ask(t, planner, boats, bo), Answer{RuledOut: []RuledOut{
 		{7, []Refusal{
-			{70, true, []Obstacle{LateForNextTrip{41 * time.Minute}}},
-			{71, true, []Obstacle{HeldUp{70}}},
+			{Trip: 70, AlreadyBroken: true, Obstacles: []Obstacle{LateForNextTrip{41 * time.Minute}}},
+			{Trip: 71, AlreadyBroken: true, Obstacles: []Obstacle{HeldUp{70}}},
 		}},
 		{Boat: 8},
 	}})
@@ -68,7 +68,7 @@ func TestEveryBoatAndTripIsAccountedFor(t *testing.T) {
 // There's no room beside the booked party, and no time to carry the new one before or after them.
 func TestARefusalHasEachOfItsObstacles(t *testing.T) {
 	expectEqual(t, ask(t, planner, schedule(), party(2, 5, lodge, airstrip)).RuledOut, []RuledOut{
-		{7, []Refusal{{70, false, []Obstacle{
+		{7, []Refusal{{Trip: 70, Obstacles: []Obstacle{
 			MissedWindow{1, Pickup, 104 * time.Minute},
 			TooFewSeats{1},
 			MissedWindow{2, Pickup, 101 * time.Minute},

@@ -32,8 +32,8 @@ func TestLegsThatDifferInOnePartEachGetTheirOwnTime(t *testing.T) {
 
 			answer := ask(t, p, []Boat{boatMaking(1, first), boatMaking(2, second)}, anyDay(9))
 			expectEqual(t, answer.RuledOut, []RuledOut{
-				{1, []Refusal{{1, true, []Obstacle{MissedWindow{1, Dropoff, takes[first]}}}}},
-				{2, []Refusal{{2, true, []Obstacle{MissedWindow{2, Dropoff, takes[second]}}}}},
+				{1, []Refusal{{Trip: 1, AlreadyBroken: true, Obstacles: []Obstacle{MissedWindow{1, Dropoff, takes[first]}}}}},
+				{2, []Refusal{{Trip: 2, AlreadyBroken: true, Obstacles: []Obstacle{MissedWindow{2, Dropoff, takes[second]}}}}},
 			})
 		})
 	}

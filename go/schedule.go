@@ -72,3 +72,17 @@ type Boat struct {
 	BaggageLimitKg int
 	Trips          []Trip
 }
+
+// Terms are what the lodge allows of a new trip.
+type Terms struct {
+	// No trip may have this id yet.
+	ID TripID
+	// The day's, which are at most 24 hours apart.
+	Sunrise, Sunset time.Time
+	// How long the crew needs, from the request until the trip starts.
+	Notice time.Duration
+	// What calling the crew out adds to the option's Total.
+	Charge time.Duration
+	// Where a boat lies if it has no trips.
+	Home LandingID
+}
