@@ -2,6 +2,7 @@ package rivertrips
 
 import (
 	"encoding/json"
+	"fmt"
 	"testing"
 	"time"
 )
@@ -123,4 +124,180 @@ func TestInvalidTermsAreNamed(t *testing.T) {
 		c.terms.Sunset = sunset
 		expectEqual(t, len(c.ask(t).Options), options)
 	}
+}
+
+// expectOptions checks each option's boat and trip, when it starts, when the party boards and goes
+// ashore, when it ends, and its total in minutes.
+func (c callOut) expectOptions(t *testing.T, want ...string) Answer {
+	t.Helper()
+	answer := c.ask(t)
+	var got []string
+	for _, o := range answer.Options {
+		line := fmt.Sprintf("boat %d, trip %d:", o.Boat, o.Trip.ID)
+		if o.NewTrip != nil {
+			line = fmt.Sprintf("boat %d, new trip %d:", o.Boat, o.Trip.ID)
+		}
+		for _, at := range []time.Time{o.Trip.Starts, o.Visits[o.PickupAt].Begins, o.Visits[o.DropoffAt].Begins, o.Ends} {
+			line += at.Format(" 15:04")
+		}
+		got = append(got, fmt.Sprintf("%s, total %v", line, o.Disruption.Total.Minutes()))
+	}
+	expectEqual(t, got, want)
+	return answer
+}
+
+var goneBy = Refusal{Trip: 11, Obstacles: []Obstacle{Passed{}}}
+
+func noNewTrip(obstacles ...Obstacle) Refusal {
+	return Refusal{Trip: 50, NewTrip: true, Obstacles: obstacles}
+}
+
+func bothRuledOut(obstacle Obstacle) Answer {
+	return Answer{RuledOut: []RuledOut{{1, []Refusal{goneBy, noNewTrip(obstacle)}}, {2, []Refusal{noNewTrip(obstacle)}}}}
+}
+
+func tripIDs(boat Boat) (ids []TripID) {
+	for _, trip := range boat.Trips {
+		ids = append(ids, trip.ID)
+	}
+	return ids
+}
+
+func TestNewTripsAreRankedWithTheOthers(t *testing.T) {
+	const stretched = "boat 1, trip 11: 07:00 14:00 15:05 15:10, total 270"
+	c := newCallOut()
+	c.now = clock(5, 0)
+	c.expectOptions(t,
+		"boat 1, new trip 50: 13:00 14:00 15:05 15:10, total 160",
+		"boat 2, new trip 50: 13:00 14:00 15:05 15:10, total 160",
+		stretched)
+
+	c.terms.Charge = 140 * time.Minute
+	tied := c.expectOptions(t,
+		stretched,
+		"boat 1, new trip 50: 13:00 14:00 15:05 15:10, total 270",
+		"boat 2, new trip 50: 13:00 14:00 15:05 15:10, total 270")
+
+	withoutTerms, err := c.planner.Options(c.boats, c.riders, c.now)
+	expectEqual(t, err, nil)
+	expectEqual(t, withoutTerms, Answer{Options: tied.Options[:1], RuledOut: []RuledOut{{Boat: 2}}})
+}
+
+func TestTheCrewHasItsNotice(t *testing.T) {
+	c := newCallOut()
+	c.now = clock(12, 52)
+	c.expectOptions(t,
+		"boat 1, new trip 50: 13:15 14:15 15:20 15:25, total 160",
+		"boat 2, new trip 50: 13:15 14:15 15:20 15:25, total 160")
+	c.now = clock(13, 10)
+	c.expectOptions(t,
+		"boat 1, new trip 50: 13:30 14:30 15:35 15:40, total 160",
+		"boat 2, new trip 50: 13:30 14:30 15:35 15:40, total 160")
+
+	c.now = clock(13, 11)
+	expectEqual(t, c.ask(t), bothRuledOut(MissedWindow{2, Pickup, 5 * time.Minute}))
+	c.now = clock(14, 10)
+	expectEqual(t, c.ask(t), bothRuledOut(MissedWindow{2, Pickup, 60 * time.Minute}))
+	c.now = clock(14, 11)
+	expectEqual(t, c.ask(t), bothRuledOut(NoStartLeft{}))
+	expectEqual(t, NoStartLeft{}.String(), "no start is left")
+}
+
+func TestABookedNewTripTakesItsIDAndCanBeJoined(t *testing.T) {
+	first, second := newCallOut(), newCallOut()
+	second.riders.ID = 3
+	onBoat2 := second.ask(t).Options[1]
+
+	second.boats = first.book(t, first.ask(t).Options[0])
+	expectEqual(t, tripIDs(second.boats[0]), []TripID{11, 50})
+	_, err := second.planner.Book(second.boats, onBoat2, second.now)
+	expectError(t, err, ErrStale, "")
+	_, err = second.options()
+	expectError(t, err, ErrInvalid, "a trip already has the id 50")
+	_, err = first.planner.Book(second.boats, first.ask(t).Options[0], first.now)
+	expectError(t, err, ErrAlreadyBooked, "")
+
+	second.terms.ID = 51
+	second.expectOptions(t,
+		"boat 1, trip 50: 13:00 14:05 15:15 15:20, total 20",
+		"boat 2, new trip 51: 13:00 14:00 15:05 15:10, total 160")
+}
+
+func TestANewTripIsBackForTheNextOne(t *testing.T) {
+	const onBoat2 = "boat 2, new trip 50: 13:00 14:00 15:05 15:10, total 160"
+	c := newCallOut()
+	next := idle(12, lodge, 15)
+	next.Starts, next.Destination = clock(15, 10), village
+	c.boats[0].Trips = append(c.boats[0].Trips, next)
+	answer := c.expectOptions(t, "boat 1, new trip 50: 13:00 14:00 15:05 15:10, total 160", onBoat2)
+	expectEqual(t, tripIDs(c.book(t, answer.Options[0])[0]), []TripID{11, 50, 12})
+
+	c.boats[0].Trips[1].Starts = clock(15, 5)
+	expectEqual(t, c.expectOptions(t, onBoat2).RuledOut, []RuledOut{{1, []Refusal{
+		goneBy,
+		{Trip: 12, Obstacles: []Obstacle{OtherTime{}}},
+		noNewTrip(LateForNextTrip{5 * time.Minute}, MissedWindow{2, Pickup, 5 * time.Minute}),
+	}}})
+}
+
+func TestANewTripLeavesFromWhereTheBoatLies(t *testing.T) {
+	c := newCallOut()
+	c.boats[0].Trips[0].Destination = village
+	next := idle(21, airstrip, 16)
+	next.Starts, next.Destination = clock(16, 30), lodge
+	c.boats[1].Trips = []Trip{next}
+
+	options := c.expectOptions(t,
+		"boat 1, new trip 50: 13:40 14:00 15:05 15:50, total 160",
+		"boat 2, new trip 50: 14:00 14:00 15:05 16:10, total 160").Options
+	for at, berth := range []LandingID{village, airstrip} {
+		expectEqual(t, options[at].Trip.Origin, berth)
+		expectEqual(t, options[at].Trip.Destination, berth)
+	}
+	expectEqual(t, tripIDs(c.book(t, options[1])[1]), []TripID{50, 21})
+}
+
+func TestANewTripWaitsUntilTheBoatIsBack(t *testing.T) {
+	const onBoat2 = "boat 2, new trip 50: 08:20 08:20 09:05 09:50, total 120"
+	c := newCallOut()
+	c.now = clock(8, 0)
+	c.riders.Pickup = callAt(lodge, clock(7, 45), clock(9, 30))
+	c.riders.Dropoff = callAt(village, time.Time{}, clock(12, 0))
+	answer := c.expectOptions(t, onBoat2)
+	expectEqual(t, answer.Options[0].Trip.Stops, []Stop{{c.riders, Pickup}, {c.riders, Dropoff}})
+	expectEqual(t, answer.Options[0].WindowMoved, false)
+	expectEqual(t, answer.RuledOut[0].Refusals[1:], []Refusal{noNewTrip(HeldUp{11})})
+
+	c.riders.Pickup.Latest = clock(11, 0)
+	c.expectOptions(t,
+		"boat 1, trip 11: 07:00 10:40 11:25 12:10, total 90",
+		"boat 1, new trip 50: 10:40 10:40 11:25 12:10, total 120",
+		onBoat2)
+}
+
+func TestANewTripStartsLaterToMissASquall(t *testing.T) {
+	c := newCallOut()
+	c.planner = onRiver(func(leg Leg) (time.Duration, error) {
+		takes, err := steadyRiver.TravelTime(leg)
+		if !leg.Departs.Before(clock(14, 0)) && leg.Departs.Before(clock(14, 20)) {
+			takes += 30 * time.Minute
+		}
+		return takes, err
+	})
+	c.expectOptions(t,
+		"boat 1, new trip 50: 13:15 14:15 15:20 15:25, total 160",
+		"boat 2, new trip 50: 13:15 14:15 15:20 15:25, total 160")
+}
+
+func TestANewTripKeepsToTheSeatsAndTheDaylight(t *testing.T) {
+	const onBoat1 = "boat 1, new trip 50: 13:00 14:00 15:05 15:10, total 160"
+	c := newCallOut()
+	c.riders.Guests = 5
+	expectEqual(t, c.expectOptions(t, onBoat1).RuledOut, []RuledOut{{2, []Refusal{noNewTrip(TooFewSeats{1})}}})
+
+	c = newCallOut()
+	c.terms.Sunset = clock(15, 10)
+	c.expectOptions(t, onBoat1, "boat 2, new trip 50: 13:00 14:00 15:05 15:10, total 160")
+	c.terms.Sunset = clock(15, 9)
+	expectEqual(t, c.ask(t), bothRuledOut(AfterSunset{}))
 }
