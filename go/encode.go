@@ -175,5 +175,11 @@ func (e *encoder) option(o Option) C.rivertrips_Option {
 		},
 	}
 	option.timetable.visits.data, option.timetable.visits.size = encodeAll(e, o.Visits, e.visit)
+
+	// A large charge takes the total past the longest Duration, so put back what didn't fit.
+	total := option.disruption.extra_time + option.new_trip.value.charge
+	if o.NewTrip != nil && duration(total) == o.Disruption.Total {
+		option.disruption.total = total
+	}
 	return option
 }

@@ -65,3 +65,23 @@ func TestAnOptionThatShortensTheTripCanBeBooked(t *testing.T) {
 	_, err := p.Book(boats, option, clock(6, 0))
 	expectEqual(t, err, nil)
 }
+
+// A lodge may give the longest charge that there is, to make a new trip its last resort.
+func TestTheLargestTermsCrossUnchanged(t *testing.T) {
+	c := newCallOut()
+	c.planner = onRiver(func(Leg) (time.Duration, error) { return time.Hour, nil })
+	c.terms = Terms{ID: math.MinInt64, Sunrise: clock(6, 0).Add(tick), Sunset: clock(18, 0).Add(3 * tick),
+		Notice: boarding, Charge: time.Duration(math.MaxInt64).Truncate(tick), Home: math.MaxInt64}
+	option := c.ask(t).Options[1]
+	expectEqual(t, *option.NewTrip, c.terms)
+	expectEqual(t, option.Trip.Origin, c.terms.Home)
+	expectEqual(t, option.Disruption.Total, time.Duration(math.MaxInt64))
+
+	option.NewTrip.Charge = time.Hour
+	_, err := c.planner.Book(c.boats, option, c.now)
+	expectError(t, err, ErrStale, "")
+
+	c = newCallOut()
+	c.terms.Notice = math.MaxInt64
+	expectEqual(t, c.ask(t), bothRuledOut(NoStartLeft{}))
+}
