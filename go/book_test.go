@@ -86,3 +86,36 @@ func TestClerksRacingForTheLastSeats(t *testing.T) {
 	expectEqual(t, seated, 4)
 	expectEqual(t, len(boats[0].Trips[0].Stops), 2*(1+4))
 }
+
+// Six clerks, each with an id of their own, are all offered the same run before any of them books.
+func TestClerksRacingForAnIdleBoat(t *testing.T) {
+	const clerks = 6
+	var lock sync.Mutex
+	var offered, finished sync.WaitGroup
+	boats := newCallOut().boats[1:]
+
+	offered.Add(clerks)
+	finished.Add(clerks)
+	for n := range clerks {
+		c := newCallOut()
+		c.boats, c.riders.ID, c.terms.ID = boats, PartyID(10+n), TripID(50+n)
+		go func() {
+			defer finished.Done()
+			answer, err := c.options()
+			expectEqual(t, err, nil)
+			offered.Done()
+			offered.Wait()
+
+			lock.Lock()
+			defer lock.Unlock()
+			if booked, err := c.planner.Book(boats, answer.Options[0], c.now); err == nil {
+				boats = booked
+			} else {
+				expectError(t, err, ErrStale, "")
+			}
+		}()
+	}
+	finished.Wait()
+
+	expectEqual(t, len(boats[0].Trips), 1)
+}

@@ -2,6 +2,7 @@ package rivertrips
 
 import (
 	"fmt"
+	"slices"
 	"testing"
 	"time"
 )
@@ -56,6 +57,39 @@ func BenchmarkOptions(b *testing.B) {
 		b.Run(fmt.Sprintf("%+v", size), func(b *testing.B) {
 			for range b.N {
 				if _, err := fastRiver.Options(boats, newcomers, clock(6, 0)); err != nil {
+					b.Fatal(err)
+				}
+			}
+		})
+	}
+}
+
+// These give a boat the most starts that it can have, which is 289.
+var allDay = Terms{ID: -1, Sunrise: clock(6, 0), Sunset: clock(30, 0)}
+
+func crowdedAllDay(boatCount, days, partiesPerTrip int) ([]Boat, Party) {
+	boats, newcomers := crowded(boatCount, days, partiesPerTrip)
+	newcomers.Pickup.Latest, newcomers.Dropoff.Latest = allDay.Sunset, allDay.Sunset
+	return boats, newcomers
+}
+
+func TestLargeSchedulesWithNewTrips(t *testing.T) {
+	for _, size := range sizes {
+		boats, newcomers := crowdedAllDay(size.boats, size.days, size.partiesPerTrip)
+		c := callOut{fastRiver, boats, newcomers, allDay, clock(6, 0)}
+		answer, err := c.options()
+		expectEqual(t, err, nil)
+		expectEqual(t, len(answer.Options), 2*size.boats)
+		c.book(t, answer.Options[slices.IndexFunc(answer.Options, func(o Option) bool { return o.NewTrip != nil })])
+	}
+}
+
+func BenchmarkOptionsWithNewTrips(b *testing.B) {
+	for _, size := range sizes {
+		boats, newcomers := crowdedAllDay(size.boats, size.days, size.partiesPerTrip)
+		b.Run(fmt.Sprintf("%+v", size), func(b *testing.B) {
+			for range b.N {
+				if _, err := fastRiver.OptionsWithNewTrips(boats, newcomers, allDay, clock(6, 0)); err != nil {
 					b.Fatal(err)
 				}
 			}
