@@ -46,6 +46,8 @@ func travelTime(leg rivertrips.Leg) (time.Duration, error) {
 
 func clock(hour, minute int) time.Time { return time.Date(2027, 3, 1, hour, minute, 0, 0, manaus) }
 
+var sunrise, sunset = clock(6, 5), clock(18, 15)
+
 func call(landing rivertrips.LandingID, earliest, latest time.Time) rivertrips.Call {
 	return rivertrips.Call{Landing: landing, Earliest: earliest, Latest: latest, Takes: 5 * time.Minute}
 }
@@ -54,7 +56,7 @@ func call(landing rivertrips.LandingID, earliest, latest time.Time) rivertrips.C
 func roundTrip(id rivertrips.TripID, starts time.Time, parties ...rivertrips.Party) rivertrips.Trip {
 	trip := rivertrips.Trip{
 		ID: id, Origin: lodge, Destination: lodge,
-		Starts: starts, Sunrise: clock(6, 5), Sunset: clock(18, 15),
+		Starts: starts, Sunrise: sunrise, Sunset: sunset,
 	}
 	for _, party := range parties {
 		trip.Stops = append(trip.Stops,

@@ -25,6 +25,7 @@ func run(args []string, out io.Writer) error {
 		Pickup:  call(village, clock(7, 30), clock(11, 0)),
 		Dropoff: call(airstrip, time.Time{}, clock(11, 0)),
 	}
+	terms := rivertrips.Terms{ID: 50, Sunrise: sunrise, Sunset: sunset, Home: lodge}
 
 	flags := flag.NewFlagSet("lodge", flag.ExitOnError)
 	flags.IntVar(&party.Guests, "guests", 2, "guests in the party")
@@ -34,13 +35,23 @@ func run(args []string, out io.Writer) error {
 	flags.Func("ready", "earliest pickup (default 07:30)", setTime(&party.Pickup.Earliest))
 	flags.Func("by", "latest drop-off (default 11:00)", setTime(&party.Dropoff.Latest))
 	flags.Func("now", "the time of the request (default 06:00)", setTime(&now))
+	flags.DurationVar(&terms.Notice, "notice", 0, "offer new trips too, with this much notice for the crew, such as 20m")
+	flags.DurationVar(&terms.Charge, "charge", 0, "offer new trips too, with this call-out charge, such as 30m")
 	book := flags.Bool("book", false, "book the best option")
 	flags.Parse(args)
 	party.Pickup.Latest = party.Dropoff.Latest
+	hasTerms := false
+	flags.Visit(func(f *flag.Flag) { hasTerms = hasTerms || f.Name == "notice" || f.Name == "charge" })
 
 	planner := rivertrips.Planner{Zone: manaus, TravelTime: travelTime}
 	boats := schedule()
-	answer, err := planner.Options(boats, party, now)
+	var answer rivertrips.Answer
+	var err error
+	if hasTerms {
+		answer, err = planner.OptionsWithNewTrips(boats, party, terms, now)
+	} else {
+		answer, err = planner.Options(boats, party, now)
+	}
 	if err != nil {
 		return err
 	}
@@ -59,9 +70,16 @@ func run(args []string, out io.Writer) error {
 
 func printAnswer(out io.Writer, answer rivertrips.Answer) {
 	for n, option := range answer.Options {
-		fmt.Fprintf(out, "%d. %s, trip %d: %.0f guest-minutes of delay, %.0f minutes longer\n",
-			n+1, boatNames[option.Boat], option.Trip.ID,
-			option.Disruption.GuestDelay.Minutes(), option.Disruption.ExtraTime.Minutes())
+		if option.NewTrip != nil {
+			fmt.Fprintf(out, "%d. %s, new trip %d: %.0f minutes long, %.0f with the charge\n",
+				n+1, boatNames[option.Boat], option.Trip.ID,
+				option.Disruption.ExtraTime.Minutes(), option.Disruption.Total.Minutes())
+			fmt.Fprintf(out, "   %s %-8s start\n", option.Trip.Starts.Format("15:04"), landings[option.Trip.Origin].name)
+		} else {
+			fmt.Fprintf(out, "%d. %s, trip %d: %.0f guest-minutes of delay, %.0f minutes longer\n",
+				n+1, boatNames[option.Boat], option.Trip.ID,
+				option.Disruption.GuestDelay.Minutes(), option.Disruption.ExtraTime.Minutes())
+		}
 		for at, stop := range option.Trip.Stops {
 			mark, visit := " ", option.Visits[at]
 			if at == option.PickupAt || at == option.DropoffAt {
@@ -76,8 +94,12 @@ func printAnswer(out io.Writer, answer rivertrips.Answer) {
 	for _, boat := range answer.RuledOut {
 		fmt.Fprintf(out, "%s is ruled out:\n", boatNames[boat.Boat])
 		for _, refusal := range boat.Refusals {
+			kind := "trip"
+			if refusal.NewTrip {
+				kind = "new trip"
+			}
 			for _, obstacle := range refusal.Obstacles {
-				fmt.Fprintf(out, "   trip %d: %v\n", refusal.Trip, obstacle)
+				fmt.Fprintf(out, "   %s %d: %v\n", kind, refusal.Trip, obstacle)
 			}
 		}
 	}

@@ -58,3 +58,32 @@ func TestBeingReadySoonerDoesNotCostTheRide(t *testing.T) {
 		}
 	}
 }
+
+// At noon, the guests on a 14:00 flight fit into none of the day's trips.
+func TestANoticeOrAChargeAsksForNewTrips(t *testing.T) {
+	for terms, wants := range map[string][]string{
+		"-notice 20m -charge 30m -book": {`1. Boto, new trip 50: 155 minutes long, 185 with the charge
+   13:10 lodge    start
+ + 14:02 airstrip pickup   party 100 2 aboard
+ + 15:40 lodge    drop-off party 100 0 aboard
+   15:45 lodge
+Arara is ruled out:
+`, `Tucano is ruled out:
+   trip 31: already gone by
+   new trip 50: baggage over by 5 kg
+Booked party 100 on trip 50.
+`},
+		"-charge 0":  {"1. Boto, new trip 50: 155 minutes long, 155 with the charge\n"},
+		"-notice 6h": {"Boto is ruled out:\n   trip 21: already gone by\n   new trip 50: no start is left\n"},
+		"":           {"Boto is ruled out:\n   trip 21: already gone by\nTucano"},
+	} {
+		args := "-now 12:00 -from airstrip -to lodge -ready 14:00 -by 16:00 " + terms
+		var out strings.Builder
+		err := run(strings.Fields(args), &out)
+		for _, want := range wants {
+			if err != nil || !strings.Contains(out.String(), want) {
+				t.Errorf("lodge %s: wanted %q, but got %v and\n%s", args, want, err, &out)
+			}
+		}
+	}
+}
