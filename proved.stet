@@ -1,23 +1,24 @@
 // What a lodge can rely on, from its guests' side. These follow from the claims on the exports.
 
-import ./planning/limits { is_back }
+import ./planning/limits { is_back, is_safe }
+import ./planning/new_trip { can_start, empty_trip, has_no_start, is_best_start, trips_before }
 import ./planning/placement {
   Option, Request, as_placed, is_ahead, is_measured, is_sound, is_unbroken, is_workable, only_adds,
   same_start, with_opening,
 }
 import ./planning/schedule {
-  Boat, Party, Stop, Trip, are_separate_boats, are_separate_trips, are_valid_trips, has_party,
-  is_aboard, is_paired, is_booked, is_valid_schedule,
+  Boat, Party, Stop, Terms, Trip, are_separate_boats, are_separate_trips, are_valid_trips,
+  has_party, is_aboard, is_paired, is_booked, is_scheduled, is_valid_schedule,
 }
 import ./planning/search { is_best, is_hopeless, wins_over }
 import ./planning/timetable {
   Leg, RiverId, Timetable, baggage_aboard, call_of, guests_aboard, is_true_timetable, leg_to, sail,
 }
-import ./rivertrips { book, find_options, request_of }
+import ./rivertrips { book, find_options, only_inserts, request_of }
 
 // Rules 1 and 2. Everyone who boards goes ashore once, and those who are in the boat always fit.
-pub proof fn nobody_is_stranded_or_crowded(boats: [Boat], request: Request) {
-  claim if find_options(boats, request) returns answer {
+pub proof fn nobody_is_stranded_or_crowded(boats: [Boat], request: Request, terms: Terms?) {
+  claim if find_options(boats, request, terms) returns answer {
     every option in answer.options {
       is_paired(option.trip.stops)
         and any boat in boats { boat.id == option.boat and has_room(boat, option.trip.stops) }
@@ -35,18 +36,52 @@ pub proof fn nobody_is_stranded_or_crowded(boats: [Boat], request: Request) {
       }
     }
   } by {
-    sound_option_has_room(request, boat, slot, option)
+    trip = boat.trips[slot]
+    safe_option_has_room(
+      request.river,
+      boat,
+      slot + 1,
+      as_placed(request, trip, option),
+      trip,
+      option,
+    )
+  }
+
+  if terms is some(given) {
+    prove every option: Option {
+      every boat in boats {
+        if is_best_start(request, given, boat, option) {
+          is_paired(option.trip.stops) and has_room(boat, option.trip.stops)
+        }
+      }
+    } by {
+      starts = option.trip.starts
+      empty = empty_trip(given, boat, starts)
+      safe_option_has_room(
+        request.river,
+        boat,
+        trips_before(boat, starts),
+        request.party,
+        empty,
+        option,
+      )
+    }
   }
 }
 
 // Rule 3. A boat that has set off since sunrise is back before any later trip that's offered,
-// whatever daylight the earlier trip was given.
-pub proof fn no_boat_is_in_two_places(boats: [Boat], request: Request) {
-  claim if find_options(boats, request) returns answer {
+// whatever daylight the earlier trip was given. A new trip is also over before all of the later
+// ones.
+pub proof fn no_boat_is_in_two_places(boats: [Boat], request: Request, terms: Terms?) {
+  claim if find_options(boats, request, terms) returns answer {
     every option in answer.options {
       any boat in boats {
-        any slot, trip in boat.trips {
-          trip.id == option.trip.id and are_over_before(request.river, boat.trips[..slot], trip)
+        if option.new_trip is none {
+          any slot, trip in boat.trips {
+            trip.id == option.trip.id and are_over_before(request.river, boat.trips[..slot], trip)
+          }
+        } else {
+          boat.id == option.boat and is_clear_of(request.river, boat.trips, option)
         }
       }
     }
@@ -64,16 +99,53 @@ pub proof fn no_boat_is_in_two_places(boats: [Boat], request: Request) {
   } by {
     best_option_has_its_boat(request, boat, slot, option)
   }
+
+  if terms is some(given) {
+    prove every option: Option {
+      every boat in boats {
+        if is_valid_schedule(boats) and is_best_start(request, given, boat, option) {
+          boat.id == option.boat and is_clear_of(request.river, boat.trips, option)
+        }
+      }
+    } by {
+      new_trip_has_its_boat(request, given, boat, option)
+    }
+  }
+}
+
+// Rule 12. A new trip comes only on the request's terms, and the crew has its notice counted from
+// the request, and again from the booking.
+pub proof fn the_crew_has_its_notice(
+  boats: [Boat],
+  request: Request,
+  terms: Terms?,
+  option: Option,
+) {
+  claim if option.new_trip is some(given)
+      and find_options(boats, request, terms) returns answer
+      and answer.options.has(option) {
+    terms == given and option.trip.starts - request.now >= given.notice
+  }
+
+  claim if option.new_trip is some(given)
+      and book(boats, option, request.river, request.now) succeeds {
+    option.trip.starts - request.now >= given.notice
+  }
 }
 
 // No option asks the crew to have done something else than they have done by now.
-pub proof fn the_past_is_left_alone(boats: [Boat], request: Request) {
-  claim if find_options(boats, request) returns answer {
+pub proof fn the_past_is_left_alone(boats: [Boat], request: Request, terms: Terms?) {
+  claim if find_options(boats, request, terms) returns answer {
     every option in answer.options {
-      any boat in boats {
-        any trip in boat.trips {
-          trip.id == option.trip.id and keeps_past(request, trip, option)
+      if option.new_trip is none {
+        any boat in boats {
+          any trip in boat.trips {
+            trip.id == option.trip.id and keeps_past(request, trip, option)
+          }
         }
+      } else {
+        request.now <= option.trip.starts
+          and every visit in option.timetable.visits { request.now <= visit.begins }
       }
     }
   }
@@ -96,6 +168,7 @@ pub proof fn the_past_is_left_alone(boats: [Boat], request: Request) {
 pub proof fn being_ready_sooner_loses_no_ride(
   boats: [Boat],
   request: Request,
+  terms: Terms?,
   option: Option,
   ready: Moment,
 ) {
@@ -106,9 +179,9 @@ pub proof fn being_ready_sooner_loses_no_ride(
   require option.timetable.visits.get(option.pickup_at) is some(visit)
     and visit.arrives < request.now
 
-  claim if find_options(boats, request) returns answer
+  claim if find_options(boats, request, terms) returns answer
       and answer.options.has(option)
-      and find_options(boats, sooner) returns sooner_answer {
+      and find_options(boats, sooner, terms) returns sooner_answer {
     any other in sooner_answer.options { other.trip.id == option.trip.id }
   }
 
@@ -122,8 +195,13 @@ pub proof fn being_ready_sooner_loses_no_ride(
 }
 
 // An option can be booked, so long as the schedule, the river and the time are the same.
-pub proof fn an_offer_can_be_booked(boats: [Boat], request: Request, option: Option) {
-  claim if find_options(boats, request) returns answer and answer.options.has(option) {
+pub proof fn an_offer_can_be_booked(
+  boats: [Boat],
+  request: Request,
+  terms: Terms?,
+  option: Option,
+) {
+  claim if find_options(boats, request, terms) returns answer and answer.options.has(option) {
     book(boats, option, request.river, request.now) succeeds
   }
 
@@ -141,18 +219,24 @@ pub proof fn an_offer_can_be_booked(boats: [Boat], request: Request, option: Opt
 }
 
 // Then or later, whatever has become of the schedule and the river, an option is booked exactly
-// when the party that asked for it would be offered it again.
+// when the party that asked for it would be offered it again. An existing trip's option doesn't
+// depend on the terms, so if their id has been taken, it's asked for again without them.
 pub proof fn booking_repeats_the_request(
   boats: [Boat],
   request: Request,
+  terms: Terms?,
   option: Option,
   later_boats: [Boat],
   later: Request,
 ) {
+  spec is_id_taken = terms is some(given) and is_scheduled(later_boats, given.id)
+  spec later_terms = if option.new_trip is none and is_id_taken { none } else { terms }
+
   require later.party == request.party, later.now >= request.now
-  claim if find_options(boats, request) returns answer and answer.options.has(option) {
+
+  claim if find_options(boats, request, terms) returns answer and answer.options.has(option) {
     (book(later_boats, option, later.river, later.now) succeeds)
-      == (find_options(later_boats, later) returns again and again.options.has(option))
+      == (find_options(later_boats, later, later_terms) returns again and again.options.has(option))
   }
 
   if any boat in boats {
@@ -191,6 +275,17 @@ pub proof fn booking_repeats_the_request(
       }
     }
   }
+
+  if terms is some(given) and any boat in boats { is_best_start(request, given, boat, option) } {
+    prove later == request_of(option, later.river, later.now)
+    prove every boat in later_boats {
+      if is_best_start(later, given, boat, option) {
+        not has_no_start(later, given, boat) and every other: Option {
+          if is_best_start(later, given, boat, other) { other == option }
+        }
+      }
+    }
+  }
 }
 
 // The trip that's booked has the times that its option showed, whenever it's timed on that river.
@@ -205,7 +300,7 @@ pub proof fn a_booking_keeps_its_times(boats: [Boat], option: Option, river: Riv
 // The schedule that comes back makes sense, so the next request can be made of it. A trip that
 // kept its promises before still does, on the same river.
 pub proof fn booking_spoils_nothing(boats: [Boat], option: Option, river: RiverId, now: Moment) {
-  claim if book(boats, option, river, now) returns booked {
+  claim if option.new_trip is none and book(boats, option, river, now) returns booked {
     is_valid_schedule(booked) and keeps_promises(river, boats, booked)
   }
 
@@ -225,6 +320,52 @@ pub proof fn booking_spoils_nothing(boats: [Boat], option: Option, river: RiverI
       other_trips_are_unharmed(request, boat, slot, option)
     }
   }
+}
+
+// Rule 11, which is the same for a new trip. Every other trip is still on its boat, just as it was.
+pub proof fn a_new_trip_spoils_nothing(boats: [Boat], option: Option, river: RiverId, now: Moment) {
+  claim if option.new_trip is not none and book(boats, option, river, now) returns booked {
+    is_valid_schedule(booked) and keeps_trips(river, boats, booked)
+  }
+
+  if option.new_trip is some(terms) and option.pickup_at < option.trip.stops.size {
+    request = request_of(option, river, now)
+    prove every after: Boat {
+      every at, boat in boats {
+        if is_valid_schedule(boats)
+            and not is_booked(boats, request.party.id)
+            and not is_scheduled(boats, terms.id)
+            and is_best_start(request, terms, boat, option)
+            and only_inserts(option.trip, boat, after) {
+          booked = boats.with_item_at(at, after)
+          is_valid_schedule(booked) and keeps_trips(river, boats, booked)
+        }
+      }
+    } by {
+      stays_valid_with_new_trip(boats, at, request, terms, option, after)
+      new_trip_harms_no_other(request, terms, boat, option, after)
+    }
+  }
+}
+
+// Each of these trips starts once the option's has ended, or else is over when that starts, unless
+// it's from before that day.
+spec fn is_clear_of(river: RiverId, trips: [Trip], option: Option) -> Bool {
+  every other in trips {
+    other.starts >= option.timetable.ends
+      or max(other.starts, other.daylight.latest) < option.trip.daylight.earliest
+      or any times: Timetable {
+        is_true_timetable(river, other, times) and times.ends <= option.trip.starts
+      }
+  }
+}
+
+proof fn new_trip_has_its_boat(request: Request, terms: Terms, boat: Boat, option: Option) {
+  require can_start(request, terms, boat, option), are_valid_trips(boat.trips)
+  claim is_clear_of(request.river, boat.trips, option)
+
+  slot = trips_before(boat, option.trip.starts)
+  prove every i in slot..boat.trips.size { boat.trips[slot].starts <= boat.trips[i].starts }
 }
 
 spec fn are_over_before(river: RiverId, earlier: [Trip], trip: Trip) -> Bool {
@@ -424,6 +565,98 @@ proof fn stays_valid(boats: [Boat], at: Int, slot: Int, party: Party, option: Op
   prove are_valid_trips(after.trips)
 }
 
+spec fn keeps_trips(river: RiverId, before: [Boat], after: [Boat]) -> Bool {
+  before.size == after.size and every at, boat in before { still_has_trips(river, boat, after[at]) }
+}
+
+spec fn still_has_trips(river: RiverId, before: Boat, after: Boat) -> Bool {
+  every slot in 0..before.trips.size {
+    runs_as_before(river, before, slot, after, slot)
+      or runs_as_before(river, before, slot, after, slot + 1)
+  }
+}
+
+spec fn runs_as_before(
+  river: RiverId,
+  before: Boat,
+  slot: Int,
+  after: Boat,
+  new_slot: Int,
+) -> Bool {
+  require 0 <= slot < before.trips.size
+
+  trip = before.trips[slot]
+  after.trips.get(new_slot) == trip
+    and (if is_unbroken(river, before, slot) { is_unbroken(river, after, new_slot) })
+    and if is_back(river, before, slot, trip) { is_back(river, after, new_slot, trip) }
+}
+
+proof fn new_trip_harms_no_other(
+  request: Request,
+  terms: Terms,
+  boat: Boat,
+  option: Option,
+  after: Boat,
+) {
+  require can_start(request, terms, boat, option), only_inserts(option.trip, boat, after)
+  claim still_has_trips(request.river, boat, after)
+
+  slot = trips_before(boat, option.trip.starts)
+  prove every i in 0..slot { after.trips[i] == boat.trips[i] }
+  prove every i in slot + 1..after.trips.size { after.trips[i] == boat.trips[i - 1] }
+
+  // The trip just before it has a new deadline. Either it was checked against that, or its sun set
+  // before this one's rose.
+  prove every current: Timetable {
+    every i in 0..slot {
+      if is_safe(request.river, boat, i + 1, boat.trips[i], current) {
+        is_safe(request.river, after, i + 1, after.trips[i], current)
+      }
+    }
+  } by {
+    has_one_end(request.river, boat.trips[i], current)
+  }
+
+  prove every i in 0..slot { runs_as_before(request.river, boat, i, after, i) }
+  prove every i in slot..boat.trips.size { runs_as_before(request.river, boat, i, after, i + 1) }
+}
+
+proof fn has_one_end(river: RiverId, trip: Trip, times: Timetable) {
+  require is_true_timetable(river, trip, times)
+  claim every other: Timetable {
+    if is_true_timetable(river, trip, other) { other.ends == times.ends }
+  } by {
+    same_start(river, trip, times, trip, other, trip.stops.size)
+  }
+}
+
+proof fn stays_valid_with_new_trip(
+  boats: [Boat],
+  at: Int,
+  request: Request,
+  terms: Terms,
+  option: Option,
+  after: Boat,
+) {
+  require 0 <= at < boats.size, is_valid_schedule(boats)
+  require not is_booked(boats, request.party.id), not is_scheduled(boats, terms.id)
+  require can_start(request, terms, boats[at], option), only_inserts(option.trip, boats[at], after)
+  claim is_valid_schedule(boats.with_item_at(at, after))
+
+  stays_paired(request.party, empty_trip(terms, boats[at], option.trip.starts), option)
+  prove every stop in option.trip.stops { stop.party.id == request.party.id }
+  prove every boat in boats {
+    every trip in boat.trips {
+      are_separate_trips(trip, option.trip) and are_separate_trips(option.trip, trip)
+    }
+  }
+
+  slot = trips_before(boats[at], option.trip.starts)
+  prove every i in 0..slot { after.trips[i] == boats[at].trips[i] }
+  prove every i in slot + 1..after.trips.size { after.trips[i] == boats[at].trips[i - 1] }
+  prove are_valid_trips(after.trips)
+}
+
 // Adds up the parties that are in the boat, where the code keeps a running total.
 spec fn has_room(boat: Boat, stops: [Stop]) -> Bool {
   every made in 1..=stops.size {
@@ -446,13 +679,21 @@ spec fn baggage_riding(stops: [Stop], made: Int, count: Int) -> Int {
     .sum(at => if is_aboard(stops, made, at) { Int(stops[at].party.baggage_kg) } else { 0 })
 }
 
-proof fn sound_option_has_room(request: Request, boat: Boat, slot: Int, option: Option) {
-  require is_sound(request, boat, slot, option)
-  require is_paired(boat.trips[slot].stops), not has_party(boat.trips[slot].stops, request.party.id)
+proof fn safe_option_has_room(
+  river: RiverId,
+  boat: Boat,
+  next_slot: Int,
+  party: Party,
+  before: Trip,
+  option: Option,
+) {
+  require only_adds(party, before, option),
+    is_safe(river, boat, next_slot, option.trip, option.timetable)
+  require is_paired(before.stops), not has_party(before.stops, party.id)
   claim is_paired(option.trip.stops) and has_room(boat, option.trip.stops)
 
   stops = option.trip.stops
-  stays_paired(as_placed(request, boat.trips[slot], option), boat.trips[slot], option)
+  stays_paired(party, before, option)
   prove every made in 1..=stops.size {
     guests_riding(stops, made, made) == guests_aboard(stops[..made])
       and baggage_riding(stops, made, made) == baggage_aboard(stops[..made])

@@ -1,10 +1,13 @@
 // Fits a party's pickup and drop-off into a lodge's boat trips, or into a new one. The caller keeps
 // the schedule, and provides the port River.
 
-import ./planning/new_trip { best_new_trip, slot_for }
+import ./planning/new_trip {
+  best_new_trip, has_no_start, is_best_start, is_for_new_trip, slot_for, trips_before,
+}
 import ./planning/placement { Option, Request, is_no_worse, with_opening }
 import ./planning/schedule {
-  Boat, BoatId, Mistake, Terms, check_request, is_booked, is_taken, is_valid_schedule,
+  Boat, BoatId, Mistake, Terms, Trip, check_request, is_booked, is_scheduled, is_taken,
+  is_valid_schedule,
 }
 import ./planning/search { Refusal, best_option, is_best, is_hopeless }
 import ./planning/timetable { River, RiverId, sail }
@@ -24,35 +27,38 @@ pub data Answer { options: List<Option>, ruled_out: List<RuledOut> }
 // trip. It says why the other boats have none.
 export fn find_options(boats: [Boat], request: Request, terms: Terms? = none) -> Answer
     fails Mistake {
-  claim succeeds == (is_valid_schedule(boats) and not is_booked(boats, request.party.id))
+  claim succeeds == is_valid_request(boats, request, terms)
 
   claim if succeeds {
     every option in result.options {
-      any boat in boats { is_best_on(request, boat, option) }
+      any boat in boats { is_best_on(request, terms, boat, option) }
     }
   }
 
   claim if succeeds {
-    every i in 1..result.options.size {
-      result.options[i - 1].disruption <= result.options[i].disruption
-        and is_no_worse(result.options[i - 1].disruption, result.options[i].disruption)
-    }
+    every i in 1..result.options.size { may_precede(result.options[i - 1], result.options[i]) }
   }
 
-  // Each trip that can take the party makes an offer, and no boat goes unmentioned.
+  // Each trip that can take the party makes an offer, and so does each boat that can make a new
+  // trip. No boat goes unmentioned.
   claim if succeeds {
     every boat in boats { has_best_of(result.options, request, boat, boat.trips.size) }
   }
 
   claim if succeeds {
-    every boat in boats { is_mentioned(result, boat) }
+    every boat in boats { has_best_start(result.options, request, terms, boat) }
   }
 
-  // A boat is ruled out only if none of its trips can take the party, and each has a reason.
+  claim if succeeds {
+    every boat in boats { is_mentioned(result, terms, boat) }
+  }
+
+  // A boat is ruled out only if no trip, existing or new, can take the party, and each has a
+  // reason.
   claim if succeeds {
     every out in result.ruled_out {
       any boat in boats {
-        out.boat == boat.id and refuses_all(out.refusals, request, boat)
+        out.boat == boat.id and refuses_all(out.refusals, request, terms, boat)
       }
     }
   }
@@ -64,18 +70,19 @@ export fn find_options(boats: [Boat], request: Request, terms: Terms? = none) ->
   for done, boat in boats {
     // Each option is its trip's best.
     invariant every option in options {
-      any other in boats { is_best_on(request, other, option) }
+      any other in boats { is_best_on(request, terms, other, option) }
     }
 
     invariant every i in 0..done { has_best_of(options, request, boats[i], boats[i].trips.size) }
+    invariant every i in 0..done { has_best_start(options, request, terms, boats[i]) }
 
     // Each boat so far has an option or is ruled out.
-    invariant every i in 0..done { is_mentioned(Answer { options, ruled_out }, boats[i]) }
+    invariant every i in 0..done { is_mentioned(Answer { options, ruled_out }, terms, boats[i]) }
 
     // No boat is ruled out wrongly.
     invariant every out in ruled_out {
       any other in boats {
-        out.boat == other.id and refuses_all(out.refusals, request, other)
+        out.boat == other.id and refuses_all(out.refusals, request, terms, other)
       }
     }
 
@@ -85,7 +92,10 @@ export fn find_options(boats: [Boat], request: Request, terms: Terms? = none) ->
     for slot in 0..boat.trips.size {
       invariant earlier.is_prefix_of(options)
         and options.size - earlier.size + refusals.size == slot
-      invariant every i in earlier.size..options.size { is_best_on(request, boat, options[i]) }
+      invariant every i in earlier.size..options.size {
+        is_best_on(request, terms, boat, options[i])
+      }
+
       invariant if refusals.size == slot {
         every at, refusal in refusals { refuses(refusal, request, boat, at) }
       }
@@ -116,7 +126,7 @@ const long_ago = Moment.from_ms(-576_460_752_303_424)
 // the same, since another party may have taken the seats, or the boat may have left.
 export fn book(boats: [Boat], option: Option, river: RiverId, now: Moment) -> List<Boat>
     fails Mistake {
-  claim if succeeds {
+  claim if succeeds and option.new_trip is none {
     option.pickup_at < option.trip.stops.size and any at, boat in boats {
       any slot in 0..boat.trips.size {
         is_best(request_of(option, river, now), boat, slot, option)
@@ -126,6 +136,16 @@ export fn book(boats: [Boat], option: Option, river: RiverId, now: Moment) -> Li
           })
       }
     }
+  }
+
+  claim if succeeds and option.new_trip is some(terms) {
+    option.pickup_at < option.trip.stops.size
+      and result.size == boats.size
+      and any at, boat in boats {
+        is_best_start(request_of(option, river, now), terms, boat, option)
+          and only_inserts(option.trip, boat, result[at])
+          and result == boats.with_item_at(at, result[at])
+      }
   }
 
   // It refuses nothing that would be offered now.
@@ -172,19 +192,47 @@ pub spec fn request_of(option: Option, river: RiverId, now: Moment) -> Request {
   }
 }
 
-spec fn is_on_offer(boats: [Boat], request: Request, option: Option) -> Bool {
+// The boat has the new trip in its place, and is otherwise the same.
+pub spec fn only_inserts(trip: Trip, before: Boat, after: Boat) -> Bool {
+  slot = trips_before(before, trip.starts)
+  slot < after.trips.size
+    and after.trips[slot] == trip
+    and after.trips.without(slot) == before.trips
+    and Boat { ..after, trips: before.trips } == before
+}
+
+spec fn is_valid_request(boats: [Boat], request: Request, terms: Terms?) -> Bool {
   is_valid_schedule(boats)
     and not is_booked(boats, request.party.id)
-    and any boat in boats { is_best_on(request, boat, option) }
+    and if terms is some(given) { not is_scheduled(boats, given.id) }
 }
 
-spec fn is_best_on(request: Request, boat: Boat, option: Option) -> Bool {
+spec fn is_on_offer(boats: [Boat], request: Request, option: Option) -> Bool {
+  is_valid_request(boats, request, option.new_trip)
+    and any boat in boats { is_best_on(request, option.new_trip, boat, option) }
+}
+
+spec fn is_best_on(request: Request, terms: Terms?, boat: Boat, option: Option) -> Bool {
   any slot in 0..boat.trips.size { is_best(request, boat, slot, option) }
+    or (terms is some(given) and is_best_start(request, given, boat, option))
 }
 
-spec fn is_mentioned(answer: Answer, boat: Boat) -> Bool {
-  any option in answer.options { option.boat == boat.id }
-    or any out in answer.ruled_out { out.boat == boat.id and out.refusals.size == boat.trips.size }
+// The order of options that NOTES.md defines.
+spec fn may_precede(first: Option, second: Option) -> Bool {
+  a = first.disruption
+  b = second.disruption
+  is_tie = a.total == b.total and a.guest_delay == b.guest_delay and a.ride_time == b.ride_time
+  if is_tie and (first.new_trip is none) != (second.new_trip is none) {
+    return first.new_trip is none
+  }
+
+  a <= b and is_no_worse(a, b)
+}
+
+spec fn is_mentioned(answer: Answer, terms: Terms?, boat: Boat) -> Bool {
+  any option in answer.options { option.boat == boat.id } or any out in answer.ruled_out {
+    out.boat == boat.id and out.refusals.size == trips_to_try(terms, boat)
+  }
 }
 
 spec fn has_best_of(options: [Option], request: Request, boat: Boat, trip_count: Int) -> Bool {
@@ -196,9 +244,22 @@ spec fn has_best_of(options: [Option], request: Request, boat: Boat, trip_count:
   }
 }
 
-spec fn refuses_all(refusals: [Refusal], request: Request, boat: Boat) -> Bool {
-  refusals.size == boat.trips.size
-    and every slot, refusal in refusals { refuses(refusal, request, boat, slot) }
+spec fn has_best_start(options: [Option], request: Request, terms: Terms?, boat: Boat) -> Bool {
+  given = terms else return true
+  has_no_start(request, given, boat)
+    or any option in options { is_best_start(request, given, boat, option) }
+}
+
+spec fn trips_to_try(terms: Terms?, boat: Boat) -> Int {
+  boat.trips.size + if terms is none { 0 } else { 1 }
+}
+
+spec fn refuses_all(refusals: [Refusal], request: Request, terms: Terms?, boat: Boat) -> Bool {
+  refusals.size == trips_to_try(terms, boat)
+    and every slot in 0..boat.trips.size { refuses(refusals[slot], request, boat, slot) }
+    and if terms is some(given) {
+      has_no_start(request, given, boat) and is_for_new_trip(refusals[boat.trips.size], given)
+    }
 }
 
 spec fn refuses(refusal: Refusal, request: Request, boat: Boat, slot: Int) -> Bool {
@@ -206,5 +267,6 @@ spec fn refuses(refusal: Refusal, request: Request, boat: Boat, slot: Int) -> Bo
 
   is_hopeless(request, boat, slot)
     and refusal.trip == boat.trips[slot].id
+    and not refusal.is_new_trip
     and not refusal.obstacles.is_empty()
 }

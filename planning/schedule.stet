@@ -103,6 +103,8 @@ pub fn check_request(boats: [Boat], newcomer: PartyId) fails Mistake {
 }
 
 pub fn is_taken(boats: [Boat], id: TripId) -> Bool {
+  claim result == is_scheduled(boats, id)
+
   boats.any(boat => boat.trips.any(trip => trip.id == id))
 }
 
@@ -264,6 +266,10 @@ pub spec fn is_booked(boats: [Boat], id: PartyId) -> Bool {
 
 pub spec fn carries(trips: [Trip], id: PartyId) -> Bool {
   any trip in trips { has_party(trip.stops, id) }
+}
+
+pub spec fn is_scheduled(boats: [Boat], id: TripId) -> Bool {
+  any boat in boats { has_trip(boat.trips, id) }
 }
 
 spec fn has_trip(trips: [Trip], id: TripId) -> Bool {

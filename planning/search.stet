@@ -30,7 +30,9 @@ pub fn best_option(request: Request, boat: Boat, slot: Size) -> Option fails Ref
   }
 
   claim if fails refusal {
-    refusal.trip == boat.trips[slot].id and not refusal.obstacles.is_empty()
+    refusal.trip == boat.trips[slot].id
+      and not refusal.is_new_trip
+      and not refusal.obstacles.is_empty()
   }
 
   current = open_trip(request, boat, slot)
