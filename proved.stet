@@ -107,8 +107,6 @@ pub proof fn no_boat_is_in_two_places(boats: [Boat], request: Request, terms: Te
           boat.id == option.boat and is_clear_of(request.river, boat.trips, option)
         }
       }
-    } by {
-      new_trip_has_its_boat(request, given, boat, option)
     }
   }
 }
@@ -277,7 +275,6 @@ pub proof fn booking_repeats_the_request(
   }
 
   if terms is some(given) and any boat in boats { is_best_start(request, given, boat, option) } {
-    prove later == request_of(option, later.river, later.now)
     prove every boat in later_boats {
       if is_best_start(later, given, boat, option) {
         not has_no_start(later, given, boat) and every other: Option {
@@ -358,14 +355,6 @@ spec fn is_clear_of(river: RiverId, trips: [Trip], option: Option) -> Bool {
         is_true_timetable(river, other, times) and times.ends <= option.trip.starts
       }
   }
-}
-
-proof fn new_trip_has_its_boat(request: Request, terms: Terms, boat: Boat, option: Option) {
-  require can_start(request, terms, boat, option), are_valid_trips(boat.trips)
-  claim is_clear_of(request.river, boat.trips, option)
-
-  slot = trips_before(boat, option.trip.starts)
-  prove every i in slot..boat.trips.size { boat.trips[slot].starts <= boat.trips[i].starts }
 }
 
 spec fn are_over_before(river: RiverId, earlier: [Trip], trip: Trip) -> Bool {
@@ -602,7 +591,6 @@ proof fn new_trip_harms_no_other(
   claim still_has_trips(request.river, boat, after)
 
   slot = trips_before(boat, option.trip.starts)
-  prove every i in 0..slot { after.trips[i] == boat.trips[i] }
   prove every i in slot + 1..after.trips.size { after.trips[i] == boat.trips[i - 1] }
 
   // The trip just before it has a new deadline. Either it was checked against that, or its sun set
@@ -616,9 +604,6 @@ proof fn new_trip_harms_no_other(
   } by {
     has_one_end(request.river, boat.trips[i], current)
   }
-
-  prove every i in 0..slot { runs_as_before(request.river, boat, i, after, i) }
-  prove every i in slot..boat.trips.size { runs_as_before(request.river, boat, i, after, i + 1) }
 }
 
 proof fn has_one_end(river: RiverId, trip: Trip, times: Timetable) {
@@ -652,7 +637,6 @@ proof fn stays_valid_with_new_trip(
   }
 
   slot = trips_before(boats[at], option.trip.starts)
-  prove every i in 0..slot { after.trips[i] == boats[at].trips[i] }
   prove every i in slot + 1..after.trips.size { after.trips[i] == boats[at].trips[i - 1] }
   prove are_valid_trips(after.trips)
 }

@@ -73,6 +73,7 @@ export fn find_options(boats: [Boat], request: Request, terms: Terms? = none) ->
       any other in boats { is_best_on(request, terms, other, option) }
     }
 
+    // Each trip so far, existing or new, has made its offer if it has one.
     invariant every i in 0..done { has_best_of(options, request, boats[i], boats[i].trips.size) }
     invariant every i in 0..done { has_best_start(options, request, terms, boats[i]) }
 
@@ -92,6 +93,8 @@ export fn find_options(boats: [Boat], request: Request, terms: Terms? = none) ->
     for slot in 0..boat.trips.size {
       invariant earlier.is_prefix_of(options)
         and options.size - earlier.size + refusals.size == slot
+
+      // The options since `earlier` are this boat's.
       invariant every i in earlier.size..options.size {
         is_best_on(request, terms, boat, options[i])
       }
