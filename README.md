@@ -2,7 +2,7 @@
 
 Fits late pickups and drop-offs into a river lodge's boat trips. It's a Stet library for a Go program to call.
 
-Your program keeps the schedule, and says how long a loaded boat takes between two landings at a given time. The library tries every place for a party's pickup and drop-off in every trip, and works out the waits and later arrivals. It returns each trip's least disruptive option, best first, and what ruled out the other boats. NOTES.md says how options are ranked.
+Your program keeps the schedule, and says how long a loaded boat takes between two landings at a given time. The library tries every place for a party's pickup and drop-off in every trip, and works out the waits and later arrivals. It returns each trip's least disruptive option, best first, and what ruled out the other boats. If you give terms for one, it also offers a new trip on each boat that could make one. NOTES.md says how options are ranked.
 
 ## Build it and try it
 You need Go 1.22 or later, and a C compiler for cgo.
@@ -88,13 +88,35 @@ A boat may be waiting at the party's landing: it got there before now, for a sto
 - It has to keep every limit, and is ranked like any other placement.
 - The clerk has until boarding begins to book it, or until the boat's stop begins if that's sooner.
 
-## What's proved
-These hold of the Stet library, for any schedule, party and travel times.
+### New trips
+To send out a boat that's lying idle, call `planner.OptionsWithNewTrips(boats, party, terms, now)`. Its `Terms` are the new trip's id, the day's sunrise and sunset, the crew's notice, a call-out charge counted in time, and a home landing. They're invalid if a trip already has that id, the notice or the charge is negative, or sunset is before sunrise or over 24 hours after it.
+- Each boat tries every five-minute mark, counted in UTC, from the later of sunrise and now plus the notice, to the sooner of sunset and the close of the pickup window. Both ends are included.
+- The new trip goes after each of the boat's trips that starts no later than it does, and before the rest.
+- It leaves from where the boat lies, and returns there. That's the previous trip's destination, or else the next trip's origin, or home if the boat has no trips.
+- It has the terms' id and daylight, and just the party's two stops, with their windows as they were asked for.
+- Each boat offers its best start, ranked among the other options by its whole length plus the charge. That option's `NewTrip` holds the terms, and is nil in any other. `Book` needs it, so save it with the option.
+- The clerk can book it for as long as the crew would still have its notice, unless its id has been taken. Once it's booked, it's an ordinary trip, which others can join.
+- A boat that has no option of either kind gets one more refusal, last, with `NewTrip` set. If there was no mark to try, its obstacle is `NoStartLeft`.
 
-**Schedules.** A request is answered exactly when the schedule makes sense and doesn't have the party yet. That means that ids aren't repeated, that each trip starts where the one before it ends and no earlier than that one starts, and that each party is picked up once, and later dropped off on that trip with the same guests, baggage and windows.
+The small caller asks for new trips if it's given `-notice` or `-charge`, and either is 0 if it's left out:
+
+    go run ./cmd/lodge -now 12:00 -from airstrip -to lodge -ready 14:00 -by 16:00 -notice 20m -charge 30m
+
+Before the boats that are ruled out, that prints:
+
+    1. Boto, new trip 50: 155 minutes long, 185 with the charge
+       13:10 lodge    start
+     + 14:02 airstrip pickup   party 100 2 aboard
+     + 15:40 lodge    drop-off party 100 0 aboard
+       15:45 lodge
+
+## What's proved
+These hold of the Stet library, for any schedule, party, terms and travel times.
+
+**Schedules.** A request is answered exactly when the schedule makes sense and doesn't yet have the party, or a trip with the terms' id. Making sense means that ids aren't repeated, that each trip starts where the one before it ends and no earlier than that one starts, and that each party is picked up once, and later dropped off on that trip with the same guests, baggage and windows.
 
 **Every option keeps the rules.**
-1. It adds the whole party's pickup, and later its drop-off, to one trip. The trip's other stops stay, in their order, and everyone who boards goes ashore. The party is as it was asked for, except that its pickup window opens as boarding begins, just where and when the rule for a waiting boat says.
+1. It adds the whole party's pickup, and later its drop-off, to one trip, existing or new. The trip's other stops stay, in their order, and everyone who boards goes ashore. The party is as it was asked for, except that its pickup window opens as boarding begins, just where and when the rule for a waiting boat says.
 2. The parties that are aboard never have more guests than the boat has seats, or more baggage than its limit.
 3. The trip stays between sunrise and sunset, and ends by the start of the boat's next one. Each of the boat's earlier trips that day ends in daylight, and in time for the one after it. That's every trip that starts, or whose sun sets, at or after this one's sunrise.
 4. Every stop begins inside its window.
@@ -104,14 +126,17 @@ These hold of the Stet library, for any schedule, party and travel times.
 So no option changes a leg that the boat has set off on or a stop that it has begun, or reopens a trip that has ended.
 
 **No way to take the party is missed.**
-- A trip makes an offer exactly when it keeps its limits as it stands, and some placement of the party meets those six points.
-- Its offer is the least disruptive of all such placements, and options come in order of disruption. Disruption is added up and ranked as NOTES.md defines it.
-- A boat is listed as ruled out exactly when none of its trips can take the party. Each of its trips is then named, with at least one obstacle.
+- An existing trip makes an offer exactly when it keeps its limits as it stands, and some placement of the party meets those six points.
+- Its offer is the least disruptive of all such placements, and options come in order of disruption, with existing trips before new ones that tie. Disruption is added up and ranked as NOTES.md defines it.
+- With terms, a boat offers a new trip exactly when some five-minute mark gives the crew its notice and meets those six points, for the trip that's described under "New trips". It offers the least disruptive, and the earliest of those that tie. Without terms, it offers none.
+- A boat is listed as ruled out exactly when it has no option of either kind. Each of its trips is then named, with at least one obstacle. If there are terms, so is the new trip, which comes last, is marked as new and is never called already broken.
 - If a boat that's already there would take guests who'll be ready at the next five-minute mark, that trip also takes them if they were ready before now.
 
+**A new trip** never has its boat in two places: each of the boat's other trips starts once it has ended, is over when it starts, or is an earlier day's. It never starts before the crew has had its notice, counted from the request and again from the booking.
+
 **Booking.**
-- At the time of the request or later, it succeeds exactly when the same request would be offered that option at that moment. An option that no request would be offered is refused. For that, the option is worked out again on every call.
-- It replaces one trip with the option's, and changes nothing else. Timed again on the same river, that trip gives the times that the option showed.
+- At the time of the request or later, it succeeds exactly when the same request would be offered that option at that moment. For an option on an existing trip, it doesn't matter if the terms' id has been taken since. An option that no request would be offered is refused. For that, the option is worked out again on every call.
+- It replaces one trip with the option's, or puts the new trip in its place, and changes nothing else. Timed again on the same river, that trip gives the times that the option showed.
 - The new schedule makes sense, and every trip that kept its limits still does.
 
 **The river** is never asked about leaving after the sunset of the trip that's being timed.
@@ -121,13 +146,13 @@ So no option changes a leg that the boat has set off on or a stop that it has be
 - They assume that a leg gets the same answer throughout a request, so the Go package remembers each one.
 - They take each boat to be where its timetable says, and to be back by morning from an earlier day's trips. They say nothing of the load on a boat's other trips.
 - They cover calls that return, and say nothing of how long one takes.
-- A disruption stops at about 36,000 years, and at 292 years on its way to Go. An option that goes beyond 292 years can't be booked from Go.
+- A disruption stops at about 36,000 years, and at 292 years on its way to Go. An option that goes beyond 292 years can't be booked from Go, unless it's just a new trip's charge that takes it there.
 
 ## What's only tested
-- Which obstacles a refusal gives, by how much each is missed, and whether it calls the trip already broken. Also that a trip makes only one offer, and that offers which tie are in the schedule's order. These are compared with a plain model, on random lodges of up to three days.
-- That an option on a waiting boat stays on offer until boarding or the boat's stop begins.
+- Which obstacles a refusal gives, by how much each is missed, and whether it calls an existing trip already broken. Also that a trip makes only one offer and a boat only one new trip, that terms leave the other options as they were, and that offers of one kind which tie are in the schedule's order. These are compared with a plain model, on random lodges of up to three days.
+- That an option on a waiting boat stays on offer until boarding or the boat's stop begins, and a new trip for as long as the crew would have its notice.
 - Which mistake is named when a schedule or a booking is refused.
-- All of the Go package: that times cross to the microsecond and the largest ids and loads unchanged, that a leg is remembered by all of its parts and for one request only, clerks who race for the last seats, and that asking leaves your schedule untouched. The library itself is only given it to read.
+- All of the Go package: that times cross to the microsecond and the largest ids and loads unchanged, that a leg is remembered by all of its parts and for one request only, clerks who race for the last seats or an idle boat, that an option can be saved as JSON, and that asking leaves your schedule untouched. The library itself is only given it to read.
 
 ## What's checked at run time
-Go refuses a value that's out of range, a window that closes before it opens and a negative travel time, with `ErrInvalid`. The library tests any index or sum that isn't proved safe, and if one failed, the call would return an error.
+Go refuses a value that's out of range, a window that closes before it opens, invalid terms and a negative travel time, with `ErrInvalid`. The library tests any index or sum that isn't proved safe, and if one failed, the call would return an error.
