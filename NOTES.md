@@ -1,7 +1,7 @@
 # Notes
 
 ## Open questions
-- **Does an option on an existing trip go stale when the id in its request's terms is taken?** Taken as no. The same request would be invalid by then, but the option doesn't use that id, so it's the same with or without terms and is booked as before.
+- **Should a party be cancelled if its trip would then break a promise to others?** Taken as no, since rules 3 and 4 outrank the ticket. Without the party, the boat leaves sooner, lighter or by another passage, and the river may be slower or closed for that. The cancellation is then refused with a reason of its own, and the seats stay held until the clerk rearranges the trip.
 
 ## Rules that must always hold
 1. A party stays together on one trip, and is picked up before it's dropped off. Nobody who was booked is lost or reordered.
@@ -9,13 +9,14 @@
 3. No boat is out before sunrise or after sunset, or back too late for its next trip.
 4. No time window is broken, whether it was already promised or is the new party's.
 5. The times that we show are the river's times, for that direction, load and moment of departure.
-6. Asking for options never changes the schedule, and booking changes only what the option showed.
+6. No call changes the schedule that it's given. Booking changes only what the option showed, and a schedule that comes back makes sense.
 7. If a trip can take the party, we offer its least disruptive way to. If the request has terms and a boat could make a new trip, we offer its best. If a boat can do neither, we say why.
-8. Guests are never told to board in the past, and no option changes what a boat has already done.
+8. Guests are never told to board in the past, and no option or cancellation changes what a boat has already done.
 9. A booked trip, timed again on the same river, gives the times that its option showed.
 10. Whatever is offered can be booked at that moment.
 11. A new trip keeps all of the rules above. It never moves or spoils another trip, and never has its boat in two places.
 12. No new trip starts before the crew has had its notice.
+13. Cancelling takes out only that party. Everyone else stays on their trip, in their order.
 
 ## Other rules
 - The least disruptive option has the least total of two things: the delay to each booked guest at each of their stops, and the time added to the trip. So a minute of the boat's counts the same as a minute of one guest's. Ties go to less delay for guests, and then to the shorter ride for the new party. Each trip offers only its best placement.
@@ -37,10 +38,16 @@
 - Booking refuses an option if anything in it would now differ, even by a microsecond.
 - An option whose pickup window was moved is the same however long the window had been open. So booking takes it to have opened already, even if `now` is set back to before the request.
 - A boat that has an option on one trip, existing or new, gets no reasons for the others.
-- Times count to the microsecond. Go drops anything finer, from every trip in the schedule that `Book` returns too.
+- Times count to the microsecond. Go drops anything finer, from every trip in the schedule that `Book` or `Cancel` returns too.
 - A placement that breaks several limits is blamed for one: the boat having gone by, then seats, baggage, daylight or a closed passage, the first missed window, and the next trip.
 - If a trip's placements tie on everything, the one with the earliest drop-off among its stops is offered, and then the one with the earliest pickup.
 - A new trip delays no guests. Its extra time is its whole length, and its total is that plus the charge. Of a boat's starts that tie, the earliest is offered. The party's wait inside its window costs nothing, so a later start wins if the river is faster then.
 - Of options that tie on total, delay and ride, existing trips come before new ones, and then the schedule's order decides.
 - A refused start is blamed for the first earlier trip that the boat isn't back from in time, or else for what a placement would be. A new trip is never called already broken.
 - A party that's already booked is told so, even if the new trip's id is taken too. So booking a new trip twice says that, and not that the option is stale.
+- An option on an existing trip doesn't go stale when the id in its request's terms is taken.
+- A cancellation is judged limit by limit. One that the trip already breaks doesn't stop it, even if it would be missed by more. The others still have to be kept.
+- A trip can't be timed to its end if it meets a closed passage, starts before sunrise or runs past sunset. It then has no times to keep, so its parties can be cancelled until it starts. One that's only overloaded or late is timed as it stands.
+- A refused cancellation is given one reason: an invalid schedule, then no such party, too late, daylight or a closed passage, the first window that would be lost, and the next trip.
+- Cancelling may move the trip's later stops, sooner or later, inside their windows. A window that was moved for a waiting boat stays as it was booked.
+- A boat whose only trip is cancelled away is taken to lie at home, wherever that trip was from.
