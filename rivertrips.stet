@@ -1,13 +1,14 @@
-// Fits a party's pickup and drop-off into a lodge's boat trips, or into a new one. The caller keeps
-// the schedule, and provides the port River.
+// Fits a party's pickup and drop-off into a lodge's boat trips, or into a new one, and takes them
+// out again. The caller keeps the schedule, and provides the port River.
 
+import ./planning/cancellation { find_ride, take_out }
 import ./planning/new_trip {
   best_new_trip, has_no_start, is_best_start, is_for_new_trip, slot_for, trips_before,
 }
 import ./planning/placement { Option, Request, is_no_worse, with_opening }
 import ./planning/schedule {
-  Boat, BoatId, Mistake, Terms, Trip, check_request, is_booked, is_scheduled, is_taken,
-  is_valid_schedule,
+  Boat, BoatId, Mistake, PartyId, Terms, Trip, check_request, check_schedule, is_booked,
+  is_scheduled, is_taken, is_valid_schedule,
 }
 import ./planning/search { Refusal, best_option, is_best, is_hopeless }
 import ./planning/timetable { River, RiverId, sail }
@@ -182,6 +183,31 @@ export fn book(boats: [Boat], option: Option, river: RiverId, now: Moment) -> Li
   var booked = copy boats
   booked[at].trips[slot] = option.trip
   booked
+}
+
+// Returns the schedule without the party's two stops. A trip that's left with none goes too, unless
+// it takes the boat somewhere else.
+export fn cancel(boats: [Boat], party: PartyId, river: RiverId, now: Moment) -> List<Boat>
+    fails Mistake {
+  _ = check_schedule(boats)
+
+  for at, boat in boats {
+    for slot, trip in boat.trips {
+      ride = find_ride(trip.stops, party) else continue
+      rest = take_out(river, boat, slot, ride, now)
+
+      var remaining = copy boats
+      if rest.stops.is_empty() and rest.origin == rest.destination {
+        _ = remaining[at].trips.remove(slot)
+      } else {
+        remaining[at].trips[slot] = rest
+      }
+
+      return remaining
+    }
+  }
+
+  fail :not_booked(party)
 }
 
 pub spec fn request_of(option: Option, river: RiverId, now: Moment) -> Request {

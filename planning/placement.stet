@@ -3,7 +3,9 @@
 import ./limits { check_trip, is_back, is_safe }
 import ./obstacle { Obstacle }
 import ./schedule { Boat, BoatId, Call, Party, Stop, Terms, Trip, Window }
-import ./timetable { RiverId, Timetable, Visit, call_of, is_true_timetable, is_true_visit }
+import ./timetable {
+  RiverId, Timetable, Visit, call_of, is_true_timetable, is_true_visit, sets_off,
+}
 
 pub data Request { river: RiverId, party: Party, now: Moment }
 
@@ -152,8 +154,7 @@ fn are_both_waiting(request: Request, trip: Trip, current: Timetable, pickup_at:
 fn has_gone_by(request: Request, trip: Trip, current: Timetable, pickup_at: Size) -> Bool {
   require pickup_at <= trip.stops.size, trip.stops.size == current.visits.size
 
-  sets_off = if pickup_at == 0 { trip.starts } else { current.visits[pickup_at - 1].leaves }
-  if request.now <= sets_off { return false }
+  if request.now <= sets_off(trip, current, pickup_at) { return false }
 
   // A boat can't be turned round on the water, so the party has to be where it's going anyway.
   (landing, arrives, waits_until) = if current.visits.get(pickup_at) is some(visit) {

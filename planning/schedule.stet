@@ -61,6 +61,9 @@ pub type Mistake =
   | trip_id_taken(TripId)
   // The option isn't one that would be offered now.
   | stale_option
+  | not_booked(PartyId)
+  // The boat has set off for the party, so it can't be cancelled.
+  | too_late(PartyId)
 
 pub fn Stop.call(self) -> Call {
   match @action {
@@ -79,6 +82,16 @@ pub fn Party.ready_at(self, earliest: Moment) -> Party {
 // Fails unless the schedule makes sense, and doesn't have the newcomer in it yet.
 pub fn check_request(boats: [Boat], newcomer: PartyId) fails Mistake {
   claim succeeds == (is_valid_schedule(boats) and not is_booked(boats, newcomer))
+
+  if check_schedule(boats).has(newcomer) { fail :already_booked(newcomer) }
+}
+
+// Fails unless the schedule makes sense. It returns the ids of the parties that are booked.
+pub fn check_schedule(boats: [Boat]) -> Set<PartyId> fails Mistake {
+  claim succeeds == is_valid_schedule(boats)
+  claim if succeeds {
+    every id: PartyId { result.has(id) == is_booked(boats, id) }
+  }
 
   var boat_ids = Set<BoatId>(), trip_ids = Set<TripId>(), party_ids = Set<PartyId>()
   for done, boat in boats {
@@ -99,7 +112,7 @@ pub fn check_request(boats: [Boat], newcomer: PartyId) fails Mistake {
     check_trips(boat.trips, edit trip_ids, edit party_ids)
   }
 
-  if party_ids.has(newcomer) { fail :already_booked(newcomer) }
+  party_ids
 }
 
 pub fn is_taken(boats: [Boat], id: TripId) -> Bool {

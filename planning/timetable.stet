@@ -74,6 +74,13 @@ pub fn sail(river: RiverId, trip: Trip) -> Timetable fails Obstacle {
   Timetable { visits, ends }
 }
 
+// When the boat moves on, after it has made this many stops.
+pub fn sets_off(trip: Trip, timetable: Timetable, made: Size) -> Moment {
+  require made <= timetable.visits.size
+
+  if made == 0 { trip.starts } else { timetable.visits[made - 1].leaves }
+}
+
 pub fn Load.after(self, stop: Stop) -> Load {
   guests = stop.party.guests
   kg = stop.party.baggage_kg

@@ -1,0 +1,58 @@
+import ./samples {
+  SampleRiver, airstrip, between, boat, clock, dropoff, falls, high_water, lodge, low_water, party,
+  pickup, round_trip, village,
+}
+import ./schedule { Party }
+import ./timetable { River }
+
+with River = SampleRiver {}
+
+const ana = party(1, 2, lodge, village)
+const bo = party(2, 1, airstrip, lodge)
+
+fn one_after_another(starts: Moment, parties: [Party]) -> Trip {
+  round_trip(1, starts, parties.flat_map(riders => [pickup(riders), dropoff(riders)]))
+}
+
+// The stops that are left of the first trip.
+fn without(riders: Party, trips: [Trip], now: Moment = clock(5)) -> List<Stop> {
+  ride = find_ride(trips[0].stops, riders.id) else panic("the party is on the trip")
+  take_out(low_water, boat(1, trips), 0, ride, now).stops
+}
+
+test "the others keep their order, however the rides overlap" {
+  cy = party(3, 1, village, lodge)
+  stops = [pickup(ana), pickup(cy), dropoff(ana), pickup(bo), dropoff(cy), dropoff(bo)]
+  expect without(cy, [round_trip(1, clock(7), stops)])
+    == [pickup(ana), dropoff(ana), pickup(bo), dropoff(bo)]
+  expect find_ride(stops, PartyId(9)) is none
+}
+
+test "it's too late once the stop before the pickup is over, or the trip has started" {
+  trips = [one_after_another(clock(7), [ana, bo])]
+  expect without(ana, trips, clock(7)) succeeds
+  expect without(ana, trips, clock(7) + 1us) fails :too_late(ana.id)
+  expect without(bo, trips, clock(7, 52)) succeeds
+  expect without(bo, trips, each(clock(7, 52) + 1us, clock(9_000))) fails :too_late(bo.id)
+}
+
+test "a trip that's overloaded or late still has its timetable" {
+  var riders = copy bo
+  if each(true, false) { riders.guests = 7 } else { riders.pickup.window.latest = clock(7) }
+
+  trips = [one_after_another(clock(7), [ana, riders])]
+  expect without(riders, trips, clock(7, 52)) succeeds
+  expect without(riders, trips, clock(7, 52) + 1us) fails :too_late(bo.id)
+}
+
+test "if the trip can't be timed to its end, it's too late once it has started" {
+  var trip = one_after_another(clock(7), [ana, bo])
+  match each(0..3) {
+    0 => trip = one_after_another(clock(7), [ana, bo, party(3, 3, lodge, falls)])
+    1 => trip.daylight = between(clock(7, 5), clock(18))
+    else => trip.daylight = between(clock(6), clock(9))
+  }
+
+  expect without(bo, [trip], clock(7)) succeeds
+  expect without(bo, [trip], clock(7) + 1us) fails :too_late(bo.id)
+}
