@@ -56,3 +56,46 @@ test "if the trip can't be timed to its end, it's too late once it has started" 
   expect without(bo, [trip], clock(7)) succeeds
   expect without(bo, [trip], clock(7) + 1us) fails :too_late(bo.id)
 }
+
+// Their outing keeps the boat at the lodge until the noon storm is over, so Ana is at the village
+// at 13:42, and the boat is back at 14:47. Without them it leaves in the storm, and is 20 minutes
+// later for both.
+const bathers = party(3, 1, lodge, lodge)
+
+fn around_the_storm(riders: Party) -> Trip { one_after_another(clock(12, 45), [bathers, riders]) }
+
+fn ana_due_by(latest: Moment) -> Party {
+  var riders = copy ana
+  riders.dropoff.window.latest = latest
+  riders
+}
+
+test "a cancellation can't cost another party its window" {
+  expect without(bathers, [around_the_storm(ana_due_by(clock(14, 2)))]) succeeds
+  expect without(bathers, [around_the_storm(ana_due_by(clock(13, 42)))]) fails :spoils_trip(
+    :late(Lateness { party: ana.id, action: :dropoff, by: 20m })
+  )
+}
+
+test "a cancellation can't keep the boat out after sunset, or from its next trip" {
+  trip = around_the_storm(ana)
+  expect without(bathers, [trip, round_trip(2, clock(15, 7), [])]) succeeds
+  expect without(bathers, [trip, round_trip(2, clock(14, 47), [])]) fails :spoils_trip(
+    :next_trip(20m)
+  )
+
+  short_day = Trip { ..trip, daylight: between(clock(6), clock(15)) }
+  expect without(bathers, [short_day]) fails :spoils_trip(:after_sunset)
+}
+
+test "a limit that's already broken doesn't stop a cancellation, but the others still do" {
+  late = around_the_storm(ana_due_by(clock(13, 41)))
+  expect without(bathers, [late, round_trip(2, clock(14, 46), [])]) succeeds
+  expect without(bathers, [late, round_trip(2, clock(14, 47), [])]) fails :spoils_trip(
+    :next_trip(20m)
+  )
+
+  crowd = Party { ..bathers, guests: 7 }
+  overloaded = one_after_another(clock(12, 45), [crowd, ana_due_by(clock(13, 42))])
+  expect without(crowd, [overloaded]) fails :spoils_trip(:late(_))
+}

@@ -1,4 +1,4 @@
-// The reasons why a trip can't take a party.
+// The reasons why a trip can't take a party, or can't do without one.
 
 import ./schedule { Action, LandingId, PartyId, TripId }
 

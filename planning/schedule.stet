@@ -1,5 +1,7 @@
 // The lodge's boats, their trips and the parties that are booked on them.
 
+import ./obstacle { Obstacle }
+
 pub type LandingId = distinct Int
 pub type PartyId = distinct Int
 pub type TripId = distinct Int
@@ -64,6 +66,8 @@ pub type Mistake =
   | not_booked(PartyId)
   // The boat has set off for the party, so it can't be cancelled.
   | too_late(PartyId)
+  // Without the party, its trip would break this limit, which it now keeps.
+  | spoils_trip(Obstacle)
 
 pub fn Stop.call(self) -> Call {
   match @action {
