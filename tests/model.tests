@@ -2,12 +2,12 @@
 // NOTES.md, and uses only the library's types.
 
 import random
-import /rivertrips { Answer, book, find_options }
+import /rivertrips { Answer, book, cancel, find_options }
 import /planning/obstacle { Lateness, Obstacle, Reach }
 import /planning/placement { Disruption, Option, Request }
 import /planning/samples { between, clock, dropoff, pickup }
 import /planning/schedule {
-  Boat, BoatId, Call, LandingId, Party, PartyId, Span, Stop, Terms, Trip, TripId, Window,
+  Boat, BoatId, Call, LandingId, Mistake, Party, PartyId, Span, Stop, Terms, Trip, TripId, Window,
 }
 import /planning/search { Refusal }
 import /planning/timetable { Leg, Load, River, RiverId }
@@ -716,4 +716,96 @@ test "the random new trips reach each place among a boat's trips, ties, and each
 
 fn is_tie(a: Option, b: Option) -> Bool {
   Disruption { ..a.disruption, extra_time: b.disruption.extra_time } == b.disruption
+}
+
+type Cancelled = remaining(List<Boat>) | refused(Mistake)
+
+fn others(trip: Trip, id: PartyId) -> List<Stop> { trip.stops.filter(stop => stop.party.id != id) }
+
+// The last moment at which the party that boards at this stop can be cancelled.
+fn last_chance(trip: Trip, before: Run, at: Int) -> Moment {
+  if at == 0 or before.ends is none { return trip.starts }
+  before.begins[at - 1] + call_at(trip.stops[at - 1]).takes
+}
+
+fn is_same_limit(a: Obstacle, b: Obstacle) -> Bool { a == b or is_nearer(a, b) or is_nearer(b, a) }
+
+// What comes of cancelling the party that boards at stop `at` of this boat's trip.
+fn cancelled(
+  boats: [Boat],
+  boat: Boat,
+  slot: Int,
+  at: Int,
+  river: RiverId,
+  now: Moment,
+) -> Cancelled {
+  trip = boat.trips[slot]
+  id = trip.stops[at].party.id
+  before = run(river, boat, slot, trip.stops)
+  if now > last_chance(trip, before, at) { return :refused(:too_late(id)) }
+
+  stops = others(trip, id)
+  after = run(river, boat, slot, stops)
+  lost = after.broken.filter(limit => not before.broken.any(known => is_same_limit(known, limit)))
+  if before.ends is not none and not lost.is_empty() {
+    return :refused(:spoils_trip(first_limit(lost)))
+  }
+
+  var trips = copy boat.trips[..slot]
+  if not stops.is_empty() or trip.destination != trip.origin { trips.push(Trip { ..trip, stops }) }
+  trips.extend(boat.trips[slot + 1..])
+  :remaining(boats.map(other => if other == boat { Boat { ..boat, trips } } else { other }))
+}
+
+// Cancels each party of a random lodge, at about its last chance.
+fn compare_cancellations(edit rng: random.Rng, edit seen: Set<Text>) {
+  river = RiverId(u64(rng.below(1000)))
+  var boats = List<Boat>()
+  for id in 1..=2 { boats.push(random_boat(edit rng, id, days: 2)) }
+
+  for boat in boats {
+    for slot, trip in boat.trips {
+      before = run(river, boat, slot, trip.stops)
+      for at, stop in trip.stops {
+        if stop.action != :pickup { continue }
+
+        deadline = last_chance(trip, before, at)
+        now = random_moment(edit rng, deadline - 1h, deadline)
+        match cancelled(boats, boat, slot, at, river, now) {
+          :refused(mistake) => {
+            expect cancel(boats, stop.party.id, river, now) fails mistake
+            reason = if mistake is :spoils_trip(obstacle) { "{obstacle}" } else { "{mistake}" }
+            seen.add(reason.cut('(').0)
+          }
+          :remaining(expected) => {
+            expect cancel(boats, stop.party.id, river, now) == expected
+            after = run(river, boat, slot, others(trip, stop.party.id))
+            expect after.done_by(now) == before.done_by(now)
+
+            if now > trip.starts { seen.add("under way") }
+            if before.ends is none { seen.add("no timetable") }
+            if before.ends is not none and not after.broken.is_empty() { seen.add("still broken") }
+            if trip.stops.size == 2 {
+              seen.add(if trip.origin == trip.destination { "trip goes" } else { "trip stays" })
+            }
+          }
+        }
+      }
+    }
+  }
+}
+
+test "the library agrees with the model about cancelling" (seed: u32) {
+  var rng = random.new(seed), seen = Set<Text>()
+  for _ in 0..5 { compare_cancellations(edit rng, edit seen) }
+}
+
+test "the random cancellations reach each refusal, and each kind of trip" {
+  var rng = random.new(5), seen = Set<Text>()
+  for _ in 0..1_000 { compare_cancellations(edit rng, edit seen) }
+
+  expect seen.keys().sorted() == [
+    "after_sunset", "impassable", "late", "next_trip", "no timetable", "still broken", "too_late",
+    "trip goes", "trip stays", "under way",
+  ]
 }
