@@ -187,7 +187,7 @@ export fn book(boats: [Boat], option: Option, river: RiverId, now: Moment) -> Li
 
 // Returns the schedule without the party's two stops. A trip that's left with none goes too, unless
 // it takes the boat somewhere else.
-export fn cancel(boats: [Boat], party: PartyId, river: RiverId, now: Moment) -> List<Boat>
+export fn cancel_ride(boats: [Boat], party: PartyId, river: RiverId, now: Moment) -> List<Boat>
     fails Mistake {
   _ = check_schedule(boats)
 

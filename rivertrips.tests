@@ -185,22 +185,22 @@ test "a new trip that was tampered with isn't booked" {
 test "cancelling undoes a booking, and the party can then ask again" {
   option = each(first_option(newcomers), extra_run())
   booked = book(one_run, option, high_water, clock(6))
-  remaining = cancel(booked, newcomers.id, high_water, clock(6))
+  remaining = cancel_ride(booked, newcomers.id, high_water, clock(6))
   expect remaining == one_run
-  expect cancel(remaining, newcomers.id, high_water, clock(6)) fails :not_booked(newcomers.id)
+  expect cancel_ride(remaining, newcomers.id, high_water, clock(6)) fails :not_booked(newcomers.id)
   expect book(remaining, option, high_water, clock(6)) == booked
 }
 
 test "a trip that's left with no stops stays only if it ends elsewhere" {
-  expect cancel(one_run, PartyId(1), high_water, clock(6)) == [boat(1, [])]
+  expect cancel_ride(one_run, PartyId(1), high_water, clock(6)) == [boat(1, [])]
 
   one_way = Trip { ..one_run[0].trips[0], destination: airstrip }
-  expect cancel([boat(1, [one_way])], PartyId(1), high_water, clock(6))
+  expect cancel_ride([boat(1, [one_way])], PartyId(1), high_water, clock(6))
     == [boat(1, [Trip { ..one_way, stops: [] }])]
 }
 
 test "nobody is cancelled from a schedule that makes no sense" {
   boats = [one_run[0], boat(1, [])]
   id = PartyId(each(1, 9))
-  expect cancel(boats, id, high_water, clock(each(6, 15))) fails :repeated_boat(BoatId(1))
+  expect cancel_ride(boats, id, high_water, clock(each(6, 15))) fails :repeated_boat(BoatId(1))
 }

@@ -1,4 +1,5 @@
-// Package rivertrips fits a party's pickup and drop-off into a lodge's boat trips, or into a new one.
+// Package rivertrips fits a party's pickup and drop-off into a lodge's boat trips, or into a new one,
+// and takes them out again.
 //
 // The caller keeps the schedule, and says how long each leg takes. Nothing here changes or keeps
 // its arguments. Times count to the microsecond.
@@ -33,6 +34,13 @@ var (
 	ErrAlreadyBooked = errors.New("the party is already booked")
 	// ErrStale means that an option is no longer on offer, so ask for options again.
 	ErrStale = errors.New("the option is no longer on offer")
+	// ErrNotBooked means that no party in the schedule has this id.
+	ErrNotBooked = errors.New("no party has that id")
+	// ErrTooLate means that a party can't be cancelled, since the boat has set off for it.
+	ErrTooLate = errors.New("too late: the boat has set off for the party")
+	// ErrSpoilsTrip is wrapped by the error for a cancellation that would make the party's trip
+	// break a limit that it now keeps. The error's text says which.
+	ErrSpoilsTrip = errors.New("the trip would break a limit without the party")
 )
 
 // A Planner has no state, so goroutines may share one if they may share its TravelTime.
@@ -97,7 +105,7 @@ func (p Planner) options(boats []Boat, party Party, terms *Terms, now time.Time)
 // Book returns a new schedule with the option in it. The option is worked out afresh, and unless
 // it comes out the same, the error is ErrStale. If goroutines share a schedule, hold a lock from
 // reading it until you have stored Book's result.
-func (p Planner) Book(boats []Boat, option Option, now time.Time) (booked []Boat, err error) {
+func (p Planner) Book(boats []Boat, option Option, now time.Time) ([]Boat, error) {
 	var in encoder
 	defer in.pins.Unpin()
 	schedule, chosen, moment := in.boats(boats), in.option(option), in.moment("now", now)
@@ -105,18 +113,53 @@ func (p Planner) Book(boats []Boat, option Option, now time.Time) (booked []Boat
 		return nil, in.err
 	}
 
+	return p.reschedule(func(heap *C.rivertrips_Heap, river C.uint64_t, result *C.rivertrips_BoatListOrMistake) C.rivertrips_TryStatus {
+		return C.rivertrips_try_book(heap, schedule, &chosen, river, moment, result)
+	})
+}
+
+// Cancel returns a new schedule without the party's pickup and drop-off. A trip that's left with no
+// stops goes too, if it ends where it starts. The party can then ask again with the same id.
+//
+// The error is ErrTooLate once the boat has set off for the party. That's when, by its timetable, the
+// stop before the party's pickup finished before now. If there's no such stop, or the trip can't be
+// timed to its end, it's when the trip started before now. A trip can't be timed if it meets an
+// impassable leg, starts before sunrise or runs past sunset.
+//
+// The error is ErrNotBooked if no party has the id. It's ErrSpoilsTrip if the river is so much worse
+// for what's left of the trip that it could no longer be finished in daylight, or would miss a window
+// or the start of the boat's next trip. A limit that's already broken doesn't count.
+//
+// If goroutines share a schedule, hold a lock as for Book.
+func (p Planner) Cancel(boats []Boat, party PartyID, now time.Time) ([]Boat, error) {
+	var in encoder
+	defer in.pins.Unpin()
+	schedule, moment := in.boats(boats), in.moment("now", now)
+	if in.err != nil {
+		return nil, in.err
+	}
+
+	return p.reschedule(func(heap *C.rivertrips_Heap, river C.uint64_t, result *C.rivertrips_BoatListOrMistake) C.rivertrips_TryStatus {
+		return C.rivertrips_try_cancel_ride(heap, schedule, C.int64_t(party), river, moment, result)
+	})
+}
+
+// reschedule makes a call of the library that returns a new schedule.
+func (p Planner) reschedule(
+	call func(*C.rivertrips_Heap, C.uint64_t, *C.rivertrips_BoatListOrMistake) C.rivertrips_TryStatus,
+) (boats []Boat, err error) {
 	var result C.rivertrips_BoatListOrMistake
 	err = p.run(func(heap *C.rivertrips_Heap, river C.uint64_t) C.rivertrips_TryStatus {
-		return C.rivertrips_try_book(heap, schedule, &chosen, river, moment, &result)
+		return call(heap, river, &result)
 	}, func(out decoder) error {
 		if result.kind != C.rivertrips_BoatListOrMistake_ok {
 			return mistake(payload[C.rivertrips_Mistake](&result.anon0))
 		}
 		list := payload[C.rivertrips_BoatList](&result.anon0)
-		booked = decodeAll(list.data, list.size, out.boat)
+		boats = decodeAll(list.data, list.size, out.boat)
 		return nil
 	})
-	return booked, err
+	return boats, err
 }
 
 // run makes one call of the library, and lets read copy its result before that's freed.
@@ -179,6 +222,12 @@ func mistake(m C.rivertrips_Mistake) error {
 		return invalid("a trip already has the id %d")
 	case C.rivertrips_Mistake_stale_option:
 		return ErrStale
+	case C.rivertrips_Mistake_not_booked:
+		return ErrNotBooked
+	case C.rivertrips_Mistake_too_late:
+		return ErrTooLate
+	case C.rivertrips_Mistake_spoils_trip:
+		return fmt.Errorf("%w: %v", ErrSpoilsTrip, obstacle(payload[C.rivertrips_Obstacle](&m.anon0)))
 	}
 	panic(fmt.Sprintf("rivertrips: unknown mistake %d", m.kind))
 }

@@ -2,7 +2,7 @@
 // NOTES.md, and uses only the library's types.
 
 import random
-import /rivertrips { Answer, book, cancel, find_options }
+import /rivertrips { Answer, book, cancel_ride, find_options }
 import /planning/obstacle { Lateness, Obstacle, Reach }
 import /planning/placement { Disruption, Option, Request }
 import /planning/samples { between, clock, dropoff, pickup }
@@ -773,12 +773,12 @@ fn compare_cancellations(edit rng: random.Rng, edit seen: Set<Text>) {
         now = random_moment(edit rng, deadline - 1h, deadline)
         match cancelled(boats, boat, slot, at, river, now) {
           :refused(mistake) => {
-            expect cancel(boats, stop.party.id, river, now) fails mistake
+            expect cancel_ride(boats, stop.party.id, river, now) fails mistake
             reason = if mistake is :spoils_trip(obstacle) { "{obstacle}" } else { "{mistake}" }
             seen.add(reason.cut('(').0)
           }
           :remaining(expected) => {
-            expect cancel(boats, stop.party.id, river, now) == expected
+            expect cancel_ride(boats, stop.party.id, river, now) == expected
             after = run(river, boat, slot, others(trip, stop.party.id))
             expect after.done_by(now) == before.done_by(now)
 

@@ -1,0 +1,185 @@
+package rivertrips
+
+import (
+	"errors"
+	"testing"
+	"time"
+)
+
+var (
+	partyA = Party{ID: 1, Guests: 4, BaggageKg: 70,
+		Pickup: callAt(lodge, clock(7, 0), clock(7, 30)), Dropoff: callAt(airstrip, time.Time{}, clock(9, 0))}
+	partyB = Party{ID: 2, Guests: 6, BaggageKg: 110,
+		Pickup: callAt(airstrip, clock(9, 30), clock(10, 0)), Dropoff: callAt(lodge, time.Time{}, clock(12, 0))}
+	partyC = Party{ID: 3, Guests: 2, BaggageKg: 30,
+		Pickup: callAt(airstrip, clock(14, 0), clock(14, 30)), Dropoff: callAt(lodge, time.Time{}, clock(17, 0))}
+	partyD = Party{ID: 4, Guests: 2, BaggageKg: 30,
+		Pickup: callAt(lodge, clock(16, 0), clock(16, 15)), Dropoff: callAt(village, time.Time{}, clock(17, 30))}
+	partyE = Party{ID: 5, Guests: 5, BaggageKg: 50, Pickup: partyB.Pickup, Dropoff: partyB.Dropoff}
+	partyF = Party{ID: 6, Guests: 1, BaggageKg: 10, Pickup: partyA.Pickup, Dropoff: partyA.Dropoff}
+)
+
+// fromLodge is a trip that carries the parties one after another.
+func fromLodge(id TripID, hour int, to LandingID, parties ...Party) Trip {
+	trip := idle(id, lodge, hour)
+	trip.Destination = to
+	for _, riders := range parties {
+		trip.Stops = append(trip.Stops, Stop{riders, Pickup}, Stop{riders, Dropoff})
+	}
+	return trip
+}
+
+func busyDay() []Boat {
+	return []Boat{
+		{ID: 1, Seats: 8, BaggageLimitKg: 160, Trips: []Trip{fromLodge(11, 7, lodge, partyA, partyB)}},
+		{ID: 2, Seats: 4, BaggageLimitKg: 80, Trips: []Trip{
+			fromLodge(21, 13, lodge, partyC), fromLodge(22, 16, village, partyD)}},
+	}
+}
+
+func cancel(t *testing.T, p Planner, boats []Boat, riders Party, now time.Time) []Boat {
+	t.Helper()
+	remaining, err := p.Cancel(boats, riders.ID, now)
+	if err != nil {
+		t.Fatal(err)
+	}
+	return remaining
+}
+
+// expectNoCancel checks that a cancellation is refused for this reason, and for no other.
+func expectNoCancel(t *testing.T, p Planner, boats []Boat, riders Party, now time.Time, reason error, text string) {
+	t.Helper()
+	remaining, err := p.Cancel(boats, riders.ID, now)
+	expectEqual(t, remaining, []Boat(nil))
+	expectError(t, err, reason, text)
+	for _, other := range []error{ErrInvalid, ErrNotBooked, ErrTooLate, ErrSpoilsTrip} {
+		expectEqual(t, errors.Is(err, other), other == reason)
+	}
+}
+
+// exceptFor is the steady river, with another answer for some of its legs.
+func exceptFor(isOdd func(Leg) bool, takes time.Duration, err error) Planner {
+	return onRiver(func(leg Leg) (time.Duration, error) {
+		if isOdd(leg) {
+			return takes, err
+		}
+		return steadyRiver.TravelTime(leg)
+	})
+}
+
+func isToAirstrip(leg Leg) bool { return leg.From == lodge && leg.To == airstrip }
+
+// With five seats, trip 11 is already broken.
+func TestCancellingFreesTheSeats(t *testing.T) {
+	for _, seats := range []int{8, 5} {
+		boats, want := busyDay(), busyDay()
+		boats[0].Seats, want[0].Seats = seats, seats
+		expectEqual(t, len(ask(t, steadyRiver, boats, partyE).Options), 0)
+
+		remaining := cancel(t, steadyRiver, boats, partyB, clock(6, 0))
+		want[0].Trips[0] = fromLodge(11, 7, lodge, partyA)
+		expectEqual(t, remaining, want)
+
+		options := ask(t, steadyRiver, remaining, partyE).Options
+		expectEqual(t, len(options), 1)
+		option := options[0]
+		expectEqual(t, option.Trip.ID, TripID(11))
+		expectEqual(t, option.Visits[option.PickupAt].Begins, clock(9, 30))
+		expectEqual(t, option.Visits[option.DropoffAt].Begins, clock(10, 35))
+		expectEqual(t, option.Disruption.Total, 90*time.Minute)
+	}
+}
+
+func TestCancellingLeavesTheGivenScheduleAlone(t *testing.T) {
+	boats := busyDay()
+	for _, riders := range []Party{partyA, partyB, partyC, partyD} {
+		for _, boat := range cancel(t, steadyRiver, boats, riders, clock(6, 0)) {
+			clear(boat.Trips[0].Stops) // Nor does the new one share memory with it.
+			clear(boat.Trips)
+		}
+	}
+	expectEqual(t, boats, busyDay())
+}
+
+func TestItIsTooLateOnceTheBoatHasSetOffForTheParty(t *testing.T) {
+	closed := exceptFor(isToAirstrip, 0, ErrImpassable)
+	for _, c := range []struct {
+		planner    Planner
+		riders     Party
+		lastChance time.Time
+	}{
+		{steadyRiver, partyA, clock(7, 0)},
+		{steadyRiver, partyB, clock(8, 10)},
+		{closed, partyB, clock(7, 0)},
+		{closed, partyC, clock(13, 0)},
+	} {
+		expectEqual(t, cancel(t, c.planner, busyDay(), c.riders, c.lastChance),
+			cancel(t, steadyRiver, busyDay(), c.riders, clock(6, 0)))
+		expectNoCancel(t, c.planner, busyDay(), c.riders, c.lastChance.Add(time.Second), ErrTooLate, "")
+	}
+	expectNoCancel(t, steadyRiver, busyDay(), partyB, clock(12, 0), ErrTooLate, "")
+}
+
+func TestAnEmptiedTripStaysOnlyIfItEndsElsewhere(t *testing.T) {
+	want := busyDay()
+	want[1].Trips = want[1].Trips[1:]
+	expectEqual(t, cancel(t, steadyRiver, busyDay(), partyC, clock(6, 0)), want)
+
+	want = busyDay()
+	want[1].Trips[1].Stops = nil
+	expectEqual(t, cancel(t, steadyRiver, busyDay(), partyD, clock(6, 0)), want)
+
+	want = busyDay()
+	want[0].Trips = nil
+	withoutA := cancel(t, steadyRiver, busyDay(), partyA, clock(6, 0))
+	expectEqual(t, cancel(t, steadyRiver, withoutA, partyB, clock(6, 0)), want)
+}
+
+func TestACancelledPartyCanAskAgain(t *testing.T) {
+	remaining := cancel(t, steadyRiver, busyDay(), partyB, clock(6, 0))
+	expectNoCancel(t, steadyRiver, remaining, partyB, clock(6, 0), ErrNotBooked, "")
+
+	options := ask(t, steadyRiver, remaining, partyB).Options
+	expectEqual(t, len(options), 1)
+	booked, err := steadyRiver.Book(remaining, options[0], clock(6, 0))
+	expectEqual(t, err, nil)
+	expectEqual(t, booked, busyDay())
+}
+
+func TestAnOptionGoesStaleWhenItsTripLosesAParty(t *testing.T) {
+	option := ask(t, steadyRiver, busyDay(), partyF).Options[0]
+	expectEqual(t, option.Trip.ID, TripID(11))
+
+	_, err := steadyRiver.Book(cancel(t, steadyRiver, busyDay(), partyC, clock(6, 0)), option, clock(6, 0))
+	expectEqual(t, err, nil)
+	_, err = steadyRiver.Book(cancel(t, steadyRiver, busyDay(), partyB, clock(6, 0)), option, clock(6, 0))
+	expectError(t, err, ErrStale, "")
+}
+
+func TestCancellingNeedsInputThatMakesSense(t *testing.T) {
+	boats := busyDay()
+	boats[1].Trips[1].ID = 11
+	expectNoCancel(t, steadyRiver, boats, partyA, clock(6, 0), ErrInvalid, "two trips have the id 11")
+	expectNoCancel(t, steadyRiver, busyDay(), partyA, time.Time{}, ErrInvalid, "now isn't set")
+	expectNoCancel(t, Planner{}, busyDay(), partyA, clock(6, 0), ErrInvalid, "needs a Zone")
+	expectNoCancel(t, steadyRiver, nil, partyA, clock(6, 0), ErrNotBooked, "")
+}
+
+func TestAnErrorFromTheRiverIsNotTakenForAClosedPassage(t *testing.T) {
+	noGauge := errors.New("no gauge")
+	for _, now := range []time.Time{clock(6, 0), clock(8, 0)} {
+		expectNoCancel(t, exceptFor(isToAirstrip, 0, noGauge), busyDay(), partyB, now, noGauge, "")
+	}
+}
+
+// Without A, the boat would leave at 7:00 and not at 7:05.
+func TestACancellationThatWouldSpoilTheTripSaysHow(t *testing.T) {
+	isInTheMist := func(leg Leg) bool { return leg.Departs.Before(clock(7, 5)) }
+	for text, p := range map[string]Planner{
+		"party 2's pickup late by 1h0m0s": exceptFor(isInTheMist, 4*time.Hour, nil),
+		"out after sunset":                exceptFor(isInTheMist, 11*time.Hour, nil),
+		"can't get from landing 3 to 0":   exceptFor(isInTheMist, 0, ErrImpassable),
+	} {
+		expectNoCancel(t, p, busyDay(), partyA, clock(6, 0), ErrSpoilsTrip, text)
+	}
+}
