@@ -6,6 +6,7 @@ import (
 	"fmt"
 	"io"
 	"os"
+	"strconv"
 	"time"
 
 	"rivertrips"
@@ -26,6 +27,7 @@ func run(args []string, out io.Writer) error {
 		Dropoff: call(airstrip, time.Time{}, clock(11, 0)),
 	}
 	terms := rivertrips.Terms{ID: 50, Sunrise: sunrise, Sunset: sunset, Home: lodge}
+	var cancelled []rivertrips.PartyID
 
 	flags := flag.NewFlagSet("lodge", flag.ExitOnError)
 	flags.IntVar(&party.Guests, "guests", 2, "guests in the party")
@@ -37,6 +39,7 @@ func run(args []string, out io.Writer) error {
 	flags.Func("now", "the time of the request (default 06:00)", setTime(&now))
 	flags.DurationVar(&terms.Notice, "notice", 0, "offer new trips too, with this much notice for the crew, such as 20m")
 	flags.DurationVar(&terms.Charge, "charge", 0, "offer new trips too, with this call-out charge, such as 30m")
+	flags.Func("cancel", "first cancel the party with this `id` (may be repeated)", addParty(&cancelled))
 	book := flags.Bool("book", false, "book the best option")
 	flags.Parse(args)
 	party.Pickup.Latest = party.Dropoff.Latest
@@ -45,8 +48,15 @@ func run(args []string, out io.Writer) error {
 
 	planner := rivertrips.Planner{Zone: manaus, TravelTime: travelTime}
 	boats := schedule()
-	var answer rivertrips.Answer
 	var err error
+	for _, id := range cancelled {
+		if boats, err = planner.Cancel(boats, id, now); err != nil {
+			return fmt.Errorf("can't cancel party %d: %w", id, err)
+		}
+		fmt.Fprintf(out, "Cancelled party %d.\n", id)
+	}
+
+	var answer rivertrips.Answer
 	if hasTerms {
 		answer, err = planner.OptionsWithNewTrips(boats, party, terms, now)
 	} else {
@@ -102,6 +112,14 @@ func printAnswer(out io.Writer, answer rivertrips.Answer) {
 				fmt.Fprintf(out, "   %s %d: %v\n", kind, refusal.Trip, obstacle)
 			}
 		}
+	}
+}
+
+func addParty(ids *[]rivertrips.PartyID) func(string) error {
+	return func(text string) error {
+		id, err := strconv.ParseInt(text, 10, 64)
+		*ids = append(*ids, rivertrips.PartyID(id))
+		return err
 	}
 }
 

@@ -1,8 +1,11 @@
 package main
 
 import (
+	"errors"
 	"strings"
 	"testing"
+
+	"rivertrips"
 )
 
 func TestRequests(t *testing.T) {
@@ -84,6 +87,33 @@ Booked party 100 on trip 50.
 			if err != nil || !strings.Contains(out.String(), want) {
 				t.Errorf("lodge %s: wanted %q, but got %v and\n%s", args, want, err, &out)
 			}
+		}
+	}
+}
+
+// Party 2 holds six of Arara's eight seats from the airstrip.
+func TestCancellingComesBeforeTheRequest(t *testing.T) {
+	for cancel, want := range map[string]string{
+		"":                    "Arara is ruled out:\n",
+		"-cancel 2":           "Cancelled party 2.\n1. Arara, trip 11:",
+		"-cancel 2 -cancel 3": "Cancelled party 2.\nCancelled party 3.\n1. Arara, trip 11:",
+	} {
+		args := "-guests 5 -from airstrip -to lodge -ready 09:30 -by 12:00 -book " + cancel
+		var out strings.Builder
+		if err := run(strings.Fields(args), &out); err != nil || !strings.HasPrefix(out.String(), want) {
+			t.Errorf("lodge %s: wanted %q, but got %v and\n%s", args, want, err, &out)
+		}
+	}
+}
+
+func TestARefusedCancellationIsAnError(t *testing.T) {
+	for args, want := range map[string]error{
+		"-cancel 0":            rivertrips.ErrNotBooked,
+		"-cancel 2 -now 08:09": rivertrips.ErrTooLate,
+	} {
+		var out strings.Builder
+		if err := run(strings.Fields(args), &out); !errors.Is(err, want) || out.Len() > 0 {
+			t.Errorf("lodge %s: got %v and %q", args, err, &out)
 		}
 	}
 }
