@@ -2,6 +2,7 @@ package rivertrips
 
 import (
 	"errors"
+	"sync"
 	"testing"
 	"time"
 )
@@ -182,4 +183,38 @@ func TestACancellationThatWouldSpoilTheTripSaysHow(t *testing.T) {
 	} {
 		expectNoCancel(t, p, busyDay(), partyA, clock(6, 0), ErrSpoilsTrip, text)
 	}
+}
+
+// Three clerks each hear that a party isn't coming, for each of the four parties. They all try it on
+// the morning's schedule at once, and then take turns with the one that's stored.
+func TestClerksRacingToCancel(t *testing.T) {
+	var lock sync.Mutex
+	var finished sync.WaitGroup
+	morning := busyDay()
+	boats, cancelled := morning, 0
+
+	for n := range 12 {
+		finished.Add(1)
+		go func() {
+			defer finished.Done()
+			id := PartyID(1 + n%4)
+			_, err := steadyRiver.Cancel(morning, id, clock(6, 0))
+			expectEqual(t, err, nil)
+
+			lock.Lock()
+			defer lock.Unlock()
+			if remaining, err := steadyRiver.Cancel(boats, id, clock(6, 0)); err == nil {
+				boats = remaining
+				cancelled++
+			} else {
+				expectError(t, err, ErrNotBooked, "")
+			}
+		}()
+	}
+	finished.Wait()
+
+	want := busyDay()
+	want[0].Trips, want[1].Trips = nil, []Trip{fromLodge(22, 16, village)}
+	expectEqual(t, boats, want)
+	expectEqual(t, cancelled, 4)
 }

@@ -96,3 +96,33 @@ func BenchmarkOptionsWithNewTrips(b *testing.B) {
 		})
 	}
 }
+
+// lastParty is the one that takes the longest to find.
+func lastParty(boats []Boat) Party {
+	trips := boats[len(boats)-1].Trips
+	stops := trips[len(trips)-1].Stops
+	return stops[len(stops)-1].Party
+}
+
+func TestCancellingInLargeSchedules(t *testing.T) {
+	for _, size := range sizes {
+		boats, _ := crowded(size.boats, size.days, size.partiesPerTrip)
+		remaining := cancel(t, fastRiver, boats, lastParty(boats), clock(6, 0))
+		trip := &boats[size.boats-1].Trips[size.days-1]
+		trip.Stops = trip.Stops[:len(trip.Stops)-2]
+		expectEqual(t, remaining, boats)
+	}
+}
+
+func BenchmarkCancel(b *testing.B) {
+	for _, size := range sizes {
+		boats, _ := crowded(size.boats, size.days, size.partiesPerTrip)
+		b.Run(fmt.Sprintf("%+v", size), func(b *testing.B) {
+			for range b.N {
+				if _, err := fastRiver.Cancel(boats, lastParty(boats).ID, clock(6, 0)); err != nil {
+					b.Fatal(err)
+				}
+			}
+		})
+	}
+}
