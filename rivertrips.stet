@@ -1,7 +1,9 @@
 // Fits a party's pickup and drop-off into a lodge's boat trips, or into a new one, and takes them
 // out again. The caller keeps the schedule, and provides the port River.
 
-import ./planning/cancellation { find_ride, take_out }
+import ./planning/cancellation {
+  Ride, can_take_out, find_ride, is_in_time, is_ride_of, take_out, without_ride,
+}
 import ./planning/new_trip {
   best_new_trip, has_no_start, is_best_start, is_for_new_trip, slot_for, trips_before,
 }
@@ -189,6 +191,23 @@ export fn book(boats: [Boat], option: Option, river: RiverId, now: Moment) -> Li
 // it takes the boat somewhere else.
 export fn cancel_ride(boats: [Boat], party: PartyId, river: RiverId, now: Moment) -> List<Boat>
     fails Mistake {
+  claim if succeeds {
+    is_valid_schedule(boats) and any at, boat in boats {
+      any slot, trip in boat.trips {
+        any ride: Ride {
+          is_ride_of(party, trip.stops, ride)
+            and can_take_out(river, boat, slot, ride, now)
+            and result == boats.with_item_at(at, after_cancelling(boat, slot, ride))
+        }
+      }
+    }
+  }
+
+  // A schedule that makes sense is refused for one of three reasons, and the reason is true.
+  claim if fails mistake {
+    if is_valid_schedule(boats) { is_true_reason(boats, party, river, now, mistake) }
+  }
+
   _ = check_schedule(boats)
 
   for at, boat in boats {
@@ -208,6 +227,40 @@ export fn cancel_ride(boats: [Boat], party: PartyId, river: RiverId, now: Moment
   }
 
   fail :not_booked(party)
+}
+
+pub spec fn after_cancelling(boat: Boat, slot: Int, ride: Ride) -> Boat {
+  require 0 <= slot < boat.trips.size, ride.dropoff_at < boat.trips[slot].stops.size
+
+  trip = boat.trips[slot]
+  if trip.stops.size == 2 and trip.origin == trip.destination {
+    return Boat { ..boat, trips: boat.trips.without(slot) }
+  }
+
+  Boat { ..boat, trips: boat.trips.with_item_at(slot, without_ride(trip, ride)) }
+}
+
+spec fn is_true_reason(
+  boats: [Boat],
+  party: PartyId,
+  river: RiverId,
+  now: Moment,
+  mistake: Mistake,
+) -> Bool {
+  if mistake is :not_booked(_) { return not is_booked(boats, party) }
+
+  any boat in boats {
+    any slot, trip in boat.trips {
+      any ride: Ride {
+        is_ride_of(party, trip.stops, ride)
+          and if is_in_time(river, trip, ride, now) {
+            mistake is :spoils_trip(_) and not can_take_out(river, boat, slot, ride, now)
+          } else {
+            mistake is :too_late(_)
+          }
+      }
+    }
+  }
 }
 
 pub spec fn request_of(option: Option, river: RiverId, now: Moment) -> Request {
