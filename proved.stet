@@ -1,5 +1,6 @@
 // What a lodge can rely on, from its guests' side. These follow from the claims on the exports.
 
+import ./planning/cancellation { Ride, can_take_out, is_ride_of, is_timed, without_ride }
 import ./planning/limits { is_back, is_safe }
 import ./planning/new_trip { can_start, empty_trip, has_no_start, is_best_start, trips_before }
 import ./planning/placement {
@@ -7,14 +8,14 @@ import ./planning/placement {
   same_start, with_opening,
 }
 import ./planning/schedule {
-  Boat, Party, Stop, Terms, Trip, are_separate_boats, are_separate_trips, are_valid_trips,
-  has_party, is_aboard, is_paired, is_booked, is_scheduled, is_valid_schedule,
+  Boat, Party, PartyId, Stop, Terms, Trip, are_separate_boats, are_separate_trips, are_valid_trips,
+  has_party, is_aboard, is_paired, is_booked, is_ride, is_scheduled, is_valid_schedule,
 }
 import ./planning/search { is_best, is_hopeless, wins_over }
 import ./planning/timetable {
   Leg, RiverId, Timetable, baggage_aboard, call_of, guests_aboard, is_true_timetable, leg_to, sail,
 }
-import ./rivertrips { book, find_options, only_inserts, request_of }
+import ./rivertrips { after_cancelling, book, cancel_ride, find_options, only_inserts, request_of }
 
 // Rules 1 and 2. Everyone who boards goes ashore once, and those who are in the boat always fit.
 pub proof fn nobody_is_stranded_or_crowded(boats: [Boat], request: Request, terms: Terms?) {
@@ -342,6 +343,36 @@ pub proof fn a_new_trip_spoils_nothing(boats: [Boat], option: Option, river: Riv
       stays_valid_with_new_trip(boats, at, request, terms, option, after)
       new_trip_harms_no_other(request, terms, boat, option, after)
     }
+  }
+}
+
+// Rule 13. The party is gone, so it can ask again, and everyone else is where they were.
+pub proof fn only_that_party_is_cancelled(
+  boats: [Boat],
+  party: PartyId,
+  river: RiverId,
+  now: Moment,
+) {
+  claim if cancel_ride(boats, party, river, now) returns remaining {
+    is_valid_schedule(remaining)
+      and not is_booked(remaining, party)
+      and keeps_others(party, boats, remaining)
+  }
+
+  prove every ride: Ride {
+    every at, boat in boats {
+      every slot, trip in boat.trips {
+        if is_valid_schedule(boats) and is_ride_of(party, trip.stops, ride) {
+          remaining = boats.with_item_at(at, after_cancelling(boat, slot, ride))
+          is_valid_schedule(remaining)
+            and not is_booked(remaining, party)
+            and keeps_others(party, boats, remaining)
+        }
+      }
+    }
+  } by {
+    stays_valid_without_ride(boats, at, slot, party, ride)
+    others_stay(boats, at, slot, party, ride)
   }
 }
 
@@ -732,4 +763,116 @@ proof fn total_is_who_is_aboard(stops: [Stop], made: Int) {
         == baggage_riding(stops, made - 1, made - 1) - last.party.baggage_kg
     }
   }
+}
+
+// Each trip is still on its boat with everyone else's stops, unless it was a round trip for just
+// this party.
+spec fn keeps_others(party: PartyId, before: [Boat], after: [Boat]) -> Bool {
+  before.size == after.size and every at, boat in before {
+    every trip in boat.trips {
+      stops = stops_of_others(party, trip.stops)
+      after[at].trips.has(Trip { ..trip, stops })
+        or (has_party(trip.stops, party) and stops.is_empty() and trip.origin == trip.destination)
+    }
+  }
+}
+
+spec fn stops_of_others(party: PartyId, stops: [Stop]) -> [Stop] {
+  stops.filter(stop => stop.party.id != party)
+}
+
+proof fn others_stay(boats: [Boat], at: Int, slot: Int, party: PartyId, ride: Ride) {
+  require 0 <= at < boats.size, 0 <= slot < boats[at].trips.size
+  require is_valid_schedule(boats), is_ride_of(party, boats[at].trips[slot].stops, ride)
+  claim keeps_others(party, boats, boats.with_item_at(at, after_cancelling(boats[at], slot, ride)))
+
+  just_others_are_left(party, boats[at].trips[slot], ride)
+  prove every i, boat in boats {
+    every j, trip in boat.trips {
+      if i != at or j != slot { stops_of_others(party, trip.stops) == trip.stops }
+    }
+  } by {
+    prove not has_party(trip.stops, party)
+  }
+}
+
+proof fn just_others_are_left(party: PartyId, trip: Trip, ride: Ride) {
+  require is_ride_of(party, trip.stops, ride)
+  claim without_ride(trip, ride).stops == stops_of_others(party, trip.stops)
+
+  boarded = trip.stops.without(ride.dropoff_at)
+  prove stops_of_others(party, boarded) == stops_of_others(party, trip.stops)
+  prove stops_of_others(party, boarded.without(ride.pickup_at)) == stops_of_others(party, boarded)
+}
+
+// Where one of the stops that are left was, before the ride's two were taken out.
+spec fn was_at(ride: Ride, at: Int) -> Int {
+  if at < ride.pickup_at { at } else if at + 1 < ride.dropoff_at { at + 1 } else { at + 2 }
+}
+
+spec fn moves_to(ride: Ride, at: Int) -> Int {
+  if at < ride.pickup_at { at } else if at < ride.dropoff_at { at - 1 } else { at - 2 }
+}
+
+proof fn stays_paired_without_ride(party: PartyId, trip: Trip, ride: Ride) {
+  require is_paired(trip.stops), is_ride_of(party, trip.stops, ride)
+  claim is_paired(without_ride(trip, ride).stops)
+
+  stops = without_ride(trip, ride).stops
+  prove every at, stop in stops {
+    stop == trip.stops[was_at(ride, at)] and stop.party.id != party
+  }
+
+  prove every at, stop in trip.stops {
+    if stop.party.id != party { stop == stops[moves_to(ride, at)] }
+  }
+
+  prove every j in 0..stops.size {
+    every i in 0..j {
+      if stops[i].party.id == stops[j].party.id { is_ride(stops[i], stops[j]) }
+    }
+  } by {
+    prove is_ride(trip.stops[was_at(ride, i)], trip.stops[was_at(ride, j)])
+  }
+
+  prove every at in 0..stops.size { not is_aboard(stops, stops.size, at) } by {
+    prove not is_aboard(trip.stops, trip.stops.size, was_at(ride, at))
+  }
+}
+
+proof fn stays_valid_without_ride(boats: [Boat], at: Int, slot: Int, party: PartyId, ride: Ride) {
+  require 0 <= at < boats.size, 0 <= slot < boats[at].trips.size
+  require is_valid_schedule(boats), is_ride_of(party, boats[at].trips[slot].stops, ride)
+
+  spec after = after_cancelling(boats[at], slot, ride)
+
+  claim is_valid_schedule(boats.with_item_at(at, after))
+  claim not is_booked(boats.with_item_at(at, after), party)
+
+  before = boats[at].trips[slot]
+  rest = without_ride(before, ride)
+  stays_paired_without_ride(party, before, ride)
+  prove every i, stop in rest.stops {
+    stop.party.id != party and has_party(before.stops, stop.party.id)
+  } by {
+    prove stop == before.stops[was_at(ride, i)]
+  }
+
+  prove every boat in boats {
+    every trip in boat.trips {
+      if are_separate_trips(trip, before) or are_separate_trips(before, trip) {
+        are_separate_trips(trip, rest) and are_separate_trips(rest, trip)
+      }
+    }
+  }
+
+  prove are_valid_trips(after.trips)
+  prove before.stops[ride.pickup_at].party.id == party
+  prove every i, boat in boats {
+    every j, trip in boat.trips {
+      if i != at or j != slot { not has_party(trip.stops, party) }
+    }
+  }
+
+  prove every trip in after.trips { not has_party(trip.stops, party) }
 }
