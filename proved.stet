@@ -376,6 +376,57 @@ pub proof fn only_that_party_is_cancelled(
   }
 }
 
+// Rule 8. A trip that has started is still on its boat, and has done just what it had done by now.
+pub proof fn cancelling_leaves_the_past_alone(
+  boats: [Boat],
+  party: PartyId,
+  river: RiverId,
+  now: Moment,
+) {
+  claim if cancel_ride(boats, party, river, now) returns remaining {
+    remaining.size == boats.size
+      and every at, boat in boats { has_same_past(river, now, boat, remaining[at]) }
+  }
+
+  prove every ride: Ride {
+    every boat in boats {
+      every slot, trip in boat.trips {
+        if is_ride_of(party, trip.stops, ride) and can_take_out(river, boat, slot, ride, now) {
+          has_same_past(river, now, boat, after_cancelling(boat, slot, ride))
+        }
+      }
+    }
+  } by {
+    taking_out_keeps_past(river, boat, slot, ride, now)
+  }
+}
+
+// Rules 2 to 4. A trip that kept its limits still does, and its boat is still back in time for it.
+pub proof fn cancelling_spoils_nothing(boats: [Boat], party: PartyId, river: RiverId, now: Moment) {
+  claim if cancel_ride(boats, party, river, now) returns remaining {
+    remaining.size == boats.size
+      and every at, boat in boats { is_no_worse_off(river, boat, remaining[at]) }
+  }
+
+  prove every ride: Ride {
+    every boat in boats {
+      every slot, trip in boat.trips {
+        if is_valid_schedule(boats)
+            and is_ride_of(party, trip.stops, ride)
+            and can_take_out(river, boat, slot, ride, now) {
+          is_no_worse_off(river, boat, after_cancelling(boat, slot, ride))
+        }
+      }
+    }
+  } by {
+    if trip.stops.size == 2 and trip.origin == trip.destination {
+      dropping_a_trip_harms_no_other(river, boat, slot)
+    } else {
+      taking_out_harms_no_trip(river, boat, slot, party, ride, now)
+    }
+  }
+}
+
 // Each of these trips starts once the option's has ended, or else is over when that starts, unless
 // it's from before that day.
 spec fn is_clear_of(river: RiverId, trips: [Trip], option: Option) -> Bool {
@@ -875,4 +926,181 @@ proof fn stays_valid_without_ride(boats: [Boat], at: Int, slot: Int, party: Part
   }
 
   prove every trip in after.trips { not has_party(trip.stops, party) }
+}
+
+spec fn has_same_past(river: RiverId, now: Moment, before: Boat, after: Boat) -> Bool {
+  every trip in before.trips {
+    if trip.starts < now {
+      any other in after.trips { other == trip or are_alike_until(river, now, trip, other) }
+    }
+  }
+}
+
+spec fn are_alike_until(river: RiverId, now: Moment, a: Trip, b: Trip) -> Bool {
+  a.id == b.id and any a_times: Timetable {
+    any b_times: Timetable {
+      is_true_timetable(river, a, a_times)
+        and is_true_timetable(river, b, b_times)
+        and has_done_no_more(now, a, a_times, b, b_times)
+        and has_done_no_more(now, b, b_times, a, a_times)
+    }
+  }
+}
+
+// Each leg and each stop that `a` has begun by now is in `b` too.
+spec fn has_done_no_more(
+  now: Moment,
+  a: Trip,
+  a_times: Timetable,
+  b: Trip,
+  b_times: Timetable,
+) -> Bool {
+  require a.stops.size == a_times.visits.size, b.stops.size == b_times.visits.size
+
+  every made in 0..=a.stops.size {
+    leg = next_leg(a, a_times, made)
+    if leg.departs < now { made <= b.stops.size and next_leg(b, b_times, made) == leg }
+  }
+    and every at, visit in a_times.visits {
+      if visit.begins < now {
+        b.stops.get(at) == a.stops[at] and b_times.visits.get(at) == visit
+      }
+    }
+}
+
+proof fn taking_out_keeps_past(river: RiverId, boat: Boat, slot: Int, ride: Ride, now: Moment) {
+  require 0 <= slot < boat.trips.size, ride.dropoff_at < boat.trips[slot].stops.size
+  require can_take_out(river, boat, slot, ride, now)
+  claim has_same_past(river, now, boat, after_cancelling(boat, slot, ride))
+
+  trip = boat.trips[slot]
+  rest = without_ride(trip, ride)
+  after = after_cancelling(boat, slot, ride)
+  at = ride.pickup_at
+  prove every current: Timetable {
+    every times: Timetable {
+      if is_true_timetable(river, trip, current)
+          and is_true_timetable(river, rest, times)
+          and at > 0
+          and now <= current.visits[at - 1].leaves {
+        has_done_no_more(now, trip, current, rest, times)
+          and has_done_no_more(now, rest, times, trip, current)
+      }
+    }
+  } by {
+    same_start(river, trip, current, rest, times, at)
+    past_is_in_same_start(river, now, trip, current, rest, times, at)
+    past_is_in_same_start(river, now, rest, times, trip, current, at)
+  }
+
+  prove if trip.starts < now {
+    after.trips.get(slot) == rest and are_alike_until(river, now, trip, rest)
+  }
+
+  prove every i, other in boat.trips {
+    if i != slot {
+      after.trips.get(i) == other or after.trips.get(i - 1) == other
+    }
+  }
+}
+
+// Two trips begin with the same stops, and the last of those isn't over yet.
+proof fn past_is_in_same_start(
+  river: RiverId,
+  now: Moment,
+  a: Trip,
+  a_times: Timetable,
+  b: Trip,
+  b_times: Timetable,
+  count: Int,
+) {
+  require is_true_timetable(river, a, a_times), is_true_timetable(river, b, b_times)
+  require a.origin == b.origin, a.starts == b.starts
+  require 0 < count <= a.stops.size, count <= b.stops.size, a.stops[..count] == b.stops[..count]
+  require now <= a_times.visits[count - 1].leaves
+  claim has_done_no_more(now, a, a_times, b, b_times)
+
+  prove every at in 0..count { a_times.visits[at] == b_times.visits[at] } by {
+    same_start(river, a, a_times, b, b_times, at + 1)
+  }
+
+  prove every at in count..a.stops.size { now <= a_times.visits[at].begins } by {
+    if at > count { time_runs_forward(river, a, a_times, count, at) }
+  }
+}
+
+// It's the same boat. Each of its trips is one that it had, and is in no more trouble than it was.
+spec fn is_no_worse_off(river: RiverId, before: Boat, after: Boat) -> Bool {
+  Boat { ..after, trips: before.trips } == before and every slot in 0..after.trips.size {
+    runs_as_well(river, before, slot, after, slot)
+      or runs_as_well(river, before, slot + 1, after, slot)
+  }
+}
+
+spec fn runs_as_well(river: RiverId, before: Boat, slot: Int, after: Boat, new_slot: Int) -> Bool {
+  require 0 <= new_slot < after.trips.size
+
+  trip = before.trips.get(slot) else return false
+  after.trips[new_slot].id == trip.id
+    and (if is_unbroken(river, before, slot) { is_unbroken(river, after, new_slot) })
+    and if is_back(river, before, slot, trip) {
+      is_back(river, after, new_slot, after.trips[new_slot])
+    }
+}
+
+proof fn dropping_a_trip_harms_no_other(river: RiverId, boat: Boat, slot: Int) {
+  require 0 <= slot < boat.trips.size, are_valid_trips(boat.trips)
+  claim is_no_worse_off(river, boat, Boat { ..boat, trips: boat.trips.without(slot) })
+
+  after = Boat { ..boat, trips: boat.trips.without(slot) }
+  prove every i in slot..after.trips.size { after.trips[i] == boat.trips[i + 1] }
+  prove every i in 0..slot { runs_as_well(river, boat, i, after, i) }
+  prove every i in slot..after.trips.size { runs_as_well(river, boat, i + 1, after, i) }
+}
+
+proof fn taking_out_harms_no_trip(
+  river: RiverId,
+  boat: Boat,
+  slot: Int,
+  party: PartyId,
+  ride: Ride,
+  now: Moment,
+) {
+  require 0 <= slot < boat.trips.size, is_paired(boat.trips[slot].stops)
+  require is_ride_of(party, boat.trips[slot].stops, ride),
+    can_take_out(river, boat, slot, ride, now)
+  claim is_no_worse_off(river, boat, with_trip(boat, slot, without_ride(boat.trips[slot], ride)))
+
+  trip = boat.trips[slot]
+  rest = without_ride(trip, ride)
+  after = with_trip(boat, slot, rest)
+  prove every at in 0..rest.stops.size {
+    rest.stops[at] == trip.stops[was_at(ride, at)]
+      and guests_aboard(rest.stops[..at + 1]) <= guests_aboard(trip.stops[..was_at(ride, at) + 1])
+      and baggage_aboard(rest.stops[..at + 1]) <= baggage_aboard(trip.stops[..was_at(ride, at) + 1])
+  } by {
+    load_is_no_greater(party, trip, ride, at)
+  }
+
+  prove if is_unbroken(river, boat, slot) { is_unbroken(river, after, slot) }
+  prove every i in 0..after.trips.size { runs_as_well(river, boat, i, after, i) }
+}
+
+proof fn load_is_no_greater(party: PartyId, trip: Trip, ride: Ride, at: Int) {
+  require is_paired(trip.stops), is_ride_of(party, trip.stops, ride), 0 <= at < trip.stops.size - 2
+
+  spec before = trip.stops[..was_at(ride, at) + 1]
+  spec after = without_ride(trip, ride).stops[..at + 1]
+
+  claim guests_aboard(after) <= guests_aboard(before)
+  claim baggage_aboard(after) <= baggage_aboard(before)
+
+  prove is_ride(trip.stops[ride.pickup_at], trip.stops[ride.dropoff_at])
+  if at < ride.pickup_at {
+    prove after == before
+  } else if at + 1 < ride.dropoff_at {
+    prove after == before.without(ride.pickup_at)
+  } else {
+    prove after == before.without(ride.dropoff_at).without(ride.pickup_at)
+  }
 }
