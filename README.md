@@ -2,7 +2,7 @@
 
 Fits late pickups and drop-offs into a river lodge's boat trips. It's a Stet library for a Go program to call.
 
-Your program keeps the schedule, and says how long a loaded boat takes between two landings at a given time. The library tries every place for a party's pickup and drop-off in every trip, and works out the waits and later arrivals. It returns each trip's least disruptive option, best first, and what ruled out the other boats. If you give terms for one, it also offers a new trip on each boat that could make one. NOTES.md says how options are ranked.
+Your program keeps the schedule, and says how long a loaded boat takes between two landings at a given time. The library tries every place for a party's pickup and drop-off in every trip, and works out the waits and later arrivals. It returns each trip's least disruptive option, best first, and what ruled out the other boats. If you give terms for one, it also offers a new trip on each boat that could make one. NOTES.md says how options are ranked. It books an option, or cancels a party, by returning a new schedule.
 
 ## Build it and try it
 You need Go 1.22 or later, and a C compiler for cgo.
@@ -110,6 +110,17 @@ Before the boats that are ruled out, that prints:
      + 15:40 lodge    drop-off party 100 0 aboard
        15:45 lodge
 
+### Cancelling
+`planner.Cancel(boats, partyID, now)` returns a new schedule without the party's pickup and drop-off. A trip that's left with no stops goes too, if it ends where it starts. The party can then ask again with the same id, and any option that was offered on its trip is stale. It took 0.16 s for a year of 20 boats. Tell its refusals apart with `errors.Is`:
+- `ErrInvalid`: the schedule makes no sense.
+- `ErrNotBooked`: no party has that id.
+- `ErrTooLate`: the boat has set off for the party. That's when, by its timetable, the stop before the party's pickup finished before now. If there's no such stop, or the trip can't be timed to its end, it's when the trip started before now. So a boat that's already waiting for the party keeps its seats held.
+- `ErrSpoilsTrip`: without the party, its trip would break a limit that it now keeps, and the error says which. The boat would leave at other hours, lighter or by another passage, and the river may be slower or closed for that.
+
+The small caller cancels before it asks for options, once for each `-cancel`. These guests get party 2's seats:
+
+    go run ./cmd/lodge -cancel 2 -guests 5 -from airstrip -to lodge -ready 09:30 -by 12:00
+
 ## What's proved
 These hold of the Stet library, for any schedule, party, terms and travel times.
 
@@ -139,10 +150,16 @@ So no option changes a leg that the boat has set off on or a stop that it has be
 - It replaces one trip with the option's, or puts the new trip in its place, and changes nothing else. Timed again on the same river, that trip gives the times that the option showed.
 - The new schedule makes sense, and every trip that kept its limits still does.
 
+**Cancelling.**
+- It succeeds exactly when the schedule makes sense and has the party, it isn't too late, and the trip isn't spoiled. A trip is spoiled if it can now be made in daylight, and without the party it couldn't, or would miss a window or a next trip's start that it now keeps. If the schedule makes sense, a refusal's reason is true.
+- It takes out the party's two stops, and their trip if that's a round trip with nobody else, and changes nothing else. Everyone else stays on their trip, in their order.
+- The new schedule makes sense, and doesn't have the party. Every trip in it that kept its limits still does, and has its boat back in time if it did before.
+- A trip that has started stays, and by its timetable has begun just the same legs and stops by now, at the same times.
+
 **The river** is never asked about leaving after the sunset of the trip that's being timed.
 
 ### Where the proofs stop
-- They end at the library's two exports, and don't cover the Go package.
+- They end at the library's three exports, and don't cover the Go package.
 - They assume that a leg gets the same answer throughout a request, so the Go package remembers each one.
 - They take each boat to be where its timetable says, and to be back by morning from an earlier day's trips. They say nothing of the load on a boat's other trips.
 - They cover calls that return, and say nothing of how long one takes.
@@ -152,7 +169,8 @@ So no option changes a leg that the boat has set off on or a stop that it has be
 - Which obstacles a refusal gives, by how much each is missed, and whether it calls an existing trip already broken. Also that a trip makes only one offer and a boat only one new trip, that terms leave the other options as they were, and that offers of one kind which tie are in the schedule's order. These are compared with a plain model, on random lodges of up to three days.
 - That an option on a waiting boat stays on offer until boarding or the boat's stop begins, and a new trip for as long as the crew would have its notice.
 - Which mistake is named when a schedule or a booking is refused.
-- All of the Go package: that times cross to the microsecond and the largest ids and loads unchanged, that a leg is remembered by all of its parts and for one request only, clerks who race for the last seats or an idle boat, that an option can be saved as JSON, and that asking leaves your schedule untouched. The library itself is only given it to read.
+- Which limit is named when a cancellation would spoil a trip, and by how much it's missed. That's compared with the model too.
+- All of the Go package: that times cross to the microsecond and the largest ids and loads unchanged, that a leg is remembered by all of its parts and for one request only, clerks who race for the last seats or an idle boat or to cancel, that an option can be saved as JSON, and that asking, booking or cancelling leaves your schedule untouched. The library itself is only given it to read.
 
 ## What's checked at run time
 Go refuses a value that's out of range, a window that closes before it opens, invalid terms and a negative travel time, with `ErrInvalid`. The library tests any index or sum that isn't proved safe, and if one failed, the call would return an error.

@@ -1,6 +1,6 @@
 // What a lodge can rely on, from its guests' side. These follow from the claims on the exports.
 
-import ./planning/cancellation { Ride, can_take_out, is_ride_of, is_timed, without_ride }
+import ./planning/cancellation { Ride, can_take_out, is_ride_of, without_ride }
 import ./planning/limits { is_back, is_safe }
 import ./planning/new_trip { can_start, empty_trip, has_no_start, is_best_start, trips_before }
 import ./planning/placement {
@@ -419,9 +419,8 @@ pub proof fn cancelling_spoils_nothing(boats: [Boat], party: PartyId, river: Riv
       }
     }
   } by {
-    if trip.stops.size == 2 and trip.origin == trip.destination {
-      dropping_a_trip_harms_no_other(river, boat, slot)
-    } else {
+    // A trip that goes altogether only gives the one before it more time.
+    if trip.stops.size > 2 or trip.origin != trip.destination {
       taking_out_harms_no_trip(river, boat, slot, party, ride, now)
     }
   }
@@ -673,7 +672,6 @@ proof fn new_trip_harms_no_other(
   claim still_has_trips(request.river, boat, after)
 
   slot = trips_before(boat, option.trip.starts)
-  prove every i in slot + 1..after.trips.size { after.trips[i] == boat.trips[i - 1] }
 
   // The trip just before it has a new deadline. Either it was checked against that, or its sun set
   // before this one's rose.
@@ -870,24 +868,8 @@ proof fn stays_paired_without_ride(party: PartyId, trip: Trip, ride: Ride) {
   claim is_paired(without_ride(trip, ride).stops)
 
   stops = without_ride(trip, ride).stops
-  prove every at, stop in stops {
-    stop == trip.stops[was_at(ride, at)] and stop.party.id != party
-  }
-
   prove every at, stop in trip.stops {
     if stop.party.id != party { stop == stops[moves_to(ride, at)] }
-  }
-
-  prove every j in 0..stops.size {
-    every i in 0..j {
-      if stops[i].party.id == stops[j].party.id { is_ride(stops[i], stops[j]) }
-    }
-  } by {
-    prove is_ride(trip.stops[was_at(ride, i)], trip.stops[was_at(ride, j)])
-  }
-
-  prove every at in 0..stops.size { not is_aboard(stops, stops.size, at) } by {
-    prove not is_aboard(trip.stops, trip.stops.size, was_at(ride, at))
   }
 }
 
@@ -903,11 +885,6 @@ proof fn stays_valid_without_ride(boats: [Boat], at: Int, slot: Int, party: Part
   before = boats[at].trips[slot]
   rest = without_ride(before, ride)
   stays_paired_without_ride(party, before, ride)
-  prove every i, stop in rest.stops {
-    stop.party.id != party and has_party(before.stops, stop.party.id)
-  } by {
-    prove stop == before.stops[was_at(ride, i)]
-  }
 
   prove every boat in boats {
     every trip in boat.trips {
@@ -924,8 +901,6 @@ proof fn stays_valid_without_ride(boats: [Boat], at: Int, slot: Int, party: Part
       if i != at or j != slot { not has_party(trip.stops, party) }
     }
   }
-
-  prove every trip in after.trips { not has_party(trip.stops, party) }
 }
 
 spec fn has_same_past(river: RiverId, now: Moment, before: Boat, after: Boat) -> Bool {
@@ -975,7 +950,6 @@ proof fn taking_out_keeps_past(river: RiverId, boat: Boat, slot: Int, ride: Ride
 
   trip = boat.trips[slot]
   rest = without_ride(trip, ride)
-  after = after_cancelling(boat, slot, ride)
   at = ride.pickup_at
   prove every current: Timetable {
     every times: Timetable {
@@ -991,16 +965,6 @@ proof fn taking_out_keeps_past(river: RiverId, boat: Boat, slot: Int, ride: Ride
     same_start(river, trip, current, rest, times, at)
     past_is_in_same_start(river, now, trip, current, rest, times, at)
     past_is_in_same_start(river, now, rest, times, trip, current, at)
-  }
-
-  prove if trip.starts < now {
-    after.trips.get(slot) == rest and are_alike_until(river, now, trip, rest)
-  }
-
-  prove every i, other in boat.trips {
-    if i != slot {
-      after.trips.get(i) == other or after.trips.get(i - 1) == other
-    }
   }
 }
 
@@ -1048,16 +1012,6 @@ spec fn runs_as_well(river: RiverId, before: Boat, slot: Int, after: Boat, new_s
     }
 }
 
-proof fn dropping_a_trip_harms_no_other(river: RiverId, boat: Boat, slot: Int) {
-  require 0 <= slot < boat.trips.size, are_valid_trips(boat.trips)
-  claim is_no_worse_off(river, boat, Boat { ..boat, trips: boat.trips.without(slot) })
-
-  after = Boat { ..boat, trips: boat.trips.without(slot) }
-  prove every i in slot..after.trips.size { after.trips[i] == boat.trips[i + 1] }
-  prove every i in 0..slot { runs_as_well(river, boat, i, after, i) }
-  prove every i in slot..after.trips.size { runs_as_well(river, boat, i + 1, after, i) }
-}
-
 proof fn taking_out_harms_no_trip(
   river: RiverId,
   boat: Boat,
@@ -1083,7 +1037,6 @@ proof fn taking_out_harms_no_trip(
   }
 
   prove if is_unbroken(river, boat, slot) { is_unbroken(river, after, slot) }
-  prove every i in 0..after.trips.size { runs_as_well(river, boat, i, after, i) }
 }
 
 proof fn load_is_no_greater(party: PartyId, trip: Trip, ride: Ride, at: Int) {

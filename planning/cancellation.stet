@@ -118,7 +118,7 @@ pub spec fn is_in_time(river: RiverId, trip: Trip, ride: Ride, now: Moment) -> B
   }
 }
 
-pub spec fn is_timed(river: RiverId, trip: Trip, timetable: Timetable) -> Bool {
+spec fn is_timed(river: RiverId, trip: Trip, timetable: Timetable) -> Bool {
   is_true_timetable(river, trip, timetable) and is_in_daylight(trip, timetable)
 }
 
