@@ -111,7 +111,7 @@ Before the boats that are ruled out, that prints:
        15:45 lodge
 
 ### Cancelling
-`planner.Cancel(boats, partyID, now)` returns a new schedule without the party's pickup and drop-off. A trip that's left with no stops goes too, if it ends where it starts. The party can then ask again with the same id, and any option that was offered on its trip is stale. It took 0.16 s for a year of 20 boats. Tell its refusals apart with `errors.Is`:
+`planner.Cancel(boats, partyID, now)` returns a new schedule without the party's pickup and drop-off. A trip that's left with no stops goes too, if it ends where it starts. The party can then ask again with the same id, and another party's option that showed its stops is stale. It took 0.16 s for a year of 20 boats. Tell its refusals apart with `errors.Is`:
 - `ErrInvalid`: the schedule makes no sense.
 - `ErrNotBooked`: no party has that id.
 - `ErrTooLate`: the boat has set off for the party. That's when, by its timetable, the stop before the party's pickup finished before now. If there's no such stop, or the trip can't be timed to its end, it's when the trip started before now. So a boat that's already waiting for the party keeps its seats held.
