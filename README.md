@@ -127,12 +127,12 @@ These hold of the Stet library, for any schedule, party, terms and travel times.
 **Schedules.** A request is answered exactly when the schedule makes sense and doesn't yet have the party, or a trip with the terms' id. Making sense means that ids aren't repeated, that each trip starts where the one before it ends and no earlier than that one starts, and that each party is picked up once, and later dropped off on that trip with the same guests, baggage and windows.
 
 **Every option keeps the rules.**
-1. It adds the whole party's pickup, and later its drop-off, to one trip, existing or new. The trip's other stops stay, in their order, and everyone who boards goes ashore. The party is as it was asked for, except that its pickup window opens as boarding begins, just where and when the rule for a waiting boat says.
+1. It adds the whole party's pickup, and later its drop-off, to one trip, existing or new. The trip's other stops stay, in their order, and everyone who boards goes ashore. The party is as it was asked for, except that its pickup window moves if it boards a waiting boat, as described above.
 2. The parties that are aboard never have more guests than the boat has seats, or more baggage than its limit.
-3. The trip stays between sunrise and sunset, and ends by the start of the boat's next one. Each of the boat's earlier trips that day ends in daylight, and in time for the one after it. That's every trip that starts, or whose sun sets, at or after this one's sunrise.
+3. The trip stays between sunrise and sunset, and ends by the start of the boat's next one. Each of the boat's earlier trips that day ends in daylight, and in time for the one after it. A trip is an earlier day's only if both its start and its sunset are before this one's sunrise.
 4. Every stop begins inside its window.
 5. Its times are what your travel times give, for each leg's direction, load and moment of departure.
-6. The pickup doesn't begin in the past. By its timetable, the boat has yet to finish the stop before the pickup, or to start if there's none. Or else it's making for the party's landing or waiting there, and hasn't begun its stop there or ended its trip.
+6. The pickup doesn't begin in the past. Either the boat hasn't yet left the place that it would fetch the party from, or it's making for the party's landing or waiting there, and hasn't begun its stop there or ended its trip.
 
 So no option changes a leg that the boat has set off on or a stop that it has begun, or reopens a trip that has ended.
 
@@ -140,28 +140,32 @@ So no option changes a leg that the boat has set off on or a stop that it has be
 - An existing trip makes an offer exactly when it keeps its limits as it stands, and some placement of the party meets those six points.
 - Its offer is the least disruptive of all such placements, and options come in order of disruption, with existing trips before new ones that tie. Disruption is added up and ranked as NOTES.md defines it.
 - With terms, a boat offers a new trip exactly when some five-minute mark gives the crew its notice and meets those six points, for the trip that's described under "New trips". It offers the least disruptive, and the earliest of those that tie. Without terms, it offers none.
-- A boat is listed as ruled out exactly when it has no option of either kind. Each of its trips is then named, with at least one obstacle. If there are terms, so is the new trip, which comes last, is marked as new and is never called already broken.
-- If a boat that's already there would take guests who'll be ready at the next five-minute mark, that trip also takes them if they were ready before now.
+- A boat is listed as ruled out exactly when it has no option of either kind. Each of its trips is then named, with at least one obstacle. If there are terms, so is the new trip, which comes last, is marked as new and is never called already broken. Without terms, a boat that has no trips is listed with no reason.
+- If a boat that's already at their landing would take guests who'll be ready at the next five-minute mark, that trip also takes them if they were ready before now.
 
 **A new trip** never has its boat in two places: each of the boat's other trips starts once it has ended, is over when it starts, or is an earlier day's. It never starts before the crew has had its notice, counted from the request and again from the booking.
 
 **Booking.**
-- At the time of the request or later, it succeeds exactly when the same request would be offered that option at that moment. For an option on an existing trip, it doesn't matter if the terms' id has been taken since. An option that no request would be offered is refused. For that, the option is worked out again on every call.
+- At the time of the request or later, it succeeds exactly when asking again would give that option. So an option that's stale or made up is refused. This is checked on every call, by working the option out again.
+- An option on an existing trip can still be booked if the id in its request's terms has since been taken.
 - It replaces one trip with the option's, or puts the new trip in its place, and changes nothing else. Timed again on the same river, that trip gives the times that the option showed.
 - The new schedule makes sense, and every trip that kept its limits still does.
 
 **Cancelling.**
-- It succeeds exactly when the schedule makes sense and has the party, it isn't too late, and the trip isn't spoiled. A trip is spoiled if it can now be made in daylight, and without the party it couldn't, or would miss a window or a next trip's start that it now keeps. If the schedule makes sense, a refusal's reason is true.
-- It takes out the party's two stops, and their trip if that's a round trip with nobody else, and changes nothing else. Everyone else stays on their trip, in their order.
-- The new schedule makes sense, and doesn't have the party. Every trip in it that kept its limits still does, and has its boat back in time if it did before.
-- A trip that has started stays, and by its timetable has begun just the same legs and stops by now, at the same times.
+- It succeeds exactly when the schedule makes sense and has the party, it isn't too late by the rule for `ErrTooLate`, and the trip isn't spoiled. If the schedule makes sense, a refusal gives the right one of those reasons.
+- A trip is spoiled if, without the party, it could no longer be finished in daylight, or would newly miss a window or the start of the boat's next trip. A limit that's already missed may be missed by more. A trip that already can't be timed to its end isn't checked at all.
+- It takes out the party's two stops, and their trip if that's a round trip with nobody else, and changes nothing else. Everyone else stays on their trip, in their order, though their times may move.
+- The new schedule makes sense, and doesn't have the party. Every trip in it that kept all of its limits still does, and has its boat back in time if it did before.
+- A trip that has started stays in the schedule. The legs and stops that it has begun are the same, at the same times.
 
 **The river** is never asked about leaving after the sunset of the trip that's being timed.
 
 ### Where the proofs stop
 - They end at the library's three exports, and don't cover the Go package.
 - They assume that a leg gets the same answer throughout a request, so the Go package remembers each one.
-- They take each boat to be where its timetable says, and to be back by morning from an earlier day's trips. They say nothing of the load on a boat's other trips.
+- They take each boat to be where its timetable says. Each call works that out afresh, so if your travel times change, so does what a boat is taken to have done.
+- They take a boat to be back by morning from an earlier day's trips. One with no trips is taken to be at home, even if its last trip was cancelled while it lay elsewhere.
+- They say nothing of the load on a boat's other trips.
 - They cover calls that return, and say nothing of how long one takes.
 - A disruption stops at about 36,000 years, and at 292 years on its way to Go. An option that goes beyond 292 years can't be booked from Go, unless it's just a new trip's charge that takes it there.
 
