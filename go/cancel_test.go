@@ -175,7 +175,6 @@ func TestAnErrorFromTheRiverIsNotTakenForAClosedPassage(t *testing.T) {
 
 // Without A, the boat would leave at 7:00 and not at 7:05.
 func TestACancellationThatWouldSpoilTheTripSaysHow(t *testing.T) {
-	isInTheMist := func(leg Leg) bool { return leg.Departs.Before(clock(7, 5)) }
 	for text, p := range map[string]Planner{
 		"party 2's pickup late by 1h0m0s": exceptFor(isInTheMist, 4*time.Hour, nil),
 		"out after sunset":                exceptFor(isInTheMist, 11*time.Hour, nil),
