@@ -13,7 +13,8 @@ import ./planning/schedule {
 }
 import ./planning/search { is_best, is_hopeless, wins_over }
 import ./planning/timetable {
-  Leg, RiverId, Timetable, baggage_aboard, call_of, guests_aboard, is_true_timetable, leg_to, sail,
+  Leg, RiverId, Timetable, Visit, baggage_aboard, call_of, guests_aboard, has_times,
+  is_true_timetable, leg_to, sail,
 }
 import ./rivertrips { after_cancelling, book, cancel_ride, find_options, only_inserts, request_of }
 
@@ -423,6 +424,20 @@ pub proof fn cancelling_spoils_nothing(boats: [Boat], party: PartyId, river: Riv
     if trip.stops.size > 2 or trip.origin != trip.destination {
       taking_out_harms_no_trip(river, boat, slot, party, ride, now)
     }
+  }
+}
+
+// Rule 4. Whoever would have been picked up or dropped off in time, and by sunset, still is,
+// whatever else is wrong with their trip.
+pub proof fn cancelling_breaks_no_window(
+  boats: [Boat],
+  party: PartyId,
+  river: RiverId,
+  now: Moment,
+) {
+  claim if cancel_ride(boats, party, river, now) returns remaining {
+    remaining.size == boats.size
+      and every at, boat in boats { still_serves_others(river, party, boat, remaining[at]) }
   }
 }
 
@@ -1055,5 +1070,24 @@ proof fn load_is_no_greater(party: PartyId, trip: Trip, ride: Ride, at: Int) {
     prove after == before.without(ride.pickup_at)
   } else {
     prove after == before.without(ride.dropoff_at).without(ride.pickup_at)
+  }
+}
+
+spec fn still_serves_others(river: RiverId, party: PartyId, before: Boat, after: Boat) -> Bool {
+  every trip in before.trips {
+    every stop in trip.stops {
+      if stop.party.id != party and is_served(river, trip, stop) {
+        any other in after.trips { other.id == trip.id and is_served(river, other, stop) }
+      }
+    }
+  }
+}
+
+// The trip begins this stop by the close of its window, and finishes it by sunset.
+spec fn is_served(river: RiverId, trip: Trip, stop: Stop) -> Bool {
+  any visits: List<Visit> {
+    has_times(river, trip, visits) and any at, visit in visits {
+      trip.stops[at] == stop and visit.begins <= call_of(stop).window.latest
+    }
   }
 }

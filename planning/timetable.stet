@@ -113,6 +113,17 @@ pub spec fn is_in_daylight(trip: Trip, timetable: Timetable) -> Bool {
     }
 }
 
+// These are the times of the trip's first stops, and each of those is finished by sunset.
+pub spec fn has_times(river: RiverId, trip: Trip, visits: [Visit]) -> Bool {
+  are_true_visits(river, trip, visits)
+    and every visit in visits { visit.leaves <= trip.daylight.latest }
+}
+
+pub spec fn are_true_visits(river: RiverId, trip: Trip, visits: [Visit]) -> Bool {
+  visits.size <= trip.stops.size
+    and every at in 0..visits.size { is_true_visit(river, trip, visits, at) }
+}
+
 pub spec fn guests_aboard(made: [Stop]) -> Int {
   made.sum(stop => if stop.action is :pickup {
     Int(stop.party.guests)

@@ -40,6 +40,8 @@ type Event = sets_off(Leg) | begins(Stop) | ends
 data Run {
   arrives: List<Moment> = [],
   begins: List<Moment> = [],
+  // Just for the stops that are finished by sunset.
+  leaves: List<Moment> = [],
   ends: Moment? = none,
   broken: List<Obstacle> = [],
   events: List<(Moment, Event)> = [],
@@ -112,6 +114,7 @@ fn run(river: RiverId, boat: Boat, slot: Int, stops: [Stop]) -> Run {
       out.begins.push(time)
       out.events.push((time, :begins(stops[made])))
       time += call.takes
+      if time <= trip.daylight.latest { out.leaves.push(time) }
     }
 
     if time > trip.daylight.latest {
@@ -730,6 +733,28 @@ fn last_chance(trip: Trip, before: Run, at: Int) -> Moment {
 
 fn is_same_limit(a: Obstacle, b: Obstacle) -> Bool { a == b or is_nearer(a, b) or is_nearer(b, a) }
 
+// For cancelling, a trip is timed even if it starts before sunrise.
+fn run_as_it_stands(river: RiverId, boat: Boat, slot: Int, stops: [Stop]) -> Run {
+  var early = copy boat
+  early.trips[slot].daylight.earliest = clock(-24)
+  run(river, early, slot, stops)
+}
+
+// The limits that count against a cancellation. `promised` is the others' stops that had times.
+fn lost_limits(before: Run, promised: [Stop], after: Run) -> List<Obstacle> {
+  is_finished = before.ends is not none
+  after.broken.filter(limit => {
+    is_new = not before.broken.any(known => is_same_limit(known, limit))
+    match limit {
+      :impassable(_) | :after_sunset => is_finished or after.leaves.size < promised.size
+      :late(late) => {
+        is_new and promised.any(stop => stop.party.id == late.party and stop.action == late.action)
+      }
+      else => is_new and is_finished
+    }
+  })
+}
+
 // What comes of cancelling the party that boards at stop `at` of this boat's trip.
 fn cancelled(
   boats: [Boat],
@@ -741,15 +766,15 @@ fn cancelled(
 ) -> Cancelled {
   trip = boat.trips[slot]
   id = trip.stops[at].party.id
-  before = run(river, boat, slot, trip.stops)
-  if now > last_chance(trip, before, at) { return :refused(:too_late(id)) }
+  if now > last_chance(trip, run(river, boat, slot, trip.stops), at) {
+    return :refused(:too_late(id))
+  }
 
   stops = others(trip, id)
-  after = run(river, boat, slot, stops)
-  lost = after.broken.filter(limit => not before.broken.any(known => is_same_limit(known, limit)))
-  if before.ends is not none and not lost.is_empty() {
-    return :refused(:spoils_trip(first_limit(lost)))
-  }
+  before = run_as_it_stands(river, boat, slot, trip.stops)
+  promised = trip.stops[..before.leaves.size].filter(stop => stop.party.id != id)
+  lost = lost_limits(before, promised, run_as_it_stands(river, boat, slot, stops))
+  if not lost.is_empty() { return :refused(:spoils_trip(first_limit(lost))) }
 
   var trips = copy boat.trips[..slot]
   if not stops.is_empty() or trip.destination != trip.origin { trips.push(Trip { ..trip, stops }) }
@@ -765,21 +790,26 @@ fn compare_cancellations(edit rng: random.Rng, edit seen: Set<Text>) {
 
   for boat in boats {
     for slot, trip in boat.trips {
-      before = run(river, boat, slot, trip.stops)
+      before = run_as_it_stands(river, boat, slot, trip.stops)
       for at, stop in trip.stops {
         if stop.action != :pickup { continue }
 
-        deadline = last_chance(trip, before, at)
+        deadline = last_chance(trip, run(river, boat, slot, trip.stops), at)
         now = random_moment(edit rng, deadline - 1h, deadline)
         match cancelled(boats, boat, slot, at, river, now) {
           :refused(mistake) => {
             expect cancel_ride(boats, stop.party.id, river, now) fails mistake
             reason = if mistake is :spoils_trip(obstacle) { "{obstacle}" } else { "{mistake}" }
-            seen.add(reason.cut('(').0)
+            kind = reason.cut('(').0
+            seen.add(kind)
+            if mistake is :spoils_trip(_) {
+              if before.ends is none { seen.add("{kind}, unfinished") }
+              if trip.starts < trip.daylight.earliest { seen.add("spoiled before sunrise") }
+            }
           }
           :remaining(expected) => {
             expect cancel_ride(boats, stop.party.id, river, now) == expected
-            after = run(river, boat, slot, others(trip, stop.party.id))
+            after = run_as_it_stands(river, boat, slot, others(trip, stop.party.id))
             expect after.done_by(now) == before.done_by(now)
 
             if now > trip.starts { seen.add("under way") }
@@ -805,7 +835,19 @@ test "the random cancellations reach each refusal, and each kind of trip" {
   for _ in 0..1_000 { compare_cancellations(edit rng, edit seen) }
 
   expect seen.keys().sorted() == [
-    "after_sunset", "impassable", "late", "next_trip", "no timetable", "still broken", "too_late",
-    "trip goes", "trip stays", "under way",
+    "after_sunset",
+    "after_sunset, unfinished",
+    "impassable",
+    "impassable, unfinished",
+    "late",
+    "late, unfinished",
+    "next_trip",
+    "no timetable",
+    "spoiled before sunrise",
+    "still broken",
+    "too_late",
+    "trip goes",
+    "trip stays",
+    "under way",
   ]
 }
