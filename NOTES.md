@@ -1,7 +1,7 @@
 # Notes
 
 ## Open questions
-- **Should a party be cancelled if its trip would then break a promise to others?** Taken as no, since rules 3 and 4 outrank the ticket. Without the party, the boat leaves sooner, lighter or by another passage, and the river may be slower or closed for that. The cancellation is then refused with a reason of its own, and the seats stay held until the clerk rearranges the trip.
+None.
 
 ## Rules that must always hold
 1. A party stays together on one trip, and is picked up before it's dropped off. Nobody who was booked is lost or reordered.
@@ -17,6 +17,7 @@
 11. A new trip keeps all of the rules above. It never moves or spoils another trip, and never has its boat in two places.
 12. No new trip starts before the crew has had its notice.
 13. Cancelling takes out only that party. Everyone else stays on their trip, in their order.
+14. Cancelling never breaks a window that the boat would have kept by sunset, even on a trip that can't be finished.
 
 ## Other rules
 - The least disruptive option has the least total of two things: the delay to each booked guest at each of their stops, and the time added to the trip. So a minute of the boat's counts the same as a minute of one guest's. Ties go to less delay for guests, and then to the shorter ride for the new party. Each trip offers only its best placement.
@@ -46,8 +47,10 @@
 - A refused start is blamed for the first earlier trip that the boat isn't back from in time, or else for what a placement would be. A new trip is never called already broken.
 - A party that's already booked is told so, even if the new trip's id is taken too. So booking a new trip twice says that, and not that the option is stale.
 - An option on an existing trip doesn't go stale when the id in its request's terms is taken.
-- A cancellation is judged limit by limit. One that the trip already breaks doesn't stop it, even if it would be missed by more. The others still have to be kept.
-- A trip can't be timed to its end if it meets a closed passage, starts before sunrise or runs past sunset. It then has no times to keep, so its parties can be cancelled until it starts. One that's only overloaded or late is timed as it stands.
+- A cancellation that would break a promise to others is refused, and the seats stay held until the clerk rearranges the trip.
+- A cancellation is judged limit by limit. One that the trip already breaks doesn't stop it, even if it would be missed by more. The others still have to be kept, so a trip that starts before sunrise still has to end by sunset, and in time for the next.
+- A stop that begins by sunset but ends after it has no times, so rule 14 doesn't cover its window. A stop that's already late still mustn't lose its times.
+- A trip that starts before sunrise, or can't be timed to its end, can have its parties cancelled only until it starts.
 - A refused cancellation is given one reason: an invalid schedule, then no such party, too late, daylight or a closed passage, the first window that would be lost, and the next trip.
 - Cancelling may move the trip's later stops, sooner or later, inside their windows. A window that was moved for a waiting boat stays as it was booked.
 - A boat whose only trip is cancelled away is taken to lie at home, wherever that trip was from.

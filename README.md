@@ -111,11 +111,15 @@ Before the boats that are ruled out, that prints:
        15:45 lodge
 
 ### Cancelling
-`planner.Cancel(boats, partyID, now)` returns a new schedule without the party's pickup and drop-off. A trip that's left with no stops goes too, if it ends where it starts. The party can then ask again with the same id, and another party's option that showed its stops is stale. It took 0.16 s for a year of 20 boats. Tell its refusals apart with `errors.Is`:
+`planner.Cancel(boats, partyID, now)` returns a new schedule without the party's pickup and drop-off. A trip that's left with no stops goes too, if it ends where it starts. The party can then ask again with the same id, and another party's option that showed its stops is stale. It took 0.16 s for a year of 20 boats.
+
+For cancelling, a trip is timed as it stands and as far as it goes, even if it starts before sunrise. A stop *has times* if the boat meets no closed passage before it, and finishes it by sunset.
+
+Tell the refusals apart with `errors.Is`:
 - `ErrInvalid`: the schedule makes no sense.
 - `ErrNotBooked`: no party has that id.
 - `ErrTooLate`: the boat has set off for the party. That's when, by its timetable, the stop before the party's pickup finished before now. If there's no such stop, or the trip can't be timed to its end, it's when the trip started before now. So a boat that's already waiting for the party keeps its seats held.
-- `ErrSpoilsTrip`: without the party, its trip would break a limit that it now keeps, and the error says which. The boat would leave at other hours, lighter or by another passage, and the river may be slower or closed for that.
+- `ErrSpoilsTrip`: without the party, another party's stop that has times would lose them, or newly miss its window. Or a trip that can be timed to its end no longer could be, or would newly be late for the boat's next trip. The error says which. The boat would leave at other hours, lighter or by another passage, and the river may be slower or closed for that.
 
 The small caller cancels before it asks for options, once for each `-cancel`. These guests get party 2's seats:
 
@@ -153,7 +157,8 @@ So no option changes a leg that the boat has set off on or a stop that it has be
 
 **Cancelling.**
 - It succeeds exactly when the schedule makes sense and has the party, it isn't too late by the rule for `ErrTooLate`, and the trip isn't spoiled. If the schedule makes sense, a refusal gives the right one of those reasons.
-- A trip is spoiled if, without the party, it could no longer be finished in daylight, or would newly miss a window or the start of the boat's next trip. A limit that's already missed may be missed by more. A trip that already can't be timed to its end isn't checked at all.
+- A trip is spoiled just as `ErrSpoilsTrip` says. A limit that's already missed may be missed by more, and stops without times aren't checked.
+- Every other party that would have been picked up or dropped off by the close of its window, in a stop that's over by sunset, still is. That holds whatever else is wrong with the trip.
 - It takes out the party's two stops, and their trip if that's a round trip with nobody else, and changes nothing else. Everyone else stays on their trip, in their order, though their times may move.
 - The new schedule makes sense, and doesn't have the party. Every trip in it that kept all of its limits still does, and has its boat back in time if it did before.
 - A trip that has started stays in the schedule. The legs and stops that it has begun are the same, at the same times.

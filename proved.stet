@@ -13,8 +13,8 @@ import ./planning/schedule {
 }
 import ./planning/search { is_best, is_hopeless, wins_over }
 import ./planning/timetable {
-  Leg, RiverId, Timetable, Visit, baggage_aboard, call_of, guests_aboard, has_times,
-  is_true_timetable, leg_to, sail,
+  Leg, Progress, RiverId, Timetable, Visit, baggage_aboard, call_of, guests_aboard, has_times,
+  is_true_progress, is_true_timetable, leg_to, sail,
 }
 import ./rivertrips { after_cancelling, book, cancel_ride, find_options, only_inserts, request_of }
 
@@ -438,6 +438,18 @@ pub proof fn cancelling_breaks_no_window(
   claim if cancel_ride(boats, party, river, now) returns remaining {
     remaining.size == boats.size
       and every at, boat in boats { still_serves_others(river, party, boat, remaining[at]) }
+  }
+
+  prove every ride: Ride {
+    every boat in boats {
+      every slot, trip in boat.trips {
+        if is_ride_of(party, trip.stops, ride) and can_take_out(river, boat, slot, ride, now) {
+          still_serves_others(river, party, boat, after_cancelling(boat, slot, ride))
+        }
+      }
+    }
+  } by {
+    taking_out_serves_others(river, boat, slot, party, ride, now)
   }
 }
 
@@ -1051,6 +1063,18 @@ proof fn taking_out_harms_no_trip(
     load_is_no_greater(party, trip, ride, at)
   }
 
+  prove every current: Timetable {
+    every times: Progress {
+      if is_safe(river, boat, slot + 1, trip, current)
+          and is_true_progress(river, rest, times)
+          and times.ending is :arrives(ends) {
+        is_safe(river, after, slot + 1, rest, Timetable { visits: times.visits, ends })
+      }
+    }
+  } by {
+    prove has_times(river, trip, current.visits)
+  }
+
   prove if is_unbroken(river, boat, slot) { is_unbroken(river, after, slot) }
 }
 
@@ -1089,5 +1113,32 @@ spec fn is_served(river: RiverId, trip: Trip, stop: Stop) -> Bool {
     has_times(river, trip, visits) and any at, visit in visits {
       trip.stops[at] == stop and visit.begins <= call_of(stop).window.latest
     }
+  }
+}
+
+proof fn taking_out_serves_others(
+  river: RiverId,
+  boat: Boat,
+  slot: Int,
+  party: PartyId,
+  ride: Ride,
+  now: Moment,
+) {
+  require 0 <= slot < boat.trips.size, is_ride_of(party, boat.trips[slot].stops, ride)
+  require can_take_out(river, boat, slot, ride, now)
+  claim still_serves_others(river, party, boat, after_cancelling(boat, slot, ride))
+
+  trip = boat.trips[slot]
+  rest = without_ride(trip, ride)
+  prove every visits: List<Visit> {
+    every at, visit in visits {
+      if has_times(river, trip, visits)
+          and trip.stops[at].party.id != party
+          and visit.begins <= call_of(trip.stops[at]).window.latest {
+        is_served(river, rest, trip.stops[at])
+      }
+    }
+  } by {
+    prove rest.stops[moves_to(ride, at)] == trip.stops[at]
   }
 }

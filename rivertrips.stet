@@ -13,10 +13,10 @@ import ./planning/schedule {
   is_scheduled, is_taken, is_valid_schedule,
 }
 import ./planning/search { Refusal, best_option, is_best, is_hopeless }
-import ./planning/timetable { River, RiverId, sail }
+import ./planning/timetable { River, RiverId, progress_of }
 
-// So what `sail` claims about its questions to the river holds for the whole library.
-claim never uses River except [sail]
+// So what `progress_of` claims about its questions to the river holds for the whole library.
+claim never uses River except [progress_of]
 
 // A boat that has no option. It has a refusal for each of its trips, and then one for the new trip
 // if the request has terms.

@@ -119,16 +119,21 @@ func (p Planner) Book(boats []Boat, option Option, now time.Time) ([]Boat, error
 }
 
 // Cancel returns a new schedule without the party's pickup and drop-off. A trip that's left with no
-// stops goes too, if it ends where it starts. The party can then ask again with the same id.
+// stops goes too, if it ends where it starts. The party can then ask again with the same id. The error
+// is ErrNotBooked if no party has the id.
+//
+// The trip is timed as it stands and as far as it goes, even if it starts before sunrise. A stop has
+// times if the boat meets no impassable leg before it, and finishes it by sunset.
 //
 // The error is ErrTooLate once the boat has set off for the party. That's when, by its timetable, the
 // stop before the party's pickup finished before now. If there's no such stop, or the trip can't be
 // timed to its end, it's when the trip started before now. A trip can't be timed if it meets an
 // impassable leg, starts before sunrise or runs past sunset.
 //
-// The error is ErrNotBooked if no party has the id. It's ErrSpoilsTrip if the river is so much worse
-// for what's left of the trip that it could no longer be finished in daylight, or would miss a window
-// or the start of the boat's next trip. A limit that's already broken doesn't count.
+// The error is ErrSpoilsTrip if the river is so much worse for what's left of the trip that another
+// party's stop that has times would lose them, or newly miss its window. Stops without times aren't
+// checked. A trip that can be timed to its end also has to stay so, and mustn't newly be late for the
+// boat's next trip.
 //
 // If goroutines share a schedule, hold a lock as for Book.
 func (p Planner) Cancel(boats []Boat, party PartyID, now time.Time) ([]Boat, error) {

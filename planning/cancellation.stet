@@ -3,7 +3,8 @@
 import ./obstacle { Lateness, Obstacle }
 import ./schedule { Boat, Mistake, PartyId, Stop, Trip, has_party, is_paired }
 import ./timetable {
-  RiverId, Timetable, call_of, is_in_daylight, is_true_timetable, sail, sets_off,
+  Progress, RiverId, Timetable, call_of, is_in_daylight, is_true_progress, is_true_timetable,
+  progress_of, sets_off,
 }
 
 // Where a party's two stops are among a trip's.
@@ -38,17 +39,15 @@ pub fn take_out(river: RiverId, boat: Boat, slot: Size, ride: Ride, now: Moment)
   _ = rest.stops.remove(ride.dropoff_at)
   _ = rest.stops.remove(ride.pickup_at)
 
-  current = sail(river, trip) catch _ {
-    // With no timetable, the boat could be anywhere once it has started.
-    if trip.starts < now { fail :too_late(party) }
-    return rest
+  current = progress_of(river, trip)
+  is_timed = current.ending is :arrives(_) and trip.daylight.earliest <= trip.starts
+  if sets_off(trip, current.visits, if is_timed { ride.pickup_at } else { 0 }) < now {
+    fail :too_late(party)
   }
 
-  if sets_off(trip, current, ride.pickup_at) < now { fail :too_late(party) }
-
   var promised = copy current
-  _ = promised.visits.remove(ride.dropoff_at)
-  _ = promised.visits.remove(ride.pickup_at)
+  if ride.dropoff_at < current.visits.size { _ = promised.visits.remove(ride.dropoff_at) }
+  if ride.pickup_at < current.visits.size { _ = promised.visits.remove(ride.pickup_at) }
   check_promises(river, boat, slot + 1, rest, promised) catch obstacle {
     fail :spoils_trip(obstacle)
   }
@@ -58,22 +57,31 @@ pub fn take_out(river: RiverId, boat: Boat, slot: Size, ride: Ride, now: Moment)
 
 // Fails if `trip` breaks a limit that it kept with the times in `promised`. Fewer stops needn't be
 // quicker, since the boat then leaves at other hours, with other loads and by other passages.
-fn check_promises(river: RiverId, boat: Boat, next_slot: Size, trip: Trip, promised: Timetable)
+fn check_promises(river: RiverId, boat: Boat, next_slot: Size, trip: Trip, promised: Progress)
     fails Obstacle {
-  require trip.stops.size == promised.visits.size
+  require promised.visits.size <= trip.stops.size
   claim succeeds == breaks_nothing_new(river, boat, next_slot, trip, promised)
 
-  timetable = sail(river, trip)
-  for at, stop in trip.stops {
+  progress = progress_of(river, trip)
+  if progress.ending is :cut_short(obstacle)
+      and (promised.ending is :arrives(_) or progress.visits.size < promised.visits.size) {
+    fail obstacle
+  }
+
+  for at, visit in promised.visits {
+    stop = trip.stops[at]
     latest = stop.call().window.latest
-    begins = timetable.visits[at].begins
-    if promised.visits[at].begins <= latest < begins {
+    begins = progress.visits[at].begins
+    if visit.begins <= latest < begins {
       fail :late(Lateness { party: stop.party.id, action: stop.action, by: begins - latest })
     }
   }
 
-  if boat.trips.get(next_slot) is some(next) and promised.ends <= next.starts < timetable.ends {
-    fail :next_trip(timetable.ends - next.starts)
+  if boat.trips.get(next_slot) is some(next)
+      and promised.ending is :arrives(was_due)
+      and progress.ending is :arrives(ends)
+      and was_due <= next.starts < ends {
+    fail :next_trip(ends - next.starts)
   }
 }
 
@@ -96,15 +104,27 @@ pub spec fn can_take_out(river: RiverId, boat: Boat, slot: Int, ride: Ride, now:
   require 0 <= slot < boat.trips.size, ride.dropoff_at < boat.trips[slot].stops.size
 
   trip = boat.trips[slot]
-  is_in_time(river, trip, ride, now) and every current: Timetable {
-    if is_timed(river, trip, current) {
-      visits = current.visits.without(ride.dropoff_at).without(ride.pickup_at)
-      breaks_nothing_new(river, boat, slot + 1, without_ride(trip, ride), Timetable {
-        ..current,
-        visits,
-      })
-    }
+  is_in_time(river, trip, ride, now) and any current: Progress {
+    is_true_progress(river, trip, current)
+      and breaks_nothing_new(
+        river,
+        boat,
+        slot + 1,
+        without_ride(trip, ride),
+        others_times(current, ride),
+      )
   }
+}
+
+// The times of everyone else's stops.
+pub spec fn others_times(current: Progress, ride: Ride) -> Progress {
+  visits = current.visits
+  if visits.size <= ride.pickup_at { return current }
+  if visits.size <= ride.dropoff_at {
+    return Progress { ..current, visits: visits.without(ride.pickup_at) }
+  }
+
+  Progress { ..current, visits: visits.without(ride.dropoff_at).without(ride.pickup_at) }
 }
 
 // The trip has yet to start, or by its timetable, the stop before the pickup has yet to finish.
@@ -123,23 +143,25 @@ spec fn is_timed(river: RiverId, trip: Trip, timetable: Timetable) -> Bool {
 }
 
 // Rules 3 and 4 of NOTES.md, for each limit that the promised times kept.
-spec fn breaks_nothing_new(
+pub spec fn breaks_nothing_new(
   river: RiverId,
   boat: Boat,
   next_slot: Int,
   trip: Trip,
-  promised: Timetable,
+  promised: Progress,
 ) -> Bool {
-  require trip.stops.size == promised.visits.size
-
-  any times: Timetable {
-    is_timed(river, trip, times)
-      and every at, stop in trip.stops {
-        closes = call_of(stop).window.latest
-        if promised.visits[at].begins <= closes { times.visits[at].begins <= closes }
+  any times: Progress {
+    is_true_progress(river, trip, times)
+      and promised.visits.size <= times.visits.size
+      and every at, visit in promised.visits {
+        closes = call_of(trip.stops[at]).window.latest
+        if visit.begins <= closes { times.visits[at].begins <= closes }
       }
-      and if boat.trips.get(next_slot) is some(next) and promised.ends <= next.starts {
-        times.ends <= next.starts
+      and if promised.ending is :arrives(was_due) {
+        times.ending is :arrives(ends)
+          and if boat.trips.get(next_slot) is some(next) and was_due <= next.starts {
+            ends <= next.starts
+          }
       }
   }
 }

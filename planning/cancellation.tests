@@ -99,3 +99,32 @@ test "a limit that's already broken doesn't stop a cancellation, but the others 
   overloaded = one_after_another(clock(12, 45), [crowd, ana_due_by(clock(13, 42))])
   expect without(crowd, [overloaded]) fails :spoils_trip(:late(_))
 }
+
+fn with_sunset(trip: Trip, sunset: Moment) -> Trip {
+  Trip { ..trip, daylight: between(clock(6), sunset) }
+}
+
+test "on a trip that can't be finished, a stop that's over by sunset has to stay so" {
+  trip = around_the_storm(ana)
+  expect without(bathers, [with_sunset(trip, clock(14, 7))]) succeeds
+
+  sunset = each(clock(14, 7) - 1us, clock(13, 47))
+  expect without(bathers, [with_sunset(trip, sunset)]) fails :spoils_trip(:after_sunset)
+}
+
+test "a stop that has no times isn't checked, and losing its times outranks losing its window" {
+  trip = around_the_storm(ana_due_by(clock(13, 42)))
+  expect without(bathers, [with_sunset(trip, clock(13, 47) - 1us)]) succeeds
+  expect without(bathers, [with_sunset(trip, clock(13, 47))]) fails :spoils_trip(:after_sunset)
+  expect without(bathers, [with_sunset(trip, clock(14, 7))]) fails :spoils_trip(:late(_))
+}
+
+test "a trip that starts before sunrise still has to be back by sunset, and for the next one" {
+  var trip = Trip { ..around_the_storm(ana), daylight: between(clock(13), clock(18)) }
+  expect without(bathers, [trip, round_trip(2, clock(14, 47), [])]) fails :spoils_trip(
+    :next_trip(20m)
+  )
+
+  trip.daylight.latest = clock(15)
+  expect without(bathers, [trip]) fails :spoils_trip(:after_sunset)
+}

@@ -154,7 +154,7 @@ fn are_both_waiting(request: Request, trip: Trip, current: Timetable, pickup_at:
 fn has_gone_by(request: Request, trip: Trip, current: Timetable, pickup_at: Size) -> Bool {
   require pickup_at <= trip.stops.size, trip.stops.size == current.visits.size
 
-  if request.now <= sets_off(trip, current, pickup_at) { return false }
+  if request.now <= sets_off(trip, current.visits, pickup_at) { return false }
 
   // A boat can't be turned round on the water, so the party has to be where it's going anyway.
   (landing, arrives, waits_until) = if current.visits.get(pickup_at) is some(visit) {

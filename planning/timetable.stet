@@ -23,7 +23,14 @@ pub data Visit { arrives: Moment, begins: Moment, leaves: Moment, load: Load }
 // It has a visit for each of a trip's stops. At `ends`, the boat reaches the trip's destination.
 pub data Timetable { visits: List<Visit>, ends: Moment }
 
-// Times a trip. It gives up at sunset, so the river is never asked about leaving in the dark.
+// When the boat reaches the trip's destination, or why it doesn't by sunset.
+pub type Ending = arrives(Moment) | cut_short(Obstacle)
+
+// How far a boat gets. It has a visit for each stop that has times, which is one that the boat
+// reaches without meeting a closed passage, and finishes by sunset.
+pub data Progress { visits: List<Visit>, ending: Ending }
+
+// Times a trip, unless it can't be made in daylight.
 pub fn sail(river: RiverId, trip: Trip) -> Timetable fails Obstacle {
   claim if succeeds {
     is_true_timetable(river, trip, result) and is_in_daylight(trip, result)
@@ -43,42 +50,77 @@ pub fn sail(river: RiverId, trip: Trip) -> Timetable fails Obstacle {
     }
   }
 
+  if trip.starts < trip.daylight.earliest { fail :before_sunrise }
+
+  Progress { visits, ending } = progress_of(river, trip)
+  match ending {
+    :arrives(ends) => Timetable { visits, ends }
+    :cut_short(obstacle) => fail obstacle
+  }
+}
+
+// Times a trip as far as it goes, even if it starts before sunrise. It gives up at sunset, so the
+// river is never asked about leaving after that.
+pub fn progress_of(river: RiverId, trip: Trip) -> Progress {
+  claim is_true_progress(river, trip, result)
+  claim every other: Timetable {
+    if is_true_timetable(river, trip, other) { result.visits.is_prefix_of(other.visits) }
+  }
+
   claim before River.travel_time(_, leg) { leg.departs <= trip.daylight.latest }
 
-  if trip.starts < trip.daylight.earliest { fail :before_sunrise }
-  if trip.starts > trip.daylight.latest { fail :after_sunset }
-
   var visits = List<Visit>()
+  if trip.starts > trip.daylight.latest {
+    return Progress { visits, ending: :cut_short(:after_sunset) }
+  }
+
   var from = trip.origin, departs = trip.starts, load = Load { guests: 0, baggage_kg: 0 }
   for at, stop in trip.stops {
     // `from`, `departs` and `load` are how the boat left its last stop.
     invariant visits.size == at
       and identical(Leg { from, to: from, departs, load }, leg_to(from, trip, visits, at))
 
-    invariant every other: Timetable {
-      if is_true_timetable(river, trip, other) { visits == other.visits[..at] }
+    invariant has_times(river, trip, visits) and runs_forward(trip, visits, departs)
+    invariant every other: List<Visit> {
+      if are_true_visits(river, trip, other) {
+        other.is_prefix_of(visits) or visits.is_prefix_of(other)
+      }
     }
 
     call = stop.call()
-    arrives = arrival(river, Leg { from, to: call.landing, departs, load })
+    arrives = arrival(river, Leg { from, to: call.landing, departs, load }) catch obstacle {
+      return Progress { visits, ending: :cut_short(obstacle) }
+    }
+
     begins = max(arrives, call.window.earliest)
     from = call.landing
     departs = begins + call.takes
     load = load.after(stop)
-    if departs > trip.daylight.latest { fail :after_sunset }
+    if departs > trip.daylight.latest {
+      return Progress { visits, ending: :cut_short(:after_sunset) }
+    }
+
     visits.push(Visit { arrives, begins, leaves: departs, load })
   }
 
-  ends = arrival(river, Leg { from, to: trip.destination, departs, load })
-  if ends > trip.daylight.latest { fail :after_sunset }
-  Timetable { visits, ends }
+  ends = arrival(river, Leg { from, to: trip.destination, departs, load }) catch obstacle {
+    return Progress { visits, ending: :cut_short(obstacle) }
+  }
+
+  ending: Ending = if ends > trip.daylight.latest {
+    :cut_short(:after_sunset)
+  } else {
+    :arrives(ends)
+  }
+
+  Progress { visits, ending }
 }
 
 // When the boat moves on, after it has made this many stops.
-pub fn sets_off(trip: Trip, timetable: Timetable, made: Size) -> Moment {
-  require made <= timetable.visits.size
+pub fn sets_off(trip: Trip, visits: [Visit], made: Size) -> Moment {
+  require made <= visits.size
 
-  if made == 0 { trip.starts } else { timetable.visits[made - 1].leaves }
+  if made == 0 { trip.starts } else { visits[made - 1].leaves }
 }
 
 pub fn Load.after(self, stop: Stop) -> Load {
@@ -97,7 +139,7 @@ fn arrival(river: RiverId, leg: Leg) -> Moment fails Obstacle {
   leg.departs + takes
 }
 
-// The rest says what a right timetable is, for the claims. It shares no code with `sail`.
+// The rest says what a right timetable is, for the claims. It shares no code with the above.
 
 pub spec fn is_true_timetable(river: RiverId, trip: Trip, timetable: Timetable) -> Bool {
   visits = timetable.visits
@@ -107,10 +149,33 @@ pub spec fn is_true_timetable(river: RiverId, trip: Trip, timetable: Timetable) 
 }
 
 pub spec fn is_in_daylight(trip: Trip, timetable: Timetable) -> Bool {
-  trip.daylight.earliest <= trip.starts <= timetable.ends <= trip.daylight.latest
-    and every visit in timetable.visits {
-      trip.starts <= visit.arrives <= visit.begins <= visit.leaves <= timetable.ends
+  trip.daylight.earliest <= trip.starts
+    and runs_forward(trip, timetable.visits, timetable.ends)
+    and timetable.ends <= trip.daylight.latest
+}
+
+spec fn runs_forward(trip: Trip, visits: [Visit], until: Moment) -> Bool {
+  trip.starts <= until and every visit in visits {
+    trip.starts <= visit.arrives <= visit.begins <= visit.leaves <= until
+  }
+}
+
+// It has all of the stops that have times, and it has the trip's end if that's by sunset.
+pub spec fn is_true_progress(river: RiverId, trip: Trip, progress: Progress) -> Bool {
+  has_times(river, trip, progress.visits)
+    and every other: List<Visit> {
+      if has_times(river, trip, other) { other.is_prefix_of(progress.visits) }
     }
+    and match progress.ending {
+      :arrives(ends) => is_finished(river, trip, Timetable { visits: progress.visits, ends })
+      :cut_short(_) => every other: Timetable { not is_finished(river, trip, other) }
+    }
+}
+
+spec fn is_finished(river: RiverId, trip: Trip, timetable: Timetable) -> Bool {
+  is_true_timetable(river, trip, timetable)
+    and runs_forward(trip, timetable.visits, timetable.ends)
+    and timetable.ends <= trip.daylight.latest
 }
 
 // These are the times of the trip's first stops, and each of those is finished by sunset.
