@@ -1,6 +1,7 @@
 package rivertrips
 
 import (
+	"slices"
 	"testing"
 	"time"
 )
@@ -55,4 +56,27 @@ func TestAClosedPassageCostsNobodyAWindowBeforeIt(t *testing.T) {
 
 	remaining := cancel(t, withNoWayHome(steadyRiver), intoTheDusk(), partyA, clock(6, 0))
 	expectEqual(t, remaining[0].Trips, []Trip{fromLodge(11, 7, lodge, partyB, partyZ)})
+}
+
+func TestItIsNotTooLateUntilTheLastStopWithTimesIsOver(t *testing.T) {
+	for _, c := range []struct {
+		planner    Planner
+		day        func() []Boat
+		riders     Party
+		lastChance time.Time
+	}{
+		{steadyRiver, intoTheDusk, partyB, clock(8, 10)},
+		{steadyRiver, intoTheDusk, partyZ, clock(10, 40)},
+		{steadyRiver, beforeDawn, partyB, clock(8, 10)},
+		{withNoWayHome(steadyRiver), intoTheDusk, partyZ, clock(9, 35)},
+	} {
+		want := c.day()
+		trip := &want[0].Trips[0]
+		trip.Stops = slices.DeleteFunc(trip.Stops, func(stop Stop) bool { return stop.Party.ID == c.riders.ID })
+
+		for _, now := range []time.Time{clock(7, 30), c.lastChance} {
+			expectEqual(t, cancel(t, c.planner, c.day(), c.riders, now), want)
+		}
+		expectNoCancel(t, c.planner, c.day(), c.riders, c.lastChance.Add(time.Second), ErrTooLate, "")
+	}
 }
