@@ -3,8 +3,7 @@
 import ./obstacle { Lateness, Obstacle }
 import ./schedule { Boat, Mistake, PartyId, Stop, Trip, has_party, is_paired }
 import ./timetable {
-  Progress, RiverId, Timetable, call_of, is_in_daylight, is_true_progress, is_true_timetable,
-  progress_of, sets_off,
+  Progress, RiverId, Visit, call_of, has_times, is_true_progress, progress_of, sets_off,
 }
 
 // Where a party's two stops are among a trip's.
@@ -127,19 +126,13 @@ pub spec fn others_times(current: Progress, ride: Ride) -> Progress {
   Progress { ..current, visits: visits.without(ride.dropoff_at).without(ride.pickup_at) }
 }
 
-// The trip has yet to start, or by its timetable, the stop before the pickup has yet to finish.
+// The trip has yet to start, or some stop before the pickup has times and has yet to finish.
 pub spec fn is_in_time(river: RiverId, trip: Trip, ride: Ride, now: Moment) -> Bool {
-  require ride.dropoff_at < trip.stops.size
-
-  now <= trip.starts or any current: Timetable {
-    is_timed(river, trip, current)
-      and ride.pickup_at > 0
-      and now <= current.visits[ride.pickup_at - 1].leaves
+  now <= trip.starts or any visits: List<Visit> {
+    has_times(river, trip, visits)
+      and 0 < visits.size <= ride.pickup_at
+      and now <= visits[visits.size - 1].leaves
   }
-}
-
-spec fn is_timed(river: RiverId, trip: Trip, timetable: Timetable) -> Bool {
-  is_true_timetable(river, trip, timetable) and is_in_daylight(trip, timetable)
 }
 
 // Rules 3 and 4 of NOTES.md, for each limit that the promised times kept.

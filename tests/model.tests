@@ -727,8 +727,7 @@ fn others(trip: Trip, id: PartyId) -> List<Stop> { trip.stops.filter(stop => sto
 
 // The last moment at which the party that boards at this stop can be cancelled.
 fn last_chance(trip: Trip, before: Run, at: Int) -> Moment {
-  if at == 0 or before.ends is none { return trip.starts }
-  before.begins[at - 1] + call_at(trip.stops[at - 1]).takes
+  before.leaves.first_items(at).last() else trip.starts
 }
 
 fn is_same_limit(a: Obstacle, b: Obstacle) -> Bool { a == b or is_nearer(a, b) or is_nearer(b, a) }
@@ -766,12 +765,10 @@ fn cancelled(
 ) -> Cancelled {
   trip = boat.trips[slot]
   id = trip.stops[at].party.id
-  if now > last_chance(trip, run(river, boat, slot, trip.stops), at) {
-    return :refused(:too_late(id))
-  }
+  before = run_as_it_stands(river, boat, slot, trip.stops)
+  if now > last_chance(trip, before, at) { return :refused(:too_late(id)) }
 
   stops = others(trip, id)
-  before = run_as_it_stands(river, boat, slot, trip.stops)
   promised = trip.stops[..before.leaves.size].filter(stop => stop.party.id != id)
   lost = lost_limits(before, promised, run_as_it_stands(river, boat, slot, stops))
   if not lost.is_empty() { return :refused(:spoils_trip(first_limit(lost))) }
@@ -794,7 +791,7 @@ fn compare_cancellations(edit rng: random.Rng, edit seen: Set<Text>) {
       for at, stop in trip.stops {
         if stop.action != :pickup { continue }
 
-        deadline = last_chance(trip, run(river, boat, slot, trip.stops), at)
+        deadline = last_chance(trip, before, at)
         now = random_moment(edit rng, deadline - 1h, deadline)
         match cancelled(boats, boat, slot, at, river, now) {
           :refused(mistake) => {
@@ -812,7 +809,12 @@ fn compare_cancellations(edit rng: random.Rng, edit seen: Set<Text>) {
             after = run_as_it_stands(river, boat, slot, others(trip, stop.party.id))
             expect after.done_by(now) == before.done_by(now)
 
-            if now > trip.starts { seen.add("under way") }
+            if now > trip.starts {
+              seen.add("under way")
+              if at > before.leaves.size { seen.add("under way, pickup out of reach") }
+              if trip.starts < trip.daylight.earliest { seen.add("under way before sunrise") }
+            }
+
             if before.ends is none { seen.add("no timetable") }
             if before.ends is not none and not after.broken.is_empty() { seen.add("still broken") }
             if trip.stops.size == 2 {
@@ -849,5 +851,7 @@ test "the random cancellations reach each refusal, and each kind of trip" {
     "trip goes",
     "trip stays",
     "under way",
+    "under way before sunrise",
+    "under way, pickup out of reach",
   ]
 }
