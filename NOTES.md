@@ -11,7 +11,7 @@ None.
 5. The times that we show are the river's times, for that direction, load and moment of departure.
 6. No call changes the schedule that it's given. Booking changes only what the option showed, and a schedule that comes back makes sense.
 7. If a trip can take the party, we offer its least disruptive way to. If the request has terms and a boat could make a new trip, we offer its best. If a boat can do neither, we say why.
-8. Guests are never told to board in the past, and no option or cancellation changes what a boat has already done.
+8. Guests are never told to board in the past, and no option or cancellation changes what a boat has already done, even on a trip that can't be finished.
 9. A booked trip, timed again on the same river, gives the times that its option showed.
 10. Whatever is offered can be booked at that moment.
 11. A new trip keeps all of the rules above. It never moves or spoils another trip, and never has its boat in two places.
@@ -50,7 +50,7 @@ None.
 - A cancellation that would break a promise to others is refused, and the seats stay held until the clerk rearranges the trip.
 - A cancellation is judged limit by limit. One that the trip already breaks doesn't stop it, even if it would be missed by more. The others still have to be kept, so a trip that starts before sunrise still has to end by sunset, and in time for the next.
 - A stop that begins by sunset but ends after it has no times, so rule 14 doesn't cover its window. A stop that's already late still mustn't lose its times.
-- A trip that starts before sunrise, or can't be timed to its end, can have its parties cancelled only until it starts.
+- If the boat can't get as far as a party's pickup, it's too late to cancel once its last stop with times is over, though it may never set off for that party.
 - A refused cancellation is given one reason: an invalid schedule, then no such party, too late, daylight or a closed passage, the first window that would be lost, and the next trip.
 - Cancelling may move the trip's later stops, sooner or later, inside their windows. A window that was moved for a waiting boat stays as it was booked.
 - A boat whose only trip is cancelled away is taken to lie at home, wherever that trip was from.

@@ -118,7 +118,7 @@ For cancelling, a trip is timed as it stands and as far as it goes, even if it s
 Tell the refusals apart with `errors.Is`:
 - `ErrInvalid`: the schedule makes no sense.
 - `ErrNotBooked`: no party has that id.
-- `ErrTooLate`: the boat has set off for the party. That's when, by its timetable, the stop before the party's pickup finished before now. If there's no such stop, or the trip can't be timed to its end, it's when the trip started before now. So a boat that's already waiting for the party keeps its seats held.
+- `ErrTooLate`: the boat has set off for the party. That's when the last stop that has times before the party's pickup finished before now. If there's no such stop, it's when the trip started before now. So a boat that's already waiting for the party keeps its seats held.
 - `ErrSpoilsTrip`: without the party, another party's stop that has times would lose them, or newly miss its window. Or a trip that can be timed to its end no longer could be, or would newly be late for the boat's next trip. The error says which. The boat would leave at other hours, lighter or by another passage, and the river may be slower or closed for that.
 
 The small caller cancels before it asks for options, once for each `-cancel`. These guests get party 2's seats:
@@ -161,7 +161,7 @@ So no option changes a leg that the boat has set off on or a stop that it has be
 - Every other party that would have been picked up or dropped off by the close of its window, in a stop that's over by sunset, still is. That holds whatever else is wrong with the trip.
 - It takes out the party's two stops, and their trip if that's a round trip with nobody else, and changes nothing else. Everyone else stays on their trip, in their order, though their times may move.
 - The new schedule makes sense, and doesn't have the party. Every trip in it that kept all of its limits still does, and has its boat back in time if it did before.
-- A trip that has started stays in the schedule. The legs and stops that it has begun are the same, at the same times.
+- A trip that has started stays in the schedule. The legs and stops that it has begun are the same, at the same times, even if it can't be finished.
 
 **The river** is never asked about leaving after the sunset of the trip that's being timed.
 

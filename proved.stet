@@ -13,8 +13,8 @@ import ./planning/schedule {
 }
 import ./planning/search { is_best, is_hopeless, wins_over }
 import ./planning/timetable {
-  Leg, Progress, RiverId, Timetable, Visit, baggage_aboard, call_of, guests_aboard, has_times,
-  is_true_progress, is_true_timetable, leg_to, sail,
+  Leg, Progress, RiverId, Timetable, Visit, are_true_visits, baggage_aboard, call_of, guests_aboard,
+  has_times, is_true_progress, is_true_timetable, leg_to, sail,
 }
 import ./rivertrips { after_cancelling, book, cancel_ride, find_options, only_inserts, request_of }
 
@@ -377,7 +377,8 @@ pub proof fn only_that_party_is_cancelled(
   }
 }
 
-// Rule 8. A trip that has started is still on its boat, and has done just what it had done by now.
+// Rule 8. A trip that has started is still on its boat, and has done just what it had done by now,
+// even if it can't be finished.
 pub proof fn cancelling_leaves_the_past_alone(
   boats: [Boat],
   party: PartyId,
@@ -499,18 +500,18 @@ spec fn keeps_step(now: Moment, trip: Trip, current: Timetable, option: Option, 
   visits = option.timetable.visits
   if not (made < visits.size and visits.size == option.trip.stops.size) { return false }
 
-  leg = next_leg(trip, current, made)
-  (if leg.departs < now { next_leg(option.trip, option.timetable, made) == leg })
+  leg = next_leg(trip, current.visits, made)
+  (if leg.departs < now { next_leg(option.trip, visits, made) == leg })
     and if made < trip.stops.size and current.visits[made].begins < now {
       option.trip.stops[made] == trip.stops[made] and visits[made] == current.visits[made]
     }
 }
 
-spec fn next_leg(trip: Trip, times: Timetable, made: Int) -> Leg {
-  require 0 <= made <= trip.stops.size, trip.stops.size == times.visits.size
+spec fn next_leg(trip: Trip, visits: [Visit], made: Int) -> Leg {
+  require 0 <= made <= visits.size <= trip.stops.size
 
   to = if made < trip.stops.size { call_of(trip.stops[made]).landing } else { trip.destination }
-  leg_to(to, trip, times.visits, made)
+  leg_to(to, trip, visits, made)
 }
 
 proof fn best_option_keeps_past(request: Request, boat: Boat, slot: Int, option: Option) {
@@ -939,35 +940,27 @@ spec fn has_same_past(river: RiverId, now: Moment, before: Boat, after: Boat) ->
 }
 
 spec fn are_alike_until(river: RiverId, now: Moment, a: Trip, b: Trip) -> Bool {
-  a.id == b.id and any a_times: Timetable {
-    any b_times: Timetable {
-      is_true_timetable(river, a, a_times)
-        and is_true_timetable(river, b, b_times)
-        and has_done_no_more(now, a, a_times, b, b_times)
-        and has_done_no_more(now, b, b_times, a, a_times)
-    }
+  a.id == b.id and has_done_no_more(river, now, a, b) and has_done_no_more(river, now, b, a)
+}
+
+// Each stop and each leg that `a` has begun by now is in `b` too, however far either of them gets.
+spec fn has_done_no_more(river: RiverId, now: Moment, a: Trip, b: Trip) -> Bool {
+  every visits: List<Visit> {
+    if are_true_visits(river, a, visits) { shares_past(river, now, a, b, visits) }
   }
 }
 
-// Each leg and each stop that `a` has begun by now is in `b` too.
-spec fn has_done_no_more(
-  now: Moment,
-  a: Trip,
-  a_times: Timetable,
-  b: Trip,
-  b_times: Timetable,
-) -> Bool {
-  require a.stops.size == a_times.visits.size, b.stops.size == b_times.visits.size
+// The same, for the last of these visits of `a` and the leg after it.
+spec fn shares_past(river: RiverId, now: Moment, a: Trip, b: Trip, visits: [Visit]) -> Bool {
+  require visits.size <= a.stops.size
 
-  every made in 0..=a.stops.size {
-    leg = next_leg(a, a_times, made)
-    if leg.departs < now { made <= b.stops.size and next_leg(b, b_times, made) == leg }
-  }
-    and every at, visit in a_times.visits {
-      if visit.begins < now {
-        b.stops.get(at) == a.stops[at] and b_times.visits.get(at) == visit
-      }
-    }
+  made = visits.size
+  if visits.last() is some(last) and last.begins >= now { return true }
+
+  leg = next_leg(a, visits, made)
+  are_true_visits(river, b, visits)
+    and a.stops[..made] == b.stops[..made]
+    and if leg.departs < now { next_leg(b, visits, made) == leg }
 }
 
 proof fn taking_out_keeps_past(river: RiverId, boat: Boat, slot: Int, ride: Ride, now: Moment) {
@@ -977,46 +970,72 @@ proof fn taking_out_keeps_past(river: RiverId, boat: Boat, slot: Int, ride: Ride
 
   trip = boat.trips[slot]
   rest = without_ride(trip, ride)
-  at = ride.pickup_at
-  prove every current: Timetable {
-    every times: Timetable {
-      if is_true_timetable(river, trip, current)
-          and is_true_timetable(river, rest, times)
-          and at > 0
-          and now <= current.visits[at - 1].leaves {
-        has_done_no_more(now, trip, current, rest, times)
-          and has_done_no_more(now, rest, times, trip, current)
-      }
+  prove every shared: List<Visit> {
+    if are_true_visits(river, trip, shared)
+        and 0 < shared.size <= ride.pickup_at
+        and now <= shared[shared.size - 1].leaves {
+      are_alike_until(river, now, trip, rest)
     }
   } by {
-    same_start(river, trip, current, rest, times, at)
-    past_is_in_same_start(river, now, trip, current, rest, times, at)
-    past_is_in_same_start(river, now, rest, times, trip, current, at)
+    same_stops_same_visits(river, trip, rest, shared)
+    past_is_in_same_start(river, now, trip, rest, shared)
+    past_is_in_same_start(river, now, rest, trip, shared)
   }
 }
 
 // Two trips begin with the same stops, and the last of those isn't over yet.
-proof fn past_is_in_same_start(
-  river: RiverId,
-  now: Moment,
-  a: Trip,
-  a_times: Timetable,
-  b: Trip,
-  b_times: Timetable,
-  count: Int,
-) {
-  require is_true_timetable(river, a, a_times), is_true_timetable(river, b, b_times)
-  require a.origin == b.origin, a.starts == b.starts
-  require 0 < count <= a.stops.size, count <= b.stops.size, a.stops[..count] == b.stops[..count]
-  require now <= a_times.visits[count - 1].leaves
-  claim has_done_no_more(now, a, a_times, b, b_times)
+proof fn past_is_in_same_start(river: RiverId, now: Moment, a: Trip, b: Trip, shared: [Visit]) {
+  require are_true_visits(river, a, shared), begin_alike(a, b, shared.size)
+  require shared.size > 0, now <= shared[shared.size - 1].leaves
+  claim has_done_no_more(river, now, a, b)
 
-  prove every at in 0..count { a_times.visits[at] == b_times.visits[at] } by {
-    same_start(river, a, a_times, b, b_times, at + 1)
+  prove every visits: List<Visit> {
+    if are_true_visits(river, a, visits) { shares_past(river, now, a, b, visits) }
+  } by {
+    if visits.size <= shared.size { same_stops_same_visits(river, a, b, visits) }
+    if visits.size >= shared.size { one_true_visit(river, a, shared, visits, shared.size - 1) }
+    if visits.size > shared.size {
+      leaves_before_later_stops(river, a, visits, shared.size - 1, visits.size - 1)
+    }
   }
+}
 
-  prove every at in count..a.stops.size { now <= a_times.visits[at].begins } by {
-    if at > count { time_runs_forward(river, a, a_times, count, at) }
+spec fn begin_alike(a: Trip, b: Trip, count: Int) -> Bool {
+  a.origin == b.origin
+    and a.starts == b.starts
+    and 0 <= count <= min(a.stops.size, b.stops.size)
+    and a.stops[..count] == b.stops[..count]
+}
+
+proof fn same_stops_same_visits(river: RiverId, a: Trip, b: Trip, visits: [Visit]) {
+  require are_true_visits(river, a, visits), begin_alike(a, b, visits.size)
+  claim are_true_visits(river, b, visits)
+
+  prove every at in 0..visits.size { a.stops[..at + 1] == b.stops[..at + 1] }
+}
+
+proof fn one_true_visit(river: RiverId, trip: Trip, a: [Visit], b: [Visit], at: Int) {
+  require are_true_visits(river, trip, a), are_true_visits(river, trip, b)
+  require 0 <= at < min(a.size, b.size)
+  claim a[at] == b[at]
+  decreases at
+
+  if at > 0 { one_true_visit(river, trip, a, b, at - 1) }
+}
+
+proof fn leaves_before_later_stops(
+  river: RiverId,
+  trip: Trip,
+  visits: [Visit],
+  at: Int,
+  later: Int,
+) {
+  require are_true_visits(river, trip, visits), 0 <= at < later < visits.size
+  claim visits[at].leaves <= visits[later].begins
+  decreases later
+
+  if at < later - 1 {
+    leaves_before_later_stops(river, trip, visits, at, later - 1)
   }
 }
 

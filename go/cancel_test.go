@@ -111,7 +111,7 @@ func TestItIsTooLateOnceTheBoatHasSetOffForTheParty(t *testing.T) {
 	}{
 		{steadyRiver, partyA, clock(7, 0)},
 		{steadyRiver, partyB, clock(8, 10)},
-		{closed, partyB, clock(7, 0)},
+		{closed, partyB, clock(7, 5)},
 		{closed, partyC, clock(13, 0)},
 	} {
 		expectEqual(t, cancel(t, c.planner, busyDay(), c.riders, c.lastChance),

@@ -125,10 +125,9 @@ func (p Planner) Book(boats []Boat, option Option, now time.Time) ([]Boat, error
 // The trip is timed as it stands and as far as it goes, even if it starts before sunrise. A stop has
 // times if the boat meets no impassable leg before it, and finishes it by sunset.
 //
-// The error is ErrTooLate once the boat has set off for the party. That's when, by its timetable, the
-// stop before the party's pickup finished before now. If there's no such stop, or the trip can't be
-// timed to its end, it's when the trip started before now. A trip can't be timed if it meets an
-// impassable leg, starts before sunrise or runs past sunset.
+// The error is ErrTooLate once the boat has set off for the party. That's when the last stop that has
+// times before the party's pickup finished before now. If there's no such stop, it's when the trip
+// started before now.
 //
 // The error is ErrSpoilsTrip if the river is so much worse for what's left of the trip that another
 // party's stop that has times would lose them, or newly miss its window. Stops without times aren't

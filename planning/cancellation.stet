@@ -39,10 +39,8 @@ pub fn take_out(river: RiverId, boat: Boat, slot: Size, ride: Ride, now: Moment)
   _ = rest.stops.remove(ride.pickup_at)
 
   current = progress_of(river, trip)
-  is_timed = current.ending is :arrives(_) and trip.daylight.earliest <= trip.starts
-  if sets_off(trip, current.visits, if is_timed { ride.pickup_at } else { 0 }) < now {
-    fail :too_late(party)
-  }
+  timed_before = min(ride.pickup_at, current.visits.size)
+  if sets_off(trip, current.visits, timed_before) < now { fail :too_late(party) }
 
   var promised = copy current
   if ride.dropoff_at < current.visits.size { _ = promised.visits.remove(ride.dropoff_at) }

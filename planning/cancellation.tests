@@ -45,7 +45,7 @@ test "a trip that's overloaded or late still has its timetable" {
   expect without(riders, trips, clock(7, 52) + 1us) fails :too_late(bo.id)
 }
 
-test "if the trip can't be timed to its end, it's too late once it has started" {
+test "so does one that starts before sunrise, or can't be finished" {
   var trip = one_after_another(clock(7), [ana, bo])
   match each(0..3) {
     0 => trip = one_after_another(clock(7), [ana, bo, party(3, 3, lodge, falls)])
@@ -53,8 +53,25 @@ test "if the trip can't be timed to its end, it's too late once it has started" 
     else => trip.daylight = between(clock(6), clock(9))
   }
 
-  expect without(bo, [trip], clock(7)) succeeds
-  expect without(bo, [trip], clock(7) + 1us) fails :too_late(bo.id)
+  expect without(bo, [trip], clock(7, 52)) succeeds
+  expect without(bo, [trip], clock(7, 52) + 1us) fails :too_late(bo.id)
+}
+
+fn with_sunset(trip: Trip, sunset: Moment) -> Trip {
+  Trip { ..trip, daylight: between(clock(6), sunset) }
+}
+
+test "only the stops that have times count, and with none it's too late once the trip starts" {
+  (sunset, last_chance) = each(
+    (clock(7, 52), clock(7, 52)),
+    (clock(7, 52) - 1us, clock(7, 5)),
+    (clock(7, 5) - 1us, clock(7)),
+    (clock(6, 30), clock(7)),
+  )
+
+  trip = with_sunset(one_after_another(clock(7), [ana, bo]), sunset)
+  expect without(bo, [trip], last_chance) succeeds
+  expect without(bo, [trip], last_chance + 1us) fails :too_late(bo.id)
 }
 
 // Their outing keeps the boat at the lodge until the noon storm is over, so Ana is at the village
@@ -98,10 +115,6 @@ test "a limit that's already broken doesn't stop a cancellation, but the others 
   crowd = Party { ..bathers, guests: 7 }
   overloaded = one_after_another(clock(12, 45), [crowd, ana_due_by(clock(13, 42))])
   expect without(crowd, [overloaded]) fails :spoils_trip(:late(_))
-}
-
-fn with_sunset(trip: Trip, sunset: Moment) -> Trip {
-  Trip { ..trip, daylight: between(clock(6), sunset) }
 }
 
 test "on a trip that can't be finished, a stop that's over by sunset has to stay so" {

@@ -67,6 +67,10 @@ pub fn progress_of(river: RiverId, trip: Trip) -> Progress {
     if is_true_timetable(river, trip, other) { result.visits.is_prefix_of(other.visits) }
   }
 
+  claim every at, visit in result.visits {
+    runs_forward(trip, result.visits[..at + 1], visit.leaves)
+  }
+
   claim before River.travel_time(_, leg) { leg.departs <= trip.daylight.latest }
 
   var visits = List<Visit>()
