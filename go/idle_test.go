@@ -1,0 +1,63 @@
+package rivertrips
+
+import (
+	"testing"
+	"time"
+)
+
+// A lodge's ids for its landings are its own, so any of them may be 0.
+type landingIDs struct{ airstrip, village, lodge LandingID }
+
+var numberings = []landingIDs{{airstrip, village, lodge}, {airstrip: 1, village: 0, lodge: 3}}
+
+// atTheVillage has one boat, whose only trip takes party W from the village and comes back there.
+// Parties G and H would be fetched from the lodge, and the request is G's.
+func atTheVillage(ids landingIDs) (c callOut, w, h Party) {
+	toAirstrip := func(id PartyID, pickup Call, by time.Time) Party {
+		return Party{ID: id, Guests: 2, BaggageKg: 30, Pickup: pickup, Dropoff: callAt(ids.airstrip, time.Time{}, by)}
+	}
+	w = toAirstrip(1, callAt(ids.village, clock(9, 0), clock(9, 30)), clock(11, 0))
+	h = toAirstrip(3, callAt(ids.lodge, clock(9, 0), clock(9, 30)), clock(11, 0))
+	trip := idle(11, ids.village, 9)
+	trip.Stops = []Stop{{w, Pickup}, {w, Dropoff}}
+
+	usual := map[LandingID]LandingID{ids.airstrip: airstrip, ids.village: village, ids.lodge: lodge}
+	return callOut{
+		planner: onRiver(func(leg Leg) (time.Duration, error) {
+			leg.From, leg.To = usual[leg.From], usual[leg.To]
+			return steadyRiver.TravelTime(leg)
+		}),
+		boats:  []Boat{{ID: 1, Seats: 8, BaggageLimitKg: 160, Trips: []Trip{trip}}},
+		riders: toAirstrip(2, callAt(ids.lodge, clock(6, 30), clock(6, 35)), clock(9, 0)),
+		terms:  Terms{ID: 50, Sunrise: clock(6, 0), Sunset: clock(18, 0), Notice: 20 * time.Minute, Home: ids.lodge},
+		now:    clock(6, 0),
+	}, w, h
+}
+
+func TestABoatStaysWhereItLayWhenItsOnlyTripIsCancelled(t *testing.T) {
+	tooFar := Answer{RuledOut: []RuledOut{{1, []Refusal{noNewTrip(MissedWindow{2, Pickup, 25 * time.Minute})}}}}
+	for _, ids := range numberings {
+		c, w, h := atTheVillage(ids)
+		c.boats = cancel(t, c.planner, c.boats, w, c.now)
+		expectEqual(t, c.boats[0].Trips, []Trip(nil))
+		expectEqual(t, c.ask(t), tooFar)
+
+		forH := c
+		forH.riders = h
+		option := forH.expectOptions(t, "boat 1, new trip 50: 08:20 09:00 10:05 10:30, total 130").Options[0]
+		expectEqual(t, option.Trip.Origin, ids.village)
+		expectEqual(t, option.Trip.Destination, ids.village)
+
+		c.boats = cancel(t, c.planner, forH.book(t, option), h, c.now)
+		expectEqual(t, c.ask(t), tooFar)
+	}
+}
+
+func TestABoatWithNoTripsAndNoRecordIsAtHome(t *testing.T) {
+	for _, ids := range numberings {
+		c, _, _ := atTheVillage(ids)
+		c.boats[0].Trips = nil
+		option := c.expectOptions(t, "boat 1, new trip 50: 06:30 06:30 07:35 08:40, total 130").Options[0]
+		expectEqual(t, option.Trip.Origin, ids.lodge)
+	}
+}
