@@ -18,6 +18,7 @@ None.
 12. No new trip starts before the crew has had its notice.
 13. Cancelling takes out only that party. Everyone else stays on their trip, in their order.
 14. Cancelling never breaks a window that the boat would have kept by sunset, even on a trip that can't be finished.
+15. Cancelling never changes where a boat lies between trips, or once it has none.
 
 ## Other rules
 - The least disruptive option has the least total of two things: the delay to each booked guest at each of their stops, and the time added to the trip. So a minute of the boat's counts the same as a minute of one guest's. Ties go to less delay for guests, and then to the shorter ride for the new party. Each trip offers only its best placement.

@@ -454,6 +454,23 @@ pub proof fn cancelling_breaks_no_window(
   }
 }
 
+// Rule 15. At any moment and whatever the terms' home is, each boat would leave from the same
+// landing as it would have before the cancellation.
+pub proof fn cancelling_moves_no_boat(
+  boats: [Boat],
+  party: PartyId,
+  river: RiverId,
+  now: Moment,
+  terms: Terms,
+  starts: Moment,
+) {
+  claim if cancel_ride(boats, party, river, now) returns remaining {
+    remaining.size == boats.size and every at, boat in boats {
+      empty_trip(terms, remaining[at], starts).origin == empty_trip(terms, boat, starts).origin
+    }
+  }
+}
+
 // Each of these trips starts once the option's has ended, or else is over when that starts, unless
 // it's from before that day.
 spec fn is_clear_of(river: RiverId, trips: [Trip], option: Option) -> Bool {
