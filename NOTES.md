@@ -54,4 +54,4 @@ None.
 - If the boat can't get as far as a party's pickup, it's too late to cancel once its last stop with times is over, though it may never set off for that party.
 - A refused cancellation is given one reason: an invalid schedule, then no such party, too late, daylight or a closed passage, the first window that would be lost, and the next trip.
 - Cancelling may move the trip's later stops, sooner or later, inside their windows. A window that was moved for a waiting boat stays as it was booked.
-- A boat whose only trip is cancelled away is taken to lie at home, wherever that trip was from.
+- Cancelling a boat's only trip overwrites its record of where it lies, even if that's at home. So a later change of home doesn't move that boat. Nothing else changes or clears the record, and it's never checked against the boat's trips.

@@ -92,7 +92,7 @@ A boat may be waiting at the party's landing: it got there before now, for a sto
 To send out a boat that's lying idle, call `planner.OptionsWithNewTrips(boats, party, terms, now)`. Its `Terms` are the new trip's id, the day's sunrise and sunset, the crew's notice, a call-out charge counted in time, and a home landing. They're invalid if a trip already has that id, the notice or the charge is negative, or sunset is before sunrise or over 24 hours after it.
 - Each boat tries every five-minute mark, counted in UTC, from the later of sunrise and now plus the notice, to the sooner of sunset and the close of the pickup window. Both ends are included.
 - The new trip goes after each of the boat's trips that starts no later than it does, and before the rest.
-- It leaves from where the boat lies, and returns there. That's the previous trip's destination, or else the next trip's origin, or home if the boat has no trips.
+- It leaves from where the boat lies, and returns there. That's the previous trip's destination, or else the next trip's origin. A boat with no trips is at its `LiesAt`, which you can read and set, or at home if that's nil.
 - It has the terms' id and daylight, and just the party's two stops, with their windows as they were asked for.
 - Each boat offers its best start, ranked among the other options by its whole length plus the charge. That option's `NewTrip` holds the terms, and is nil in any other. `Book` needs it, so save it with the option.
 - The clerk can book it for as long as the crew would still have its notice, unless its id has been taken. Once it's booked, it's an ordinary trip, which others can join.
@@ -111,7 +111,7 @@ Before the boats that are ruled out, that prints:
        15:45 lodge
 
 ### Cancelling
-`planner.Cancel(boats, partyID, now)` returns a new schedule without the party's pickup and drop-off. A trip that's left with no stops goes too, if it ends where it starts. The party can then ask again with the same id, and another party's option that showed its stops is stale. It took 0.16 s for a year of 20 boats.
+`planner.Cancel(boats, partyID, now)` returns a new schedule without the party's pickup and drop-off. A trip that's left with no stops goes too, if it ends where it starts. If that was the boat's only trip, its `LiesAt` records that landing, so store it with the rest of the schedule. The party can then ask again with the same id, and another party's option that showed its stops is stale. It took 0.16 s for a year of 20 boats.
 
 For cancelling, a trip is timed as it stands and as far as it goes, even if it starts before sunrise. A stop *has times* if the boat meets no closed passage before it, and finishes it by sunset.
 
@@ -159,8 +159,9 @@ So no option changes a leg that the boat has set off on or a stop that it has be
 - It succeeds exactly when the schedule makes sense and has the party, it isn't too late by the rule for `ErrTooLate`, and the trip isn't spoiled. If the schedule makes sense, a refusal gives the right one of those reasons.
 - A trip is spoiled just as `ErrSpoilsTrip` says. A limit that's already missed may be missed by more, and stops without times aren't checked.
 - Every other party that would have been picked up or dropped off by the close of its window, in a stop that's over by sunset, still is. That holds whatever else is wrong with the trip.
-- It takes out the party's two stops, and their trip if that's a round trip with nobody else, and changes nothing else. Everyone else stays on their trip, in their order, though their times may move.
+- It takes out the party's two stops, and their trip if that's a round trip with nobody else. If the boat is then left with no trips, it records where it lies. Nothing else changes. Everyone else stays on their trip, in their order, though their times may move.
 - The new schedule makes sense, and doesn't have the party. Every trip in it that kept all of its limits still does, and has its boat back in time if it did before.
+- No boat is moved. At any moment and with any home, its new trip would leave from the same landing as before.
 - A trip that has started stays in the schedule. The legs and stops that it has begun are the same, at the same times, even if it can't be finished.
 
 **The river** is never asked about leaving after the sunset of the trip that's being timed.
@@ -169,7 +170,7 @@ So no option changes a leg that the boat has set off on or a stop that it has be
 - They end at the library's three exports, and don't cover the Go package.
 - They assume that a leg gets the same answer throughout a request, so the Go package remembers each one.
 - They take each boat to be where its timetable says. Each call works that out afresh, so if your travel times change, so does what a boat is taken to have done.
-- They take a boat to be back by morning from an earlier day's trips. One with no trips is taken to be at home, even if its last trip was cancelled while it lay elsewhere.
+- They take a boat to be back by morning from an earlier day's trips. One with no trips is taken to be where its record says, or else at home.
 - They say nothing of the load on a boat's other trips.
 - They cover calls that return, and say nothing of how long one takes.
 - A disruption stops at about 36,000 years, and at 292 years on its way to Go. An option that goes beyond 292 years can't be booked from Go, unless it's just a new trip's charge that takes it there.

@@ -1058,7 +1058,8 @@ proof fn leaves_before_later_stops(
 
 // It's the same boat. Each of its trips is one that it had, and is in no more trouble than it was.
 spec fn is_no_worse_off(river: RiverId, before: Boat, after: Boat) -> Bool {
-  Boat { ..after, trips: before.trips } == before and every slot in 0..after.trips.size {
+  lies_at = if after.trips.is_empty() { after.lies_at } else { before.lies_at }
+  after == Boat { ..before, trips: after.trips, lies_at } and every slot in 0..after.trips.size {
     runs_as_well(river, before, slot, after, slot)
       or runs_as_well(river, before, slot + 1, after, slot)
   }

@@ -9,7 +9,7 @@ import ./planning/new_trip {
 }
 import ./planning/placement { Option, Request, is_no_worse, with_opening }
 import ./planning/schedule {
-  Boat, BoatId, Mistake, PartyId, Terms, Trip, check_request, check_schedule, is_booked,
+  Boat, BoatId, LandingId, Mistake, PartyId, Terms, Trip, check_request, check_schedule, is_booked,
   is_scheduled, is_taken, is_valid_schedule,
 }
 import ./planning/search { Refusal, best_option, is_best, is_hopeless }
@@ -188,7 +188,8 @@ export fn book(boats: [Boat], option: Option, river: RiverId, now: Moment) -> Li
 }
 
 // Returns the schedule without the party's two stops. A trip that's left with none goes too, unless
-// it takes the boat somewhere else.
+// it takes the boat somewhere else. If that was the boat's only trip, the boat records where it
+// lies.
 export fn cancel_ride(boats: [Boat], party: PartyId, river: RiverId, now: Moment) -> List<Boat>
     fails Mistake {
   claim if succeeds {
@@ -218,6 +219,7 @@ export fn cancel_ride(boats: [Boat], party: PartyId, river: RiverId, now: Moment
       var remaining = copy boats
       if rest.stops.is_empty() and rest.origin == rest.destination {
         _ = remaining[at].trips.remove(slot)
+        if remaining[at].trips.is_empty() { remaining[at].lies_at = trip.origin }
       } else {
         remaining[at].trips[slot] = rest
       }
@@ -234,7 +236,8 @@ pub spec fn after_cancelling(boat: Boat, slot: Int, ride: Ride) -> Boat {
 
   trip = boat.trips[slot]
   if trip.stops.size == 2 and trip.origin == trip.destination {
-    return Boat { ..boat, trips: boat.trips.without(slot) }
+    lies_at: LandingId? = if boat.trips.size == 1 { trip.origin } else { boat.lies_at }
+    return Boat { ..boat, trips: boat.trips.without(slot), lies_at }
   }
 
   Boat { ..boat, trips: boat.trips.with_item_at(slot, without_ride(trip, ride)) }

@@ -192,7 +192,8 @@ test "cancelling undoes a booking, and the party can then ask again" {
 }
 
 test "a trip that's left with no stops stays only if it ends elsewhere" {
-  expect cancel_ride(one_run, PartyId(1), high_water, clock(6)) == [boat(1, [])]
+  expect cancel_ride(one_run, PartyId(1), high_water, clock(6))
+    == [Boat { ..boat(1, []), lies_at: lodge }]
 
   one_way = Trip { ..one_run[0].trips[0], destination: airstrip }
   expect cancel_ride([boat(1, [one_way])], PartyId(1), high_water, clock(6))

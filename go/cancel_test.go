@@ -131,7 +131,7 @@ func TestAnEmptiedTripStaysOnlyIfItEndsElsewhere(t *testing.T) {
 	expectEqual(t, cancel(t, steadyRiver, busyDay(), partyD, clock(6, 0)), want)
 
 	want = busyDay()
-	want[0].Trips = nil
+	want[0].Trips, want[0].LiesAt = nil, lyingAt(lodge)
 	withoutA := cancel(t, steadyRiver, busyDay(), partyA, clock(6, 0))
 	expectEqual(t, cancel(t, steadyRiver, withoutA, partyB, clock(6, 0)), want)
 }
@@ -213,7 +213,8 @@ func TestClerksRacingToCancel(t *testing.T) {
 	finished.Wait()
 
 	want := busyDay()
-	want[0].Trips, want[1].Trips = nil, []Trip{fromLodge(22, 16, village)}
+	want[0].Trips, want[0].LiesAt = nil, lyingAt(lodge)
+	want[1].Trips = []Trip{fromLodge(22, 16, village)}
 	expectEqual(t, boats, want)
 	expectEqual(t, cancelled, 4)
 }

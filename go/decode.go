@@ -67,12 +67,17 @@ func (d decoder) trip(t C.rivertrips_Trip) Trip {
 }
 
 func (d decoder) boat(b C.rivertrips_Boat) Boat {
-	return Boat{
+	boat := Boat{
 		ID:             BoatID(b.id),
 		Seats:          int(b.seats),
 		BaggageLimitKg: int(b.baggage_limit_kg),
 		Trips:          decodeAll(b.trips.data, b.trips.size, d.trip),
 	}
+	if b.lies_at.is_some {
+		landing := LandingID(b.lies_at.value)
+		boat.LiesAt = &landing
+	}
+	return boat
 }
 
 func (d decoder) terms(t C.rivertrips_TermsOrNone) *Terms {

@@ -121,6 +121,9 @@ func (e *encoder) boat(b Boat) C.rivertrips_Boat {
 		baggage_limit_kg: e.count("BaggageLimitKg", b.BaggageLimitKg),
 	}
 	boat.trips.data, boat.trips.size = encodeAll(e, b.Trips, e.trip)
+	if b.LiesAt != nil {
+		boat.lies_at.is_some, boat.lies_at.value = true, C.int64_t(*b.LiesAt)
+	}
 	return boat
 }
 

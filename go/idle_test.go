@@ -1,6 +1,7 @@
 package rivertrips
 
 import (
+	"math"
 	"testing"
 	"time"
 )
@@ -40,6 +41,7 @@ func TestABoatStaysWhereItLayWhenItsOnlyTripIsCancelled(t *testing.T) {
 		c, w, h := atTheVillage(ids)
 		c.boats = cancel(t, c.planner, c.boats, w, c.now)
 		expectEqual(t, c.boats[0].Trips, []Trip(nil))
+		expectEqual(t, c.boats[0].LiesAt, &ids.village)
 		expectEqual(t, c.ask(t), tooFar)
 
 		forH := c
@@ -60,4 +62,40 @@ func TestABoatWithNoTripsAndNoRecordIsAtHome(t *testing.T) {
 		option := c.expectOptions(t, "boat 1, new trip 50: 06:30 06:30 07:35 08:40, total 130").Options[0]
 		expectEqual(t, option.Trip.Origin, ids.lodge)
 	}
+}
+
+func lyingAt(landing LandingID) *LandingID { return &landing }
+
+func TestTheLodgeCanSayThatABoatLiesAtAnyLanding(t *testing.T) {
+	for _, landing := range []LandingID{0, -1, math.MinInt64, math.MaxInt64} {
+		c := newCallOut()
+		c.planner = onRiver(func(Leg) (time.Duration, error) { return time.Hour, nil })
+		c.boats = []Boat{{ID: 2, Seats: 4, BaggageLimitKg: 80, LiesAt: &landing}}
+		option := c.ask(t).Options[0]
+		expectEqual(t, option.Trip.Origin, landing)
+		expectEqual(t, option.Trip.Destination, landing)
+
+		booked := c.book(t, option)
+		expectEqual(t, booked[0].LiesAt, &landing)
+		if booked[0].LiesAt == &landing {
+			t.Error("the new schedule shares memory with the old one")
+		}
+
+		c.boats[0].LiesAt = nil
+		_, err := c.planner.Book(c.boats, option, c.now)
+		expectError(t, err, ErrStale, "")
+	}
+}
+
+func TestTheRecordChangesOnlyWhenTheLastTripGoes(t *testing.T) {
+	boats := busyDay()
+	boats[0].LiesAt, boats[1].LiesAt = lyingAt(village), lyingAt(airstrip)
+	for _, riders := range []Party{partyA, partyC, partyD} {
+		boats = cancel(t, steadyRiver, boats, riders, clock(6, 0))
+		expectEqual(t, boats[0].LiesAt, lyingAt(village))
+		expectEqual(t, boats[1].LiesAt, lyingAt(airstrip))
+	}
+
+	expectEqual(t, cancel(t, steadyRiver, boats, partyB, clock(6, 0))[0].LiesAt, lyingAt(lodge))
+	expectEqual(t, boats[0].LiesAt, lyingAt(village))
 }

@@ -72,8 +72,8 @@ func (p Planner) Options(boats []Boat, party Party, now time.Time) (Answer, erro
 // plus the notice, to the sooner of sunset and the close of the pickup window. It goes after each of
 // the boat's trips that starts no later, and before the rest. It carries just this party, from where
 // the boat lies and back: the previous trip's destination, or else the next trip's origin, or else
-// Home. Of the starts that keep every limit, the least disruptive is offered, and the earliest if
-// they tie. It can be booked for as long as the crew would still have its notice.
+// its LiesAt, or else Home. Of the starts that keep every limit, the least disruptive is offered, and
+// the earliest if they tie. It can be booked for as long as the crew would still have its notice.
 func (p Planner) OptionsWithNewTrips(boats []Boat, party Party, terms Terms, now time.Time) (Answer, error) {
 	return p.options(boats, party, &terms, now)
 }
@@ -119,8 +119,9 @@ func (p Planner) Book(boats []Boat, option Option, now time.Time) ([]Boat, error
 }
 
 // Cancel returns a new schedule without the party's pickup and drop-off. A trip that's left with no
-// stops goes too, if it ends where it starts. The party can then ask again with the same id. The error
-// is ErrNotBooked if no party has the id.
+// stops goes too, if it ends where it starts. If that was the boat's only trip, its LiesAt is set to
+// that landing. The party can then ask again with the same id. The error is ErrNotBooked if no party
+// has the id.
 //
 // The trip is timed as it stands and as far as it goes, even if it starts before sunrise. A stop has
 // times if the boat meets no impassable leg before it, and finishes it by sunset.

@@ -71,6 +71,10 @@ type Boat struct {
 	Seats          int
 	BaggageLimitKg int
 	Trips          []Trip
+	// Where the boat lies, which counts only while it has no trips. If it's nil, that's the terms'
+	// Home. Cancel sets it when it takes away the boat's only trip, so store it with the rest of the
+	// schedule. Book leaves it alone.
+	LiesAt *LandingID
 }
 
 // Terms are what the lodge allows of a new trip.
@@ -83,6 +87,6 @@ type Terms struct {
 	Notice time.Duration
 	// What calling the crew out adds to the option's Total.
 	Charge time.Duration
-	// Where a boat lies if it has no trips.
+	// Where a boat lies if it has neither trips nor a LiesAt.
 	Home LandingID
 }

@@ -99,9 +99,9 @@ pub fn slot_for(boat: Boat, starts: Moment) -> Size {
   boat.trips.find_where(trip => trip.starts > starts) else boat.trips.size
 }
 
-// Where the boat lies once it has made `slot` trips, or none if it has no trips to tell by.
+// Where the boat lies once it has made `slot` trips, or none if the schedule doesn't say.
 fn berth_before(boat: Boat, slot: Size) -> LandingId? {
-  boat.trips.get(slot - 1)?.destination else boat.trips.get(slot)?.origin
+  boat.trips.get(slot - 1)?.destination else boat.trips.get(slot)?.origin else boat.lies_at
 }
 
 // The rest says what a right new trip is, for the claims.
@@ -157,7 +157,7 @@ pub spec fn is_sound_new_trip(request: Request, terms: Terms, boat: Boat, option
 pub spec fn empty_trip(terms: Terms, boat: Boat, starts: Moment) -> Trip {
   slot = trips_before(boat, starts)
   lies_at = if boat.trips.is_empty() {
-    terms.home
+    boat.lies_at else terms.home
   } else if slot == 0 {
     boat.trips[0].origin
   } else {

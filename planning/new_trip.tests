@@ -83,3 +83,13 @@ test "a trip that can't be made holds up a new one that day, but not the next da
   yesterday = Trip { ..in_the_dark, starts: clock(-19), daylight: between(clock(-18), clock(-6)) }
   expect best([yesterday], now: clock(8)) succeeds
 }
+
+test "a boat's record of where it lies counts only while it has no trips" {
+  request = Request { river: high_water, party: bo, now: clock(each(5, 13)) }
+  var moored = Boat { ..boat(1, []), lies_at: airstrip }
+  trip = best_new_trip(request, call_out, moored).trip
+  expect (trip.origin, trip.destination) == (airstrip, airstrip)
+
+  moored.trips = [round_trip(1, clock(10), [])]
+  expect best_new_trip(request, call_out, moored) == best(moored.trips, request.now)
+}

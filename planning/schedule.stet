@@ -36,7 +36,14 @@ pub data Trip {
 }
 
 // The seats are those for guests, and the trips are in the order that they're made.
-pub data Boat { id: BoatId, seats: u32, baggage_limit_kg: u32, trips: List<Trip> }
+pub data Boat {
+  id: BoatId,
+  seats: u32,
+  baggage_limit_kg: u32,
+  trips: List<Trip>,
+  // Where it lies, which counts only while it has no trips to tell by.
+  lies_at: LandingId? = none,
+}
 
 // What the lodge allows of a new trip.
 pub data Terms {
@@ -46,7 +53,7 @@ pub data Terms {
   notice: Span,
   // What calling the crew out adds to the option's total.
   charge: Span,
-  // Where a boat lies if it has no trips.
+  // Where a boat lies if it has neither trips nor a `lies_at`.
   home: LandingId,
 } where daylight.latest - daylight.earliest <= 24h
 

@@ -254,7 +254,7 @@ fn new_ways(request: Request, terms: Terms, boat: Boat) -> Ways {
 
   stops: List<Stop> = [pickup(request.party), dropoff(request.party)]
   for starts in marks {
-    var lies_at = boat.trips.first()?.origin else terms.home
+    var lies_at = boat.trips.first()?.origin else boat.lies_at else terms.home
     for other in boat.trips {
       if other.starts <= starts { lies_at = other.destination }
     }
@@ -371,7 +371,9 @@ fn random_boat(edit rng: random.Rng, id: Int, days: Int, shift: Duration = 0s) -
   for day in 0..days { add_random_day(edit rng, edit trips, id, day, shift) }
 
   seats = u32(2 + rng.below(6))
-  Boat { id: BoatId(id), seats, baggage_limit_kg: u32(30 + 10 * rng.below(8)), trips }
+  var boat = Boat { id: BoatId(id), seats, baggage_limit_kg: u32(30 + 10 * rng.below(8)), trips }
+  if rng.below(2) == 0 { boat.lies_at = LandingId(rng.below(4)) }
+  boat
 }
 
 // Most days begin at about sunrise. The others begin at any hour, until just after sunset. All
@@ -700,6 +702,7 @@ test "the random new trips reach each place among a boat's trips, ties, and each
         (false, true) => "last"
       })
 
+      if boat.trips.size == 1 and option.trip.origin != terms.home { seen.add("away from home") }
       if answer.options.any(other => other.new_trip is none and is_tie(option, other)) {
         seen.add("tie")
       }
@@ -712,8 +715,8 @@ test "the random new trips reach each place among a boat's trips, ties, and each
   }
 
   expect seen.keys().sorted() == [
-    "after_sunset", "alone", "baggage", "between", "first", "held_up", "impassable", "last", "late",
-    "next_trip", "no_start_left", "seats", "tie",
+    "after_sunset", "alone", "away from home", "baggage", "between", "first", "held_up",
+    "impassable", "last", "late", "next_trip", "no_start_left", "seats", "tie",
   ]
 }
 
@@ -776,7 +779,9 @@ fn cancelled(
   var trips = copy boat.trips[..slot]
   if not stops.is_empty() or trip.destination != trip.origin { trips.push(Trip { ..trip, stops }) }
   trips.extend(boat.trips[slot + 1..])
-  :remaining(boats.map(other => if other == boat { Boat { ..boat, trips } } else { other }))
+  var left = Boat { ..boat, trips }
+  if trips.is_empty() { left.lies_at = trip.destination }
+  :remaining(boats.map(other => if other == boat { left } else { other }))
 }
 
 // Cancels each party of a random lodge, at about its last chance.
@@ -815,6 +820,10 @@ fn compare_cancellations(edit rng: random.Rng, edit seen: Set<Text>) {
               if trip.starts < trip.daylight.earliest { seen.add("under way before sunrise") }
             }
 
+            if expected.any(left => left.id == boat.id and left.trips.is_empty()) {
+              seen.add("only trip goes")
+            }
+
             if before.ends is none { seen.add("no timetable") }
             if before.ends is not none and not after.broken.is_empty() { seen.add("still broken") }
             if trip.stops.size == 2 {
@@ -845,6 +854,7 @@ test "the random cancellations reach each refusal, and each kind of trip" {
     "late, unfinished",
     "next_trip",
     "no timetable",
+    "only trip goes",
     "spoiled before sunrise",
     "still broken",
     "too_late",
