@@ -1,8 +1,11 @@
 package main
 
 import (
+	"fmt"
+	"io"
 	"os/exec"
 	"path/filepath"
+	"slices"
 	"strings"
 	"testing"
 )
@@ -62,4 +65,51 @@ func TestALeadingZeroIsNotOctal(t *testing.T) {
 	}
 	expectSame(t, "-guests 010", "-guests 10")
 	expectSame(t, "-kg 080", "-kg 80")
+}
+
+// Each of these is too much for every boat, so the refusals show just what was read.
+func TestEveryNumberIsReadAsDecimal(t *testing.T) {
+	for _, zeros := range []string{"", "0", "000"} {
+		for n := 10; n < 100; n++ {
+			for args, want := range map[string]string{
+				fmt.Sprintf("-guests %s%d", zeros, n): fmt.Sprintf("trip 31: seats short by %d\n", n-2),
+				fmt.Sprintf("-kg %s2%d", zeros, n):    fmt.Sprintf("trip 31: baggage over by %d kg\n", 200+n-25),
+			} {
+				if out := printed(t, args); !strings.Contains(out, want) {
+					t.Errorf("lodge %s: wanted %q, but got\n%s", args, want, out)
+				}
+			}
+		}
+
+		expectSame(t, "-cancel "+zeros+"2", "-cancel 2")
+		if err := run([]string{"-cancel", zeros + "10"}, io.Discard); !strings.Contains(fmt.Sprint(err), "party 10:") {
+			t.Errorf("lodge -cancel %s10: got %v", zeros, err)
+		}
+	}
+}
+
+func TestNoOtherFormOfNumberIsTaken(t *testing.T) {
+	lodge := build(t)
+	for _, flag := range []string{"-guests", "-kg", "-cancel"} {
+		for _, form := range []string{
+			"0x2", "0X2", "0o2", "0b10", "0_2", "2.0", "2e0", "2,0", "2kg", " 2", "two", "٢", "", "18446744073709551618",
+		} {
+			lodge.expectRefused(t, form, "-cancel", "1", "-book", flag, form)
+			lodge.expectRefused(t, form, "-cancel", "1", "-book", flag+"="+form)
+		}
+	}
+}
+
+func TestAStrayWordIsRefusedWhereverItIs(t *testing.T) {
+	lodge := build(t)
+	flags := []string{"-cancel 1", "-book", "-guests 1", "-kg=20", "-from village", "-ready 08:00", "-notice 20m"}
+	for at := range len(flags) + 1 {
+		before, after := strings.Fields(strings.Join(flags[:at], " ")), strings.Fields(strings.Join(flags[at:], " "))
+		for _, word := range []string{"2", "true", "kg", "-", ""} {
+			lodge.expectRefused(t, word, slices.Concat(before, []string{word}, after)...)
+		}
+		if len(after) > 0 {
+			lodge.expectRefused(t, after[0], slices.Concat(before, []string{"--"}, after)...)
+		}
+	}
 }
