@@ -55,3 +55,4 @@ None.
 - A refused cancellation is given one reason: an invalid schedule, then no such party, too late, daylight or a closed passage, the first window that would be lost, and the next trip.
 - Cancelling may move the trip's later stops, sooner or later, inside their windows. A window that was moved for a waiting boat stays as it was booked.
 - Cancelling a boat's only trip overwrites its record of where it lies, even if that's at home. So a later change of home doesn't move that boat. Nothing else changes or clears the record, and it's never checked against the boat's trips.
+- In the small caller, a decimal number may have a sign, so `-kg +70` is 70. Negative guests or kilograms are refused by the library, as out of range.

@@ -12,7 +12,7 @@ You need Go 1.22 or later, and a C compiler for cgo.
     go test ./...
     go run ./cmd/lodge -guests 5 -kg 20 -book
 
-That's a small caller with a sample day, and `-h` lists its flags. It prints:
+That's a small caller with a sample day, and `-h` lists its flags. Guests, kilograms and ids are decimal. A number in any other form, or a word that belongs to no flag, is an error, and nothing is then done. That command prints:
 
     1. Arara, trip 11: 0 guest-minutes of delay, 0 minutes longer
        07:00 lodge    pickup   party 1   4 aboard

@@ -22,16 +22,18 @@ func main() {
 func run(args []string, out io.Writer) error {
 	now := clock(6, 0)
 	party := rivertrips.Party{
-		ID:      100,
-		Pickup:  call(village, clock(7, 30), clock(11, 0)),
-		Dropoff: call(airstrip, time.Time{}, clock(11, 0)),
+		ID:        100,
+		Guests:    2,
+		BaggageKg: 30,
+		Pickup:    call(village, clock(7, 30), clock(11, 0)),
+		Dropoff:   call(airstrip, time.Time{}, clock(11, 0)),
 	}
 	terms := rivertrips.Terms{ID: 50, Sunrise: sunrise, Sunset: sunset, Home: lodge}
 	var cancelled []rivertrips.PartyID
 
 	flags := flag.NewFlagSet("lodge", flag.ExitOnError)
-	flags.IntVar(&party.Guests, "guests", 2, "guests in the party")
-	flags.IntVar(&party.BaggageKg, "kg", 30, "their baggage")
+	flags.Func("guests", "guests in the party (default 2)", setDecimal(&party.Guests))
+	flags.Func("kg", "their baggage (default 30)", setDecimal(&party.BaggageKg))
 	flags.Func("from", "airstrip, village, lodge or falls (default village)", setLanding(&party.Pickup.Landing))
 	flags.Func("to", "the same (default airstrip)", setLanding(&party.Dropoff.Landing))
 	flags.Func("ready", "earliest pickup (default 07:30)", setTime(&party.Pickup.Earliest))
@@ -42,6 +44,9 @@ func run(args []string, out io.Writer) error {
 	flags.Func("cancel", "first cancel the party with this `id` (may be repeated)", addParty(&cancelled))
 	book := flags.Bool("book", false, "book the best option")
 	flags.Parse(args)
+	if flags.NArg() > 0 {
+		return fmt.Errorf("%q belongs to no flag", flags.Arg(0))
+	}
 	party.Pickup.Latest = party.Dropoff.Latest
 	hasTerms := false
 	flags.Visit(func(f *flag.Flag) { hasTerms = hasTerms || f.Name == "notice" || f.Name == "charge" })
@@ -119,6 +124,14 @@ func addParty(ids *[]rivertrips.PartyID) func(string) error {
 	return func(text string) error {
 		id, err := strconv.ParseInt(text, 10, 64)
 		*ids = append(*ids, rivertrips.PartyID(id))
+		return err
+	}
+}
+
+// setDecimal stands in for flag.IntVar, which would read 070 as octal.
+func setDecimal(number *int) func(string) error {
+	return func(text string) (err error) {
+		*number, err = strconv.Atoi(text)
 		return err
 	}
 }
