@@ -117,3 +117,16 @@ func TestARefusedCancellationIsAnError(t *testing.T) {
 		}
 	}
 }
+
+// Party 3 is the only one on Boto's only trip.
+func TestABoatWithNoTripsIsSaidToHaveNone(t *testing.T) {
+	for args, reason := range map[string]string{
+		"-cancel 3":                      "has no trips",
+		"-cancel 3 -guests 9 -notice 0s": "new trip 50: seats short by 5",
+	} {
+		want := "Boto is ruled out:\n   " + reason + "\nTucano"
+		if out := printed(t, args); !strings.Contains(out, want) {
+			t.Errorf("lodge %s: wanted %q, but got\n%s", args, want, out)
+		}
+	}
+}
