@@ -113,6 +113,20 @@ pub proof fn no_boat_is_in_two_places(boats: [Boat], request: Request, terms: Te
   }
 }
 
+// Rule 7. A clerk who's told that a boat is ruled out is always told why.
+pub proof fn every_boat_that_is_ruled_out_has_a_reason(
+  boats: [Boat],
+  request: Request,
+  terms: Terms?,
+) {
+  claim if find_options(boats, request, terms) returns answer {
+    every out in answer.ruled_out {
+      not out.refusals.is_empty()
+        and every refusal in out.refusals { not refusal.obstacles.is_empty() }
+    }
+  }
+}
+
 // Rule 12. A new trip comes only on the request's terms, and the crew has its notice counted from
 // the request, and again from the booking.
 pub proof fn the_crew_has_its_notice(
