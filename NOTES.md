@@ -40,6 +40,7 @@ None.
 - Booking refuses an option if anything in it would now differ, even by a microsecond.
 - An option whose pickup window was moved is the same however long the window had been open. So booking takes it to have opened already, even if `now` is set back to before the request.
 - A boat that has an option on one trip, existing or new, gets no reasons for the others.
+- A refusal for a boat that has no trips has `Trip` left zero in Go. A real trip may have that id, so tell it by its obstacle, `NoTrips`.
 - Times count to the microsecond. Go drops anything finer, from every trip in the schedule that `Book` or `Cancel` returns too.
 - A placement that breaks several limits is blamed for one: the boat having gone by, then seats, baggage, daylight or a closed passage, the first missed window, and the next trip.
 - If a trip's placements tie on everything, the one with the earliest drop-off among its stops is offered, and then the one with the earliest pickup.

@@ -144,7 +144,7 @@ So no option changes a leg that the boat has set off on or a stop that it has be
 - An existing trip makes an offer exactly when it keeps its limits as it stands, and some placement of the party meets those six points.
 - Its offer is the least disruptive of all such placements, and options come in order of disruption, with existing trips before new ones that tie. Disruption is added up and ranked as NOTES.md defines it.
 - With terms, a boat offers a new trip exactly when some five-minute mark gives the crew its notice and meets those six points, for the trip that's described under "New trips". It offers the least disruptive, and the earliest of those that tie. Without terms, it offers none.
-- A boat is listed as ruled out exactly when it has no option of either kind. Each of its trips is then named, with at least one obstacle. If there are terms, so is the new trip, which comes last, is marked as new and is never called already broken. Without terms, a boat that has no trips is listed with no reason.
+- A boat is listed as ruled out exactly when it has no option of either kind. Each of its trips is then named, with at least one obstacle. If there are terms, so is the new trip, which comes last, is marked as new and is never called already broken. Without terms, a boat that has no trips gets the one obstacle `NoTrips`, which names no trip. So every boat that's ruled out has a reason.
 - If a boat that's already at their landing would take guests who'll be ready at the next five-minute mark, that trip also takes them if they were ready before now.
 
 **A new trip** never has its boat in two places: each of the boat's other trips starts once it has ended, is over when it starts, or is an earlier day's. It never starts before the crew has had its notice, counted from the request and again from the booking.

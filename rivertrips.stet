@@ -19,7 +19,7 @@ import ./planning/timetable { River, RiverId, progress_of }
 claim never uses River except [progress_of]
 
 // A boat that has no option. It has a refusal for each of its trips, and then one for the new trip
-// if the request has terms.
+// if the request has terms. If that makes none, it has one that says that it has no trips.
 pub data RuledOut { boat: BoatId, refusals: List<Refusal> }
 
 // The options are least disruptive first. Of those that tie, existing trips come before new ones,
@@ -116,6 +116,10 @@ export fn find_options(boats: [Boat], request: Request, terms: Terms? = none) ->
 
     if terms is some(given) {
       options.push(best_new_trip(request, given, boat)) catch refusal { refusals.push(refusal) }
+    }
+
+    if boat.trips.is_empty() and terms is none {
+      refusals.push(Refusal { trip: none, obstacles: [:no_trips] })
     }
 
     if options.size == offered { ruled_out.push(RuledOut { boat: boat.id, refusals }) }
@@ -316,7 +320,7 @@ spec fn may_precede(first: Option, second: Option) -> Bool {
 
 spec fn is_mentioned(answer: Answer, terms: Terms?, boat: Boat) -> Bool {
   any option in answer.options { option.boat == boat.id } or any out in answer.ruled_out {
-    out.boat == boat.id and out.refusals.size == trips_to_try(terms, boat)
+    out.boat == boat.id and out.refusals.size == max(trips_to_try(terms, boat), 1)
   }
 }
 
@@ -340,6 +344,10 @@ spec fn trips_to_try(terms: Terms?, boat: Boat) -> Int {
 }
 
 spec fn refuses_all(refusals: [Refusal], request: Request, terms: Terms?, boat: Boat) -> Bool {
+  if trips_to_try(terms, boat) == 0 {
+    return refusals == [Refusal { trip: none, obstacles: [:no_trips] }]
+  }
+
   refusals.size == trips_to_try(terms, boat)
     and every slot in 0..boat.trips.size { refuses(refusals[slot], request, boat, slot) }
     and if terms is some(given) {

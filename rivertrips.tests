@@ -39,7 +39,7 @@ test "a boat is ruled out only if all of its trips are" {
   expect answer.ruled_out.map(out => out.boat) == [BoatId(1), BoatId(2)]
   expect answer.ruled_out[0].refusals.map(refusal => refusal.trip) == [TripId(2), TripId(1)]
   expect answer.ruled_out[0].refusals[1].obstacles == [:after_sunset]
-  expect answer.ruled_out[1].refusals.is_empty()
+  expect answer.ruled_out[1].refusals == [Refusal { trip: none, obstacles: [:no_trips] }]
 }
 
 test "a boat that's still out isn't offered, whatever daylight its earlier trip was given" {

@@ -129,12 +129,15 @@ func ruledOut(r C.rivertrips_RuledOut) RuledOut {
 }
 
 func refusal(r C.rivertrips_Refusal) Refusal {
-	return Refusal{
-		Trip:          TripID(r.trip),
+	decoded := Refusal{
 		NewTrip:       bool(r.is_new_trip),
 		AlreadyBroken: bool(r.is_already_broken),
 		Obstacles:     decodeAll(r.obstacles.data, r.obstacles.size, obstacle),
 	}
+	if r.trip.is_some {
+		decoded.Trip = TripID(r.trip.value)
+	}
+	return decoded
 }
 
 func obstacle(o C.rivertrips_Obstacle) Obstacle {
@@ -163,6 +166,8 @@ func obstacle(o C.rivertrips_Obstacle) Obstacle {
 		return OtherTime{}
 	case C.rivertrips_Obstacle_no_start_left:
 		return NoStartLeft{}
+	case C.rivertrips_Obstacle_no_trips:
+		return NoTrips{}
 	}
 	panic(fmt.Sprintf("rivertrips: unknown obstacle %d", o.kind))
 }

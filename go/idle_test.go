@@ -99,3 +99,14 @@ func TestTheRecordChangesOnlyWhenTheLastTripGoes(t *testing.T) {
 	expectEqual(t, cancel(t, steadyRiver, boats, partyB, clock(6, 0))[0].LiesAt, lyingAt(lodge))
 	expectEqual(t, boats[0].LiesAt, lyingAt(village))
 }
+
+var noTrips = Refusal{Obstacles: []Obstacle{NoTrips{}}}
+
+func TestWithoutTermsABoatWithNoTripsHasOneReason(t *testing.T) {
+	for _, record := range []*LandingID{nil, lyingAt(village)} {
+		c, _, _ := atTheVillage(numberings[0])
+		c.boats[0].Trips, c.boats[0].LiesAt = nil, record
+		expectEqual(t, ask(t, c.planner, c.boats, c.riders), Answer{RuledOut: []RuledOut{{1, []Refusal{noTrips}}}})
+	}
+	expectEqual(t, NoTrips{}.String(), "has no trips")
+}

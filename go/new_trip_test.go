@@ -180,7 +180,7 @@ func TestNewTripsAreRankedWithTheOthers(t *testing.T) {
 
 	withoutTerms, err := c.planner.Options(c.boats, c.riders, c.now)
 	expectEqual(t, err, nil)
-	expectEqual(t, withoutTerms, Answer{Options: tied.Options[:1], RuledOut: []RuledOut{{Boat: 2}}})
+	expectEqual(t, withoutTerms, Answer{Options: tied.Options[:1], RuledOut: []RuledOut{{2, []Refusal{noTrips}}}})
 }
 
 func TestTheCrewHasItsNotice(t *testing.T) {

@@ -6,7 +6,7 @@ import (
 )
 
 // RuledOut is a boat with no option. It has a refusal for each of its trips, and then one for the
-// new trip if there were terms.
+// new trip if there were terms. If that makes none, it has one whose only obstacle is NoTrips.
 type RuledOut struct {
 	Boat     BoatID
 	Refusals []Refusal
@@ -14,6 +14,7 @@ type RuledOut struct {
 
 // A Refusal says why a trip can't take the party.
 type Refusal struct {
+	// With NoTrips, there's no trip to name, and this is left zero.
 	Trip TripID
 	// It's the new trip that the terms were for, and its starts take the place of placements.
 	NewTrip bool
@@ -54,6 +55,8 @@ type (
 	// NoStartLeft means that no five-minute mark is in daylight, gives the crew its notice, and comes
 	// by the close of the party's pickup window.
 	NoStartLeft struct{}
+	// NoTrips means that the boat has no trips, and that there were no terms for a new one.
+	NoTrips struct{}
 )
 
 func (o TooFewSeats) String() string    { return fmt.Sprintf("seats short by %d", o.Over) }
@@ -64,6 +67,7 @@ func (o HeldUp) String() string         { return fmt.Sprintf("not back from trip
 func (Passed) String() string           { return "already gone by" }
 func (OtherTime) String() string        { return "runs at another time" }
 func (NoStartLeft) String() string      { return "no start is left" }
+func (NoTrips) String() string          { return "has no trips" }
 
 func (o MissedWindow) String() string {
 	return fmt.Sprintf("party %d's %v late by %v", o.Party, o.Action, o.By)

@@ -61,7 +61,7 @@ func TestEveryBoatAndTripIsAccountedFor(t *testing.T) {
 			{Trip: 70, AlreadyBroken: true, Obstacles: []Obstacle{LateForNextTrip{41 * time.Minute}}},
 			{Trip: 71, AlreadyBroken: true, Obstacles: []Obstacle{HeldUp{70}}},
 		}},
-		{Boat: 8},
+		{8, []Refusal{noTrips}},
 	}})
 }
 

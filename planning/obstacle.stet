@@ -28,6 +28,8 @@ pub type Obstacle =
   | other_time
   // No mark is in daylight, gives the crew its notice, and comes by the pickup window's close.
   | no_start_left
+  // The boat has no trips, and the request has no terms for a new one.
+  | no_trips
 
 // Adds an obstacle to a list that keeps only the nearest miss of each limit.
 pub fn note(edit obstacles: List<Obstacle>, obstacle: Obstacle) {
@@ -51,6 +53,7 @@ fn Obstacle.is_as_near_as(self, other: Obstacle) -> Bool {
       | :held_up(_)
       | :passed
       | :other_time
-      | :no_start_left => self == other
+      | :no_start_left
+      | :no_trips => self == other
   }
 }

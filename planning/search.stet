@@ -10,7 +10,8 @@ import ./timetable { Timetable, is_true_timetable }
 
 // Why a trip can't take the party.
 pub data Refusal {
-  trip: TripId,
+  // It's none just when the obstacle is `no_trips`.
+  trip: TripId?,
   // It's the new trip that the request gave terms for, and its starts take the place of placements.
   is_new_trip: Bool = false,
   // The trip breaks a limit even without the new party, and `obstacles` says which.

@@ -140,7 +140,7 @@ fn first_limit(broken: [Obstacle]) -> Obstacle {
     :before_sunrise | :after_sunset | :impassable(_) => (2, 0)
     :late(_) => (3, 0)
     :next_trip(_) => (4, 0)
-    :held_up(_) | :passed | :other_time | :no_start_left => panic("no run breaks these")
+    :held_up(_) | :passed | :other_time | :no_start_left | :no_trips => panic("no run breaks these")
   })
 
   first else panic("the run broke a limit")
@@ -451,6 +451,10 @@ fn compare(boats: [Boat], request: Request, terms: Terms? = none) -> Answer {
       all_ways.push(starts)
     }
 
+    if all_ways.is_empty() {
+      refusals.push(Refusal { trip: none, obstacles: [:no_trips] })
+    }
+
     for each_trip in all_ways {
       if each_trip.offers.min_by(rank) is some(best) { expected.push(best) }
     }
@@ -534,7 +538,8 @@ test "the random lodges reach later days, late requests, exact fits and every ob
 
   expect seen.keys().sorted() == [
     "after_sunset", "asked late", "baggage", "before_sunrise", "closes at start", "ends at sunset",
-    "held_up", "impassable", "late", "next_trip", "other_time", "passed", "seats", "third day",
+    "held_up", "impassable", "late", "next_trip", "no_trips", "other_time", "passed", "seats",
+    "third day",
   ]
 }
 

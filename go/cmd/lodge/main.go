@@ -109,12 +109,15 @@ func printAnswer(out io.Writer, answer rivertrips.Answer) {
 	for _, boat := range answer.RuledOut {
 		fmt.Fprintf(out, "%s is ruled out:\n", boatNames[boat.Boat])
 		for _, refusal := range boat.Refusals {
-			kind := "trip"
-			if refusal.NewTrip {
-				kind = "new trip"
-			}
 			for _, obstacle := range refusal.Obstacles {
-				fmt.Fprintf(out, "   %s %d: %v\n", kind, refusal.Trip, obstacle)
+				switch {
+				case obstacle == rivertrips.NoTrips{}:
+					fmt.Fprintf(out, "   %v\n", obstacle)
+				case refusal.NewTrip:
+					fmt.Fprintf(out, "   new trip %d: %v\n", refusal.Trip, obstacle)
+				default:
+					fmt.Fprintf(out, "   trip %d: %v\n", refusal.Trip, obstacle)
+				}
 			}
 		}
 	}
