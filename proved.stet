@@ -768,7 +768,6 @@ proof fn stays_valid_with_new_trip(
   claim is_valid_schedule(boats.with_item_at(at, after))
 
   stays_paired(request.party, empty_trip(terms, boats[at], option.trip.starts), option)
-  prove every stop in option.trip.stops { stop.party.id == request.party.id }
   prove every boat in boats {
     every trip in boat.trips {
       are_separate_trips(trip, option.trip) and are_separate_trips(option.trip, trip)
@@ -1010,6 +1009,8 @@ proof fn taking_out_keeps_past(river: RiverId, boat: Boat, slot: Int, ride: Ride
   } by {
     same_stops_same_visits(river, trip, rest, shared)
     past_is_in_same_start(river, now, trip, rest, shared)
+
+    // Nor has the trip that's left done anything new.
     past_is_in_same_start(river, now, rest, trip, shared)
   }
 }
@@ -1023,7 +1024,6 @@ proof fn past_is_in_same_start(river: RiverId, now: Moment, a: Trip, b: Trip, sh
   prove every visits: List<Visit> {
     if are_true_visits(river, a, visits) { shares_past(river, now, a, b, visits) }
   } by {
-    if visits.size <= shared.size { same_stops_same_visits(river, a, b, visits) }
     if visits.size >= shared.size { one_true_visit(river, a, shared, visits, shared.size - 1) }
     if visits.size > shared.size {
       leaves_before_later_stops(river, a, visits, shared.size - 1, visits.size - 1)
@@ -1041,8 +1041,6 @@ spec fn begin_alike(a: Trip, b: Trip, count: Int) -> Bool {
 proof fn same_stops_same_visits(river: RiverId, a: Trip, b: Trip, visits: [Visit]) {
   require are_true_visits(river, a, visits), begin_alike(a, b, visits.size)
   claim are_true_visits(river, b, visits)
-
-  prove every at in 0..visits.size { a.stops[..at + 1] == b.stops[..at + 1] }
 }
 
 proof fn one_true_visit(river: RiverId, trip: Trip, a: [Visit], b: [Visit], at: Int) {

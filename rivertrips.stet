@@ -76,8 +76,10 @@ export fn find_options(boats: [Boat], request: Request, terms: Terms? = none) ->
       any other in boats { is_best_on(request, terms, other, option) }
     }
 
-    // Each trip so far, existing or new, has made its offer if it has one.
+    // Each trip so far has made its offer if it has one.
     invariant every i in 0..done { has_best_of(options, request, boats[i], boats[i].trips.size) }
+
+    // So has each of those boats' new trips.
     invariant every i in 0..done { has_best_start(options, request, terms, boats[i]) }
 
     // Each boat so far has an option or is ruled out.
