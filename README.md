@@ -158,7 +158,7 @@ So no option changes a leg that the boat has set off on or a stop that it has be
 **Cancelling.**
 - It succeeds exactly when the schedule makes sense and has the party, it isn't too late by the rule for `ErrTooLate`, and the trip isn't spoiled. If the schedule makes sense, a refusal gives the right one of those reasons.
 - A trip is spoiled just as `ErrSpoilsTrip` says. A limit that's already missed may be missed by more, and stops without times aren't checked.
-- Every other party that would have been picked up or dropped off by the close of its window, in a stop that's over by sunset, still is. That holds whatever else is wrong with the trip.
+- Every other party that would have been picked up or dropped off by the close of its window, in a stop that's over by sunset, still is. That holds whatever else is wrong with the trip. Each trip is timed from its own start, so one that's already held up by the trip before it may be held up for longer.
 - It takes out the party's two stops, and their trip if that's a round trip with nobody else. If the boat is then left with no trips, it records where it lies. Nothing else changes. Everyone else stays on their trip, in their order, though their times may move.
 - The new schedule makes sense, and doesn't have the party. Every trip in it that kept all of its limits still does, and has its boat back in time if it did before.
 - No boat is moved. At any moment and with any home, its new trip would leave from the same landing as before.
@@ -178,9 +178,11 @@ So no option changes a leg that the boat has set off on or a stop that it has be
 ## What's only tested
 - Which obstacles a refusal gives, by how much each is missed, and whether it calls an existing trip already broken. Also that a trip makes only one offer and a boat only one new trip, that terms leave the other options as they were, and that offers of one kind which tie are in the schedule's order. These are compared with a plain model, on random lodges of up to three days.
 - That an option on a waiting boat stays on offer until boarding or the boat's stop begins, and a new trip for as long as the crew would have its notice.
+- That `NoTrips` is in no other refusal.
 - Which mistake is named when a schedule or a booking is refused.
 - Which limit is named when a cancellation would spoil a trip, and by how much it's missed. That's compared with the model too.
-- All of the Go package: that times cross to the microsecond and the largest ids and loads unchanged, that a leg is remembered by all of its parts and for one request only, clerks who race for the last seats or an idle boat or to cancel, that an option can be saved as JSON, and that asking, booking or cancelling leaves your schedule untouched. The library itself is only given it to read.
+- All of the Go package: that times cross to the microsecond and the largest ids and loads unchanged, that a boat's `LiesAt` crosses for any landing, that a leg is remembered by all of its parts and for one request only, clerks who race for the last seats or an idle boat or to cancel, that an option can be saved as JSON, and that asking, booking or cancelling leaves your schedule untouched. The library itself is only given it to read.
+- The small caller, and how it reads its flags.
 
 ## What's checked at run time
 Go refuses a value that's out of range, a window that closes before it opens, invalid terms and a negative travel time, with `ErrInvalid`. The library tests any index or sum that isn't proved safe, and if one failed, the call would return an error.

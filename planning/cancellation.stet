@@ -39,9 +39,12 @@ pub fn take_out(river: RiverId, boat: Boat, slot: Size, ride: Ride, now: Moment)
   _ = rest.stops.remove(ride.pickup_at)
 
   current = progress_of(river, trip)
+
+  // Nothing is known of the boat after its last stop that has times, so it may have gone anywhere.
   timed_before = min(ride.pickup_at, current.visits.size)
   if sets_off(trip, current.visits, timed_before) < now { fail :too_late(party) }
 
+  // The party's own stops promise nothing, and may not have times.
   var promised = copy current
   if ride.dropoff_at < current.visits.size { _ = promised.visits.remove(ride.dropoff_at) }
   if ride.pickup_at < current.visits.size { _ = promised.visits.remove(ride.pickup_at) }
@@ -114,7 +117,7 @@ pub spec fn can_take_out(river: RiverId, boat: Boat, slot: Int, ride: Ride, now:
 }
 
 // The times of everyone else's stops.
-pub spec fn others_times(current: Progress, ride: Ride) -> Progress {
+spec fn others_times(current: Progress, ride: Ride) -> Progress {
   visits = current.visits
   if visits.size <= ride.pickup_at { return current }
   if visits.size <= ride.dropoff_at {
@@ -134,7 +137,7 @@ pub spec fn is_in_time(river: RiverId, trip: Trip, ride: Ride, now: Moment) -> B
 }
 
 // Rules 3 and 4 of NOTES.md, for each limit that the promised times kept.
-pub spec fn breaks_nothing_new(
+spec fn breaks_nothing_new(
   river: RiverId,
   boat: Boat,
   next_slot: Int,
