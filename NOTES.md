@@ -4,21 +4,18 @@
 None.
 
 ## Rules that must always hold
-1. A party stays together on one trip, and is picked up before it's dropped off. Nobody who was booked is lost or reordered.
+These hold for new trips as well as existing ones. Comments in the code cite them by number.
+1. A party stays together on one trip, and is picked up before it's dropped off. Cancelling takes out only that party, and nobody else who was booked is ever lost, moved to another trip or reordered.
 2. No boat carries more guests than it has seats, or more baggage than its limit.
-3. No boat is out before sunrise or after sunset, or back too late for its next trip.
-4. No time window is broken, whether it was already promised or is the new party's.
-5. The times that we show are the river's times, for that direction, load and moment of departure.
-6. No call changes the schedule that it's given. Booking changes only what the option showed, and a schedule that comes back makes sense.
+3. No boat is out before sunrise or after sunset, back too late for its next trip, or in two places at once.
+4. No time window is broken, whether it was already promised or is the new party's. For cancelling, that covers every window that the boat would have kept by sunset, even on a trip that can't be finished.
+5. The times that we show are the river's times, for that direction, load and moment of departure. So a booked trip, timed again on the same river, gives the times that its option showed.
+6. No call changes the schedule that it's given, and a schedule that comes back makes sense. Booking changes only what the option showed, and never moves or spoils another trip.
 7. If a trip can take the party, we offer its least disruptive way to. If the request has terms and a boat could make a new trip, we offer its best. If a boat can do neither, we say why.
 8. Guests are never told to board in the past, and no option or cancellation changes what a boat has already done, even on a trip that can't be finished.
-9. A booked trip, timed again on the same river, gives the times that its option showed.
-10. Whatever is offered can be booked at that moment.
-11. A new trip keeps all of the rules above. It never moves or spoils another trip, and never has its boat in two places.
-12. No new trip starts before the crew has had its notice.
-13. Cancelling takes out only that party. Everyone else stays on their trip, in their order.
-14. Cancelling never breaks a window that the boat would have kept by sunset, even on a trip that can't be finished.
-15. Cancelling never changes where a boat lies between trips, or once it has none.
+9. Whatever is offered can be booked at that moment.
+10. No new trip starts before the crew has had its notice.
+11. Cancelling never changes where a boat lies between trips, or once it has none.
 
 ## Other rules
 - The least disruptive option has the least total of two things: the delay to each booked guest at each of their stops, and the time added to the trip. So a minute of the boat's counts the same as a minute of one guest's. Ties go to less delay for guests, and then to the shorter ride for the new party. Each trip offers only its best placement.
@@ -51,7 +48,7 @@ None.
 - An option on an existing trip doesn't go stale when the id in its request's terms is taken.
 - A cancellation that would break a promise to others is refused, and the seats stay held until the clerk rearranges the trip.
 - A cancellation is judged limit by limit. One that the trip already breaks doesn't stop it, even if it would be missed by more. The others still have to be kept, so a trip that starts before sunrise still has to end by sunset, and in time for the next.
-- A stop that begins by sunset but ends after it has no times, so rule 14 doesn't cover its window. A stop that's already late still mustn't lose its times.
+- A stop that begins by sunset but ends after it has no times, so rule 4 doesn't cover its window. A stop that's already late still mustn't lose its times.
 - If the boat can't get as far as a party's pickup, it's too late to cancel once its last stop with times is over, though it may never set off for that party.
 - A refused cancellation is given one reason: an invalid schedule, then no such party, too late, daylight or a closed passage, the first window that would be lost, and the next trip.
 - Cancelling may move the trip's later stops, sooner or later, inside their windows. A window that was moved for a waiting boat stays as it was booked.

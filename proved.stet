@@ -127,7 +127,7 @@ pub proof fn every_boat_that_is_ruled_out_has_a_reason(
   }
 }
 
-// Rule 12. A new trip comes only on the request's terms, and the crew has its notice counted from
+// Rule 10. A new trip comes only on the request's terms, and the crew has its notice counted from
 // the request, and again from the booking.
 pub proof fn the_crew_has_its_notice(
   boats: [Boat],
@@ -335,7 +335,7 @@ pub proof fn booking_spoils_nothing(boats: [Boat], option: Option, river: RiverI
   }
 }
 
-// Rule 11, which is the same for a new trip. Every other trip is still on its boat, just as it was.
+// Rule 6, for a new trip. Every other trip is still on its boat, just as it was.
 pub proof fn a_new_trip_spoils_nothing(boats: [Boat], option: Option, river: RiverId, now: Moment) {
   claim if option.new_trip is not none and book(boats, option, river, now) returns booked {
     is_valid_schedule(booked) and keeps_trips(river, boats, booked)
@@ -361,7 +361,7 @@ pub proof fn a_new_trip_spoils_nothing(boats: [Boat], option: Option, river: Riv
   }
 }
 
-// Rule 13. The party is gone, so it can ask again, and everyone else is where they were.
+// Rule 1. The party is gone, so it can ask again, and everyone else is where they were.
 pub proof fn only_that_party_is_cancelled(
   boats: [Boat],
   party: PartyId,
@@ -468,7 +468,7 @@ pub proof fn cancelling_breaks_no_window(
   }
 }
 
-// Rule 15. At any moment and whatever the terms' home is, each boat would leave from the same
+// Rule 11. At any moment and whatever the terms' home is, each boat would leave from the same
 // landing as it would have before the cancellation.
 pub proof fn cancelling_moves_no_boat(
   boats: [Boat],
