@@ -2,50 +2,11 @@ package rivertrips
 
 import (
 	"errors"
+	"slices"
 	"sync"
 	"testing"
 	"time"
 )
-
-var (
-	partyA = Party{ID: 1, Guests: 4, BaggageKg: 70,
-		Pickup: callAt(lodge, clock(7, 0), clock(7, 30)), Dropoff: callAt(airstrip, time.Time{}, clock(9, 0))}
-	partyB = Party{ID: 2, Guests: 6, BaggageKg: 110,
-		Pickup: callAt(airstrip, clock(9, 30), clock(10, 0)), Dropoff: callAt(lodge, time.Time{}, clock(12, 0))}
-	partyC = Party{ID: 3, Guests: 2, BaggageKg: 30,
-		Pickup: callAt(airstrip, clock(14, 0), clock(14, 30)), Dropoff: callAt(lodge, time.Time{}, clock(17, 0))}
-	partyD = Party{ID: 4, Guests: 2, BaggageKg: 30,
-		Pickup: callAt(lodge, clock(16, 0), clock(16, 15)), Dropoff: callAt(village, time.Time{}, clock(17, 30))}
-	partyE = Party{ID: 5, Guests: 5, BaggageKg: 50, Pickup: partyB.Pickup, Dropoff: partyB.Dropoff}
-	partyF = Party{ID: 6, Guests: 1, BaggageKg: 10, Pickup: partyA.Pickup, Dropoff: partyA.Dropoff}
-)
-
-// fromLodge is a trip that carries the parties one after another.
-func fromLodge(id TripID, hour int, to LandingID, parties ...Party) Trip {
-	trip := idle(id, lodge, hour)
-	trip.Destination = to
-	for _, riders := range parties {
-		trip.Stops = append(trip.Stops, Stop{riders, Pickup}, Stop{riders, Dropoff})
-	}
-	return trip
-}
-
-func busyDay() []Boat {
-	return []Boat{
-		{ID: 1, Seats: 8, BaggageLimitKg: 160, Trips: []Trip{fromLodge(11, 7, lodge, partyA, partyB)}},
-		{ID: 2, Seats: 4, BaggageLimitKg: 80, Trips: []Trip{
-			fromLodge(21, 13, lodge, partyC), fromLodge(22, 16, village, partyD)}},
-	}
-}
-
-func cancel(t *testing.T, p Planner, boats []Boat, riders Party, now time.Time) []Boat {
-	t.Helper()
-	remaining, err := p.Cancel(boats, riders.ID, now)
-	if err != nil {
-		t.Fatal(err)
-	}
-	return remaining
-}
 
 // expectNoCancel checks that a cancellation is refused for this reason, and for no other.
 func expectNoCancel(t *testing.T, p Planner, boats []Boat, riders Party, now time.Time, reason error, text string) {
@@ -58,17 +19,9 @@ func expectNoCancel(t *testing.T, p Planner, boats []Boat, riders Party, now tim
 	}
 }
 
-// exceptFor is the steady river, with another answer for some of its legs.
-func exceptFor(isOdd func(Leg) bool, takes time.Duration, err error) Planner {
-	return onRiver(func(leg Leg) (time.Duration, error) {
-		if isOdd(leg) {
-			return takes, err
-		}
-		return steadyRiver.TravelTime(leg)
-	})
-}
-
 func isToAirstrip(leg Leg) bool { return leg.From == lodge && leg.To == airstrip }
+
+func isInTheMist(leg Leg) bool { return leg.Departs.Before(clock(7, 5)) }
 
 // With five seats, trip 11 is already broken.
 func TestCancellingFreesTheSeats(t *testing.T) {
@@ -181,6 +134,76 @@ func TestACancellationThatWouldSpoilTheTripSaysHow(t *testing.T) {
 		"can't get from landing 3 to 0":   exceptFor(isInTheMist, 0, ErrImpassable),
 	} {
 		expectNoCancel(t, p, busyDay(), partyA, clock(6, 0), ErrSpoilsTrip, text)
+	}
+}
+
+// intoTheDusk has one trip, whose last drop-off would end at 18:05.
+func intoTheDusk() []Boat {
+	boats := busyDay()[:1]
+	boats[0].Trips[0] = fromLodge(11, 7, lodge, partyA, partyB, partyZ)
+	return boats
+}
+
+// beforeDawn has one trip, which starts a minute before sunrise.
+func beforeDawn() []Boat {
+	boats := busyDay()[:1]
+	boats[0].Trips[0].Sunrise = clock(7, 1)
+	return boats
+}
+
+var mistyRiver = exceptFor(isInTheMist, 4*time.Hour, nil)
+
+// withNoWayHome closes the river from the airstrip to the lodge, all day.
+func withNoWayHome(p Planner) Planner {
+	return onRiver(func(leg Leg) (time.Duration, error) {
+		if leg.From == airstrip && leg.To == lodge {
+			return 0, ErrImpassable
+		}
+		return p.TravelTime(leg)
+	})
+}
+
+// Without A, the boat would leave at 7:00 and not at 7:05.
+func TestTroubleAtDuskOrDawnCostsNobodyTheirWindow(t *testing.T) {
+	closed := exceptFor(isInTheMist, 0, ErrImpassable)
+	for _, day := range []func() []Boat{intoTheDusk, beforeDawn} {
+		expectNoCancel(t, mistyRiver, day(), partyA, clock(6, 0), ErrSpoilsTrip, "party 2's pickup late by 1h0m0s")
+		expectNoCancel(t, closed, day(), partyA, clock(6, 0), ErrSpoilsTrip, "can't get from landing 3 to 0")
+
+		want := day()
+		want[0].Trips[0].Stops = want[0].Trips[0].Stops[2:]
+		expectEqual(t, cancel(t, steadyRiver, day(), partyA, clock(6, 0)), want)
+	}
+}
+
+func TestAClosedPassageCostsNobodyAWindowBeforeIt(t *testing.T) {
+	expectNoCancel(t, withNoWayHome(mistyRiver), intoTheDusk(), partyA, clock(6, 0),
+		ErrSpoilsTrip, "party 2's pickup late by 1h0m0s")
+
+	remaining := cancel(t, withNoWayHome(steadyRiver), intoTheDusk(), partyA, clock(6, 0))
+	expectEqual(t, remaining[0].Trips, []Trip{fromLodge(11, 7, lodge, partyB, partyZ)})
+}
+
+func TestItIsNotTooLateUntilTheLastStopWithTimesIsOver(t *testing.T) {
+	for _, c := range []struct {
+		planner    Planner
+		day        func() []Boat
+		riders     Party
+		lastChance time.Time
+	}{
+		{steadyRiver, intoTheDusk, partyB, clock(8, 10)},
+		{steadyRiver, intoTheDusk, partyZ, clock(10, 40)},
+		{steadyRiver, beforeDawn, partyB, clock(8, 10)},
+		{withNoWayHome(steadyRiver), intoTheDusk, partyZ, clock(9, 35)},
+	} {
+		want := c.day()
+		trip := &want[0].Trips[0]
+		trip.Stops = slices.DeleteFunc(trip.Stops, func(stop Stop) bool { return stop.Party.ID == c.riders.ID })
+
+		for _, now := range []time.Time{clock(7, 30), c.lastChance} {
+			expectEqual(t, cancel(t, c.planner, c.day(), c.riders, now), want)
+		}
+		expectNoCancel(t, c.planner, c.day(), c.riders, c.lastChance.Add(time.Second), ErrTooLate, "")
 	}
 }
 

@@ -3,21 +3,9 @@ package rivertrips
 import (
 	"errors"
 	"runtime"
-	"strings"
 	"testing"
 	"time"
 )
-
-func onRiver(travelTime func(Leg) (time.Duration, error)) Planner {
-	return Planner{Zone: manaus, TravelTime: travelTime}
-}
-
-func expectError(t *testing.T, err, kind error, text string) {
-	t.Helper()
-	if !errors.Is(err, kind) || !strings.Contains(err.Error(), text) {
-		t.Errorf("got the error %v, want %q with %q", err, kind, text)
-	}
-}
 
 func TestInvalidInputIsNamed(t *testing.T) {
 	type change func(boat *Boat, trip *Trip, riders *Party)
@@ -52,11 +40,6 @@ func TestInvalidInputIsNamed(t *testing.T) {
 	expectError(t, err, ErrInvalid, "needs a Zone")
 	_, err = planner.Options(schedule(), party(1, 1, village, lodge), clock(6, 0))
 	expectError(t, err, ErrAlreadyBooked, "")
-}
-
-// A trip with no stops.
-func idle(id TripID, at LandingID, hour int) Trip {
-	return Trip{ID: id, Origin: at, Destination: at, Starts: clock(hour, 0), Sunrise: clock(6, 0), Sunset: clock(18, 0)}
 }
 
 func TestEachLegIsAskedOnceInTheLodgesZone(t *testing.T) {

@@ -2,63 +2,9 @@ package rivertrips
 
 import (
 	"encoding/json"
-	"fmt"
 	"testing"
 	"time"
 )
-
-// A callOut is a request with terms. As it comes, it's made at noon for guests on a 14:00 flight.
-// Boat 1 has been back at the lodge since 10:40, and boat 2 has no trips.
-type callOut struct {
-	planner Planner
-	boats   []Boat
-	riders  Party
-	terms   Terms
-	now     time.Time
-}
-
-func newCallOut() callOut {
-	morning := idle(11, lodge, 7)
-	morning.Stops = []Stop{{flight, Pickup}, {flight, Dropoff}}
-	return callOut{
-		planner: steadyRiver,
-		boats: []Boat{
-			{ID: 1, Seats: 8, BaggageLimitKg: 160, Trips: []Trip{morning}},
-			{ID: 2, Seats: 4, BaggageLimitKg: 80},
-		},
-		riders: Party{ID: 2, Guests: 2, BaggageKg: 30,
-			Pickup: callAt(airstrip, clock(14, 0), clock(14, 30)), Dropoff: callAt(lodge, time.Time{}, clock(17, 0))},
-		terms: Terms{ID: 50, Sunrise: clock(6, 0), Sunset: clock(18, 0),
-			Notice: 20 * time.Minute, Charge: 30 * time.Minute, Home: lodge},
-		now: clock(12, 0),
-	}
-}
-
-func (c callOut) options() (Answer, error) {
-	return c.planner.OptionsWithNewTrips(c.boats, c.riders, c.terms, c.now)
-}
-
-// ask also checks that each option can be booked at once.
-func (c callOut) ask(t *testing.T) Answer {
-	t.Helper()
-	answer, err := c.options()
-	if err != nil {
-		t.Fatal(err)
-	}
-	for _, option := range answer.Options {
-		c.book(t, option)
-	}
-	return answer
-}
-
-func (c callOut) book(t *testing.T, option Option) []Boat {
-	t.Helper()
-	booked, err := c.planner.Book(c.boats, option, c.now)
-	if err != nil {
-		t.Fatal(err)
-	}
-	return booked
-}
 
 func TestANewTripHasItsTermsAndTheWholeTimetable(t *testing.T) {
 	c := newCallOut()
@@ -124,43 +70,6 @@ func TestInvalidTermsAreNamed(t *testing.T) {
 		c.terms.Sunset = sunset
 		expectEqual(t, len(c.ask(t).Options), options)
 	}
-}
-
-// expectOptions checks each option's boat and trip, when it starts, when the party boards and goes
-// ashore, when it ends, and its total in minutes.
-func (c callOut) expectOptions(t *testing.T, want ...string) Answer {
-	t.Helper()
-	answer := c.ask(t)
-	var got []string
-	for _, o := range answer.Options {
-		line := fmt.Sprintf("boat %d, trip %d:", o.Boat, o.Trip.ID)
-		if o.NewTrip != nil {
-			line = fmt.Sprintf("boat %d, new trip %d:", o.Boat, o.Trip.ID)
-		}
-		for _, at := range []time.Time{o.Trip.Starts, o.Visits[o.PickupAt].Begins, o.Visits[o.DropoffAt].Begins, o.Ends} {
-			line += at.Format(" 15:04")
-		}
-		got = append(got, fmt.Sprintf("%s, total %v", line, o.Disruption.Total.Minutes()))
-	}
-	expectEqual(t, got, want)
-	return answer
-}
-
-var goneBy = Refusal{Trip: 11, Obstacles: []Obstacle{Passed{}}}
-
-func noNewTrip(obstacles ...Obstacle) Refusal {
-	return Refusal{Trip: 50, NewTrip: true, Obstacles: obstacles}
-}
-
-func bothRuledOut(obstacle Obstacle) Answer {
-	return Answer{RuledOut: []RuledOut{{1, []Refusal{goneBy, noNewTrip(obstacle)}}, {2, []Refusal{noNewTrip(obstacle)}}}}
-}
-
-func tripIDs(boat Boat) (ids []TripID) {
-	for _, trip := range boat.Trips {
-		ids = append(ids, trip.ID)
-	}
-	return ids
 }
 
 func TestNewTripsAreRankedWithTheOthers(t *testing.T) {

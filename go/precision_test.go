@@ -7,7 +7,6 @@ import (
 
 // No time here is a whole number of milliseconds, so any rounding on the way shows.
 const (
-	tick     = time.Microsecond
 	boarding = 5*time.Minute + 1*time.Second + 3*tick
 	landing  = 4*time.Minute + 59*time.Second + 999_997*tick
 	downward = 61*time.Minute + 29*time.Second + 500_001*tick

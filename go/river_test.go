@@ -54,12 +54,6 @@ func boatMaking(id int64, leg Leg) Boat {
 	}}}
 }
 
-// anyDay is a party whose windows suit every trip this week.
-func anyDay(id PartyID) Party {
-	call := Call{Landing: lodge, Latest: clock(7*24, 0)}
-	return Party{ID: id, Guests: 1, Pickup: call, Dropoff: call}
-}
-
 func TestAnswersAreNotRememberedBetweenRequests(t *testing.T) {
 	var headwind time.Duration
 	p := onRiver(func(leg Leg) (time.Duration, error) {

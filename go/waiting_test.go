@@ -7,28 +7,12 @@ import (
 	"time"
 )
 
-// Either way and with any load, the lodge is 60 minutes from the airstrip and 40 from the village,
-// and the airstrip is 20 from the village.
-var steadyRiver = onRiver(func(leg Leg) (time.Duration, error) {
-	return time.Duration(max(leg.To-leg.From, leg.From-leg.To)) * 20 * time.Minute, nil
-})
-
-func callAt(landing LandingID, earliest, latest time.Time) Call {
-	return Call{Landing: landing, Earliest: earliest, Latest: latest, Takes: 5 * time.Minute}
-}
-
-var flight = Party{ID: 1, Guests: 4, BaggageKg: 70,
-	Pickup: callAt(airstrip, clock(9, 30), clock(10, 0)), Dropoff: callAt(lodge, time.Time{}, clock(12, 0))}
-
 // The boat waits at the airstrip from 8:00. The flight boards at 9:30, and goes ashore at 10:35.
 func meetingTheFlight() []Boat {
 	trip := idle(70, lodge, 7)
 	trip.Stops = []Stop{{flight, Pickup}, {flight, Dropoff}}
 	return []Boat{{ID: 7, Seats: 8, BaggageLimitKg: 160, Trips: []Trip{trip}}}
 }
-
-var bystanders = Party{ID: 2, Guests: 2, BaggageKg: 30,
-	Pickup: callAt(airstrip, clock(8, 15), clock(8, 45)), Dropoff: callAt(village, time.Time{}, clock(9, 20))}
 
 func withWindow(riders Party, earliest, latest time.Time) Party {
 	riders.Pickup.Earliest, riders.Pickup.Latest = earliest, latest

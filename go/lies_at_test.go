@@ -64,8 +64,6 @@ func TestABoatWithNoTripsAndNoRecordIsAtHome(t *testing.T) {
 	}
 }
 
-func lyingAt(landing LandingID) *LandingID { return &landing }
-
 func TestTheLodgeCanSayThatABoatLiesAtAnyLanding(t *testing.T) {
 	for _, landing := range []LandingID{0, -1, math.MinInt64, math.MaxInt64} {
 		c := newCallOut()
@@ -99,8 +97,6 @@ func TestTheRecordChangesOnlyWhenTheLastTripGoes(t *testing.T) {
 	expectEqual(t, cancel(t, steadyRiver, boats, partyB, clock(6, 0))[0].LiesAt, lyingAt(lodge))
 	expectEqual(t, boats[0].LiesAt, lyingAt(village))
 }
-
-var noTrips = Refusal{Obstacles: []Obstacle{NoTrips{}}}
 
 func TestWithoutTermsABoatWithNoTripsHasOneReason(t *testing.T) {
 	for _, record := range []*LandingID{nil, lyingAt(village)} {

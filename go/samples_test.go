@@ -1,0 +1,158 @@
+// The rivers, parties and schedules that the tests of more than one file share.
+
+package rivertrips
+
+import "time"
+
+// A landing's id is how far upstream it is.
+const airstrip, village, lodge LandingID = 0, 1, 3
+
+var manaus = time.FixedZone("AMT", -4*60*60)
+
+func clock(hour, minute int) time.Time { return time.Date(2027, 3, 1, hour, minute, 0, 0, manaus) }
+
+// A tick is the least time that the library counts.
+const tick = time.Microsecond
+
+func onRiver(travelTime func(Leg) (time.Duration, error)) Planner {
+	return Planner{Zone: manaus, TravelTime: travelTime}
+}
+
+// From one landing to the next takes 20 minutes down and 30 up, and a leg a minute more per guest.
+func sampleTime(leg Leg) (time.Duration, error) {
+	upstream := int(leg.To - leg.From)
+	return time.Duration(max(upstream*30, -upstream*20)+leg.Load.Guests) * time.Minute, nil
+}
+
+var planner = Planner{Zone: manaus, TravelTime: sampleTime}
+
+// Either way and with any load, the lodge is 60 minutes from the airstrip and 40 from the village,
+// and the airstrip is 20 from the village.
+var steadyRiver = onRiver(func(leg Leg) (time.Duration, error) {
+	return time.Duration(max(leg.To-leg.From, leg.From-leg.To)) * 20 * time.Minute, nil
+})
+
+// exceptFor is the steady river, with another answer for some of its legs.
+func exceptFor(isOdd func(Leg) bool, takes time.Duration, err error) Planner {
+	return onRiver(func(leg Leg) (time.Duration, error) {
+		if isOdd(leg) {
+			return takes, err
+		}
+		return steadyRiver.TravelTime(leg)
+	})
+}
+
+func callAt(landing LandingID, earliest, latest time.Time) Call {
+	return Call{Landing: landing, Earliest: earliest, Latest: latest, Takes: 5 * time.Minute}
+}
+
+func party(id PartyID, guests int, from, to LandingID) Party {
+	return Party{
+		ID: id, Guests: guests, BaggageKg: 10 * guests,
+		Pickup:  Call{Landing: from, Earliest: clock(6, 0), Latest: clock(8, 0), Takes: 5 * time.Minute},
+		Dropoff: Call{Landing: to, Latest: clock(9, 0), Takes: 4 * time.Minute},
+	}
+}
+
+var bo = party(2, 1, village, airstrip)
+
+// anyDay is a party whose windows suit every trip this week.
+func anyDay(id PartyID) Party {
+	call := Call{Landing: lodge, Latest: clock(7*24, 0)}
+	return Party{ID: id, Guests: 1, Pickup: call, Dropoff: call}
+}
+
+var flight = Party{ID: 1, Guests: 4, BaggageKg: 70,
+	Pickup: callAt(airstrip, clock(9, 30), clock(10, 0)), Dropoff: callAt(lodge, time.Time{}, clock(12, 0))}
+
+var bystanders = Party{ID: 2, Guests: 2, BaggageKg: 30,
+	Pickup: callAt(airstrip, clock(8, 15), clock(8, 45)), Dropoff: callAt(village, time.Time{}, clock(9, 20))}
+
+var (
+	partyA = Party{ID: 1, Guests: 4, BaggageKg: 70,
+		Pickup: callAt(lodge, clock(7, 0), clock(7, 30)), Dropoff: callAt(airstrip, time.Time{}, clock(9, 0))}
+	partyB = Party{ID: 2, Guests: 6, BaggageKg: 110,
+		Pickup: callAt(airstrip, clock(9, 30), clock(10, 0)), Dropoff: callAt(lodge, time.Time{}, clock(12, 0))}
+	partyC = Party{ID: 3, Guests: 2, BaggageKg: 30,
+		Pickup: callAt(airstrip, clock(14, 0), clock(14, 30)), Dropoff: callAt(lodge, time.Time{}, clock(17, 0))}
+	partyD = Party{ID: 4, Guests: 2, BaggageKg: 30,
+		Pickup: callAt(lodge, clock(16, 0), clock(16, 15)), Dropoff: callAt(village, time.Time{}, clock(17, 30))}
+	partyE = Party{ID: 5, Guests: 5, BaggageKg: 50, Pickup: partyB.Pickup, Dropoff: partyB.Dropoff}
+	partyF = Party{ID: 6, Guests: 1, BaggageKg: 10, Pickup: partyA.Pickup, Dropoff: partyA.Dropoff}
+	partyZ = Party{ID: 7, Guests: 2, BaggageKg: 30,
+		Pickup: callAt(airstrip, clock(16, 55), clock(17, 30)), Dropoff: callAt(lodge, time.Time{}, clock(19, 0))}
+)
+
+// idle is a trip with no stops.
+func idle(id TripID, at LandingID, hour int) Trip {
+	return Trip{ID: id, Origin: at, Destination: at, Starts: clock(hour, 0), Sunrise: clock(6, 0), Sunset: clock(18, 0)}
+}
+
+// fromLodge is a trip that carries the parties one after another.
+func fromLodge(id TripID, hour int, to LandingID, parties ...Party) Trip {
+	trip := idle(id, lodge, hour)
+	trip.Destination = to
+	for _, riders := range parties {
+		trip.Stops = append(trip.Stops, Stop{riders, Pickup}, Stop{riders, Dropoff})
+	}
+	return trip
+}
+
+func lyingAt(landing LandingID) *LandingID { return &landing }
+
+// One boat takes two guests from the lodge to the airstrip, and comes back as far as the village.
+func schedule() []Boat {
+	ana := party(1, 2, lodge, airstrip)
+	return []Boat{{ID: 7, Seats: 6, BaggageLimitKg: 100, Trips: []Trip{{
+		ID: 70, Origin: lodge, Destination: village,
+		Starts: clock(7, 0), Sunrise: clock(6, 0), Sunset: clock(18, 0),
+		Stops: []Stop{{ana, Pickup}, {ana, Dropoff}},
+	}}}}
+}
+
+func busyDay() []Boat {
+	return []Boat{
+		{ID: 1, Seats: 8, BaggageLimitKg: 160, Trips: []Trip{fromLodge(11, 7, lodge, partyA, partyB)}},
+		{ID: 2, Seats: 4, BaggageLimitKg: 80, Trips: []Trip{
+			fromLodge(21, 13, lodge, partyC), fromLodge(22, 16, village, partyD)}},
+	}
+}
+
+// A callOut is a request with terms. As it comes, it's made at noon for guests on a 14:00 flight.
+// Boat 1 has been back at the lodge since 10:40, and boat 2 has no trips.
+type callOut struct {
+	planner Planner
+	boats   []Boat
+	riders  Party
+	terms   Terms
+	now     time.Time
+}
+
+func newCallOut() callOut {
+	morning := idle(11, lodge, 7)
+	morning.Stops = []Stop{{flight, Pickup}, {flight, Dropoff}}
+	return callOut{
+		planner: steadyRiver,
+		boats: []Boat{
+			{ID: 1, Seats: 8, BaggageLimitKg: 160, Trips: []Trip{morning}},
+			{ID: 2, Seats: 4, BaggageLimitKg: 80},
+		},
+		riders: Party{ID: 2, Guests: 2, BaggageKg: 30,
+			Pickup: callAt(airstrip, clock(14, 0), clock(14, 30)), Dropoff: callAt(lodge, time.Time{}, clock(17, 0))},
+		terms: Terms{ID: 50, Sunrise: clock(6, 0), Sunset: clock(18, 0),
+			Notice: 20 * time.Minute, Charge: 30 * time.Minute, Home: lodge},
+		now: clock(12, 0),
+	}
+}
+
+var noTrips = Refusal{Obstacles: []Obstacle{NoTrips{}}}
+
+var goneBy = Refusal{Trip: 11, Obstacles: []Obstacle{Passed{}}}
+
+func noNewTrip(obstacles ...Obstacle) Refusal {
+	return Refusal{Trip: 50, NewTrip: true, Obstacles: obstacles}
+}
+
+func bothRuledOut(obstacle Obstacle) Answer {
+	return Answer{RuledOut: []RuledOut{{1, []Refusal{goneBy, noNewTrip(obstacle)}}, {2, []Refusal{noNewTrip(obstacle)}}}}
+}
