@@ -1,7 +1,6 @@
 package rivertrips
 
 import (
-	"encoding/json"
 	"errors"
 	"sync"
 	"testing"
@@ -12,7 +11,7 @@ func TestBookingChangesOneTripOfACopy(t *testing.T) {
 		return append(schedule(), Boat{ID: 8, Seats: 2, BaggageLimitKg: 5, Trips: []Trip{idle(80, lodge, 7)}})
 	}
 	boats := fleet()
-	option := ask(t, planner, boats, bo).Options[0]
+	option := newRequest(planner, boats, bo).ask(t).Options[0]
 	booked, err := planner.Book(boats, option, clock(6, 30))
 	expectEqual(t, err, nil)
 	expectEqual(t, boats, fleet())
@@ -30,11 +29,8 @@ func TestBookingChangesOneTripOfACopy(t *testing.T) {
 }
 
 func TestAnOptionCanBeKeptAsJSON(t *testing.T) {
-	saved, err := json.Marshal(ask(t, planner, schedule(), bo).Options[0])
-	expectEqual(t, err, nil)
-	var option Option
-	expectEqual(t, json.Unmarshal(saved, &option), nil)
-	_, err = planner.Book(schedule(), option, clock(6, 30))
+	option := throughJSON(t, newRequest(planner, schedule(), bo).ask(t).Options[0])
+	_, err := planner.Book(schedule(), option, clock(6, 30))
 	expectEqual(t, err, nil)
 }
 

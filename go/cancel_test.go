@@ -28,13 +28,13 @@ func TestCancellingFreesTheSeats(t *testing.T) {
 	for _, seats := range []int{8, 5} {
 		boats, want := busyDay(), busyDay()
 		boats[0].Seats, want[0].Seats = seats, seats
-		expectEqual(t, len(ask(t, steadyRiver, boats, partyE).Options), 0)
+		expectEqual(t, len(newRequest(steadyRiver, boats, partyE).ask(t).Options), 0)
 
 		remaining := cancel(t, steadyRiver, boats, partyB, clock(6, 0))
 		want[0].Trips[0] = fromLodge(11, 7, lodge, partyA)
 		expectEqual(t, remaining, want)
 
-		options := ask(t, steadyRiver, remaining, partyE).Options
+		options := newRequest(steadyRiver, remaining, partyE).ask(t).Options
 		expectEqual(t, len(options), 1)
 		option := options[0]
 		expectEqual(t, option.Trip.ID, TripID(11))
@@ -93,7 +93,7 @@ func TestACancelledPartyCanAskAgain(t *testing.T) {
 	remaining := cancel(t, steadyRiver, busyDay(), partyB, clock(6, 0))
 	expectNoCancel(t, steadyRiver, remaining, partyB, clock(6, 0), ErrNotBooked, "")
 
-	options := ask(t, steadyRiver, remaining, partyB).Options
+	options := newRequest(steadyRiver, remaining, partyB).ask(t).Options
 	expectEqual(t, len(options), 1)
 	booked, err := steadyRiver.Book(remaining, options[0], clock(6, 0))
 	expectEqual(t, err, nil)
@@ -101,7 +101,7 @@ func TestACancelledPartyCanAskAgain(t *testing.T) {
 }
 
 func TestAnOptionGoesStaleWhenItsTripLosesAParty(t *testing.T) {
-	option := ask(t, steadyRiver, busyDay(), partyF).Options[0]
+	option := newRequest(steadyRiver, busyDay(), partyF).ask(t).Options[0]
 	expectEqual(t, option.Trip.ID, TripID(11))
 
 	_, err := steadyRiver.Book(cancel(t, steadyRiver, busyDay(), partyC, clock(6, 0)), option, clock(6, 0))

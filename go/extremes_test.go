@@ -21,7 +21,7 @@ func TestTheLargestIdsAndLoadsCrossUnchanged(t *testing.T) {
 		}
 		return time.Hour, nil
 	})
-	option := ask(t, p, boats, riders).Options[0]
+	option := newRequest(p, boats, riders).ask(t).Options[0]
 	expectEqual(t, loaded, Leg{source, mouth, clock(7, 5), Load{most, most - 1}})
 
 	booked, err := p.Book(boats, option, clock(6, 0))
@@ -35,7 +35,7 @@ func TestALegMayTakeNoTimeOrAllDayOrForever(t *testing.T) {
 	trip.Destination = airstrip
 	boats := []Boat{{ID: 7, Seats: 6, BaggageLimitKg: 100, Trips: []Trip{trip}}}
 	taking := func(takes time.Duration) Answer {
-		return ask(t, onRiver(func(Leg) (time.Duration, error) { return takes, nil }), boats, anyDay(2))
+		return newRequest(onRiver(func(Leg) (time.Duration, error) { return takes, nil }), boats, anyDay(2)).ask(t)
 	}
 
 	expectEqual(t, taking(0).Options[0].Ends, clock(6, 0))
@@ -59,7 +59,7 @@ func TestAnOptionThatShortensTheTripCanBeBooked(t *testing.T) {
 	trip.Destination = airstrip
 	boats := []Boat{{ID: 7, Seats: 6, BaggageLimitKg: 100, Trips: []Trip{trip}}}
 
-	option := ask(t, p, boats, party(2, 1, lodge, airstrip)).Options[0]
+	option := newRequest(p, boats, party(2, 1, lodge, airstrip)).ask(t).Options[0]
 	saved := -51 * time.Minute
 	expectEqual(t, option.Disruption, Disruption{Total: saved, RideTime: 65 * time.Minute, ExtraTime: saved})
 	_, err := p.Book(boats, option, clock(6, 0))
@@ -70,10 +70,10 @@ func TestAnOptionThatShortensTheTripCanBeBooked(t *testing.T) {
 func TestTheLargestTermsCrossUnchanged(t *testing.T) {
 	c := newCallOut()
 	c.planner = onRiver(func(Leg) (time.Duration, error) { return time.Hour, nil })
-	c.terms = Terms{ID: math.MinInt64, Sunrise: clock(6, 0).Add(tick), Sunset: clock(18, 0).Add(3 * tick),
+	c.terms = &Terms{ID: math.MinInt64, Sunrise: clock(6, 0).Add(tick), Sunset: clock(18, 0).Add(3 * tick),
 		Notice: boarding, Charge: time.Duration(math.MaxInt64).Truncate(tick), Home: math.MaxInt64}
-	option := c.ask(t).Options[1]
-	expectEqual(t, *option.NewTrip, c.terms)
+	option := c.askAndBookEach(t).Options[1]
+	expectEqual(t, option.NewTrip, c.terms)
 	expectEqual(t, option.Trip.Origin, c.terms.Home)
 	expectEqual(t, option.Disruption.Total, time.Duration(math.MaxInt64))
 
@@ -83,5 +83,5 @@ func TestTheLargestTermsCrossUnchanged(t *testing.T) {
 
 	c = newCallOut()
 	c.terms.Notice = math.MaxInt64
-	expectEqual(t, c.ask(t), bothRuledOut(NoStartLeft{}))
+	expectEqual(t, c.askAndBookEach(t), bothRuledOut(NoStartLeft{}))
 }

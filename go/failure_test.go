@@ -46,13 +46,13 @@ func TestEachLegIsAskedOnceInTheLodgesZone(t *testing.T) {
 	asked := map[Leg]bool{}
 	boats := schedule()
 	boats[0].Trips[0].Starts = clock(7, 0).UTC()
-	ask(t, onRiver(func(leg Leg) (time.Duration, error) {
+	newRequest(onRiver(func(leg Leg) (time.Duration, error) {
 		if asked[leg] || leg.From == leg.To || leg.Departs.Location() != manaus {
 			t.Errorf("asked about %+v", leg)
 		}
 		asked[leg] = true
 		return sampleTime(leg)
-	}), boats, bo)
+	}), boats, bo).ask(t)
 	expectEqual(t, asked[Leg{From: village, To: airstrip, Departs: clock(7, 52), Load: Load{3, 30}}], true)
 }
 
@@ -82,15 +82,15 @@ func TestTheRiverMayPanicOrEndItsGoroutine(t *testing.T) {
 			t.Error("Options returned")
 		}()
 		expectEqual(t, <-recovered, want)
-		expectEqual(t, len(ask(t, planner, schedule(), bo).Options), 1)
+		expectEqual(t, len(newRequest(planner, schedule(), bo).ask(t).Options), 1)
 	}
 }
 
 func TestTheRiverMayCollectGarbageAndCallTheLibrary(t *testing.T) {
-	want := ask(t, planner, schedule(), bo)
-	expectEqual(t, ask(t, onRiver(func(leg Leg) (time.Duration, error) {
+	want := newRequest(planner, schedule(), bo).ask(t)
+	expectEqual(t, newRequest(onRiver(func(leg Leg) (time.Duration, error) {
 		runtime.GC()
-		expectEqual(t, ask(t, planner, schedule(), bo), want)
+		expectEqual(t, newRequest(planner, schedule(), bo).ask(t), want)
 		return sampleTime(leg)
-	}), schedule(), bo), want)
+	}), schedule(), bo).ask(t), want)
 }

@@ -3,6 +3,7 @@
 package rivertrips
 
 import (
+	"encoding/json"
 	"errors"
 	"fmt"
 	"reflect"
@@ -11,35 +12,49 @@ import (
 	"time"
 )
 
-func ask(t *testing.T, p Planner, boats []Boat, riders Party) Answer {
+// A request has all that goes into asking for options.
+type request struct {
+	planner Planner
+	boats   []Boat
+	riders  Party
+	terms   *Terms
+	now     time.Time
+}
+
+// newRequest is made at 6:00, and has no terms.
+func newRequest(p Planner, boats []Boat, riders Party) request {
+	return request{planner: p, boats: boats, riders: riders, now: clock(6, 0)}
+}
+
+func (r request) options() (Answer, error) {
+	if r.terms == nil {
+		return r.planner.Options(r.boats, r.riders, r.now)
+	}
+	return r.planner.OptionsWithNewTrips(r.boats, r.riders, *r.terms, r.now)
+}
+
+func (r request) ask(t *testing.T) Answer {
 	t.Helper()
-	answer, err := p.Options(boats, riders, clock(6, 0))
+	answer, err := r.options()
 	if err != nil {
 		t.Fatal(err)
 	}
 	return answer
 }
 
-func (c callOut) options() (Answer, error) {
-	return c.planner.OptionsWithNewTrips(c.boats, c.riders, c.terms, c.now)
-}
-
-// ask also checks that each option can be booked at once.
-func (c callOut) ask(t *testing.T) Answer {
+// askAndBookEach also checks that each option can be booked at once. It leaves r.boats as it was.
+func (r request) askAndBookEach(t *testing.T) Answer {
 	t.Helper()
-	answer, err := c.options()
-	if err != nil {
-		t.Fatal(err)
-	}
+	answer := r.ask(t)
 	for _, option := range answer.Options {
-		c.book(t, option)
+		r.book(t, option)
 	}
 	return answer
 }
 
-func (c callOut) book(t *testing.T, option Option) []Boat {
+func (r request) book(t *testing.T, option Option) []Boat {
 	t.Helper()
-	booked, err := c.planner.Book(c.boats, option, c.now)
+	booked, err := r.planner.Book(r.boats, option, r.now)
 	if err != nil {
 		t.Fatal(err)
 	}
@@ -53,6 +68,15 @@ func cancel(t *testing.T, p Planner, boats []Boat, riders Party, now time.Time) 
 		t.Fatal(err)
 	}
 	return remaining
+}
+
+// throughJSON returns the option as it is once it has been saved and read back.
+func throughJSON(t *testing.T, option Option) (restored Option) {
+	t.Helper()
+	saved, err := json.Marshal(option)
+	expectEqual(t, err, nil)
+	expectEqual(t, json.Unmarshal(saved, &restored), nil)
+	return restored
 }
 
 func expectEqual(t *testing.T, got, want any) {
@@ -71,9 +95,9 @@ func expectError(t *testing.T, err, kind error, text string) {
 
 // expectOptions checks each option's boat and trip, when it starts, when the party boards and goes
 // ashore, when it ends, and its total in minutes.
-func (c callOut) expectOptions(t *testing.T, want ...string) Answer {
+func (r request) expectOptions(t *testing.T, want ...string) Answer {
 	t.Helper()
-	answer := c.ask(t)
+	answer := r.askAndBookEach(t)
 	var got []string
 	for _, o := range answer.Options {
 		line := fmt.Sprintf("boat %d, trip %d:", o.Boat, o.Trip.ID)

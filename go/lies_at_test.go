@@ -13,7 +13,7 @@ var numberings = []landingIDs{{airstrip, village, lodge}, {airstrip: 1, village:
 
 // atTheVillage has one boat, whose only trip takes party W from the village and comes back there.
 // Parties G and H would be fetched from the lodge, and the request is G's.
-func atTheVillage(ids landingIDs) (c callOut, w, h Party) {
+func atTheVillage(ids landingIDs) (c request, w, h Party) {
 	toAirstrip := func(id PartyID, pickup Call, by time.Time) Party {
 		return Party{ID: id, Guests: 2, BaggageKg: 30, Pickup: pickup, Dropoff: callAt(ids.airstrip, time.Time{}, by)}
 	}
@@ -23,14 +23,14 @@ func atTheVillage(ids landingIDs) (c callOut, w, h Party) {
 	trip.Stops = []Stop{{w, Pickup}, {w, Dropoff}}
 
 	usual := map[LandingID]LandingID{ids.airstrip: airstrip, ids.village: village, ids.lodge: lodge}
-	return callOut{
+	return request{
 		planner: onRiver(func(leg Leg) (time.Duration, error) {
 			leg.From, leg.To = usual[leg.From], usual[leg.To]
 			return steadyRiver.TravelTime(leg)
 		}),
 		boats:  []Boat{{ID: 1, Seats: 8, BaggageLimitKg: 160, Trips: []Trip{trip}}},
 		riders: toAirstrip(2, callAt(ids.lodge, clock(6, 30), clock(6, 35)), clock(9, 0)),
-		terms:  Terms{ID: 50, Sunrise: clock(6, 0), Sunset: clock(18, 0), Notice: 20 * time.Minute, Home: ids.lodge},
+		terms:  &Terms{ID: 50, Sunrise: clock(6, 0), Sunset: clock(18, 0), Notice: 20 * time.Minute, Home: ids.lodge},
 		now:    clock(6, 0),
 	}, w, h
 }
@@ -42,7 +42,7 @@ func TestABoatStaysWhereItLayWhenItsOnlyTripIsCancelled(t *testing.T) {
 		c.boats = cancel(t, c.planner, c.boats, w, c.now)
 		expectEqual(t, c.boats[0].Trips, []Trip(nil))
 		expectEqual(t, c.boats[0].LiesAt, &ids.village)
-		expectEqual(t, c.ask(t), tooFar)
+		expectEqual(t, c.askAndBookEach(t), tooFar)
 
 		forH := c
 		forH.riders = h
@@ -51,7 +51,7 @@ func TestABoatStaysWhereItLayWhenItsOnlyTripIsCancelled(t *testing.T) {
 		expectEqual(t, option.Trip.Destination, ids.village)
 
 		c.boats = cancel(t, c.planner, forH.book(t, option), h, c.now)
-		expectEqual(t, c.ask(t), tooFar)
+		expectEqual(t, c.askAndBookEach(t), tooFar)
 	}
 }
 
@@ -69,7 +69,7 @@ func TestTheLodgeCanSayThatABoatLiesAtAnyLanding(t *testing.T) {
 		c := newCallOut()
 		c.planner = onRiver(func(Leg) (time.Duration, error) { return time.Hour, nil })
 		c.boats = []Boat{{ID: 2, Seats: 4, BaggageLimitKg: 80, LiesAt: &landing}}
-		option := c.ask(t).Options[0]
+		option := c.askAndBookEach(t).Options[0]
 		expectEqual(t, option.Trip.Origin, landing)
 		expectEqual(t, option.Trip.Destination, landing)
 
@@ -102,7 +102,7 @@ func TestWithoutTermsABoatWithNoTripsHasOneReason(t *testing.T) {
 	for _, record := range []*LandingID{nil, lyingAt(village)} {
 		c, _, _ := atTheVillage(numberings[0])
 		c.boats[0].Trips, c.boats[0].LiesAt = nil, record
-		expectEqual(t, ask(t, c.planner, c.boats, c.riders), Answer{RuledOut: []RuledOut{{1, []Refusal{noTrips}}}})
+		expectEqual(t, newRequest(c.planner, c.boats, c.riders).ask(t), Answer{RuledOut: []RuledOut{{1, []Refusal{noTrips}}}})
 	}
 	expectEqual(t, NoTrips{}.String(), "has no trips")
 }

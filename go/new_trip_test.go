@@ -1,7 +1,6 @@
 package rivertrips
 
 import (
-	"encoding/json"
 	"testing"
 	"time"
 )
@@ -9,7 +8,7 @@ import (
 func TestANewTripHasItsTermsAndTheWholeTimetable(t *testing.T) {
 	c := newCallOut()
 	first := Option{
-		Boat: 1, Trip: idle(50, lodge, 13), NewTrip: &c.terms, PickupAt: 0, DropoffAt: 1,
+		Boat: 1, Trip: idle(50, lodge, 13), NewTrip: c.terms, PickupAt: 0, DropoffAt: 1,
 		Visits: []Visit{
 			{clock(14, 0), clock(14, 0), clock(14, 5), Load{2, 30}},
 			{clock(15, 5), clock(15, 5), clock(15, 10), Load{0, 0}},
@@ -21,26 +20,22 @@ func TestANewTripHasItsTermsAndTheWholeTimetable(t *testing.T) {
 	second := first
 	second.Boat = 2
 
-	expectEqual(t, c.ask(t), Answer{Options: []Option{first, second}})
+	expectEqual(t, c.askAndBookEach(t), Answer{Options: []Option{first, second}})
 	c.now = clock(5, 0)
-	expectEqual(t, c.ask(t).Options[:2], []Option{first, second})
+	expectEqual(t, c.askAndBookEach(t).Options[:2], []Option{first, second})
 	expectEqual(t, c.boats, newCallOut().boats)
 }
 
 func TestASavedNewTripCanBeBookedWhileTheCrewHasItsNotice(t *testing.T) {
 	c := newCallOut()
 	c.now = clock(5, 0)
-	for at, offered := range c.ask(t).Options[:2] {
-		saved, err := json.Marshal(offered)
-		expectEqual(t, err, nil)
-		var option Option
-		expectEqual(t, json.Unmarshal(saved, &option), nil)
-
+	for at, offered := range c.askAndBookEach(t).Options[:2] {
+		option := throughJSON(t, offered)
 		want := newCallOut().boats
 		want[at].Trips = append(want[at].Trips, offered.Trip)
 		c.now = clock(12, 40)
 		expectEqual(t, c.book(t, option), want)
-		_, err = c.planner.Book(c.boats, option, c.now.Add(time.Second))
+		_, err := c.planner.Book(c.boats, option, c.now.Add(time.Second))
 		expectError(t, err, ErrStale, "")
 	}
 }
@@ -60,7 +55,7 @@ func TestInvalidTermsAreNamed(t *testing.T) {
 		{func(t *Terms) { *t = Terms{} }, "Sunrise isn't set"},
 	} {
 		c := newCallOut()
-		invalid.spoil(&c.terms)
+		invalid.spoil(c.terms)
 		_, err := c.options()
 		expectError(t, err, ErrInvalid, invalid.want)
 	}
@@ -68,7 +63,7 @@ func TestInvalidTermsAreNamed(t *testing.T) {
 	for sunset, options := range map[time.Time]int{clock(6, 0): 0, clock(30, 0): 2} {
 		c := newCallOut()
 		c.terms.Sunset = sunset
-		expectEqual(t, len(c.ask(t).Options), options)
+		expectEqual(t, len(c.askAndBookEach(t).Options), options)
 	}
 }
 
@@ -104,26 +99,26 @@ func TestTheCrewHasItsNotice(t *testing.T) {
 		"boat 2, new trip 50: 13:30 14:30 15:35 15:40, total 160")
 
 	c.now = clock(13, 11)
-	expectEqual(t, c.ask(t), bothRuledOut(MissedWindow{2, Pickup, 5 * time.Minute}))
+	expectEqual(t, c.askAndBookEach(t), bothRuledOut(MissedWindow{2, Pickup, 5 * time.Minute}))
 	c.now = clock(14, 10)
-	expectEqual(t, c.ask(t), bothRuledOut(MissedWindow{2, Pickup, 60 * time.Minute}))
+	expectEqual(t, c.askAndBookEach(t), bothRuledOut(MissedWindow{2, Pickup, 60 * time.Minute}))
 	c.now = clock(14, 11)
-	expectEqual(t, c.ask(t), bothRuledOut(NoStartLeft{}))
+	expectEqual(t, c.askAndBookEach(t), bothRuledOut(NoStartLeft{}))
 	expectEqual(t, NoStartLeft{}.String(), "no start is left")
 }
 
 func TestABookedNewTripTakesItsIDAndCanBeJoined(t *testing.T) {
 	first, second := newCallOut(), newCallOut()
 	second.riders.ID = 3
-	onBoat2 := second.ask(t).Options[1]
+	onBoat2 := second.askAndBookEach(t).Options[1]
 
-	second.boats = first.book(t, first.ask(t).Options[0])
+	second.boats = first.book(t, first.askAndBookEach(t).Options[0])
 	expectEqual(t, tripIDs(second.boats[0]), []TripID{11, 50})
 	_, err := second.planner.Book(second.boats, onBoat2, second.now)
 	expectError(t, err, ErrStale, "")
 	_, err = second.options()
 	expectError(t, err, ErrInvalid, "a trip already has the id 50")
-	_, err = first.planner.Book(second.boats, first.ask(t).Options[0], first.now)
+	_, err = first.planner.Book(second.boats, first.askAndBookEach(t).Options[0], first.now)
 	expectError(t, err, ErrAlreadyBooked, "")
 
 	second.terms.ID = 51
@@ -208,5 +203,5 @@ func TestANewTripKeepsToTheSeatsAndTheDaylight(t *testing.T) {
 	c.terms.Sunset = clock(15, 10)
 	c.expectOptions(t, onBoat1, "boat 2, new trip 50: 13:00 14:00 15:05 15:10, total 160")
 	c.terms.Sunset = clock(15, 9)
-	expectEqual(t, c.ask(t), bothRuledOut(AfterSunset{}))
+	expectEqual(t, c.askAndBookEach(t), bothRuledOut(AfterSunset{}))
 }

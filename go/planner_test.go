@@ -11,7 +11,7 @@ func TestAnOptionHasTheWholeTimetable(t *testing.T) {
 	trip := schedule()[0].Trips[0]
 	trip.Stops = []Stop{trip.Stops[0], {late, Pickup}, trip.Stops[1], {late, Dropoff}}
 
-	expectEqual(t, ask(t, planner, schedule(), late).Options, []Option{{
+	expectEqual(t, newRequest(planner, schedule(), late).ask(t).Options, []Option{{
 		Boat: 7, Trip: trip, PickupAt: 1, DropoffAt: 3,
 		Visits: []Visit{
 			{clock(7, 0), clock(7, 0), clock(7, 5), Load{2, 20}},
@@ -29,11 +29,11 @@ func TestAnOptionHasTheWholeTimetable(t *testing.T) {
 
 func TestAskingLeavesTheScheduleAlone(t *testing.T) {
 	boats := schedule()
-	option := ask(t, planner, boats, bo).Options[0]
+	option := newRequest(planner, boats, bo).ask(t).Options[0]
 	clear(option.Trip.Stops) // Nor does the answer share memory with it.
 	expectEqual(t, boats, schedule())
 }
 
 func TestAnEmptySchedule(t *testing.T) {
-	expectEqual(t, ask(t, planner, nil, bo), Answer{})
+	expectEqual(t, newRequest(planner, nil, bo).ask(t), Answer{})
 }

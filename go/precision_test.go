@@ -15,10 +15,8 @@ const (
 
 // A tightFit is a request that meets every limit exactly.
 type tightFit struct {
-	boats    []Boat
+	request
 	trip     *Trip
-	riders   Party
-	now      time.Time
 	downward time.Duration
 }
 
@@ -31,29 +29,20 @@ func newTightFit() *tightFit {
 		{ID: 70, Origin: lodge, Destination: lodge, Starts: starts, Sunrise: starts, Sunset: ends},
 		{ID: 71, Origin: lodge, Destination: lodge, Starts: ends, Sunrise: starts, Sunset: ends},
 	}}}
-	return &tightFit{boats: boats, trip: &boats[0].Trips[0], now: starts, downward: downward, riders: Party{
+	riders := Party{
 		ID: 2, Guests: 3, BaggageKg: 41,
 		Pickup:  Call{Landing: lodge, Earliest: boards, Latest: boards, Takes: boarding},
 		Dropoff: Call{Landing: airstrip, Earliest: lands, Latest: lands, Takes: landing},
-	}}
-}
+	}
 
-func (f *tightFit) planner() Planner {
-	return onRiver(func(leg Leg) (time.Duration, error) {
+	f := &tightFit{request{boats: boats, riders: riders, now: starts}, &boats[0].Trips[0], downward}
+	f.planner = onRiver(func(leg Leg) (time.Duration, error) {
 		if leg.To == airstrip {
 			return f.downward, nil
 		}
 		return upward, nil
 	})
-}
-
-func (f *tightFit) answer(t *testing.T) Answer {
-	t.Helper()
-	answer, err := f.planner().Options(f.boats, f.riders, f.now)
-	if err != nil {
-		t.Fatal(err)
-	}
-	return answer
+	return f
 }
 
 func TestTimesAreExactToTheMicrosecond(t *testing.T) {
@@ -70,9 +59,9 @@ func TestTimesAreExactToTheMicrosecond(t *testing.T) {
 		Ends:       trip.Sunset,
 		Disruption: Disruption{Total: extra, RideTime: boarding + downward, ExtraTime: extra},
 	}
-	expectEqual(t, f.answer(t).Options, []Option{want})
+	expectEqual(t, f.ask(t).Options, []Option{want})
 
-	booked, err := f.planner().Book(f.boats, want, f.now)
+	booked, err := f.planner.Book(f.boats, want, f.now)
 	expectEqual(t, err, nil)
 	*f.trip = trip
 	expectEqual(t, booked, f.boats)
@@ -104,9 +93,9 @@ func TestALimitThatIsMissedByTheLeastAmountRulesOutTheBoat(t *testing.T) {
 	} {
 		t.Run(name, func(t *testing.T) {
 			f := newTightFit()
-			option := f.answer(t).Options[0]
+			option := f.ask(t).Options[0]
 			c.spoil(f)
-			answer := f.answer(t)
+			answer := f.ask(t)
 			if len(answer.Options) > 0 {
 				t.Fatalf("got %+v", answer.Options)
 			}
@@ -114,7 +103,7 @@ func TestALimitThatIsMissedByTheLeastAmountRulesOutTheBoat(t *testing.T) {
 
 			// Book takes the party from the option, so a change to the request doesn't reach it.
 			if f.riders == newTightFit().riders {
-				_, err := f.planner().Book(f.boats, option, f.now)
+				_, err := f.planner.Book(f.boats, option, f.now)
 				expectError(t, err, ErrStale, "")
 			}
 		})
@@ -123,9 +112,9 @@ func TestALimitThatIsMissedByTheLeastAmountRulesOutTheBoat(t *testing.T) {
 
 func TestLessThanAMicrosecondIsDropped(t *testing.T) {
 	f := newTightFit()
-	want := f.answer(t)
+	want := f.ask(t)
 	f.downward += tick - 1
 	f.riders.Pickup.Takes += tick - 1
 	f.trip.Starts = f.trip.Starts.Add(tick - 1)
-	expectEqual(t, f.answer(t), want)
+	expectEqual(t, f.ask(t), want)
 }

@@ -56,7 +56,7 @@ func TestEachObstacleReachesGo(t *testing.T) {
 func TestEveryBoatAndTripIsAccountedFor(t *testing.T) {
 	boats := append(schedule(), Boat{ID: 8})
 	boats[0].Trips = append(boats[0].Trips, idle(71, village, 8))
-	expectEqual(t, ask(t, planner, boats, bo), Answer{RuledOut: []RuledOut{
+	expectEqual(t, newRequest(planner, boats, bo).ask(t), Answer{RuledOut: []RuledOut{
 		{7, []Refusal{
 			{Trip: 70, AlreadyBroken: true, Obstacles: []Obstacle{LateForNextTrip{41 * time.Minute}}},
 			{Trip: 71, AlreadyBroken: true, Obstacles: []Obstacle{HeldUp{70}}},
@@ -67,7 +67,7 @@ func TestEveryBoatAndTripIsAccountedFor(t *testing.T) {
 
 // There's no room beside the booked party, and no time to carry the new one before or after them.
 func TestARefusalHasEachOfItsObstacles(t *testing.T) {
-	expectEqual(t, ask(t, planner, schedule(), party(2, 5, lodge, airstrip)).RuledOut, []RuledOut{
+	expectEqual(t, newRequest(planner, schedule(), party(2, 5, lodge, airstrip)).ask(t).RuledOut, []RuledOut{
 		{7, []Refusal{{Trip: 70, Obstacles: []Obstacle{
 			MissedWindow{1, Pickup, 104 * time.Minute},
 			TooFewSeats{1},

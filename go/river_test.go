@@ -30,7 +30,7 @@ func TestLegsThatDifferInOnePartEachGetTheirOwnTime(t *testing.T) {
 				return 0, ErrImpassable
 			})
 
-			answer := ask(t, p, []Boat{boatMaking(1, first), boatMaking(2, second)}, anyDay(9))
+			answer := newRequest(p, []Boat{boatMaking(1, first), boatMaking(2, second)}, anyDay(9)).ask(t)
 			expectEqual(t, answer.RuledOut, []RuledOut{
 				{1, []Refusal{{Trip: 1, AlreadyBroken: true, Obstacles: []Obstacle{MissedWindow{1, Dropoff, takes[first]}}}}},
 				{2, []Refusal{{Trip: 2, AlreadyBroken: true, Obstacles: []Obstacle{MissedWindow{2, Dropoff, takes[second]}}}}},
@@ -60,10 +60,10 @@ func TestAnswersAreNotRememberedBetweenRequests(t *testing.T) {
 		takes, err := sampleTime(leg)
 		return takes + headwind, err
 	})
-	before := ask(t, p, schedule(), bo).Options[0]
+	before := newRequest(p, schedule(), bo).ask(t).Options[0]
 
 	headwind = time.Microsecond
-	after := ask(t, p, schedule(), bo).Options[0]
+	after := newRequest(p, schedule(), bo).ask(t).Options[0]
 	expectEqual(t, after.Ends.Sub(before.Ends), 3*headwind) // The trip has three legs.
 	_, err := p.Book(schedule(), before, clock(6, 0))
 	expectError(t, err, ErrStale, "")
@@ -78,20 +78,20 @@ func TestALiveGaugeGivesOneAnswerForEachLeg(t *testing.T) {
 	}
 
 	var drift time.Duration
-	options := ask(t, onRiver(func(leg Leg) (time.Duration, error) {
+	options := newRequest(onRiver(func(leg Leg) (time.Duration, error) {
 		drift += time.Second
 		takes, err := sampleTime(leg)
 		return takes + drift, err
-	}), boats, bo).Options
+	}), boats, bo).ask(t).Options
 	expectEqual(t, options[1].Visits, options[0].Visits)
 	expectEqual(t, options[1].Ends, options[0].Ends)
 
 	reopened := false
-	expectEqual(t, len(ask(t, onRiver(func(leg Leg) (time.Duration, error) {
+	expectEqual(t, len(newRequest(onRiver(func(leg Leg) (time.Duration, error) {
 		if !reopened {
 			reopened = true
 			return 0, ErrImpassable
 		}
 		return sampleTime(leg)
-	}), boats, bo).RuledOut), 2)
+	}), boats, bo).ask(t).RuledOut), 2)
 }

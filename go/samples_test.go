@@ -118,20 +118,12 @@ func busyDay() []Boat {
 	}
 }
 
-// A callOut is a request with terms. As it comes, it's made at noon for guests on a 14:00 flight.
-// Boat 1 has been back at the lodge since 10:40, and boat 2 has no trips.
-type callOut struct {
-	planner Planner
-	boats   []Boat
-	riders  Party
-	terms   Terms
-	now     time.Time
-}
-
-func newCallOut() callOut {
+// newCallOut is a request with terms, made at noon for guests on a 14:00 flight. Boat 1 has been back
+// at the lodge since 10:40, and boat 2 has no trips.
+func newCallOut() request {
 	morning := idle(11, lodge, 7)
 	morning.Stops = []Stop{{flight, Pickup}, {flight, Dropoff}}
-	return callOut{
+	return request{
 		planner: steadyRiver,
 		boats: []Boat{
 			{ID: 1, Seats: 8, BaggageLimitKg: 160, Trips: []Trip{morning}},
@@ -139,7 +131,7 @@ func newCallOut() callOut {
 		},
 		riders: Party{ID: 2, Guests: 2, BaggageKg: 30,
 			Pickup: callAt(airstrip, clock(14, 0), clock(14, 30)), Dropoff: callAt(lodge, time.Time{}, clock(17, 0))},
-		terms: Terms{ID: 50, Sunrise: clock(6, 0), Sunset: clock(18, 0),
+		terms: &Terms{ID: 50, Sunrise: clock(6, 0), Sunset: clock(18, 0),
 			Notice: 20 * time.Minute, Charge: 30 * time.Minute, Home: lodge},
 		now: clock(12, 0),
 	}

@@ -44,7 +44,7 @@ var sizes = []struct{ boats, days, partiesPerTrip int }{{10, 1, 6}, {20, 365, 10
 func TestLargeSchedules(t *testing.T) {
 	for _, size := range sizes {
 		boats, newcomers := crowded(size.boats, size.days, size.partiesPerTrip)
-		options := ask(t, fastRiver, boats, newcomers).Options
+		options := newRequest(fastRiver, boats, newcomers).ask(t).Options
 		expectEqual(t, len(options), size.boats)
 		_, err := fastRiver.Book(boats, options[0], clock(6, 0))
 		expectEqual(t, err, nil)
@@ -76,7 +76,7 @@ func crowdedAllDay(boatCount, days, partiesPerTrip int) ([]Boat, Party) {
 func TestLargeSchedulesWithNewTrips(t *testing.T) {
 	for _, size := range sizes {
 		boats, newcomers := crowdedAllDay(size.boats, size.days, size.partiesPerTrip)
-		c := callOut{fastRiver, boats, newcomers, allDay, clock(6, 0)}
+		c := request{fastRiver, boats, newcomers, &allDay, clock(6, 0)}
 		answer, err := c.options()
 		expectEqual(t, err, nil)
 		expectEqual(t, len(answer.Options), 2*size.boats)

@@ -1,7 +1,6 @@
 package rivertrips
 
 import (
-	"encoding/json"
 	"slices"
 	"testing"
 	"time"
@@ -19,19 +18,14 @@ func withWindow(riders Party, earliest, latest time.Time) Party {
 	return riders
 }
 
-func askAt(t *testing.T, riders Party, now time.Time) Answer {
-	t.Helper()
-	answer, err := steadyRiver.Options(meetingTheFlight(), riders, now)
-	if err != nil {
-		t.Fatal(err)
-	}
-	return answer
+func whileItWaits(riders Party, now time.Time) request {
+	return request{planner: steadyRiver, boats: meetingTheFlight(), riders: riders, now: now}
 }
 
 // expectOffer checks the option's stops and when each begins, and that it can be booked at once.
 func expectOffer(t *testing.T, riders Party, now time.Time, stops []Stop, begins ...time.Time) Option {
 	t.Helper()
-	answer := askAt(t, riders, now)
+	answer := whileItWaits(riders, now).askAndBookEach(t)
 	if len(answer.Options) != 1 {
 		t.Fatalf("got %+v", answer)
 	}
@@ -40,8 +34,6 @@ func expectOffer(t *testing.T, riders Party, now time.Time, stops []Stop, begins
 	for at, visit := range option.Visits {
 		expectEqual(t, visit.Begins, begins[at])
 	}
-	_, err := steadyRiver.Book(meetingTheFlight(), option, now)
-	expectEqual(t, err, nil)
 	return option
 }
 
@@ -60,7 +52,7 @@ func expectSideTrip(t *testing.T, riders Party, now, opening, boards time.Time) 
 
 func obstaclesAt(t *testing.T, riders Party, now time.Time) []Obstacle {
 	t.Helper()
-	answer := askAt(t, riders, now)
+	answer := whileItWaits(riders, now).ask(t)
 	if len(answer.Options) > 0 {
 		t.Fatalf("got %+v", answer.Options)
 	}
@@ -70,7 +62,7 @@ func obstaclesAt(t *testing.T, riders Party, now time.Time) []Obstacle {
 func TestAWaitingBoatTakesGuestsWhoAreOnItsLanding(t *testing.T) {
 	option := expectSideTrip(t, bystanders, clock(8, 22), clock(8, 25), clock(8, 25))
 	noOpening := withWindow(bystanders, time.Time{}, clock(8, 45))
-	expectEqual(t, askAt(t, noOpening, clock(8, 22)).Options, []Option{option})
+	expectEqual(t, whileItWaits(noOpening, clock(8, 22)).ask(t).Options, []Option{option})
 }
 
 func TestBoardingBeginsOnTheFirstMarkThatIsNowOrLater(t *testing.T) {
@@ -87,12 +79,9 @@ func TestTheMarksAreCountedInUTC(t *testing.T) {
 }
 
 func TestAnOptionWithAMovedWindowCanBeKeptAsJSON(t *testing.T) {
-	saved, err := json.Marshal(askAt(t, bystanders, clock(8, 22)).Options[0])
-	expectEqual(t, err, nil)
-	var option Option
-	expectEqual(t, json.Unmarshal(saved, &option), nil)
+	option := throughJSON(t, whileItWaits(bystanders, clock(8, 22)).ask(t).Options[0])
 	expectEqual(t, option.WindowMoved, true)
-	_, err = steadyRiver.Book(meetingTheFlight(), option, clock(8, 24))
+	_, err := steadyRiver.Book(meetingTheFlight(), option, clock(8, 24))
 	expectEqual(t, err, nil)
 }
 
