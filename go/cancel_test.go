@@ -8,6 +8,15 @@ import (
 	"time"
 )
 
+var (
+	// They're on the same flight as the arriving party, and don't fit in the boat beside it.
+	onStandby = Party{ID: 5, Guests: 5, BaggageKg: 50, Pickup: arriving.Pickup, Dropoff: arriving.Dropoff}
+	// This guest is on the same flight as the departing party, and does fit.
+	alsoDeparting  = Party{ID: 6, Guests: 1, BaggageKg: 10, Pickup: departing.Pickup, Dropoff: departing.Dropoff}
+	arrivingAtDusk = Party{ID: 7, Guests: 2, BaggageKg: 30,
+		Pickup: callAt(airstrip, clock(16, 55), clock(17, 30)), Dropoff: callAt(lodge, time.Time{}, clock(19, 0))}
+)
+
 // expectNoCancel checks that a cancellation is refused for this reason, and for no other.
 func expectNoCancel(t *testing.T, p Planner, boats []Boat, riders Party, now time.Time, reason error, text string) {
 	t.Helper()
@@ -28,13 +37,13 @@ func TestCancellingFreesTheSeats(t *testing.T) {
 	for _, seats := range []int{8, 5} {
 		boats, want := busyDay(), busyDay()
 		boats[0].Seats, want[0].Seats = seats, seats
-		expectEqual(t, len(newRequest(steadyRiver, boats, partyE).ask(t).Options), 0)
+		expectEqual(t, len(newRequest(steadyRiver, boats, onStandby).ask(t).Options), 0)
 
-		remaining := cancel(t, steadyRiver, boats, partyB, clock(6, 0))
-		want[0].Trips[0] = fromLodge(11, 7, lodge, partyA)
+		remaining := cancel(t, steadyRiver, boats, arriving, clock(6, 0))
+		want[0].Trips[0] = fromLodge(11, 7, lodge, departing)
 		expectEqual(t, remaining, want)
 
-		options := newRequest(steadyRiver, remaining, partyE).ask(t).Options
+		options := newRequest(steadyRiver, remaining, onStandby).ask(t).Options
 		expectEqual(t, len(options), 1)
 		option := options[0]
 		expectEqual(t, option.Trip.ID, TripID(11))
@@ -46,7 +55,7 @@ func TestCancellingFreesTheSeats(t *testing.T) {
 
 func TestCancellingLeavesTheGivenScheduleAlone(t *testing.T) {
 	boats := busyDay()
-	for _, riders := range []Party{partyA, partyB, partyC, partyD} {
+	for _, riders := range []Party{departing, arriving, arrivingAtTwo, villageBound} {
 		for _, boat := range cancel(t, steadyRiver, boats, riders, clock(6, 0)) {
 			clear(boat.Trips[0].Stops) // Nor does the new one share memory with it.
 			clear(boat.Trips)
@@ -62,38 +71,38 @@ func TestItIsTooLateOnceTheBoatHasSetOffForTheParty(t *testing.T) {
 		riders     Party
 		lastChance time.Time
 	}{
-		{steadyRiver, partyA, clock(7, 0)},
-		{steadyRiver, partyB, clock(8, 10)},
-		{closed, partyB, clock(7, 5)},
-		{closed, partyC, clock(13, 0)},
+		{steadyRiver, departing, clock(7, 0)},
+		{steadyRiver, arriving, clock(8, 10)},
+		{closed, arriving, clock(7, 5)},
+		{closed, arrivingAtTwo, clock(13, 0)},
 	} {
 		expectEqual(t, cancel(t, c.planner, busyDay(), c.riders, c.lastChance),
 			cancel(t, steadyRiver, busyDay(), c.riders, clock(6, 0)))
 		expectNoCancel(t, c.planner, busyDay(), c.riders, c.lastChance.Add(time.Second), ErrTooLate, "")
 	}
-	expectNoCancel(t, steadyRiver, busyDay(), partyB, clock(12, 0), ErrTooLate, "")
+	expectNoCancel(t, steadyRiver, busyDay(), arriving, clock(12, 0), ErrTooLate, "")
 }
 
 func TestAnEmptiedTripStaysOnlyIfItEndsElsewhere(t *testing.T) {
 	want := busyDay()
 	want[1].Trips = want[1].Trips[1:]
-	expectEqual(t, cancel(t, steadyRiver, busyDay(), partyC, clock(6, 0)), want)
+	expectEqual(t, cancel(t, steadyRiver, busyDay(), arrivingAtTwo, clock(6, 0)), want)
 
 	want = busyDay()
 	want[1].Trips[1].Stops = nil
-	expectEqual(t, cancel(t, steadyRiver, busyDay(), partyD, clock(6, 0)), want)
+	expectEqual(t, cancel(t, steadyRiver, busyDay(), villageBound, clock(6, 0)), want)
 
 	want = busyDay()
 	want[0].Trips, want[0].LiesAt = nil, lyingAt(lodge)
-	withoutA := cancel(t, steadyRiver, busyDay(), partyA, clock(6, 0))
-	expectEqual(t, cancel(t, steadyRiver, withoutA, partyB, clock(6, 0)), want)
+	withoutDeparting := cancel(t, steadyRiver, busyDay(), departing, clock(6, 0))
+	expectEqual(t, cancel(t, steadyRiver, withoutDeparting, arriving, clock(6, 0)), want)
 }
 
 func TestACancelledPartyCanAskAgain(t *testing.T) {
-	remaining := cancel(t, steadyRiver, busyDay(), partyB, clock(6, 0))
-	expectNoCancel(t, steadyRiver, remaining, partyB, clock(6, 0), ErrNotBooked, "")
+	remaining := cancel(t, steadyRiver, busyDay(), arriving, clock(6, 0))
+	expectNoCancel(t, steadyRiver, remaining, arriving, clock(6, 0), ErrNotBooked, "")
 
-	options := newRequest(steadyRiver, remaining, partyB).ask(t).Options
+	options := newRequest(steadyRiver, remaining, arriving).ask(t).Options
 	expectEqual(t, len(options), 1)
 	booked, err := steadyRiver.Book(remaining, options[0], clock(6, 0))
 	expectEqual(t, err, nil)
@@ -101,46 +110,46 @@ func TestACancelledPartyCanAskAgain(t *testing.T) {
 }
 
 func TestAnOptionGoesStaleWhenItsTripLosesAParty(t *testing.T) {
-	option := newRequest(steadyRiver, busyDay(), partyF).ask(t).Options[0]
+	option := newRequest(steadyRiver, busyDay(), alsoDeparting).ask(t).Options[0]
 	expectEqual(t, option.Trip.ID, TripID(11))
 
-	_, err := steadyRiver.Book(cancel(t, steadyRiver, busyDay(), partyC, clock(6, 0)), option, clock(6, 0))
+	_, err := steadyRiver.Book(cancel(t, steadyRiver, busyDay(), arrivingAtTwo, clock(6, 0)), option, clock(6, 0))
 	expectEqual(t, err, nil)
-	_, err = steadyRiver.Book(cancel(t, steadyRiver, busyDay(), partyB, clock(6, 0)), option, clock(6, 0))
+	_, err = steadyRiver.Book(cancel(t, steadyRiver, busyDay(), arriving, clock(6, 0)), option, clock(6, 0))
 	expectError(t, err, ErrStale, "")
 }
 
 func TestCancellingNeedsInputThatMakesSense(t *testing.T) {
 	boats := busyDay()
 	boats[1].Trips[1].ID = 11
-	expectNoCancel(t, steadyRiver, boats, partyA, clock(6, 0), ErrInvalid, "two trips have the id 11")
-	expectNoCancel(t, steadyRiver, busyDay(), partyA, time.Time{}, ErrInvalid, "now isn't set")
-	expectNoCancel(t, Planner{}, busyDay(), partyA, clock(6, 0), ErrInvalid, "needs a Zone")
-	expectNoCancel(t, steadyRiver, nil, partyA, clock(6, 0), ErrNotBooked, "")
+	expectNoCancel(t, steadyRiver, boats, departing, clock(6, 0), ErrInvalid, "two trips have the id 11")
+	expectNoCancel(t, steadyRiver, busyDay(), departing, time.Time{}, ErrInvalid, "now isn't set")
+	expectNoCancel(t, Planner{}, busyDay(), departing, clock(6, 0), ErrInvalid, "needs a Zone")
+	expectNoCancel(t, steadyRiver, nil, departing, clock(6, 0), ErrNotBooked, "")
 }
 
 func TestAnErrorFromTheRiverIsNotTakenForAClosedPassage(t *testing.T) {
 	noGauge := errors.New("no gauge")
 	for _, now := range []time.Time{clock(6, 0), clock(8, 0)} {
-		expectNoCancel(t, exceptFor(isToAirstrip, 0, noGauge), busyDay(), partyB, now, noGauge, "")
+		expectNoCancel(t, exceptFor(isToAirstrip, 0, noGauge), busyDay(), arriving, now, noGauge, "")
 	}
 }
 
-// Without A, the boat would leave at 7:00 and not at 7:05.
+// Without the departing party, the boat would leave at 7:00 and not at 7:05.
 func TestACancellationThatWouldSpoilTheTripSaysHow(t *testing.T) {
 	for text, p := range map[string]Planner{
 		"party 2's pickup late by 1h0m0s": exceptFor(isInTheMist, 4*time.Hour, nil),
 		"out after sunset":                exceptFor(isInTheMist, 11*time.Hour, nil),
 		"can't get from landing 3 to 0":   exceptFor(isInTheMist, 0, ErrImpassable),
 	} {
-		expectNoCancel(t, p, busyDay(), partyA, clock(6, 0), ErrSpoilsTrip, text)
+		expectNoCancel(t, p, busyDay(), departing, clock(6, 0), ErrSpoilsTrip, text)
 	}
 }
 
 // intoTheDusk has one trip, whose last drop-off would end at 18:05.
 func intoTheDusk() []Boat {
 	boats := busyDay()[:1]
-	boats[0].Trips[0] = fromLodge(11, 7, lodge, partyA, partyB, partyZ)
+	boats[0].Trips[0] = fromLodge(11, 7, lodge, departing, arriving, arrivingAtDusk)
 	return boats
 }
 
@@ -163,25 +172,25 @@ func withNoWayHome(p Planner) Planner {
 	})
 }
 
-// Without A, the boat would leave at 7:00 and not at 7:05.
+// Without the departing party, the boat would leave at 7:00 and not at 7:05.
 func TestTroubleAtDuskOrDawnCostsNobodyTheirWindow(t *testing.T) {
 	closed := exceptFor(isInTheMist, 0, ErrImpassable)
 	for _, day := range []func() []Boat{intoTheDusk, beforeDawn} {
-		expectNoCancel(t, mistyRiver, day(), partyA, clock(6, 0), ErrSpoilsTrip, "party 2's pickup late by 1h0m0s")
-		expectNoCancel(t, closed, day(), partyA, clock(6, 0), ErrSpoilsTrip, "can't get from landing 3 to 0")
+		expectNoCancel(t, mistyRiver, day(), departing, clock(6, 0), ErrSpoilsTrip, "party 2's pickup late by 1h0m0s")
+		expectNoCancel(t, closed, day(), departing, clock(6, 0), ErrSpoilsTrip, "can't get from landing 3 to 0")
 
 		want := day()
 		want[0].Trips[0].Stops = want[0].Trips[0].Stops[2:]
-		expectEqual(t, cancel(t, steadyRiver, day(), partyA, clock(6, 0)), want)
+		expectEqual(t, cancel(t, steadyRiver, day(), departing, clock(6, 0)), want)
 	}
 }
 
 func TestAClosedPassageCostsNobodyAWindowBeforeIt(t *testing.T) {
-	expectNoCancel(t, withNoWayHome(mistyRiver), intoTheDusk(), partyA, clock(6, 0),
+	expectNoCancel(t, withNoWayHome(mistyRiver), intoTheDusk(), departing, clock(6, 0),
 		ErrSpoilsTrip, "party 2's pickup late by 1h0m0s")
 
-	remaining := cancel(t, withNoWayHome(steadyRiver), intoTheDusk(), partyA, clock(6, 0))
-	expectEqual(t, remaining[0].Trips, []Trip{fromLodge(11, 7, lodge, partyB, partyZ)})
+	remaining := cancel(t, withNoWayHome(steadyRiver), intoTheDusk(), departing, clock(6, 0))
+	expectEqual(t, remaining[0].Trips, []Trip{fromLodge(11, 7, lodge, arriving, arrivingAtDusk)})
 }
 
 func TestItIsNotTooLateUntilTheLastStopWithTimesIsOver(t *testing.T) {
@@ -191,10 +200,10 @@ func TestItIsNotTooLateUntilTheLastStopWithTimesIsOver(t *testing.T) {
 		riders     Party
 		lastChance time.Time
 	}{
-		{steadyRiver, intoTheDusk, partyB, clock(8, 10)},
-		{steadyRiver, intoTheDusk, partyZ, clock(10, 40)},
-		{steadyRiver, beforeDawn, partyB, clock(8, 10)},
-		{withNoWayHome(steadyRiver), intoTheDusk, partyZ, clock(9, 35)},
+		{steadyRiver, intoTheDusk, arriving, clock(8, 10)},
+		{steadyRiver, intoTheDusk, arrivingAtDusk, clock(10, 40)},
+		{steadyRiver, beforeDawn, arriving, clock(8, 10)},
+		{withNoWayHome(steadyRiver), intoTheDusk, arrivingAtDusk, clock(9, 35)},
 	} {
 		want := c.day()
 		trip := &want[0].Trips[0]

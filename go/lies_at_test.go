@@ -11,16 +11,17 @@ type landingIDs struct{ airstrip, village, lodge LandingID }
 
 var numberings = []landingIDs{{airstrip, village, lodge}, {airstrip: 1, village: 0, lodge: 3}}
 
-// atTheVillage has one boat, whose only trip takes party W from the village and comes back there.
-// Parties G and H would be fetched from the lodge, and the request is G's.
-func atTheVillage(ids landingIDs) (c request, w, h Party) {
+// atTheVillage has one boat, whose only trip takes the villagers to the airstrip and comes back. The
+// request is for guests at the lodge at 6:30, which is too soon for a boat that lies at the village.
+// The late risers are there at 9:00, which isn't.
+func atTheVillage(ids landingIDs) (c request, villagers, lateRisers Party) {
 	toAirstrip := func(id PartyID, pickup Call, by time.Time) Party {
 		return Party{ID: id, Guests: 2, BaggageKg: 30, Pickup: pickup, Dropoff: callAt(ids.airstrip, time.Time{}, by)}
 	}
-	w = toAirstrip(1, callAt(ids.village, clock(9, 0), clock(9, 30)), clock(11, 0))
-	h = toAirstrip(3, callAt(ids.lodge, clock(9, 0), clock(9, 30)), clock(11, 0))
+	villagers = toAirstrip(1, callAt(ids.village, clock(9, 0), clock(9, 30)), clock(11, 0))
+	lateRisers = toAirstrip(3, callAt(ids.lodge, clock(9, 0), clock(9, 30)), clock(11, 0))
 	trip := idle(11, ids.village, 9)
-	trip.Stops = []Stop{{w, Pickup}, {w, Dropoff}}
+	trip.Stops = []Stop{{villagers, Pickup}, {villagers, Dropoff}}
 
 	usual := map[LandingID]LandingID{ids.airstrip: airstrip, ids.village: village, ids.lodge: lodge}
 	return request{
@@ -32,25 +33,25 @@ func atTheVillage(ids landingIDs) (c request, w, h Party) {
 		riders: toAirstrip(2, callAt(ids.lodge, clock(6, 30), clock(6, 35)), clock(9, 0)),
 		terms:  &Terms{ID: 50, Sunrise: clock(6, 0), Sunset: clock(18, 0), Notice: 20 * time.Minute, Home: ids.lodge},
 		now:    clock(6, 0),
-	}, w, h
+	}, villagers, lateRisers
 }
 
 func TestABoatStaysWhereItLayWhenItsOnlyTripIsCancelled(t *testing.T) {
 	tooFar := Answer{RuledOut: []RuledOut{{1, []Refusal{noNewTrip(MissedWindow{2, Pickup, 25 * time.Minute})}}}}
 	for _, ids := range numberings {
-		c, w, h := atTheVillage(ids)
-		c.boats = cancel(t, c.planner, c.boats, w, c.now)
+		c, villagers, lateRisers := atTheVillage(ids)
+		c.boats = cancel(t, c.planner, c.boats, villagers, c.now)
 		expectEqual(t, c.boats[0].Trips, []Trip(nil))
 		expectEqual(t, c.boats[0].LiesAt, &ids.village)
 		expectEqual(t, c.askAndBookEach(t), tooFar)
 
-		forH := c
-		forH.riders = h
-		option := forH.expectOptions(t, "boat 1, new trip 50: 08:20 09:00 10:05 10:30, total 130").Options[0]
+		forLateRisers := c
+		forLateRisers.riders = lateRisers
+		option := forLateRisers.expectOptions(t, "boat 1, new trip 50: 08:20 09:00 10:05 10:30, total 130").Options[0]
 		expectEqual(t, option.Trip.Origin, ids.village)
 		expectEqual(t, option.Trip.Destination, ids.village)
 
-		c.boats = cancel(t, c.planner, forH.book(t, option), h, c.now)
+		c.boats = cancel(t, c.planner, forLateRisers.book(t, option), lateRisers, c.now)
 		expectEqual(t, c.askAndBookEach(t), tooFar)
 	}
 }
@@ -88,13 +89,13 @@ func TestTheLodgeCanSayThatABoatLiesAtAnyLanding(t *testing.T) {
 func TestTheRecordChangesOnlyWhenTheLastTripGoes(t *testing.T) {
 	boats := busyDay()
 	boats[0].LiesAt, boats[1].LiesAt = lyingAt(village), lyingAt(airstrip)
-	for _, riders := range []Party{partyA, partyC, partyD} {
+	for _, riders := range []Party{departing, arrivingAtTwo, villageBound} {
 		boats = cancel(t, steadyRiver, boats, riders, clock(6, 0))
 		expectEqual(t, boats[0].LiesAt, lyingAt(village))
 		expectEqual(t, boats[1].LiesAt, lyingAt(airstrip))
 	}
 
-	expectEqual(t, cancel(t, steadyRiver, boats, partyB, clock(6, 0))[0].LiesAt, lyingAt(lodge))
+	expectEqual(t, cancel(t, steadyRiver, boats, arriving, clock(6, 0))[0].LiesAt, lyingAt(lodge))
 	expectEqual(t, boats[0].LiesAt, lyingAt(village))
 }
 

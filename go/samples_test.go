@@ -62,25 +62,24 @@ func anyDay(id PartyID) Party {
 	return Party{ID: id, Guests: 1, Pickup: call, Dropoff: call}
 }
 
+// The only party that the boat has, in newCallOut and meetingTheFlight.
 var flight = Party{ID: 1, Guests: 4, BaggageKg: 70,
 	Pickup: callAt(airstrip, clock(9, 30), clock(10, 0)), Dropoff: callAt(lodge, time.Time{}, clock(12, 0))}
 
+// They're at the airstrip while a boat waits there for the 9:30 flight.
 var bystanders = Party{ID: 2, Guests: 2, BaggageKg: 30,
 	Pickup: callAt(airstrip, clock(8, 15), clock(8, 45)), Dropoff: callAt(village, time.Time{}, clock(9, 20))}
 
+// The parties of busyDay, in the order that they travel.
 var (
-	partyA = Party{ID: 1, Guests: 4, BaggageKg: 70,
+	departing = Party{ID: 1, Guests: 4, BaggageKg: 70,
 		Pickup: callAt(lodge, clock(7, 0), clock(7, 30)), Dropoff: callAt(airstrip, time.Time{}, clock(9, 0))}
-	partyB = Party{ID: 2, Guests: 6, BaggageKg: 110,
+	arriving = Party{ID: 2, Guests: 6, BaggageKg: 110,
 		Pickup: callAt(airstrip, clock(9, 30), clock(10, 0)), Dropoff: callAt(lodge, time.Time{}, clock(12, 0))}
-	partyC = Party{ID: 3, Guests: 2, BaggageKg: 30,
+	arrivingAtTwo = Party{ID: 3, Guests: 2, BaggageKg: 30,
 		Pickup: callAt(airstrip, clock(14, 0), clock(14, 30)), Dropoff: callAt(lodge, time.Time{}, clock(17, 0))}
-	partyD = Party{ID: 4, Guests: 2, BaggageKg: 30,
+	villageBound = Party{ID: 4, Guests: 2, BaggageKg: 30,
 		Pickup: callAt(lodge, clock(16, 0), clock(16, 15)), Dropoff: callAt(village, time.Time{}, clock(17, 30))}
-	partyE = Party{ID: 5, Guests: 5, BaggageKg: 50, Pickup: partyB.Pickup, Dropoff: partyB.Dropoff}
-	partyF = Party{ID: 6, Guests: 1, BaggageKg: 10, Pickup: partyA.Pickup, Dropoff: partyA.Dropoff}
-	partyZ = Party{ID: 7, Guests: 2, BaggageKg: 30,
-		Pickup: callAt(airstrip, clock(16, 55), clock(17, 30)), Dropoff: callAt(lodge, time.Time{}, clock(19, 0))}
 )
 
 // idle is a trip with no stops.
@@ -110,11 +109,13 @@ func schedule() []Boat {
 	}}}}
 }
 
+// On the steady river, boat 1 is at the airstrip from 8:05, and back at 10:40. Boat 2 makes a round
+// trip at 13:00, and goes to the village at 16:00.
 func busyDay() []Boat {
 	return []Boat{
-		{ID: 1, Seats: 8, BaggageLimitKg: 160, Trips: []Trip{fromLodge(11, 7, lodge, partyA, partyB)}},
+		{ID: 1, Seats: 8, BaggageLimitKg: 160, Trips: []Trip{fromLodge(11, 7, lodge, departing, arriving)}},
 		{ID: 2, Seats: 4, BaggageLimitKg: 80, Trips: []Trip{
-			fromLodge(21, 13, lodge, partyC), fromLodge(22, 16, village, partyD)}},
+			fromLodge(21, 13, lodge, arrivingAtTwo), fromLodge(22, 16, village, villageBound)}},
 	}
 }
 
