@@ -17,17 +17,6 @@ var (
 		Pickup: callAt(airstrip, clock(16, 55), clock(17, 30)), Dropoff: callAt(lodge, time.Time{}, clock(19, 0))}
 )
 
-// expectNoCancel checks that a cancellation is refused for this reason, and for no other.
-func expectNoCancel(t *testing.T, p Planner, boats []Boat, riders Party, now time.Time, reason error, text string) {
-	t.Helper()
-	remaining, err := p.Cancel(boats, riders.ID, now)
-	expectEqual(t, remaining, []Boat(nil))
-	expectError(t, err, reason, text)
-	for _, other := range []error{ErrInvalid, ErrNotBooked, ErrTooLate, ErrSpoilsTrip} {
-		expectEqual(t, errors.Is(err, other), other == reason)
-	}
-}
-
 func isToAirstrip(leg Leg) bool { return leg.From == lodge && leg.To == airstrip }
 
 func isInTheMist(leg Leg) bool { return leg.Departs.Before(clock(7, 5)) }

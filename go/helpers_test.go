@@ -93,6 +93,17 @@ func expectError(t *testing.T, err, kind error, text string) {
 	}
 }
 
+// expectNoCancel checks that a cancellation is refused for this reason, and for no other.
+func expectNoCancel(t *testing.T, p Planner, boats []Boat, riders Party, now time.Time, reason error, text string) {
+	t.Helper()
+	remaining, err := p.Cancel(boats, riders.ID, now)
+	expectEqual(t, remaining, []Boat(nil))
+	expectError(t, err, reason, text)
+	for _, other := range []error{ErrInvalid, ErrNotBooked, ErrTooLate, ErrSpoilsTrip} {
+		expectEqual(t, errors.Is(err, other), other == reason)
+	}
+}
+
 // expectOptions checks each option's boat and trip, when it starts, when the party boards and goes
 // ashore, when it ends, and its total in minutes.
 func (r request) expectOptions(t *testing.T, want ...string) Answer {

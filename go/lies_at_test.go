@@ -65,6 +65,20 @@ func TestABoatWithNoTripsAndNoRecordIsAtHome(t *testing.T) {
 	}
 }
 
+func TestABoatThatLayAtTheLodgeIsNotTakenToBeAtHome(t *testing.T) {
+	r := afternoonRide(morningTrip())
+	r.terms = villageTerms()
+	for _, riders := range []Party{departing, arriving} {
+		r.boats = cancel(t, r.planner, r.boats, riders, r.now)
+	}
+	trip := r.expectOptions(t, "boat 1, new trip 50: 14:00 14:00 14:45 15:30, total 90").Options[0].Trip
+	expectEqual(t, []LandingID{trip.Origin, trip.Destination}, []LandingID{lodge, lodge})
+
+	r.boats = afternoonRide().boats
+	trip = r.expectOptions(t, "boat 1, new trip 50: 13:20 14:00 14:45 14:50, total 90").Options[0].Trip
+	expectEqual(t, []LandingID{trip.Origin, trip.Destination}, []LandingID{village, village})
+}
+
 func TestTheLodgeCanSayThatABoatLiesAtAnyLanding(t *testing.T) {
 	for _, landing := range []LandingID{0, -1, math.MinInt64, math.MaxInt64} {
 		c := newCallOut()

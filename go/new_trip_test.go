@@ -205,3 +205,16 @@ func TestANewTripKeepsToTheSeatsAndTheDaylight(t *testing.T) {
 	c.terms.Sunset = clock(15, 9)
 	expectEqual(t, c.askAndBookEach(t), bothRuledOut(AfterSunset{}))
 }
+
+func TestOnlyANewTripGoesStaleWhenItsIDIsTaken(t *testing.T) {
+	r := afternoonRide(morningTrip(), afternoonTrip())
+	r.terms = villageTerms()
+	options := r.expectOptions(t,
+		"boat 1, trip 12: 14:00 14:00 14:45 15:30, total 90",
+		"boat 1, new trip 50: 14:00 14:00 14:45 15:30, total 90").Options
+
+	r.boats = append(r.boats, Boat{ID: 2, Seats: 4, BaggageLimitKg: 80, Trips: []Trip{idle(50, lodge, 9)}})
+	r.book(t, options[0])
+	_, err := r.planner.Book(r.boats, options[1], r.now)
+	expectError(t, err, ErrStale, "")
+}

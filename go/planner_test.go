@@ -37,3 +37,22 @@ func TestAskingLeavesTheScheduleAlone(t *testing.T) {
 func TestAnEmptySchedule(t *testing.T) {
 	expectEqual(t, newRequest(planner, nil, bo).ask(t), Answer{})
 }
+
+func TestAnOverloadedTripDoesNotHoldUpTheNextOne(t *testing.T) {
+	r := afternoonRide(morningTrip(), afternoonTrip())
+	r.boats[0].Seats = 5
+	r.expectOptions(t, "boat 1, trip 12: 14:00 14:00 14:45 15:30, total 90")
+}
+
+func TestAPickupWithNoEarliestTimeMatchesEarlierDays(t *testing.T) {
+	nextDay := idle(13, lodge, 24+14)
+	nextDay.Sunrise, nextDay.Sunset = clock(24+6, 0), clock(24+18, 0)
+	r := afternoonRide(afternoonTrip(), nextDay)
+	r.riders.Pickup = callAt(lodge, clock(24+14, 0), clock(24+14, 30))
+	r.riders.Dropoff.Latest = clock(24+16, 0)
+
+	const onTrip13 = "boat 1, trip 13: 14:00 14:00 14:45 15:30, total 90"
+	r.expectOptions(t, onTrip13)
+	r.riders.Pickup.Earliest = time.Time{}
+	r.expectOptions(t, "boat 1, trip 12: 14:00 14:00 14:45 15:30, total 90", onTrip13)
+}

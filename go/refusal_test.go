@@ -75,3 +75,11 @@ func TestARefusalHasEachOfItsObstacles(t *testing.T) {
 		}}}},
 	})
 }
+
+func TestAPartyThatIsTooLargeAndTooHeavyIsToldOnlyOfTheSeats(t *testing.T) {
+	crowd := Party{ID: 9, Guests: 9, BaggageKg: 200,
+		Pickup: callAt(lodge, clock(7, 0), clock(8, 0)), Dropoff: callAt(village, time.Time{}, clock(12, 0))}
+	expectEqual(t, newRequest(steadyRiver, busyDay()[:1], crowd).ask(t), Answer{RuledOut: []RuledOut{
+		{1, []Refusal{{Trip: 11, Obstacles: []Obstacle{TooFewSeats{1}}}}},
+	}})
+}

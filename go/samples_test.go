@@ -113,10 +113,25 @@ func schedule() []Boat {
 // trip at 13:00, and goes to the village at 16:00.
 func busyDay() []Boat {
 	return []Boat{
-		{ID: 1, Seats: 8, BaggageLimitKg: 160, Trips: []Trip{fromLodge(11, 7, lodge, departing, arriving)}},
+		{ID: 1, Seats: 8, BaggageLimitKg: 160, Trips: []Trip{morningTrip()}},
 		{ID: 2, Seats: 4, BaggageLimitKg: 80, Trips: []Trip{
 			fromLodge(21, 13, lodge, arrivingAtTwo), fromLodge(22, 16, village, villageBound)}},
 	}
+}
+
+func morningTrip() Trip   { return fromLodge(11, 7, lodge, departing, arriving) }
+func afternoonTrip() Trip { return idle(12, lodge, 14) }
+
+// afternoonRide is a request to go from the lodge to the village at 14:00, on a boat with these trips.
+func afternoonRide(trips ...Trip) request {
+	riders := Party{ID: 8, Guests: 2, BaggageKg: 30,
+		Pickup: callAt(lodge, clock(14, 0), clock(14, 30)), Dropoff: callAt(village, time.Time{}, clock(16, 0))}
+	return newRequest(steadyRiver, []Boat{{ID: 1, Seats: 8, BaggageLimitKg: 160, Trips: trips}}, riders)
+}
+
+// villageTerms have no charge, and the village as home.
+func villageTerms() *Terms {
+	return &Terms{ID: 50, Sunrise: clock(6, 0), Sunset: clock(18, 0), Notice: 20 * time.Minute, Home: village}
 }
 
 // newCallOut is a request with terms, made at noon for guests on a 14:00 flight. Boat 1 has been back

@@ -143,3 +143,18 @@ func TestAWaitingBoatIsNotSentToAnotherLanding(t *testing.T) {
 		t.Errorf("got %v", obstacles)
 	}
 }
+
+func TestABookingOnAWaitingBoatCannotBeUndone(t *testing.T) {
+	r := request{planner: steadyRiver, boats: busyDay()[:1], riders: bystanders, now: clock(8, 21)}
+	r.riders.ID = 9
+	expectNoCancel(t, steadyRiver, r.boats, arriving, r.now, ErrTooLate, "")
+
+	option := r.expectOptions(t, "boat 1, trip 11: 07:00 08:25 08:50 10:40, total 0").Options[0]
+	booked := r.book(t, option)
+	expectNoCancel(t, steadyRiver, booked, r.riders, r.now, ErrTooLate, "")
+
+	// The boat now has their ride to make before it sets off for the arriving party.
+	asBooked := withWindow(r.riders, clock(8, 25), clock(8, 45))
+	expectEqual(t, cancel(t, steadyRiver, booked, arriving, r.now)[0].Trips,
+		[]Trip{fromLodge(11, 7, lodge, departing, asBooked)})
+}

@@ -67,6 +67,8 @@ func TestALeadingZeroIsNotOctal(t *testing.T) {
 	expectSame(t, "-kg 080", "-kg 80")
 }
 
+func TestANumberMayHaveASign(t *testing.T) { expectSame(t, "-kg +70", "-kg 70") }
+
 // Each of these is too much for every boat, so the refusals show just what was read.
 func TestEveryNumberIsReadAsDecimal(t *testing.T) {
 	for _, zeros := range []string{"", "0", "000"} {
@@ -110,6 +112,31 @@ func TestAStrayWordIsRefusedWhereverItIs(t *testing.T) {
 		}
 		if len(after) > 0 {
 			lodge.expectRefused(t, after[0], slices.Concat(before, []string{"--"}, after)...)
+		}
+	}
+}
+
+func TestExitStatus(t *testing.T) {
+	lodge := build(t)
+	for _, want := range []struct {
+		args           string
+		status         int
+		out, complaint string
+	}{
+		{"-h", 0, "", "Usage of lodge:\n"},
+		{"-kg -1", 1, "", "lodge: party 100: BaggageKg is out of range: invalid input\n"},
+		{"-book false", 1, "", "lodge: \"false\" belongs to no flag\n"},
+		{"-cancel 2 -cancel 2", 1, "Cancelled party 2.\n", "lodge: can't cancel party 2: no party has that id\n"},
+		{"-from moon", 2, "", `invalid value "moon" for flag -from`},
+		{"-kg 0x10", 2, "", `invalid value "0x10" for flag -kg`},
+	} {
+		var out, complaints strings.Builder
+		process := exec.Command(string(lodge), strings.Fields(want.args)...)
+		process.Stdout, process.Stderr = &out, &complaints
+		err := process.Run()
+		if process.ProcessState.ExitCode() != want.status || out.String() != want.out ||
+			!strings.HasPrefix(complaints.String(), want.complaint) || strings.Count(complaints.String(), want.complaint) != 1 {
+			t.Errorf("lodge %s: got %v, %q and %q", want.args, err, &out, &complaints)
 		}
 	}
 }
