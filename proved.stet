@@ -5,7 +5,7 @@ import ./planning/limits { is_back, is_safe }
 import ./planning/new_trip { can_start, empty_trip, has_no_start, is_best_start, trips_before }
 import ./planning/placement {
   Option, Request, as_placed, is_ahead, is_measured, is_sound, is_unbroken, is_workable, only_adds,
-  same_start, with_opening,
+  with_opening,
 }
 import ./planning/schedule {
   Boat, Party, PartyId, Stop, Terms, Trip, are_separate_boats, are_separate_trips, are_valid_trips,
@@ -14,7 +14,8 @@ import ./planning/schedule {
 import ./planning/search { is_best, is_hopeless, wins_over }
 import ./planning/timetable {
   Leg, Progress, RiverId, Timetable, Visit, are_true_visits, baggage_aboard, call_of, guests_aboard,
-  has_times, is_true_progress, is_true_timetable, leg_to, sail,
+  has_times, is_true_progress, is_true_timetable, leg_to, sail, begin_alike, same_start,
+  time_runs_forward,
 }
 import ./rivertrips { after_cancelling, book, cancel_ride, find_options, only_inserts, request_of }
 
@@ -568,24 +569,19 @@ proof fn step_is_kept(request: Request, trip: Trip, current: Timetable, option: 
   claim request.now <= current.ends and keeps_step(request.now, trip, current, option, made)
 
   at = option.pickup_at
-  same_start(request.river, trip, current, option.trip, option.timetable, at)
+  same_start(request.river, trip, current.visits, option.trip, option.timetable.visits, at)
   prove request.now <= if at < trip.stops.size { current.visits[at].begins } else { current.ends }
   if at < trip.stops.size {
-    time_runs_forward(request.river, trip, current, at, trip.stops.size)
+    time_runs_forward(request.river, trip, current.visits, at, trip.stops.size - 1)
   }
 
-  if made > at { time_runs_forward(request.river, trip, current, at, made) }
+  if made > at {
+    time_runs_forward(request.river, trip, current.visits, at, made - 1)
+  }
+
   if made < at {
-    same_start(request.river, trip, current, option.trip, option.timetable, made)
+    same_start(request.river, trip, current.visits, option.trip, option.timetable.visits, made)
   }
-}
-
-proof fn time_runs_forward(river: RiverId, trip: Trip, times: Timetable, at: Int, made: Int) {
-  require is_true_timetable(river, trip, times), 0 <= at < made <= trip.stops.size
-  claim times.visits[at].begins <= times.visits[made - 1].leaves
-  decreases made
-
-  if at < made - 1 { time_runs_forward(river, trip, times, at, made - 1) }
 }
 
 // The two requests are the same, but for how long the party's pickup window has been open.
@@ -678,7 +674,7 @@ proof fn stays_valid(boats: [Boat], at: Int, slot: Int, party: Party, option: Op
     stop.party.id == party.id or has_party(before.stops, stop.party.id)
   } by {
     if i != option.pickup_at and i != option.dropoff_at {
-      prove stop == before.stops[came_from(option, i)]
+      prove stop == before.stops[index_without(option.pickup_at, option.dropoff_at, i)]
     }
   }
 
@@ -750,7 +746,7 @@ proof fn has_one_end(river: RiverId, trip: Trip, times: Timetable) {
   claim every other: Timetable {
     if is_true_timetable(river, trip, other) { other.ends == times.ends }
   } by {
-    same_start(river, trip, times, trip, other, trip.stops.size)
+    same_start(river, trip, times.visits, trip, other.visits, trip.stops.size)
   }
 }
 
@@ -833,14 +829,15 @@ proof fn stays_paired(party: Party, before: Trip, option: Option) {
   stops = option.trip.stops
   prove every at in 0..stops.size {
     if at != option.pickup_at and at != option.dropoff_at {
-      stops[at] == before.stops[came_from(option, at)] and stops[at].party.id != party.id
+      stops[at] == before.stops[index_without(option.pickup_at, option.dropoff_at, at)]
+        and stops[at].party.id != party.id
     }
   }
 }
 
-// Where one of the option's other stops was, before the party's two were added.
-spec fn came_from(option: Option, at: Int) -> Int {
-  if at < option.pickup_at { at } else if at < option.dropoff_at { at - 1 } else { at - 2 }
+// Where stop `at` is among the others, once a party's two are left out.
+spec fn index_without(pickup_at: Int, dropoff_at: Int, at: Int) -> Int {
+  if at < pickup_at { at } else if at < dropoff_at { at - 1 } else { at - 2 }
 }
 
 proof fn total_is_who_is_aboard(stops: [Stop], made: Int) {
@@ -912,13 +909,9 @@ proof fn just_others_are_left(party: PartyId, trip: Trip, ride: Ride) {
   prove stops_of_others(party, boarded.without(ride.pickup_at)) == stops_of_others(party, boarded)
 }
 
-// Where one of the stops that are left was, before the ride's two were taken out.
-spec fn was_at(ride: Ride, at: Int) -> Int {
+// The reverse of `index_without`: where one of the others is, with the ride's two stops put back.
+spec fn index_with(ride: Ride, at: Int) -> Int {
   if at < ride.pickup_at { at } else if at + 1 < ride.dropoff_at { at + 1 } else { at + 2 }
-}
-
-spec fn moves_to(ride: Ride, at: Int) -> Int {
-  if at < ride.pickup_at { at } else if at < ride.dropoff_at { at - 1 } else { at - 2 }
 }
 
 proof fn stays_paired_without_ride(party: PartyId, trip: Trip, ride: Ride) {
@@ -927,7 +920,9 @@ proof fn stays_paired_without_ride(party: PartyId, trip: Trip, ride: Ride) {
 
   stops = without_ride(trip, ride).stops
   prove every at, stop in trip.stops {
-    if stop.party.id != party { stop == stops[moves_to(ride, at)] }
+    if stop.party.id != party {
+      stop == stops[index_without(ride.pickup_at, ride.dropoff_at, at)]
+    }
   }
 }
 
@@ -1024,48 +1019,16 @@ proof fn past_is_in_same_start(river: RiverId, now: Moment, a: Trip, b: Trip, sh
   prove every visits: List<Visit> {
     if are_true_visits(river, a, visits) { shares_past(river, now, a, b, visits) }
   } by {
-    if visits.size >= shared.size { one_true_visit(river, a, shared, visits, shared.size - 1) }
+    if visits.size >= shared.size { same_start(river, a, shared, a, visits, shared.size) }
     if visits.size > shared.size {
-      leaves_before_later_stops(river, a, visits, shared.size - 1, visits.size - 1)
+      time_runs_forward(river, a, visits, shared.size - 1, visits.size - 1)
     }
   }
-}
-
-spec fn begin_alike(a: Trip, b: Trip, count: Int) -> Bool {
-  a.origin == b.origin
-    and a.starts == b.starts
-    and 0 <= count <= min(a.stops.size, b.stops.size)
-    and a.stops[..count] == b.stops[..count]
 }
 
 proof fn same_stops_same_visits(river: RiverId, a: Trip, b: Trip, visits: [Visit]) {
   require are_true_visits(river, a, visits), begin_alike(a, b, visits.size)
   claim are_true_visits(river, b, visits)
-}
-
-proof fn one_true_visit(river: RiverId, trip: Trip, a: [Visit], b: [Visit], at: Int) {
-  require are_true_visits(river, trip, a), are_true_visits(river, trip, b)
-  require 0 <= at < min(a.size, b.size)
-  claim a[at] == b[at]
-  decreases at
-
-  if at > 0 { one_true_visit(river, trip, a, b, at - 1) }
-}
-
-proof fn leaves_before_later_stops(
-  river: RiverId,
-  trip: Trip,
-  visits: [Visit],
-  at: Int,
-  later: Int,
-) {
-  require are_true_visits(river, trip, visits), 0 <= at < later < visits.size
-  claim visits[at].leaves <= visits[later].begins
-  decreases later
-
-  if at < later - 1 {
-    leaves_before_later_stops(river, trip, visits, at, later - 1)
-  }
 }
 
 // It's the same boat. Each of its trips is one that it had, and is in no more trouble than it was.
@@ -1105,9 +1068,11 @@ proof fn taking_out_harms_no_trip(
   rest = without_ride(trip, ride)
   after = with_trip(boat, slot, rest)
   prove every at in 0..rest.stops.size {
-    rest.stops[at] == trip.stops[was_at(ride, at)]
-      and guests_aboard(rest.stops[..at + 1]) <= guests_aboard(trip.stops[..was_at(ride, at) + 1])
-      and baggage_aboard(rest.stops[..at + 1]) <= baggage_aboard(trip.stops[..was_at(ride, at) + 1])
+    rest.stops[at] == trip.stops[index_with(ride, at)]
+      and guests_aboard(rest.stops[..at + 1])
+        <= guests_aboard(trip.stops[..index_with(ride, at) + 1])
+      and baggage_aboard(rest.stops[..at + 1])
+        <= baggage_aboard(trip.stops[..index_with(ride, at) + 1])
   } by {
     load_is_no_greater(party, trip, ride, at)
   }
@@ -1130,7 +1095,7 @@ proof fn taking_out_harms_no_trip(
 proof fn load_is_no_greater(party: PartyId, trip: Trip, ride: Ride, at: Int) {
   require is_paired(trip.stops), is_ride_of(party, trip.stops, ride), 0 <= at < trip.stops.size - 2
 
-  spec before = trip.stops[..was_at(ride, at) + 1]
+  spec before = trip.stops[..index_with(ride, at) + 1]
   spec after = without_ride(trip, ride).stops[..at + 1]
 
   claim guests_aboard(after) <= guests_aboard(before)
@@ -1188,6 +1153,6 @@ proof fn taking_out_serves_others(
       }
     }
   } by {
-    prove rest.stops[moves_to(ride, at)] == trip.stops[at]
+    prove rest.stops[index_without(ride.pickup_at, ride.dropoff_at, at)] == trip.stops[at]
   }
 }

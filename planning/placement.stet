@@ -3,9 +3,7 @@
 import ./limits { check_trip, is_back, is_safe }
 import ./obstacle { Obstacle }
 import ./schedule { Boat, BoatId, Call, Party, Stop, Terms, Trip, Window }
-import ./timetable {
-  RiverId, Timetable, Visit, call_of, is_true_timetable, is_true_visit, sets_off,
-}
+import ./timetable { RiverId, Timetable, Visit, call_of, is_true_timetable, same_start, sets_off }
 
 pub data Request { river: RiverId, party: Party, now: Moment }
 
@@ -96,7 +94,7 @@ pub fn place(
       is_ahead(request, trip, other) == not is_too_late
     }
   } by {
-    same_start(request.river, trip, current, other.trip, other.timetable, pickup_at)
+    same_start(request.river, trip, current.visits, other.trip, other.timetable.visits, pickup_at)
   }
 
   if is_too_late { fail :passed }
@@ -118,7 +116,26 @@ pub fn place(
   }
 
   timetable = check_trip(request.river, boat, slot + 1, trip)
-  proof same_start(request.river, boat.trips[slot], current, trip, timetable, pickup_at)
+  proof same_start(
+    request.river,
+    boat.trips[slot],
+    current.visits,
+    trip,
+    timetable.visits,
+    pickup_at,
+  )
+
+  // Without this step, the proof that no option is missed needs a long search.
+  prove every other: Option {
+    if is_true_timetable(request.river, boat.trips[slot], current)
+        and other.pickup_at == pickup_at
+        and other.dropoff_at == dropoff_at
+        and is_sound(request, boat, slot, other) {
+      other.is_window_moved == is_window_moved
+        and other.trip == trip
+        and other.timetable == timetable
+    }
+  }
 
   spec kept = timetable.visits.without(dropoff_at).without(pickup_at)
   var guest_delay = 0s
@@ -292,28 +309,4 @@ pub spec fn is_no_worse(a: Disruption, b: Disruption) -> Bool {
 
   // These can differ only if the totals have reached the longest Duration.
   a.extra_time <= b.extra_time
-}
-
-// Two trips that begin with the same stops make them at the same times.
-pub proof fn same_start(
-  river: RiverId,
-  a: Trip,
-  a_times: Timetable,
-  b: Trip,
-  b_times: Timetable,
-  count: Int,
-) {
-  require a.origin == b.origin, a.starts == b.starts
-  require 0 <= count <= a.stops.size, count <= b.stops.size, a.stops[..count] == b.stops[..count]
-  claim if count > 0
-      and is_true_timetable(river, a, a_times)
-      and is_true_timetable(river, b, b_times) {
-    a_times.visits[count - 1] == b_times.visits[count - 1]
-  }
-
-  decreases count
-
-  if count > 0 and is_true_timetable(river, a, a_times) and is_true_timetable(river, b, b_times) {
-    same_start(river, a, a_times, b, b_times, count - 1)
-  }
 }

@@ -246,3 +246,43 @@ spec fn ends_at(river: RiverId, leg: Leg, arrives: Moment) -> Bool {
   if leg.from == leg.to { return arrives == leg.departs }
   River.travel_time(river, leg) is some(takes) and arrives == leg.departs + takes
 }
+
+// The two trips set out together, and their first `count` stops are the same.
+pub spec fn begin_alike(a: Trip, b: Trip, count: Int) -> Bool {
+  a.origin == b.origin
+    and a.starts == b.starts
+    and 0 <= count <= min(a.stops.size, b.stops.size)
+    and a.stops[..count] == b.stops[..count]
+}
+
+// Two trips that begin with the same stops make them at the same times.
+pub proof fn same_start(
+  river: RiverId,
+  a: Trip,
+  a_visits: [Visit],
+  b: Trip,
+  b_visits: [Visit],
+  count: Int,
+) {
+  require begin_alike(a, b, count)
+
+  spec are_both_timed = 0 < count <= min(a_visits.size, b_visits.size)
+    and are_true_visits(river, a, a_visits)
+    and are_true_visits(river, b, b_visits)
+
+  claim if are_both_timed { a_visits[count - 1] == b_visits[count - 1] }
+
+  decreases count
+
+  if are_both_timed { same_start(river, a, a_visits, b, b_visits, count - 1) }
+}
+
+// A boat has left each stop by the time that a later one begins.
+pub proof fn time_runs_forward(river: RiverId, trip: Trip, visits: [Visit], at: Int, later: Int) {
+  require are_true_visits(river, trip, visits), 0 <= at <= later < visits.size
+  claim visits[at].begins <= visits[later].leaves
+  claim if at < later { visits[at].leaves <= visits[later].begins }
+  decreases later
+
+  if at < later { time_runs_forward(river, trip, visits, at, later - 1) }
+}
