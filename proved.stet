@@ -311,11 +311,18 @@ pub proof fn a_booking_keeps_its_times(boats: [Boat], option: Option, river: Riv
   }
 }
 
-// The schedule that comes back makes sense, so the next request can be made of it. A trip that
-// kept its promises before still does, on the same river.
-pub proof fn booking_spoils_nothing(boats: [Boat], option: Option, river: RiverId, now: Moment) {
+// Rule 6, for an option on an existing trip. The schedule that comes back makes sense, so the next
+// request can be made of it. A trip that kept its limits still does, on the same river.
+pub proof fn joining_a_trip_spoils_nothing(
+  boats: [Boat],
+  option: Option,
+  river: RiverId,
+  now: Moment,
+) {
   claim if option.new_trip is none and book(boats, option, river, now) returns booked {
-    is_valid_schedule(booked) and keeps_promises(river, boats, booked)
+    is_valid_schedule(booked)
+      and booked.size == boats.size
+      and every at, boat in boats { runs_same_trips(river, boat, booked[at]) }
   }
 
   if option.pickup_at < option.trip.stops.size {
@@ -326,7 +333,8 @@ pub proof fn booking_spoils_nothing(boats: [Boat], option: Option, river: RiverI
             and not is_booked(boats, request.party.id)
             and is_best(request, boat, slot, option) {
           booked = boats.with_item_at(at, with_trip(boat, slot, option.trip))
-          is_valid_schedule(booked) and keeps_promises(river, boats, booked)
+          is_valid_schedule(booked)
+            and every i, other in boats { runs_same_trips(river, other, booked[i]) }
         }
       }
     } by {
@@ -339,7 +347,9 @@ pub proof fn booking_spoils_nothing(boats: [Boat], option: Option, river: RiverI
 // Rule 6, for a new trip. Every other trip is still on its boat, just as it was.
 pub proof fn a_new_trip_spoils_nothing(boats: [Boat], option: Option, river: RiverId, now: Moment) {
   claim if option.new_trip is not none and book(boats, option, river, now) returns booked {
-    is_valid_schedule(booked) and keeps_trips(river, boats, booked)
+    is_valid_schedule(booked)
+      and booked.size == boats.size
+      and every at, boat in boats { runs_old_trips(river, boat, booked[at]) }
   }
 
   if option.new_trip is some(terms) and option.pickup_at < option.trip.stops.size {
@@ -352,7 +362,8 @@ pub proof fn a_new_trip_spoils_nothing(boats: [Boat], option: Option, river: Riv
             and is_best_start(request, terms, boat, option)
             and only_inserts(option.trip, boat, after) {
           booked = boats.with_item_at(at, after)
-          is_valid_schedule(booked) and keeps_trips(river, boats, booked)
+          is_valid_schedule(booked)
+            and every i, other in boats { runs_old_trips(river, other, booked[i]) }
         }
       }
     } by {
@@ -638,17 +649,20 @@ proof fn workable_for_either(a: Request, b: Request, boat: Boat, slot: Int, opti
   }
 }
 
-spec fn keeps_promises(river: RiverId, before: [Boat], after: [Boat]) -> Bool {
-  before.size == after.size and every at, boat in before { still_runs(river, boat, after[at]) }
+// The boat's trip number `slot` is now its number `new_slot`. If it kept its limits it still does,
+// and if its boat was back in time for it, that still is.
+spec fn still_runs(river: RiverId, before: Boat, slot: Int, after: Boat, new_slot: Int) -> Bool {
+  trip = before.trips.get(slot) else return false
+  later = after.trips.get(new_slot) else return false
+  later.id == trip.id
+    and (if is_unbroken(river, before, slot) { is_unbroken(river, after, new_slot) })
+    and if is_back(river, before, slot, trip) { is_back(river, after, new_slot, later) }
 }
 
-spec fn still_runs(river: RiverId, before: Boat, after: Boat) -> Bool {
-  before.trips.size == after.trips.size and every slot in 0..before.trips.size {
-    (if is_unbroken(river, before, slot) { is_unbroken(river, after, slot) })
-      and if is_back(river, before, slot, before.trips[slot]) {
-        is_back(river, after, slot, after.trips[slot])
-      }
-  }
+// Each trip is in the place that it had, and still runs.
+spec fn runs_same_trips(river: RiverId, before: Boat, after: Boat) -> Bool {
+  before.trips.size == after.trips.size
+    and every slot in 0..before.trips.size { still_runs(river, before, slot, after, slot) }
 }
 
 spec fn with_trip(boat: Boat, slot: Int, trip: Trip) -> Boat {
@@ -659,7 +673,7 @@ spec fn with_trip(boat: Boat, slot: Int, trip: Trip) -> Boat {
 
 proof fn other_trips_are_unharmed(request: Request, boat: Boat, slot: Int, option: Option) {
   require is_sound(request, boat, slot, option)
-  claim still_runs(request.river, boat, with_trip(boat, slot, option.trip))
+  claim runs_same_trips(request.river, boat, with_trip(boat, slot, option.trip))
 }
 
 proof fn stays_valid(boats: [Boat], at: Int, slot: Int, party: Party, option: Option) {
@@ -690,30 +704,12 @@ proof fn stays_valid(boats: [Boat], at: Int, slot: Int, party: Party, option: Op
   prove are_valid_trips(after.trips)
 }
 
-spec fn keeps_trips(river: RiverId, before: [Boat], after: [Boat]) -> Bool {
-  before.size == after.size and every at, boat in before { still_has_trips(river, boat, after[at]) }
-}
-
-spec fn still_has_trips(river: RiverId, before: Boat, after: Boat) -> Bool {
-  every slot in 0..before.trips.size {
-    runs_as_before(river, before, slot, after, slot)
-      or runs_as_before(river, before, slot, after, slot + 1)
+// Each trip is just as it was, in its place or the one after, and still runs.
+spec fn runs_old_trips(river: RiverId, before: Boat, after: Boat) -> Bool {
+  every slot, trip in before.trips {
+    (after.trips.get(slot) == trip and still_runs(river, before, slot, after, slot))
+      or (after.trips.get(slot + 1) == trip and still_runs(river, before, slot, after, slot + 1))
   }
-}
-
-spec fn runs_as_before(
-  river: RiverId,
-  before: Boat,
-  slot: Int,
-  after: Boat,
-  new_slot: Int,
-) -> Bool {
-  require 0 <= slot < before.trips.size
-
-  trip = before.trips[slot]
-  after.trips.get(new_slot) == trip
-    and (if is_unbroken(river, before, slot) { is_unbroken(river, after, new_slot) })
-    and if is_back(river, before, slot, trip) { is_back(river, after, new_slot, trip) }
 }
 
 proof fn new_trip_harms_no_other(
@@ -724,7 +720,7 @@ proof fn new_trip_harms_no_other(
   after: Boat,
 ) {
   require can_start(request, terms, boat, option), only_inserts(option.trip, boat, after)
-  claim still_has_trips(request.river, boat, after)
+  claim runs_old_trips(request.river, boat, after)
 
   slot = trips_before(boat, option.trip.starts)
 
@@ -1035,20 +1031,8 @@ proof fn same_stops_same_visits(river: RiverId, a: Trip, b: Trip, visits: [Visit
 spec fn is_no_worse_off(river: RiverId, before: Boat, after: Boat) -> Bool {
   lies_at = if after.trips.is_empty() { after.lies_at } else { before.lies_at }
   after == Boat { ..before, trips: after.trips, lies_at } and every slot in 0..after.trips.size {
-    runs_as_well(river, before, slot, after, slot)
-      or runs_as_well(river, before, slot + 1, after, slot)
+    still_runs(river, before, slot, after, slot) or still_runs(river, before, slot + 1, after, slot)
   }
-}
-
-spec fn runs_as_well(river: RiverId, before: Boat, slot: Int, after: Boat, new_slot: Int) -> Bool {
-  require 0 <= new_slot < after.trips.size
-
-  trip = before.trips.get(slot) else return false
-  after.trips[new_slot].id == trip.id
-    and (if is_unbroken(river, before, slot) { is_unbroken(river, after, new_slot) })
-    and if is_back(river, before, slot, trip) {
-      is_back(river, after, new_slot, after.trips[new_slot])
-    }
 }
 
 proof fn taking_out_harms_no_trip(
