@@ -1,4 +1,10 @@
-// What a lodge can rely on, from its guests' side. These follow from the claims on the exports.
+// What a lodge can rely on, from its guests' side. These follow from the claims on the exports, and
+// the rules that they cite are in NOTES.md.
+//
+// Each promise is followed by the terms that it's the first to use. Its body just names the lemmas
+// that prove it, if it needs any, and the file in lemmas/ that has them.
+
+part lemmas/asking_again, lemmas/other_trips, lemmas/past, lemmas/room
 
 import ./planning/cancellation { Ride, can_take_out, is_ride_of, without_ride }
 import ./planning/limits { is_back, is_safe }
@@ -19,6 +25,8 @@ import ./planning/timetable {
 }
 import ./rivertrips { after_cancelling, book, cancel_ride, find_options, only_inserts, request_of }
 
+// ---- Asking for options ----
+
 // Rules 1 and 2. Everyone who boards goes ashore once, and those who are in the boat always fit.
 pub proof fn nobody_is_stranded_or_crowded(boats: [Boat], request: Request, terms: Terms?) {
   claim if find_options(boats, request, terms) returns answer {
@@ -28,48 +36,31 @@ pub proof fn nobody_is_stranded_or_crowded(boats: [Boat], request: Request, term
     }
   }
 
-  prove every option: Option {
-    every boat in boats {
-      every slot in 0..boat.trips.size {
-        if is_valid_schedule(boats)
-            and not is_booked(boats, request.party.id)
-            and is_best(request, boat, slot, option) {
-          is_paired(option.trip.stops) and has_room(boat, option.trip.stops)
-        }
-      }
-    }
-  } by {
-    trip = boat.trips[slot]
-    safe_option_has_room(
-      request.river,
-      boat,
-      slot + 1,
-      as_placed(request, trip, option),
-      trip,
-      option,
-    )
-  }
+  // In lemmas/room.stet.
+  offers_have_room(boats, request)
+  if terms is some(given) { new_trips_have_room(boats, request, given) }
+}
 
-  if terms is some(given) {
-    prove every option: Option {
-      every boat in boats {
-        if is_best_start(request, given, boat, option) {
-          is_paired(option.trip.stops) and has_room(boat, option.trip.stops)
-        }
-      }
-    } by {
-      starts = option.trip.starts
-      empty = empty_trip(given, boat, starts)
-      safe_option_has_room(
-        request.river,
-        boat,
-        trips_before(boat, starts),
-        request.party,
-        empty,
-        option,
-      )
-    }
+// Adds up the parties that are in the boat, where the code keeps a running total.
+spec fn has_room(boat: Boat, stops: [Stop]) -> Bool {
+  every made in 1..=stops.size {
+    guests_riding(stops, made, made) <= boat.seats
+      and baggage_riding(stops, made, made) <= boat.baggage_limit_kg
   }
+}
+
+spec fn guests_riding(stops: [Stop], made: Int, count: Int) -> Int {
+  require 0 <= count <= made <= stops.size
+
+  range_list(0, count)
+    .sum(at => if is_aboard(stops, made, at) { Int(stops[at].party.guests) } else { 0 })
+}
+
+spec fn baggage_riding(stops: [Stop], made: Int, count: Int) -> Int {
+  require 0 <= count <= made <= stops.size
+
+  range_list(0, count)
+    .sum(at => if is_aboard(stops, made, at) { Int(stops[at].party.baggage_kg) } else { 0 })
 }
 
 // Rule 3. A boat that has set off since sunrise is back before any later trip that's offered,
@@ -90,27 +81,30 @@ pub proof fn no_boat_is_in_two_places(boats: [Boat], request: Request, terms: Te
     }
   }
 
-  prove every option: Option {
-    every boat in boats {
-      every slot in 0..boat.trips.size {
-        if is_valid_schedule(boats) and is_best(request, boat, slot, option) {
-          boat.trips[slot].id == option.trip.id
-            and are_over_before(request.river, boat.trips[..slot], boat.trips[slot])
-        }
-      }
-    }
-  } by {
-    best_option_has_its_boat(request, boat, slot, option)
-  }
+  // In lemmas/other_trips.stet.
+  offers_have_their_boats(boats, request, terms)
+}
 
-  if terms is some(given) {
-    prove every option: Option {
-      every boat in boats {
-        if is_valid_schedule(boats) and is_best_start(request, given, boat, option) {
-          boat.id == option.boat and is_clear_of(request.river, boat.trips, option)
-        }
+// Each earlier trip that started since this one's sunrise has ended when this one starts.
+spec fn are_over_before(river: RiverId, earlier: [Trip], trip: Trip) -> Bool {
+  every other in earlier {
+    if other.starts >= trip.daylight.earliest {
+      any times: Timetable {
+        is_true_timetable(river, other, times) and times.ends <= trip.starts
       }
     }
+  }
+}
+
+// Each of these trips starts once the option's has ended, or else is over when that starts, unless
+// it's from before that day.
+spec fn is_clear_of(river: RiverId, trips: [Trip], option: Option) -> Bool {
+  every other in trips {
+    other.starts >= option.timetable.ends
+      or max(other.starts, other.daylight.latest) < option.trip.daylight.earliest
+      or any times: Timetable {
+        is_true_timetable(river, other, times) and times.ends <= option.trip.starts
+      }
   }
 }
 
@@ -148,7 +142,7 @@ pub proof fn the_crew_has_its_notice(
   }
 }
 
-// No option asks the crew to have done something else than they have done by now.
+// Rule 8. No option asks the crew to have done something else than they have done by now.
 pub proof fn the_past_is_left_alone(boats: [Boat], request: Request, terms: Terms?) {
   claim if find_options(boats, request, terms) returns answer {
     every option in answer.options {
@@ -165,17 +159,40 @@ pub proof fn the_past_is_left_alone(boats: [Boat], request: Request, terms: Term
     }
   }
 
-  prove every option: Option {
-    every boat in boats {
-      every slot in 0..boat.trips.size {
-        if is_best(request, boat, slot, option) {
-          boat.trips[slot].id == option.trip.id and keeps_past(request, boat.trips[slot], option)
-        }
+  // In lemmas/past.stet.
+  offers_keep_past(boats, request)
+}
+
+// The trip hasn't ended, and the option has each leg and each stop that it has begun.
+spec fn keeps_past(request: Request, trip: Trip, option: Option) -> Bool {
+  every current: Timetable {
+    if is_true_timetable(request.river, trip, current) {
+      request.now <= current.ends and every made in 0..=trip.stops.size {
+        keeps_step(request.now, trip, current, option, made)
       }
     }
-  } by {
-    best_option_keeps_past(request, boat, slot, option)
   }
+}
+
+// The leg after this many stops is the same if it has begun, and so is the stop at its end.
+spec fn keeps_step(now: Moment, trip: Trip, current: Timetable, option: Option, made: Int) -> Bool {
+  require 0 <= made <= trip.stops.size, trip.stops.size == current.visits.size
+
+  visits = option.timetable.visits
+  if not (made < visits.size and visits.size == option.trip.stops.size) { return false }
+
+  leg = next_leg(trip, current.visits, made)
+  (if leg.departs < now { next_leg(option.trip, visits, made) == leg })
+    and if made < trip.stops.size and current.visits[made].begins < now {
+      option.trip.stops[made] == trip.stops[made] and visits[made] == current.visits[made]
+    }
+}
+
+spec fn next_leg(trip: Trip, visits: [Visit], made: Int) -> Leg {
+  require 0 <= made <= visits.size <= trip.stops.size
+
+  to = if made < trip.stops.size { call_of(trip.stops[made]).landing } else { trip.destination }
+  leg_to(to, trip, visits, made)
 }
 
 // If a boat that's already there would take guests who'll be ready at the next five-minute mark, it
@@ -200,13 +217,8 @@ pub proof fn being_ready_sooner_loses_no_ride(
     any other in sooner_answer.options { other.trip.id == option.trip.id }
   }
 
-  prove every boat in boats {
-    every slot in 0..boat.trips.size {
-      if is_best(request, boat, slot, option) { not is_hopeless(sooner, boat, slot) }
-    }
-  } by {
-    prove is_workable(sooner, boat, slot, Option { ..option, is_window_moved: true })
-  }
+  // In lemmas/asking_again.stet.
+  ready_guests_can_board(boats, request, option, ready)
 }
 
 // An option can be booked, so long as the schedule, the river and the time are the same.
@@ -497,104 +509,6 @@ pub proof fn cancelling_moves_no_boat(
   }
 }
 
-// Each of these trips starts once the option's has ended, or else is over when that starts, unless
-// it's from before that day.
-spec fn is_clear_of(river: RiverId, trips: [Trip], option: Option) -> Bool {
-  every other in trips {
-    other.starts >= option.timetable.ends
-      or max(other.starts, other.daylight.latest) < option.trip.daylight.earliest
-      or any times: Timetable {
-        is_true_timetable(river, other, times) and times.ends <= option.trip.starts
-      }
-  }
-}
-
-spec fn are_over_before(river: RiverId, earlier: [Trip], trip: Trip) -> Bool {
-  every other in earlier {
-    if other.starts >= trip.daylight.earliest {
-      any times: Timetable {
-        is_true_timetable(river, other, times) and times.ends <= trip.starts
-      }
-    }
-  }
-}
-
-proof fn best_option_has_its_boat(request: Request, boat: Boat, slot: Int, option: Option) {
-  require is_best(request, boat, slot, option), are_valid_trips(boat.trips)
-  claim are_over_before(request.river, boat.trips[..slot], boat.trips[slot])
-
-  prove every i in 0..=slot { boat.trips[i].starts <= boat.trips[slot].starts }
-}
-
-spec fn keeps_past(request: Request, trip: Trip, option: Option) -> Bool {
-  every current: Timetable {
-    if is_true_timetable(request.river, trip, current) {
-      request.now <= current.ends and every made in 0..=trip.stops.size {
-        keeps_step(request.now, trip, current, option, made)
-      }
-    }
-  }
-}
-
-// The leg after this many stops is the same if it has begun, and so is the stop at its end.
-spec fn keeps_step(now: Moment, trip: Trip, current: Timetable, option: Option, made: Int) -> Bool {
-  require 0 <= made <= trip.stops.size, trip.stops.size == current.visits.size
-
-  visits = option.timetable.visits
-  if not (made < visits.size and visits.size == option.trip.stops.size) { return false }
-
-  leg = next_leg(trip, current.visits, made)
-  (if leg.departs < now { next_leg(option.trip, visits, made) == leg })
-    and if made < trip.stops.size and current.visits[made].begins < now {
-      option.trip.stops[made] == trip.stops[made] and visits[made] == current.visits[made]
-    }
-}
-
-spec fn next_leg(trip: Trip, visits: [Visit], made: Int) -> Leg {
-  require 0 <= made <= visits.size <= trip.stops.size
-
-  to = if made < trip.stops.size { call_of(trip.stops[made]).landing } else { trip.destination }
-  leg_to(to, trip, visits, made)
-}
-
-proof fn best_option_keeps_past(request: Request, boat: Boat, slot: Int, option: Option) {
-  require is_best(request, boat, slot, option)
-  claim keeps_past(request, boat.trips[slot], option)
-
-  trip = boat.trips[slot]
-  prove every current: Timetable {
-    every made in 0..=trip.stops.size {
-      if is_true_timetable(request.river, trip, current) {
-        request.now <= current.ends and keeps_step(request.now, trip, current, option, made)
-      }
-    }
-  } by {
-    step_is_kept(request, trip, current, option, made)
-  }
-}
-
-proof fn step_is_kept(request: Request, trip: Trip, current: Timetable, option: Option, made: Int) {
-  require is_true_timetable(request.river, trip, current), 0 <= made <= trip.stops.size
-  require is_true_timetable(request.river, option.trip, option.timetable)
-  require only_adds(as_placed(request, trip, option), trip, option), is_ahead(request, trip, option)
-  claim request.now <= current.ends and keeps_step(request.now, trip, current, option, made)
-
-  at = option.pickup_at
-  same_start(request.river, trip, current.visits, option.trip, option.timetable.visits, at)
-  prove request.now <= if at < trip.stops.size { current.visits[at].begins } else { current.ends }
-  if at < trip.stops.size {
-    time_runs_forward(request.river, trip, current.visits, at, trip.stops.size - 1)
-  }
-
-  if made > at {
-    time_runs_forward(request.river, trip, current.visits, at, made - 1)
-  }
-
-  if made < at {
-    same_start(request.river, trip, current.visits, option.trip, option.timetable.visits, made)
-  }
-}
-
 // The two requests are the same, but for how long the party's pickup window has been open.
 spec fn are_both_ready(a: Request, b: Request) -> Bool {
   opens = b.party.pickup.window.earliest
@@ -771,51 +685,6 @@ proof fn stays_valid_with_new_trip(
   prove are_valid_trips(after.trips)
 }
 
-// Adds up the parties that are in the boat, where the code keeps a running total.
-spec fn has_room(boat: Boat, stops: [Stop]) -> Bool {
-  every made in 1..=stops.size {
-    guests_riding(stops, made, made) <= boat.seats
-      and baggage_riding(stops, made, made) <= boat.baggage_limit_kg
-  }
-}
-
-spec fn guests_riding(stops: [Stop], made: Int, count: Int) -> Int {
-  require 0 <= count <= made <= stops.size
-
-  range_list(0, count)
-    .sum(at => if is_aboard(stops, made, at) { Int(stops[at].party.guests) } else { 0 })
-}
-
-spec fn baggage_riding(stops: [Stop], made: Int, count: Int) -> Int {
-  require 0 <= count <= made <= stops.size
-
-  range_list(0, count)
-    .sum(at => if is_aboard(stops, made, at) { Int(stops[at].party.baggage_kg) } else { 0 })
-}
-
-proof fn safe_option_has_room(
-  river: RiverId,
-  boat: Boat,
-  next_slot: Int,
-  party: Party,
-  before: Trip,
-  option: Option,
-) {
-  require only_adds(party, before, option),
-    is_safe(river, boat, next_slot, option.trip, option.timetable)
-  require is_paired(before.stops), not has_party(before.stops, party.id)
-  claim is_paired(option.trip.stops) and has_room(boat, option.trip.stops)
-
-  stops = option.trip.stops
-  stays_paired(party, before, option)
-  prove every made in 1..=stops.size {
-    guests_riding(stops, made, made) == guests_aboard(stops[..made])
-      and baggage_riding(stops, made, made) == baggage_aboard(stops[..made])
-  } by {
-    total_is_who_is_aboard(stops, made)
-  }
-}
-
 proof fn stays_paired(party: Party, before: Trip, option: Option) {
   require only_adds(party, before, option),
     is_paired(before.stops),
@@ -834,35 +703,6 @@ proof fn stays_paired(party: Party, before: Trip, option: Option) {
 // Where stop `at` is among the others, once a party's two are left out.
 spec fn index_without(pickup_at: Int, dropoff_at: Int, at: Int) -> Int {
   if at < pickup_at { at } else if at < dropoff_at { at - 1 } else { at - 2 }
-}
-
-proof fn total_is_who_is_aboard(stops: [Stop], made: Int) {
-  require is_paired(stops), 0 <= made <= stops.size
-  claim guests_riding(stops, made, made) == guests_aboard(stops[..made])
-  claim baggage_riding(stops, made, made) == baggage_aboard(stops[..made])
-  decreases made
-
-  if made > 0 {
-    total_is_who_is_aboard(stops, made - 1)
-    last = stops[made - 1]
-    if last.action is :pickup {
-      prove every at in 0..made - 1 { is_aboard(stops, made, at) == is_aboard(stops, made - 1, at) }
-      prove guests_riding(stops, made, made - 1) == guests_riding(stops, made - 1, made - 1)
-      prove baggage_riding(stops, made, made - 1) == baggage_riding(stops, made - 1, made - 1)
-    } else if stops.find_where(stop => stop.party.id == last.party.id) is some(boarded) {
-      prove boarded < made - 1
-        and stops[boarded].party == last.party
-        and is_aboard(stops, made - 1, boarded)
-      prove every at in 0..made - 1 {
-        is_aboard(stops, made, at) == (at != boarded and is_aboard(stops, made - 1, at))
-      }
-
-      prove guests_riding(stops, made, made - 1)
-        == guests_riding(stops, made - 1, made - 1) - last.party.guests
-      prove baggage_riding(stops, made, made - 1)
-        == baggage_riding(stops, made - 1, made - 1) - last.party.baggage_kg
-    }
-  }
 }
 
 // Each trip is still on its boat with everyone else's stops, unless it was a round trip for just
