@@ -4,7 +4,7 @@
 // Each promise is followed by the terms that it's the first to use. Its body just names the lemmas
 // that prove it, if it needs any, and the file in lemmas/ that has them.
 
-part lemmas/asking_again, lemmas/other_trips, lemmas/past, lemmas/room
+part lemmas/asking_again, lemmas/other_trips, lemmas/past, lemmas/room, lemmas/valid_schedule
 
 import ./planning/cancellation { Ride, can_take_out, is_ride_of, without_ride }
 import ./planning/limits { is_back, is_safe }
@@ -221,7 +221,9 @@ pub proof fn being_ready_sooner_loses_no_ride(
   ready_guests_can_board(boats, request, option, ready)
 }
 
-// An option can be booked, so long as the schedule, the river and the time are the same.
+// ---- Booking ----
+
+// Rule 9. An option can be booked, so long as the schedule, the river and the time are the same.
 pub proof fn an_offer_can_be_booked(
   boats: [Boat],
   request: Request,
@@ -232,17 +234,8 @@ pub proof fn an_offer_can_be_booked(
     book(boats, option, request.river, request.now) succeeds
   }
 
-  prove every boat in boats {
-    every slot in 0..boat.trips.size {
-      if is_best(request, boat, slot, option) {
-        is_best(request_of(option, request.river, request.now), boat, slot, option)
-      }
-    }
-  } by {
-    if option.is_window_moved {
-      best_for_either(request, request_of(option, request.river, request.now), boat, slot, option)
-    }
-  }
+  // In lemmas/asking_again.stet.
+  stays_best_for_booking(boats, request, option)
 }
 
 // Then or later, whatever has become of the schedule and the river, an option is booked exactly
@@ -266,55 +259,19 @@ pub proof fn booking_repeats_the_request(
       == (find_options(later_boats, later, later_terms) returns again and again.options.has(option))
   }
 
+  // In lemmas/asking_again.stet.
   if any boat in boats {
     any slot in 0..boat.trips.size { is_best(request, boat, slot, option) }
   } {
-    repeated = request_of(option, later.river, later.now)
-    prove if option.is_window_moved {
-      are_both_ready(later, repeated) and are_both_ready(repeated, later)
-    } else {
-      later == repeated
-    }
-
-    prove every boat in later_boats {
-      every slot in 0..boat.trips.size {
-        is_best(later, boat, slot, option) == is_best(repeated, boat, slot, option)
-      }
-    } by {
-      // It takes the same lemma in each direction.
-      if option.is_window_moved and is_best(later, boat, slot, option) {
-        best_for_either(later, repeated, boat, slot, option)
-      }
-
-      if option.is_window_moved and is_best(repeated, boat, slot, option) {
-        best_for_either(repeated, later, boat, slot, option)
-      }
-    }
-
-    // A trip has one best option, so that's the one that it offers.
-    prove every boat in later_boats {
-      every slot in 0..boat.trips.size {
-        if is_best(later, boat, slot, option) {
-          not is_hopeless(later, boat, slot) and every other: Option {
-            if is_best(later, boat, slot, other) { other == option }
-          }
-        }
-      }
-    }
+    booking_asks_as_the_party_would(option, later_boats, later)
+    a_trip_has_one_best_option(option, later_boats, later)
   }
 
-  if terms is some(given) and any boat in boats { is_best_start(request, given, boat, option) } {
-    prove every boat in later_boats {
-      if is_best_start(later, given, boat, option) {
-        not has_no_start(later, given, boat) and every other: Option {
-          if is_best_start(later, given, boat, other) { other == option }
-        }
-      }
-    }
-  }
+  if terms is some(given) { a_boat_has_one_best_start(option, later_boats, later, given) }
 }
 
-// The trip that's booked has the times that its option showed, whenever it's timed on that river.
+// Rule 5. The trip that's booked has the times that its option showed, whenever it's timed on that
+// river.
 pub proof fn a_booking_keeps_its_times(boats: [Boat], option: Option, river: RiverId, now: Moment) {
   claim if book(boats, option, river, now) returns booked {
     any boat in booked { boat.trips.has(option.trip) }
@@ -337,23 +294,26 @@ pub proof fn joining_a_trip_spoils_nothing(
       and every at, boat in boats { runs_same_trips(river, boat, booked[at]) }
   }
 
+  // In lemmas/other_trips.stet.
   if option.pickup_at < option.trip.stops.size {
-    request = request_of(option, river, now)
-    prove every at, boat in boats {
-      every slot in 0..boat.trips.size {
-        if is_valid_schedule(boats)
-            and not is_booked(boats, request.party.id)
-            and is_best(request, boat, slot, option) {
-          booked = boats.with_item_at(at, with_trip(boat, slot, option.trip))
-          is_valid_schedule(booked)
-            and every i, other in boats { runs_same_trips(river, other, booked[i]) }
-        }
-      }
-    } by {
-      stays_valid(boats, at, slot, as_placed(request, boat.trips[slot], option), option)
-      other_trips_are_unharmed(request, boat, slot, option)
-    }
+    best_option_spoils_nothing(boats, request_of(option, river, now), option)
   }
+}
+
+// Each trip is in the place that it had, and still runs.
+spec fn runs_same_trips(river: RiverId, before: Boat, after: Boat) -> Bool {
+  before.trips.size == after.trips.size
+    and every slot in 0..before.trips.size { still_runs(river, before, slot, after, slot) }
+}
+
+// The boat's trip number `slot` is now its number `new_slot`. If it kept its limits it still does,
+// and if its boat was back in time for it, that still is.
+spec fn still_runs(river: RiverId, before: Boat, slot: Int, after: Boat, new_slot: Int) -> Bool {
+  trip = before.trips.get(slot) else return false
+  later = after.trips.get(new_slot) else return false
+  later.id == trip.id
+    and (if is_unbroken(river, before, slot) { is_unbroken(river, after, new_slot) })
+    and if is_back(river, before, slot, trip) { is_back(river, after, new_slot, later) }
 }
 
 // Rule 6, for a new trip. Every other trip is still on its boat, just as it was.
@@ -364,24 +324,17 @@ pub proof fn a_new_trip_spoils_nothing(boats: [Boat], option: Option, river: Riv
       and every at, boat in boats { runs_old_trips(river, boat, booked[at]) }
   }
 
+  // In lemmas/other_trips.stet.
   if option.new_trip is some(terms) and option.pickup_at < option.trip.stops.size {
-    request = request_of(option, river, now)
-    prove every after: Boat {
-      every at, boat in boats {
-        if is_valid_schedule(boats)
-            and not is_booked(boats, request.party.id)
-            and not is_scheduled(boats, terms.id)
-            and is_best_start(request, terms, boat, option)
-            and only_inserts(option.trip, boat, after) {
-          booked = boats.with_item_at(at, after)
-          is_valid_schedule(booked)
-            and every i, other in boats { runs_old_trips(river, other, booked[i]) }
-        }
-      }
-    } by {
-      stays_valid_with_new_trip(boats, at, request, terms, option, after)
-      new_trip_harms_no_other(request, terms, boat, option, after)
-    }
+    best_start_spoils_nothing(boats, request_of(option, river, now), terms, option)
+  }
+}
+
+// Each trip is just as it was, in its place or the one after, and still runs.
+spec fn runs_old_trips(river: RiverId, before: Boat, after: Boat) -> Bool {
+  every slot, trip in before.trips {
+    (after.trips.get(slot) == trip and still_runs(river, before, slot, after, slot))
+      or (after.trips.get(slot + 1) == trip and still_runs(river, before, slot, after, slot + 1))
   }
 }
 
@@ -509,202 +462,6 @@ pub proof fn cancelling_moves_no_boat(
   }
 }
 
-// The two requests are the same, but for how long the party's pickup window has been open.
-spec fn are_both_ready(a: Request, b: Request) -> Bool {
-  opens = b.party.pickup.window.earliest
-  b == Request { ..a, party: with_opening(a.party, opens) }
-    and a.party.pickup.window.earliest < a.now
-    and opens < a.now
-}
-
-// The same placement, as it would be offered to this party.
-spec fn made_out_to(party: Party, option: Option) -> Option {
-  if option.is_window_moved or not (option.pickup_at < option.dropoff_at < option.trip.stops.size) {
-    return option
-  }
-
-  stops = option.trip.stops
-    .with_item_at(option.pickup_at, Stop { party, action: :pickup })
-    .with_item_at(option.dropoff_at, Stop { party, action: :dropoff })
-  Option { ..option, trip: Trip { ..option.trip, stops } }
-}
-
-proof fn best_for_either(a: Request, b: Request, boat: Boat, slot: Int, option: Option) {
-  require are_both_ready(a, b), option.is_window_moved, is_best(a, boat, slot, option)
-  claim is_best(b, boat, slot, option)
-
-  // The option works for b too, and each of its rivals there is one that it beat for a.
-  workable_for_either(a, b, boat, slot, option)
-  prove every other: Option {
-    if is_workable(b, boat, slot, other) and is_measured(b.river, boat.trips[slot], other) {
-      wins_over(option, other)
-    }
-  } by {
-    workable_for_either(b, a, boat, slot, other)
-    prove is_measured(a.river, boat.trips[slot], made_out_to(a.party, other))
-  }
-}
-
-proof fn workable_for_either(a: Request, b: Request, boat: Boat, slot: Int, option: Option) {
-  require are_both_ready(a, b), is_workable(a, boat, slot, option)
-  claim is_workable(b, boat, slot, made_out_to(b.party, option))
-
-  if not option.is_window_moved {
-    twin = made_out_to(b.party, option)
-    stops = option.trip.stops
-    prove only_adds(b.party, boat.trips[slot], twin)
-    prove every made in 0..=stops.size {
-      guests_aboard(twin.trip.stops[..made]) == guests_aboard(stops[..made])
-        and baggage_aboard(twin.trip.stops[..made]) == baggage_aboard(stops[..made])
-    }
-
-    prove is_true_timetable(b.river, twin.trip, option.timetable)
-    prove is_sound(b, boat, slot, twin)
-  }
-}
-
-// The boat's trip number `slot` is now its number `new_slot`. If it kept its limits it still does,
-// and if its boat was back in time for it, that still is.
-spec fn still_runs(river: RiverId, before: Boat, slot: Int, after: Boat, new_slot: Int) -> Bool {
-  trip = before.trips.get(slot) else return false
-  later = after.trips.get(new_slot) else return false
-  later.id == trip.id
-    and (if is_unbroken(river, before, slot) { is_unbroken(river, after, new_slot) })
-    and if is_back(river, before, slot, trip) { is_back(river, after, new_slot, later) }
-}
-
-// Each trip is in the place that it had, and still runs.
-spec fn runs_same_trips(river: RiverId, before: Boat, after: Boat) -> Bool {
-  before.trips.size == after.trips.size
-    and every slot in 0..before.trips.size { still_runs(river, before, slot, after, slot) }
-}
-
-spec fn with_trip(boat: Boat, slot: Int, trip: Trip) -> Boat {
-  require 0 <= slot < boat.trips.size
-
-  Boat { ..boat, trips: boat.trips.with_item_at(slot, trip) }
-}
-
-proof fn other_trips_are_unharmed(request: Request, boat: Boat, slot: Int, option: Option) {
-  require is_sound(request, boat, slot, option)
-  claim runs_same_trips(request.river, boat, with_trip(boat, slot, option.trip))
-}
-
-proof fn stays_valid(boats: [Boat], at: Int, slot: Int, party: Party, option: Option) {
-  require 0 <= at < boats.size, 0 <= slot < boats[at].trips.size
-  require is_valid_schedule(boats), not is_booked(boats, party.id)
-  require only_adds(party, boats[at].trips[slot], option)
-  claim is_valid_schedule(boats.with_item_at(at, with_trip(boats[at], slot, option.trip)))
-
-  before = boats[at].trips[slot]
-  stays_paired(party, before, option)
-  prove every i, stop in option.trip.stops {
-    stop.party.id == party.id or has_party(before.stops, stop.party.id)
-  } by {
-    if i != option.pickup_at and i != option.dropoff_at {
-      prove stop == before.stops[index_without(option.pickup_at, option.dropoff_at, i)]
-    }
-  }
-
-  prove every boat in boats {
-    every trip in boat.trips {
-      if are_separate_trips(trip, before) or are_separate_trips(before, trip) {
-        are_separate_trips(trip, option.trip) and are_separate_trips(option.trip, trip)
-      }
-    }
-  }
-
-  after = with_trip(boats[at], slot, option.trip)
-  prove are_valid_trips(after.trips)
-}
-
-// Each trip is just as it was, in its place or the one after, and still runs.
-spec fn runs_old_trips(river: RiverId, before: Boat, after: Boat) -> Bool {
-  every slot, trip in before.trips {
-    (after.trips.get(slot) == trip and still_runs(river, before, slot, after, slot))
-      or (after.trips.get(slot + 1) == trip and still_runs(river, before, slot, after, slot + 1))
-  }
-}
-
-proof fn new_trip_harms_no_other(
-  request: Request,
-  terms: Terms,
-  boat: Boat,
-  option: Option,
-  after: Boat,
-) {
-  require can_start(request, terms, boat, option), only_inserts(option.trip, boat, after)
-  claim runs_old_trips(request.river, boat, after)
-
-  slot = trips_before(boat, option.trip.starts)
-
-  // The trip just before it has a new deadline. Either it was checked against that, or its sun set
-  // before this one's rose.
-  prove every current: Timetable {
-    every i in 0..slot {
-      if is_safe(request.river, boat, i + 1, boat.trips[i], current) {
-        is_safe(request.river, after, i + 1, after.trips[i], current)
-      }
-    }
-  } by {
-    has_one_end(request.river, boat.trips[i], current)
-  }
-}
-
-proof fn has_one_end(river: RiverId, trip: Trip, times: Timetable) {
-  require is_true_timetable(river, trip, times)
-  claim every other: Timetable {
-    if is_true_timetable(river, trip, other) { other.ends == times.ends }
-  } by {
-    same_start(river, trip, times.visits, trip, other.visits, trip.stops.size)
-  }
-}
-
-proof fn stays_valid_with_new_trip(
-  boats: [Boat],
-  at: Int,
-  request: Request,
-  terms: Terms,
-  option: Option,
-  after: Boat,
-) {
-  require 0 <= at < boats.size, is_valid_schedule(boats)
-  require not is_booked(boats, request.party.id), not is_scheduled(boats, terms.id)
-  require can_start(request, terms, boats[at], option), only_inserts(option.trip, boats[at], after)
-  claim is_valid_schedule(boats.with_item_at(at, after))
-
-  stays_paired(request.party, empty_trip(terms, boats[at], option.trip.starts), option)
-  prove every boat in boats {
-    every trip in boat.trips {
-      are_separate_trips(trip, option.trip) and are_separate_trips(option.trip, trip)
-    }
-  }
-
-  slot = trips_before(boats[at], option.trip.starts)
-  prove every i in slot + 1..after.trips.size { after.trips[i] == boats[at].trips[i - 1] }
-  prove are_valid_trips(after.trips)
-}
-
-proof fn stays_paired(party: Party, before: Trip, option: Option) {
-  require only_adds(party, before, option),
-    is_paired(before.stops),
-    not has_party(before.stops, party.id)
-  claim is_paired(option.trip.stops)
-
-  stops = option.trip.stops
-  prove every at in 0..stops.size {
-    if at != option.pickup_at and at != option.dropoff_at {
-      stops[at] == before.stops[index_without(option.pickup_at, option.dropoff_at, at)]
-        and stops[at].party.id != party.id
-    }
-  }
-}
-
-// Where stop `at` is among the others, once a party's two are left out.
-spec fn index_without(pickup_at: Int, dropoff_at: Int, at: Int) -> Int {
-  if at < pickup_at { at } else if at < dropoff_at { at - 1 } else { at - 2 }
-}
-
 // Each trip is still on its boat with everyone else's stops, unless it was a round trip for just
 // this party.
 spec fn keeps_others(party: PartyId, before: [Boat], after: [Boat]) -> Bool {
@@ -743,11 +500,6 @@ proof fn just_others_are_left(party: PartyId, trip: Trip, ride: Ride) {
   boarded = trip.stops.without(ride.dropoff_at)
   prove stops_of_others(party, boarded) == stops_of_others(party, trip.stops)
   prove stops_of_others(party, boarded.without(ride.pickup_at)) == stops_of_others(party, boarded)
-}
-
-// The reverse of `index_without`: where one of the others is, with the ride's two stops put back.
-spec fn index_with(ride: Ride, at: Int) -> Int {
-  if at < ride.pickup_at { at } else if at + 1 < ride.dropoff_at { at + 1 } else { at + 2 }
 }
 
 proof fn stays_paired_without_ride(party: PartyId, trip: Trip, ride: Ride) {

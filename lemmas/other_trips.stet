@@ -34,3 +34,78 @@ proof fn best_option_has_its_boat(request: Request, boat: Boat, slot: Int, optio
 
   prove every i in 0..=slot { boat.trips[i].starts <= boat.trips[slot].starts }
 }
+
+proof fn best_option_spoils_nothing(boats: [Boat], request: Request, option: Option) {
+  claim every at, boat in boats {
+    every slot in 0..boat.trips.size {
+      if is_valid_schedule(boats)
+          and not is_booked(boats, request.party.id)
+          and is_best(request, boat, slot, option) {
+        booked = boats.with_item_at(at, with_trip(boat, slot, option.trip))
+        is_valid_schedule(booked)
+          and every i, other in boats { runs_same_trips(request.river, other, booked[i]) }
+      }
+    }
+  } by {
+    stays_valid(boats, at, slot, as_placed(request, boat.trips[slot], option), option)
+    other_trips_are_unharmed(request, boat, slot, option)
+  }
+}
+
+proof fn other_trips_are_unharmed(request: Request, boat: Boat, slot: Int, option: Option) {
+  require is_sound(request, boat, slot, option)
+  claim runs_same_trips(request.river, boat, with_trip(boat, slot, option.trip))
+}
+
+proof fn best_start_spoils_nothing(boats: [Boat], request: Request, terms: Terms, option: Option) {
+  claim every after: Boat {
+    every at, boat in boats {
+      if is_valid_schedule(boats)
+          and not is_booked(boats, request.party.id)
+          and not is_scheduled(boats, terms.id)
+          and is_best_start(request, terms, boat, option)
+          and only_inserts(option.trip, boat, after) {
+        booked = boats.with_item_at(at, after)
+        is_valid_schedule(booked)
+          and every i, other in boats { runs_old_trips(request.river, other, booked[i]) }
+      }
+    }
+  } by {
+    stays_valid_with_new_trip(boats, at, request, terms, option, after)
+    new_trip_harms_no_other(request, terms, boat, option, after)
+  }
+}
+
+proof fn new_trip_harms_no_other(
+  request: Request,
+  terms: Terms,
+  boat: Boat,
+  option: Option,
+  after: Boat,
+) {
+  require can_start(request, terms, boat, option), only_inserts(option.trip, boat, after)
+  claim runs_old_trips(request.river, boat, after)
+
+  slot = trips_before(boat, option.trip.starts)
+
+  // The trip just before it has a new deadline. Either it was checked against that, or its sun set
+  // before this one's rose.
+  prove every current: Timetable {
+    every i in 0..slot {
+      if is_safe(request.river, boat, i + 1, boat.trips[i], current) {
+        is_safe(request.river, after, i + 1, after.trips[i], current)
+      }
+    }
+  } by {
+    has_one_end(request.river, boat.trips[i], current)
+  }
+}
+
+proof fn has_one_end(river: RiverId, trip: Trip, times: Timetable) {
+  require is_true_timetable(river, trip, times)
+  claim every other: Timetable {
+    if is_true_timetable(river, trip, other) { other.ends == times.ends }
+  } by {
+    same_start(river, trip, times.visits, trip, other.visits, trip.stops.size)
+  }
+}
