@@ -2,9 +2,15 @@
 // the rules that they cite are in NOTES.md.
 //
 // Each promise is followed by the terms that it's the first to use. Its body just names the lemmas
-// that prove it, if it needs any, and the file in lemmas/ that has them.
+// that prove it, if it needs any, and the file in lemmas/ that has them. That a schedule still
+// makes sense after a change is shown in lemmas/valid_schedule.stet.
 
-part lemmas/asking_again, lemmas/other_trips, lemmas/past, lemmas/room, lemmas/valid_schedule
+part lemmas/asking_again
+part lemmas/other_parties
+part lemmas/other_trips
+part lemmas/past
+part lemmas/room
+part lemmas/valid_schedule
 
 import ./planning/cancellation { Ride, can_take_out, is_ride_of, without_ride }
 import ./planning/limits { is_back, is_safe }
@@ -338,6 +344,8 @@ spec fn runs_old_trips(river: RiverId, before: Boat, after: Boat) -> Bool {
   }
 }
 
+// ---- Cancelling ----
+
 // Rule 1. The party is gone, so it can ask again, and everyone else is where they were.
 pub proof fn only_that_party_is_cancelled(
   boats: [Boat],
@@ -351,115 +359,8 @@ pub proof fn only_that_party_is_cancelled(
       and keeps_others(party, boats, remaining)
   }
 
-  prove every ride: Ride {
-    every at, boat in boats {
-      every slot, trip in boat.trips {
-        if is_valid_schedule(boats) and is_ride_of(party, trip.stops, ride) {
-          remaining = boats.with_item_at(at, after_cancelling(boat, slot, ride))
-          is_valid_schedule(remaining)
-            and not is_booked(remaining, party)
-            and keeps_others(party, boats, remaining)
-        }
-      }
-    }
-  } by {
-    stays_valid_without_ride(boats, at, slot, party, ride)
-    others_stay(boats, at, slot, party, ride)
-  }
-}
-
-// Rule 8. A trip that has started is still on its boat, and has done just what it had done by now,
-// even if it can't be finished.
-pub proof fn cancelling_leaves_the_past_alone(
-  boats: [Boat],
-  party: PartyId,
-  river: RiverId,
-  now: Moment,
-) {
-  claim if cancel_ride(boats, party, river, now) returns remaining {
-    remaining.size == boats.size
-      and every at, boat in boats { has_same_past(river, now, boat, remaining[at]) }
-  }
-
-  prove every ride: Ride {
-    every boat in boats {
-      every slot, trip in boat.trips {
-        if is_ride_of(party, trip.stops, ride) and can_take_out(river, boat, slot, ride, now) {
-          has_same_past(river, now, boat, after_cancelling(boat, slot, ride))
-        }
-      }
-    }
-  } by {
-    taking_out_keeps_past(river, boat, slot, ride, now)
-  }
-}
-
-// Rules 2 to 4. A trip that kept its limits still does, and its boat is still back in time for it.
-pub proof fn cancelling_spoils_nothing(boats: [Boat], party: PartyId, river: RiverId, now: Moment) {
-  claim if cancel_ride(boats, party, river, now) returns remaining {
-    remaining.size == boats.size
-      and every at, boat in boats { is_no_worse_off(river, boat, remaining[at]) }
-  }
-
-  prove every ride: Ride {
-    every boat in boats {
-      every slot, trip in boat.trips {
-        if is_valid_schedule(boats)
-            and is_ride_of(party, trip.stops, ride)
-            and can_take_out(river, boat, slot, ride, now) {
-          is_no_worse_off(river, boat, after_cancelling(boat, slot, ride))
-        }
-      }
-    }
-  } by {
-    // A trip that goes altogether only gives the one before it more time.
-    if trip.stops.size > 2 or trip.origin != trip.destination {
-      taking_out_harms_no_trip(river, boat, slot, party, ride, now)
-    }
-  }
-}
-
-// Rule 4. Whoever would have been picked up or dropped off in time, and by sunset, still is,
-// whatever else is wrong with their trip.
-pub proof fn cancelling_breaks_no_window(
-  boats: [Boat],
-  party: PartyId,
-  river: RiverId,
-  now: Moment,
-) {
-  claim if cancel_ride(boats, party, river, now) returns remaining {
-    remaining.size == boats.size
-      and every at, boat in boats { still_serves_others(river, party, boat, remaining[at]) }
-  }
-
-  prove every ride: Ride {
-    every boat in boats {
-      every slot, trip in boat.trips {
-        if is_ride_of(party, trip.stops, ride) and can_take_out(river, boat, slot, ride, now) {
-          still_serves_others(river, party, boat, after_cancelling(boat, slot, ride))
-        }
-      }
-    }
-  } by {
-    taking_out_serves_others(river, boat, slot, party, ride, now)
-  }
-}
-
-// Rule 11. At any moment and whatever the terms' home is, each boat would leave from the same
-// landing as it would have before the cancellation.
-pub proof fn cancelling_moves_no_boat(
-  boats: [Boat],
-  party: PartyId,
-  river: RiverId,
-  now: Moment,
-  terms: Terms,
-  starts: Moment,
-) {
-  claim if cancel_ride(boats, party, river, now) returns remaining {
-    remaining.size == boats.size and every at, boat in boats {
-      empty_trip(terms, remaining[at], starts).origin == empty_trip(terms, boat, starts).origin
-    }
-  }
+  // In lemmas/other_parties.stet.
+  cancellations_keep_others(boats, party)
 }
 
 // Each trip is still on its boat with everyone else's stops, unless it was a round trip for just
@@ -478,70 +379,21 @@ spec fn stops_of_others(party: PartyId, stops: [Stop]) -> [Stop] {
   stops.filter(stop => stop.party.id != party)
 }
 
-proof fn others_stay(boats: [Boat], at: Int, slot: Int, party: PartyId, ride: Ride) {
-  require 0 <= at < boats.size, 0 <= slot < boats[at].trips.size
-  require is_valid_schedule(boats), is_ride_of(party, boats[at].trips[slot].stops, ride)
-  claim keeps_others(party, boats, boats.with_item_at(at, after_cancelling(boats[at], slot, ride)))
-
-  just_others_are_left(party, boats[at].trips[slot], ride)
-  prove every i, boat in boats {
-    every j, trip in boat.trips {
-      if i != at or j != slot { stops_of_others(party, trip.stops) == trip.stops }
-    }
-  } by {
-    prove not has_party(trip.stops, party)
-  }
-}
-
-proof fn just_others_are_left(party: PartyId, trip: Trip, ride: Ride) {
-  require is_ride_of(party, trip.stops, ride)
-  claim without_ride(trip, ride).stops == stops_of_others(party, trip.stops)
-
-  boarded = trip.stops.without(ride.dropoff_at)
-  prove stops_of_others(party, boarded) == stops_of_others(party, trip.stops)
-  prove stops_of_others(party, boarded.without(ride.pickup_at)) == stops_of_others(party, boarded)
-}
-
-proof fn stays_paired_without_ride(party: PartyId, trip: Trip, ride: Ride) {
-  require is_paired(trip.stops), is_ride_of(party, trip.stops, ride)
-  claim is_paired(without_ride(trip, ride).stops)
-
-  stops = without_ride(trip, ride).stops
-  prove every at, stop in trip.stops {
-    if stop.party.id != party {
-      stop == stops[index_without(ride.pickup_at, ride.dropoff_at, at)]
-    }
-  }
-}
-
-proof fn stays_valid_without_ride(boats: [Boat], at: Int, slot: Int, party: PartyId, ride: Ride) {
-  require 0 <= at < boats.size, 0 <= slot < boats[at].trips.size
-  require is_valid_schedule(boats), is_ride_of(party, boats[at].trips[slot].stops, ride)
-
-  spec after = after_cancelling(boats[at], slot, ride)
-
-  claim is_valid_schedule(boats.with_item_at(at, after))
-  claim not is_booked(boats.with_item_at(at, after), party)
-
-  before = boats[at].trips[slot]
-  rest = without_ride(before, ride)
-  stays_paired_without_ride(party, before, ride)
-
-  prove every boat in boats {
-    every trip in boat.trips {
-      if are_separate_trips(trip, before) or are_separate_trips(before, trip) {
-        are_separate_trips(trip, rest) and are_separate_trips(rest, trip)
-      }
-    }
+// Rule 8. A trip that has started is still on its boat, and has done just what it had done by now,
+// even if it can't be finished.
+pub proof fn cancelling_leaves_the_past_alone(
+  boats: [Boat],
+  party: PartyId,
+  river: RiverId,
+  now: Moment,
+) {
+  claim if cancel_ride(boats, party, river, now) returns remaining {
+    remaining.size == boats.size
+      and every at, boat in boats { has_same_past(river, now, boat, remaining[at]) }
   }
 
-  prove are_valid_trips(after.trips)
-  prove before.stops[ride.pickup_at].party.id == party
-  prove every i, boat in boats {
-    every j, trip in boat.trips {
-      if i != at or j != slot { not has_party(trip.stops, party) }
-    }
-  }
+  // In lemmas/past.stet.
+  cancellations_keep_past(boats, party, river, now)
 }
 
 spec fn has_same_past(river: RiverId, now: Moment, before: Boat, after: Boat) -> Bool {
@@ -576,47 +428,15 @@ spec fn shares_past(river: RiverId, now: Moment, a: Trip, b: Trip, visits: [Visi
     and if leg.departs < now { next_leg(b, visits, made) == leg }
 }
 
-proof fn taking_out_keeps_past(river: RiverId, boat: Boat, slot: Int, ride: Ride, now: Moment) {
-  require 0 <= slot < boat.trips.size, ride.dropoff_at < boat.trips[slot].stops.size
-  require can_take_out(river, boat, slot, ride, now)
-  claim has_same_past(river, now, boat, after_cancelling(boat, slot, ride))
-
-  trip = boat.trips[slot]
-  rest = without_ride(trip, ride)
-  prove every shared: List<Visit> {
-    if are_true_visits(river, trip, shared)
-        and 0 < shared.size <= ride.pickup_at
-        and now <= shared[shared.size - 1].leaves {
-      are_alike_until(river, now, trip, rest)
-    }
-  } by {
-    same_stops_same_visits(river, trip, rest, shared)
-    past_is_in_same_start(river, now, trip, rest, shared)
-
-    // Nor has the trip that's left done anything new.
-    past_is_in_same_start(river, now, rest, trip, shared)
+// Rules 2 to 4. A trip that kept its limits still does, and its boat is still back in time for it.
+pub proof fn cancelling_spoils_nothing(boats: [Boat], party: PartyId, river: RiverId, now: Moment) {
+  claim if cancel_ride(boats, party, river, now) returns remaining {
+    remaining.size == boats.size
+      and every at, boat in boats { is_no_worse_off(river, boat, remaining[at]) }
   }
-}
 
-// Two trips begin with the same stops, and the last of those isn't over yet.
-proof fn past_is_in_same_start(river: RiverId, now: Moment, a: Trip, b: Trip, shared: [Visit]) {
-  require are_true_visits(river, a, shared), begin_alike(a, b, shared.size)
-  require shared.size > 0, now <= shared[shared.size - 1].leaves
-  claim has_done_no_more(river, now, a, b)
-
-  prove every visits: List<Visit> {
-    if are_true_visits(river, a, visits) { shares_past(river, now, a, b, visits) }
-  } by {
-    if visits.size >= shared.size { same_start(river, a, shared, a, visits, shared.size) }
-    if visits.size > shared.size {
-      time_runs_forward(river, a, visits, shared.size - 1, visits.size - 1)
-    }
-  }
-}
-
-proof fn same_stops_same_visits(river: RiverId, a: Trip, b: Trip, visits: [Visit]) {
-  require are_true_visits(river, a, visits), begin_alike(a, b, visits.size)
-  claim are_true_visits(river, b, visits)
+  // In lemmas/other_trips.stet.
+  cancellations_harm_no_trip(boats, party, river, now)
 }
 
 // It's the same boat. Each of its trips is one that it had, and is in no more trouble than it was.
@@ -627,64 +447,21 @@ spec fn is_no_worse_off(river: RiverId, before: Boat, after: Boat) -> Bool {
   }
 }
 
-proof fn taking_out_harms_no_trip(
-  river: RiverId,
-  boat: Boat,
-  slot: Int,
+// Rule 4. Whoever would have been picked up or dropped off in time, and by sunset, still is,
+// whatever else is wrong with their trip.
+pub proof fn cancelling_breaks_no_window(
+  boats: [Boat],
   party: PartyId,
-  ride: Ride,
+  river: RiverId,
   now: Moment,
 ) {
-  require 0 <= slot < boat.trips.size, is_paired(boat.trips[slot].stops)
-  require is_ride_of(party, boat.trips[slot].stops, ride),
-    can_take_out(river, boat, slot, ride, now)
-  claim is_no_worse_off(river, boat, with_trip(boat, slot, without_ride(boat.trips[slot], ride)))
-
-  trip = boat.trips[slot]
-  rest = without_ride(trip, ride)
-  after = with_trip(boat, slot, rest)
-  prove every at in 0..rest.stops.size {
-    rest.stops[at] == trip.stops[index_with(ride, at)]
-      and guests_aboard(rest.stops[..at + 1])
-        <= guests_aboard(trip.stops[..index_with(ride, at) + 1])
-      and baggage_aboard(rest.stops[..at + 1])
-        <= baggage_aboard(trip.stops[..index_with(ride, at) + 1])
-  } by {
-    load_is_no_greater(party, trip, ride, at)
+  claim if cancel_ride(boats, party, river, now) returns remaining {
+    remaining.size == boats.size
+      and every at, boat in boats { still_serves_others(river, party, boat, remaining[at]) }
   }
 
-  prove every current: Timetable {
-    every times: Progress {
-      if is_safe(river, boat, slot + 1, trip, current)
-          and is_true_progress(river, rest, times)
-          and times.ending is :arrives(ends) {
-        is_safe(river, after, slot + 1, rest, Timetable { visits: times.visits, ends })
-      }
-    }
-  } by {
-    prove has_times(river, trip, current.visits)
-  }
-
-  prove if is_unbroken(river, boat, slot) { is_unbroken(river, after, slot) }
-}
-
-proof fn load_is_no_greater(party: PartyId, trip: Trip, ride: Ride, at: Int) {
-  require is_paired(trip.stops), is_ride_of(party, trip.stops, ride), 0 <= at < trip.stops.size - 2
-
-  spec before = trip.stops[..index_with(ride, at) + 1]
-  spec after = without_ride(trip, ride).stops[..at + 1]
-
-  claim guests_aboard(after) <= guests_aboard(before)
-  claim baggage_aboard(after) <= baggage_aboard(before)
-
-  prove is_ride(trip.stops[ride.pickup_at], trip.stops[ride.dropoff_at])
-  if at < ride.pickup_at {
-    prove after == before
-  } else if at + 1 < ride.dropoff_at {
-    prove after == before.without(ride.pickup_at)
-  } else {
-    prove after == before.without(ride.dropoff_at).without(ride.pickup_at)
-  }
+  // In lemmas/other_parties.stet.
+  cancellations_serve_others(boats, party, river, now)
 }
 
 spec fn still_serves_others(river: RiverId, party: PartyId, before: Boat, after: Boat) -> Bool {
@@ -706,29 +483,19 @@ spec fn is_served(river: RiverId, trip: Trip, stop: Stop) -> Bool {
   }
 }
 
-proof fn taking_out_serves_others(
-  river: RiverId,
-  boat: Boat,
-  slot: Int,
+// Rule 11. At any moment and whatever the terms' home is, each boat would leave from the same
+// landing as it would have before the cancellation.
+pub proof fn cancelling_moves_no_boat(
+  boats: [Boat],
   party: PartyId,
-  ride: Ride,
+  river: RiverId,
   now: Moment,
+  terms: Terms,
+  starts: Moment,
 ) {
-  require 0 <= slot < boat.trips.size, is_ride_of(party, boat.trips[slot].stops, ride)
-  require can_take_out(river, boat, slot, ride, now)
-  claim still_serves_others(river, party, boat, after_cancelling(boat, slot, ride))
-
-  trip = boat.trips[slot]
-  rest = without_ride(trip, ride)
-  prove every visits: List<Visit> {
-    every at, visit in visits {
-      if has_times(river, trip, visits)
-          and trip.stops[at].party.id != party
-          and visit.begins <= call_of(trip.stops[at]).window.latest {
-        is_served(river, rest, trip.stops[at])
-      }
+  claim if cancel_ride(boats, party, river, now) returns remaining {
+    remaining.size == boats.size and every at, boat in boats {
+      empty_trip(terms, remaining[at], starts).origin == empty_trip(terms, boat, starts).origin
     }
-  } by {
-    prove rest.stops[index_without(ride.pickup_at, ride.dropoff_at, at)] == trip.stops[at]
   }
 }

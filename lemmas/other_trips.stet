@@ -109,3 +109,63 @@ proof fn has_one_end(river: RiverId, trip: Trip, times: Timetable) {
     same_start(river, trip, times.visits, trip, other.visits, trip.stops.size)
   }
 }
+
+proof fn cancellations_harm_no_trip(boats: [Boat], party: PartyId, river: RiverId, now: Moment) {
+  claim every ride: Ride {
+    every boat in boats {
+      every slot, trip in boat.trips {
+        if is_valid_schedule(boats)
+            and is_ride_of(party, trip.stops, ride)
+            and can_take_out(river, boat, slot, ride, now) {
+          is_no_worse_off(river, boat, after_cancelling(boat, slot, ride))
+        }
+      }
+    }
+  } by {
+    // A trip that goes altogether only gives the one before it more time.
+    if trip.stops.size > 2 or trip.origin != trip.destination {
+      taking_out_harms_no_trip(river, boat, slot, party, ride, now)
+    }
+  }
+}
+
+proof fn taking_out_harms_no_trip(
+  river: RiverId,
+  boat: Boat,
+  slot: Int,
+  party: PartyId,
+  ride: Ride,
+  now: Moment,
+) {
+  require 0 <= slot < boat.trips.size, is_paired(boat.trips[slot].stops)
+  require is_ride_of(party, boat.trips[slot].stops, ride),
+    can_take_out(river, boat, slot, ride, now)
+  claim is_no_worse_off(river, boat, with_trip(boat, slot, without_ride(boat.trips[slot], ride)))
+
+  trip = boat.trips[slot]
+  rest = without_ride(trip, ride)
+  after = with_trip(boat, slot, rest)
+  prove every at in 0..rest.stops.size {
+    rest.stops[at] == trip.stops[index_with(ride, at)]
+      and guests_aboard(rest.stops[..at + 1])
+        <= guests_aboard(trip.stops[..index_with(ride, at) + 1])
+      and baggage_aboard(rest.stops[..at + 1])
+        <= baggage_aboard(trip.stops[..index_with(ride, at) + 1])
+  } by {
+    load_is_no_greater(party, trip, ride, at)
+  }
+
+  prove every current: Timetable {
+    every times: Progress {
+      if is_safe(river, boat, slot + 1, trip, current)
+          and is_true_progress(river, rest, times)
+          and times.ending is :arrives(ends) {
+        is_safe(river, after, slot + 1, rest, Timetable { visits: times.visits, ends })
+      }
+    }
+  } by {
+    prove has_times(river, trip, current.visits)
+  }
+
+  prove if is_unbroken(river, boat, slot) { is_unbroken(river, after, slot) }
+}

@@ -1,4 +1,4 @@
-// Lemmas for the promise that those who are in the boat always fit.
+// Lemmas that those who are in the boat always fit, once a party is put in or taken out.
 
 part of proved
 
@@ -96,5 +96,24 @@ proof fn total_is_who_is_aboard(stops: [Stop], made: Int) {
       prove baggage_riding(stops, made, made - 1)
         == baggage_riding(stops, made - 1, made - 1) - last.party.baggage_kg
     }
+  }
+}
+
+proof fn load_is_no_greater(party: PartyId, trip: Trip, ride: Ride, at: Int) {
+  require is_paired(trip.stops), is_ride_of(party, trip.stops, ride), 0 <= at < trip.stops.size - 2
+
+  spec before = trip.stops[..index_with(ride, at) + 1]
+  spec after = without_ride(trip, ride).stops[..at + 1]
+
+  claim guests_aboard(after) <= guests_aboard(before)
+  claim baggage_aboard(after) <= baggage_aboard(before)
+
+  prove is_ride(trip.stops[ride.pickup_at], trip.stops[ride.dropoff_at])
+  if at < ride.pickup_at {
+    prove after == before
+  } else if at + 1 < ride.dropoff_at {
+    prove after == before.without(ride.pickup_at)
+  } else {
+    prove after == before.without(ride.dropoff_at).without(ride.pickup_at)
   }
 }

@@ -86,3 +86,45 @@ proof fn stays_paired(party: Party, before: Trip, option: Option) {
     }
   }
 }
+
+proof fn stays_valid_without_ride(boats: [Boat], at: Int, slot: Int, party: PartyId, ride: Ride) {
+  require 0 <= at < boats.size, 0 <= slot < boats[at].trips.size
+  require is_valid_schedule(boats), is_ride_of(party, boats[at].trips[slot].stops, ride)
+
+  spec after = after_cancelling(boats[at], slot, ride)
+
+  claim is_valid_schedule(boats.with_item_at(at, after))
+  claim not is_booked(boats.with_item_at(at, after), party)
+
+  before = boats[at].trips[slot]
+  rest = without_ride(before, ride)
+  stays_paired_without_ride(party, before, ride)
+
+  prove every boat in boats {
+    every trip in boat.trips {
+      if are_separate_trips(trip, before) or are_separate_trips(before, trip) {
+        are_separate_trips(trip, rest) and are_separate_trips(rest, trip)
+      }
+    }
+  }
+
+  prove are_valid_trips(after.trips)
+  prove before.stops[ride.pickup_at].party.id == party
+  prove every i, boat in boats {
+    every j, trip in boat.trips {
+      if i != at or j != slot { not has_party(trip.stops, party) }
+    }
+  }
+}
+
+proof fn stays_paired_without_ride(party: PartyId, trip: Trip, ride: Ride) {
+  require is_paired(trip.stops), is_ride_of(party, trip.stops, ride)
+  claim is_paired(without_ride(trip, ride).stops)
+
+  stops = without_ride(trip, ride).stops
+  prove every at, stop in trip.stops {
+    if stop.party.id != party {
+      stop == stops[index_without(ride.pickup_at, ride.dropoff_at, at)]
+    }
+  }
+}
