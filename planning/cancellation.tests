@@ -36,7 +36,7 @@ test "it's too late once the stop before the pickup is over, or the trip has sta
   expect without(bo, trips, each(clock(7, 52) + 1us, clock(9_000))) fails :too_late(bo.id)
 }
 
-test "a trip that's overloaded or late still has its timetable" {
+test "the last chance is the same on a trip that's overloaded or late" {
   var riders = copy bo
   if each(true, false) { riders.guests = 7 } else { riders.pickup.window.latest = clock(7) }
 
@@ -45,7 +45,7 @@ test "a trip that's overloaded or late still has its timetable" {
   expect without(riders, trips, clock(7, 52) + 1us) fails :too_late(bo.id)
 }
 
-test "so does one that starts before sunrise, or can't be finished" {
+test "the last chance is the same on a trip that starts before sunrise, or can't be finished" {
   var trip = one_after_another(clock(7), [ana, bo])
   match each(0..3) {
     0 => trip = one_after_another(clock(7), [ana, bo, party(3, 3, lodge, falls)])

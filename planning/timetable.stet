@@ -148,14 +148,16 @@ fn arrival(river: RiverId, leg: Leg) -> Moment fails Obstacle {
 pub spec fn is_true_timetable(river: RiverId, trip: Trip, timetable: Timetable) -> Bool {
   visits = timetable.visits
   visits.size == trip.stops.size
-    and every at in 0..visits.size { is_true_visit(river, trip, visits, at) }
+    and are_true_visits(river, trip, visits)
     and ends_at(river, leg_to(trip.destination, trip, visits, visits.size), timetable.ends)
 }
 
 pub spec fn is_in_daylight(trip: Trip, timetable: Timetable) -> Bool {
-  trip.daylight.earliest <= trip.starts
-    and runs_forward(trip, timetable.visits, timetable.ends)
-    and timetable.ends <= trip.daylight.latest
+  trip.daylight.earliest <= trip.starts and ends_by_sunset(trip, timetable)
+}
+
+spec fn ends_by_sunset(trip: Trip, timetable: Timetable) -> Bool {
+  runs_forward(trip, timetable.visits, timetable.ends) and timetable.ends <= trip.daylight.latest
 }
 
 spec fn runs_forward(trip: Trip, visits: [Visit], until: Moment) -> Bool {
@@ -176,10 +178,9 @@ pub spec fn is_true_progress(river: RiverId, trip: Trip, progress: Progress) -> 
     }
 }
 
+// The trip gets to its end by sunset, though it may have started before sunrise.
 spec fn is_finished(river: RiverId, trip: Trip, timetable: Timetable) -> Bool {
-  is_true_timetable(river, trip, timetable)
-    and runs_forward(trip, timetable.visits, timetable.ends)
-    and timetable.ends <= trip.daylight.latest
+  is_true_timetable(river, trip, timetable) and ends_by_sunset(trip, timetable)
 }
 
 // These are the times of the trip's first stops, and each of those is finished by sunset.
@@ -213,7 +214,7 @@ pub spec fn call_of(stop: Stop) -> Call {
   if stop.action is :pickup { stop.party.pickup } else { stop.party.dropoff }
 }
 
-pub spec fn is_true_visit(river: RiverId, trip: Trip, visits: [Visit], at: Int) -> Bool {
+spec fn is_true_visit(river: RiverId, trip: Trip, visits: [Visit], at: Int) -> Bool {
   require 0 <= at < visits.size <= trip.stops.size
 
   visit = visits[at]
