@@ -13,7 +13,7 @@ part lemmas/room
 part lemmas/valid_schedule
 
 import ./planning/cancellation { Ride, can_take_out, is_ride_of, without_ride }
-import ./planning/limits { is_back, is_safe }
+import ./planning/limits { Position, is_back, is_safe }
 import ./planning/new_trip { can_start, empty_trip, has_no_start, is_best_start, trips_before }
 import ./planning/placement {
   Option, Request, as_placed, is_ahead, is_measured, is_sound, is_unbroken, is_workable, only_adds,
@@ -319,7 +319,9 @@ spec fn still_runs(river: RiverId, before: Boat, slot: Int, after: Boat, new_slo
   later = after.trips.get(new_slot) else return false
   later.id == trip.id
     and (if is_unbroken(river, before, slot) { is_unbroken(river, after, new_slot) })
-    and if is_back(river, before, slot, trip) { is_back(river, after, new_slot, later) }
+    and if is_back(river, before, :in_place_of(slot), trip) {
+      is_back(river, after, :in_place_of(new_slot), later)
+    }
 }
 
 // Rule 6, for a new trip. Every other trip is still on its boat, just as it was.

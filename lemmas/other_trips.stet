@@ -92,8 +92,8 @@ proof fn new_trip_harms_no_other(
   // before this one's rose.
   prove every current: Timetable {
     every i in 0..slot {
-      if is_safe(request.river, boat, i + 1, boat.trips[i], current) {
-        is_safe(request.river, after, i + 1, after.trips[i], current)
+      if is_safe(request.river, boat, :in_place_of(i), boat.trips[i], current) {
+        is_safe(request.river, after, :in_place_of(i), after.trips[i], current)
       }
     }
   } by {
@@ -157,10 +157,10 @@ proof fn taking_out_harms_no_trip(
 
   prove every current: Timetable {
     every times: Progress {
-      if is_safe(river, boat, slot + 1, trip, current)
+      if is_safe(river, boat, :in_place_of(slot), trip, current)
           and is_true_progress(river, rest, times)
           and times.ending is :arrives(ends) {
-        is_safe(river, after, slot + 1, rest, Timetable { visits: times.visits, ends })
+        is_safe(river, after, :in_place_of(slot), rest, Timetable { visits: times.visits, ends })
       }
     }
   } by {

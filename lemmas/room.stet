@@ -18,7 +18,7 @@ proof fn offers_have_room(boats: [Boat], request: Request) {
     safe_option_has_room(
       request.river,
       boat,
-      slot + 1,
+      :in_place_of(slot),
       as_placed(request, trip, option),
       trip,
       option,
@@ -39,7 +39,7 @@ proof fn new_trips_have_room(boats: [Boat], request: Request, terms: Terms) {
     safe_option_has_room(
       request.river,
       boat,
-      trips_before(boat, starts),
+      :ahead_of(trips_before(boat, starts)),
       request.party,
       empty,
       option,
@@ -50,13 +50,13 @@ proof fn new_trips_have_room(boats: [Boat], request: Request, terms: Terms) {
 proof fn safe_option_has_room(
   river: RiverId,
   boat: Boat,
-  next_slot: Int,
+  position: Position,
   party: Party,
   before: Trip,
   option: Option,
 ) {
   require only_adds(party, before, option),
-    is_safe(river, boat, next_slot, option.trip, option.timetable)
+    is_safe(river, boat, position, option.trip, option.timetable)
   require is_paired(before.stops), not has_party(before.stops, party.id)
   claim is_paired(option.trip.stops) and has_room(boat, option.trip.stops)
 

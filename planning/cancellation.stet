@@ -1,6 +1,7 @@
 // Takes a party's two stops out of a trip.
 
-import ./obstacle { Lateness, Obstacle }
+import ./limits { Position, is_over_for_next, missed_next_trip, missed_window }
+import ./obstacle { Obstacle }
 import ./schedule { Boat, Mistake, PartyId, Stop, Trip, has_party, is_paired }
 import ./timetable {
   Progress, RiverId, Visit, call_of, has_times, is_true_progress, progress_of, sets_off,
@@ -48,7 +49,7 @@ pub fn take_out(river: RiverId, boat: Boat, slot: Size, ride: Ride, now: Moment)
   var promised = copy current
   if ride.dropoff_at < current.visits.size { _ = promised.visits.remove(ride.dropoff_at) }
   if ride.pickup_at < current.visits.size { _ = promised.visits.remove(ride.pickup_at) }
-  check_promises(river, boat, slot + 1, rest, promised) catch obstacle {
+  check_promises(river, boat, :in_place_of(slot), rest, promised) catch obstacle {
     fail :spoils_trip(obstacle)
   }
 
@@ -57,10 +58,10 @@ pub fn take_out(river: RiverId, boat: Boat, slot: Size, ride: Ride, now: Moment)
 
 // Fails if `trip` breaks a limit that it kept with the times in `promised`. Fewer stops needn't be
 // quicker, since the boat then leaves at other hours, with other loads and by other passages.
-fn check_promises(river: RiverId, boat: Boat, next_slot: Size, trip: Trip, promised: Progress)
+fn check_promises(river: RiverId, boat: Boat, position: Position, trip: Trip, promised: Progress)
     fails Obstacle {
   require promised.visits.size <= trip.stops.size
-  claim succeeds == breaks_nothing_new(river, boat, next_slot, trip, promised)
+  claim succeeds == breaks_nothing_new(river, boat, position, trip, promised)
 
   progress = progress_of(river, trip)
   if progress.ending is :cut_short(obstacle)
@@ -70,18 +71,17 @@ fn check_promises(river: RiverId, boat: Boat, next_slot: Size, trip: Trip, promi
 
   for at, visit in promised.visits {
     stop = trip.stops[at]
-    latest = stop.call().window.latest
-    begins = progress.visits[at].begins
-    if visit.begins <= latest < begins {
-      fail :late(Lateness { party: stop.party.id, action: stop.action, by: begins - latest })
+    if missed_window(stop, visit) is none
+        and missed_window(stop, progress.visits[at]) is some(obstacle) {
+      fail obstacle
     }
   }
 
-  if boat.trips.get(next_slot) is some(next)
-      and promised.ending is :arrives(was_due)
+  if promised.ending is :arrives(was_due)
       and progress.ending is :arrives(ends)
-      and was_due <= next.starts < ends {
-    fail :next_trip(ends - next.starts)
+      and missed_next_trip(boat, position, was_due) is none
+      and missed_next_trip(boat, position, ends) is some(obstacle) {
+    fail obstacle
   }
 }
 
@@ -109,7 +109,7 @@ pub spec fn can_take_out(river: RiverId, boat: Boat, slot: Int, ride: Ride, now:
       and breaks_nothing_new(
         river,
         boat,
-        slot + 1,
+        :in_place_of(slot),
         without_ride(trip, ride),
         others_times(current, ride),
       )
@@ -140,7 +140,7 @@ pub spec fn is_in_time(river: RiverId, trip: Trip, ride: Ride, now: Moment) -> B
 spec fn breaks_nothing_new(
   river: RiverId,
   boat: Boat,
-  next_slot: Int,
+  position: Position,
   trip: Trip,
   promised: Progress,
 ) -> Bool {
@@ -153,8 +153,8 @@ spec fn breaks_nothing_new(
       }
       and if promised.ending is :arrives(was_due) {
         times.ending is :arrives(ends)
-          and if boat.trips.get(next_slot) is some(next) and was_due <= next.starts {
-            ends <= next.starts
+          and if is_over_for_next(boat, position, was_due) {
+            is_over_for_next(boat, position, ends)
           }
       }
   }

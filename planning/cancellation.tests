@@ -1,3 +1,4 @@
+import ./obstacle { Lateness }
 import ./samples {
   SampleRiver, airstrip, between, boat, clock, dropoff, falls, high_water, lodge, low_water, party,
   pickup, round_trip, village,

@@ -12,7 +12,7 @@ const morning = round_trip(1, clock(7), [pickup(ana), dropoff(ana)])
 
 fn check_stops(stops: [Stop]) -> Timetable {
   trip = Trip { ..morning, stops }
-  check_trip(high_water, boat(1, [trip]), 1, trip)
+  check_trip(high_water, boat(1, [trip]), :in_place_of(0), trip)
 }
 
 fn check_with_ana(guests: u8, kg: u8) -> Timetable {
@@ -48,12 +48,28 @@ test "a stop may begin at the last moment of its window" {
 fn followed_at(starts: Moment) -> Boat { boat(1, [morning, round_trip(2, starts, [])]) }
 
 test "a trip has to end by the time that the next one starts" {
-  expect check_trip(high_water, followed_at(clock(9, 45)), 1, morning) succeeds
-  expect check_trip(high_water, followed_at(clock(9, 30)), 1, morning) fails :next_trip(15m)
+  expect check_trip(high_water, followed_at(clock(9, 45)), :in_place_of(0), morning) succeeds
+  expect check_trip(
+    high_water,
+    followed_at(clock(9, 30)),
+    :in_place_of(0),
+    morning,
+  ) fails :next_trip(15m)
+}
+
+test "a new trip has to end by the start of the one that it goes ahead of" {
+  launch = boat(1, [round_trip(2, clock(9, 30), [])])
+  expect check_trip(high_water, launch, :ahead_of(0), morning) fails :next_trip(15m)
+  expect check_trip(
+    high_water,
+    launch,
+    each(Position.ahead_of(1), Position.in_place_of(0)),
+    morning,
+  ) succeeds
 }
 
 fn check_back_for(launch: Boat, slot: Size) {
-  check_boat_is_back(high_water, launch, slot, launch.trips[slot])
+  check_boat_is_back(high_water, launch, :in_place_of(slot), launch.trips[slot])
 }
 
 test "a trip that overruns holds up the rest of the day, but not the next day" {

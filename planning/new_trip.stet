@@ -70,8 +70,8 @@ fn start_at(request: Request, terms: Terms, boat: Boat, starts: Moment) -> Optio
     stops: [Stop { party, action: :pickup }, Stop { party, action: :dropoff }],
   }
 
-  check_boat_is_back(request.river, boat, slot, trip)
-  timetable = check_trip(request.river, boat, slot, trip)
+  check_boat_is_back(request.river, boat, :ahead_of(slot), trip)
+  timetable = check_trip(request.river, boat, :ahead_of(slot), trip)
 
   extra_time = timetable.ends - starts
   ride_time = timetable.visits[1].begins - timetable.visits[0].begins
@@ -143,8 +143,8 @@ pub spec fn is_sound_new_trip(request: Request, terms: Terms, boat: Boat, option
     and option.new_trip == terms
     and not option.is_window_moved
     and only_adds(request.party, empty_trip(terms, boat, starts), option)
-    and is_safe(request.river, boat, slot, option.trip, option.timetable)
-    and is_back(request.river, boat, slot, option.trip)
+    and is_safe(request.river, boat, :ahead_of(slot), option.trip, option.timetable)
+    and is_back(request.river, boat, :ahead_of(slot), option.trip)
     and cost.guest_delay == 0s
     and cost.ride_time
       == option.timetable.visits[option.dropoff_at].begins

@@ -115,7 +115,7 @@ pub fn place(
     }
   }
 
-  timetable = check_trip(request.river, boat, slot + 1, trip)
+  timetable = check_trip(request.river, boat, :in_place_of(slot), trip)
   proof same_start(
     request.river,
     boat.trips[slot],
@@ -190,7 +190,7 @@ fn has_gone_by(request: Request, trip: Trip, current: Timetable, pickup_at: Size
 pub spec fn is_workable(request: Request, boat: Boat, slot: Int, option: Option) -> Bool {
   is_sound(request, boat, slot, option)
     and is_ahead(request, boat.trips[slot], option)
-    and is_back(request.river, boat, slot, boat.trips[slot])
+    and is_back(request.river, boat, :in_place_of(slot), boat.trips[slot])
     and is_unbroken(request.river, boat, slot)
 }
 
@@ -215,7 +215,9 @@ pub spec fn is_ahead(request: Request, before: Trip, option: Option) -> Bool {
 pub spec fn is_unbroken(river: RiverId, boat: Boat, slot: Int) -> Bool {
   require 0 <= slot < boat.trips.size
 
-  any current: Timetable { is_safe(river, boat, slot + 1, boat.trips[slot], current) }
+  any current: Timetable {
+    is_safe(river, boat, :in_place_of(slot), boat.trips[slot], current)
+  }
 }
 
 // Rules 1 to 5 of NOTES.md, for an option on the boat's trip number `slot`. Nor is a guest ever
@@ -226,7 +228,7 @@ pub spec fn is_sound(request: Request, boat: Boat, slot: Int, option: Option) ->
     and option.new_trip is none
     and option.is_window_moved == boards_waiting_boat(request, boat.trips[slot], option)
     and only_adds(as_placed(request, boat.trips[slot], option), boat.trips[slot], option)
-    and is_safe(request.river, boat, slot + 1, option.trip, option.timetable)
+    and is_safe(request.river, boat, :in_place_of(slot), option.trip, option.timetable)
     and option.timetable.visits[option.pickup_at].begins >= request.now
 }
 

@@ -63,8 +63,8 @@ pub fn best_option(request: Request, boat: Boat, slot: Size) -> Option fails Ref
 pub fn open_trip(request: Request, boat: Boat, slot: Size) -> Timetable fails Refusal {
   require slot < boat.trips.size
   claim if succeeds {
-    is_safe(request.river, boat, slot + 1, boat.trips[slot], result)
-      and is_back(request.river, boat, slot, boat.trips[slot])
+    is_safe(request.river, boat, :in_place_of(slot), boat.trips[slot], result)
+      and is_back(request.river, boat, :in_place_of(slot), boat.trips[slot])
   }
 
   claim if succeeds {
@@ -84,8 +84,8 @@ pub fn open_trip(request: Request, boat: Boat, slot: Size) -> Timetable fails Re
   }
 
   {
-    check_boat_is_back(request.river, boat, slot, trip)
-    check_trip(request.river, boat, slot + 1, trip)
+    check_boat_is_back(request.river, boat, :in_place_of(slot), trip)
+    check_trip(request.river, boat, :in_place_of(slot), trip)
   } catch obstacle {
     fail Refusal { trip: trip.id, is_already_broken: true, obstacles: [obstacle] }
   }
