@@ -15,6 +15,7 @@ part lemmas/valid_schedule
 import ./planning/cancellation { Ride, can_take_out, is_ride_of, without_ride }
 import ./planning/limits { Position, is_back, is_safe }
 import ./planning/new_trip { can_start, empty_trip, has_no_start, is_best_start, trips_before }
+import ./planning/obstacle { Refusal }
 import ./planning/placement {
   Option, Request, as_placed, is_ahead, is_measured, is_sound, is_unbroken, is_workable, only_adds,
   with_opening,
@@ -122,9 +123,15 @@ pub proof fn every_boat_that_is_ruled_out_has_a_reason(
 ) {
   claim if find_options(boats, request, terms) returns answer {
     every out in answer.ruled_out {
-      not out.refusals.is_empty()
-        and every refusal in out.refusals { not refusal.obstacles.is_empty() }
+      not out.refusals.is_empty() and every refusal in out.refusals { gives_a_reason(refusal) }
     }
+  }
+}
+
+spec fn gives_a_reason(refusal: Refusal) -> Bool {
+  match refusal {
+    :no_placement(misses) | :no_start(misses) => not misses.obstacles.is_empty()
+    :already_broken(_) | :no_trips => true
   }
 }
 

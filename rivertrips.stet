@@ -7,12 +7,13 @@ import ./planning/cancellation {
 import ./planning/new_trip {
   best_new_trip, has_no_start, is_best_start, is_for_new_trip, slot_for, trips_before,
 }
+import ./planning/obstacle { Refusal }
 import ./planning/placement { Option, Request, is_no_worse, with_opening }
 import ./planning/schedule {
   Boat, BoatId, LandingId, Mistake, PartyId, Terms, Trip, check_request, check_schedule, is_booked,
   is_scheduled, is_taken, is_valid_schedule,
 }
-import ./planning/search { Refusal, best_option, is_best, is_hopeless }
+import ./planning/search { best_option, is_best, is_for_trip, is_hopeless }
 import ./planning/timetable { River, RiverId, progress_of }
 
 // So what `progress_of` claims about its questions to the river holds for the whole library.
@@ -120,9 +121,7 @@ export fn find_options(boats: [Boat], request: Request, terms: Terms? = none) ->
       options.push(best_new_trip(request, given, boat)) catch refusal { refusals.push(refusal) }
     }
 
-    if boat.trips.is_empty() and terms is none {
-      refusals.push(Refusal { trip: none, obstacles: [:no_trips] })
-    }
+    if boat.trips.is_empty() and terms is none { refusals.push(:no_trips) }
 
     if options.size == offered { ruled_out.push(RuledOut { boat: boat.id, refusals }) }
   }
@@ -346,9 +345,7 @@ spec fn trips_to_try(terms: Terms?, boat: Boat) -> Int {
 }
 
 spec fn refuses_all(refusals: [Refusal], request: Request, terms: Terms?, boat: Boat) -> Bool {
-  if trips_to_try(terms, boat) == 0 {
-    return refusals == [Refusal { trip: none, obstacles: [:no_trips] }]
-  }
+  if trips_to_try(terms, boat) == 0 { return refusals == [:no_trips] }
 
   refusals.size == trips_to_try(terms, boat)
     and every slot in 0..boat.trips.size { refuses(refusals[slot], request, boat, slot) }
@@ -360,8 +357,5 @@ spec fn refuses_all(refusals: [Refusal], request: Request, terms: Terms?, boat: 
 spec fn refuses(refusal: Refusal, request: Request, boat: Boat, slot: Int) -> Bool {
   require 0 <= slot < boat.trips.size
 
-  is_hopeless(request, boat, slot)
-    and refusal.trip == boat.trips[slot].id
-    and not refusal.is_new_trip
-    and not refusal.obstacles.is_empty()
+  is_hopeless(request, boat, slot) and is_for_trip(refusal, boat.trips[slot])
 }

@@ -1,3 +1,4 @@
+import ./planning/obstacle { Breach, Misses }
 import ./planning/samples {
   SampleRiver, airstrip, between, boat, call_out, clock, dropoff, high_water, lodge, low_water,
   falls, party, pickup, round_trip,
@@ -37,9 +38,11 @@ test "a boat is ruled out only if all of its trips are" {
   answer = find_options(boats, asking(newcomers))
   expect answer.options.map(option => option.trip.id) == [TripId(3)]
   expect answer.ruled_out.map(out => out.boat) == [BoatId(1), BoatId(2)]
-  expect answer.ruled_out[0].refusals.map(refusal => refusal.trip) == [TripId(2), TripId(1)]
-  expect answer.ruled_out[0].refusals[1].obstacles == [:after_sunset]
-  expect answer.ruled_out[1].refusals == [Refusal { trip: none, obstacles: [:no_trips] }]
+  expect answer.ruled_out[0].refusals == [
+    :no_placement(Misses { trip: TripId(2), obstacles: [:after_sunset] }),
+    :no_placement(Misses { trip: TripId(1), obstacles: [:after_sunset] }),
+  ]
+  expect answer.ruled_out[1].refusals == [:no_trips]
 }
 
 test "a boat that's still out isn't offered, whatever daylight its earlier trip was given" {
@@ -53,7 +56,8 @@ test "a boat that's still out isn't offered, whatever daylight its earlier trip 
   boats = [boat(1, [still_out, round_trip(2, clock(17, 50), [])])]
   answer = find_options(boats, asking(party(9, 1, lodge, lodge)))
   expect answer.options.is_empty()
-  expect answer.ruled_out[0].refusals[1].obstacles == [:held_up(still_out.id)]
+  expect answer.ruled_out[0].refusals[1]
+    == :already_broken(Breach { trip: TripId(2), obstacle: :held_up(still_out.id) })
 }
 
 test "a party that's already booked gets no options" {
@@ -145,8 +149,8 @@ test "a boat that has neither kind of option gives the new trip's refusal last" 
   answer = find_options(one_run, asking(party(9, 7, lodge, airstrip)), call_out)
   expect answer.ruled_out.map(out => out.refusals) == [
     [
-      Refusal { trip: TripId(1), obstacles: [:seats(1)] },
-      Refusal { trip: call_out.id, is_new_trip: true, obstacles: [:seats(1), :held_up(TripId(1))] },
+      :no_placement(Misses { trip: TripId(1), obstacles: [:seats(1)] }),
+      :no_start(Misses { trip: call_out.id, obstacles: [:seats(1), :held_up(TripId(1))] }),
     ],
   ]
 }

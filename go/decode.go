@@ -129,15 +129,24 @@ func ruledOut(r C.rivertrips_RuledOut) RuledOut {
 }
 
 func refusal(r C.rivertrips_Refusal) Refusal {
-	decoded := Refusal{
-		NewTrip:       bool(r.is_new_trip),
-		AlreadyBroken: bool(r.is_already_broken),
-		Obstacles:     decodeAll(r.obstacles.data, r.obstacles.size, obstacle),
+	switch r.kind {
+	case C.rivertrips_Refusal_no_placement:
+		misses := payload[C.rivertrips_Misses](&r.anon0)
+		return Refusal{Trip: TripID(misses.trip), Obstacles: obstacles(misses)}
+	case C.rivertrips_Refusal_already_broken:
+		breach := payload[C.rivertrips_Breach](&r.anon0)
+		return Refusal{Trip: TripID(breach.trip), AlreadyBroken: true, Obstacles: []Obstacle{obstacle(breach.obstacle)}}
+	case C.rivertrips_Refusal_no_start:
+		misses := payload[C.rivertrips_Misses](&r.anon0)
+		return Refusal{Trip: TripID(misses.trip), NewTrip: true, Obstacles: obstacles(misses)}
+	case C.rivertrips_Refusal_no_trips:
+		return Refusal{Obstacles: []Obstacle{NoTrips{}}}
 	}
-	if r.trip.is_some {
-		decoded.Trip = TripID(r.trip.value)
-	}
-	return decoded
+	panic(fmt.Sprintf("rivertrips: unknown refusal %d", r.kind))
+}
+
+func obstacles(m C.rivertrips_Misses) []Obstacle {
+	return decodeAll(m.obstacles.data, m.obstacles.size, obstacle)
 }
 
 func obstacle(o C.rivertrips_Obstacle) Obstacle {
@@ -166,8 +175,6 @@ func obstacle(o C.rivertrips_Obstacle) Obstacle {
 		return OtherTime{}
 	case C.rivertrips_Obstacle_no_start_left:
 		return NoStartLeft{}
-	case C.rivertrips_Obstacle_no_trips:
-		return NoTrips{}
 	}
 	panic(fmt.Sprintf("rivertrips: unknown obstacle %d", o.kind))
 }

@@ -1,10 +1,9 @@
 // Tries every start for a new trip on one boat.
 
 import ./limits { check_boat_is_back, check_trip, is_back, is_safe }
-import ./obstacle { Obstacle, note }
+import ./obstacle { Misses, Obstacle, Refusal, note }
 import ./placement { Disruption, Option, Request, is_no_worse, only_adds }
 import ./schedule { Boat, LandingId, Stop, Terms, Trip }
-import ./search { Refusal }
 
 // A new trip starts on a multiple of this.
 const start_mark = 5m
@@ -25,7 +24,7 @@ pub fn best_new_trip(request: Request, terms: Terms, boat: Boat) -> Option fails
   first_mark = earliest.micros().ceil_div(start_mark.micros())
   last_mark = latest.micros().floor_div(start_mark.micros())
   if first_mark > last_mark {
-    fail Refusal { trip: terms.id, is_new_trip: true, obstacles: [:no_start_left] }
+    fail :no_start(Misses { trip: terms.id, obstacles: [:no_start_left] })
   }
 
   // One miss says nothing about the next start, since a later leg may be a faster one.
@@ -43,7 +42,7 @@ pub fn best_new_trip(request: Request, terms: Terms, boat: Boat) -> Option fails
     best = option
   }
 
-  best else fail Refusal { trip: terms.id, is_new_trip: true, obstacles }
+  best else fail :no_start(Misses { trip: terms.id, obstacles })
 }
 
 fn start_at(request: Request, terms: Terms, boat: Boat, starts: Moment) -> Option fails Obstacle {
@@ -186,10 +185,7 @@ pub spec fn trips_before(boat: Boat, starts: Moment) -> Int {
 }
 
 pub spec fn is_for_new_trip(refusal: Refusal, terms: Terms) -> Bool {
-  refusal.trip == terms.id
-    and refusal.is_new_trip
-    and not refusal.is_already_broken
-    and not refusal.obstacles.is_empty()
+  refusal is :no_start(misses) and misses.trip == terms.id and not misses.obstacles.is_empty()
 }
 
 // Of a boat's starts that tie, the earliest wins.

@@ -21,9 +21,7 @@ fn boarding_by(latest: Moment) -> Party {
   riders
 }
 
-fn refusal(obstacles: [Obstacle]) -> Refusal {
-  Refusal { trip: call_out.id, is_new_trip: true, obstacles }
-}
+fn refusal(obstacles: [Obstacle]) -> Refusal { :no_start(Misses { trip: call_out.id, obstacles }) }
 
 test "a new trip has just the party, and costs its whole length and the charge" {
   option = best([], now: clock(8))

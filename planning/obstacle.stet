@@ -28,8 +28,23 @@ pub type Obstacle =
   | other_time
   // No mark is in daylight, gives the crew its notice, and comes by the pickup window's close.
   | no_start_left
+
+// One of the reasons why a boat can't take the party.
+pub type Refusal =
+  // This trip has no place for the party.
+  | no_placement(Misses)
+  // This trip breaks a limit even without the party.
+  | already_broken(Breach)
+  // The new trip that the request gave terms for has no start that would do.
+  | no_start(Misses)
   // The boat has no trips, and the request has no terms for a new one.
   | no_trips
+
+// Each placement or start stops at the first limit that it breaks. These are the nearest misses of
+// those.
+pub data Misses { trip: TripId, obstacles: List<Obstacle> }
+
+pub data Breach { trip: TripId, obstacle: Obstacle }
 
 // Adds an obstacle to a list that keeps only the nearest miss of each limit.
 pub fn note(edit obstacles: List<Obstacle>, obstacle: Obstacle) {
@@ -53,7 +68,6 @@ fn Obstacle.is_as_near_as(self, other: Obstacle) -> Bool {
       | :held_up(_)
       | :passed
       | :other_time
-      | :no_start_left
-      | :no_trips => self == other
+      | :no_start_left => self == other
   }
 }

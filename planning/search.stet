@@ -1,24 +1,12 @@
 // Tries every placement of a party in one trip.
 
 import ./limits { check_boat_is_back, check_trip, is_back, is_safe }
-import ./obstacle { Obstacle, note }
+import ./obstacle { Breach, Misses, Obstacle, Refusal, note }
 import ./placement {
   Option, Request, is_measured, is_no_worse, is_sound, is_true_disruption, is_workable, place,
 }
 import ./schedule { Boat, Party, Trip, TripId }
 import ./timetable { Timetable, is_true_timetable }
-
-// Why a trip can't take the party.
-pub data Refusal {
-  // It's none just when the obstacle is `no_trips`.
-  trip: TripId?,
-  // It's the new trip that the request gave terms for, and its starts take the place of placements.
-  is_new_trip: Bool = false,
-  // The trip breaks a limit even without the new party, and `obstacles` says which.
-  is_already_broken: Bool = false,
-  // Each placement stops at the first limit that it breaks. These are the nearest misses of those.
-  obstacles: List<Obstacle>,
-}
 
 pub fn best_option(request: Request, boat: Boat, slot: Size) -> Option fails Refusal {
   require slot < boat.trips.size
@@ -30,11 +18,7 @@ pub fn best_option(request: Request, boat: Boat, slot: Size) -> Option fails Ref
     if is_best(request, boat, slot, other) { succeeds and result == other }
   }
 
-  claim if fails refusal {
-    refusal.trip == boat.trips[slot].id
-      and not refusal.is_new_trip
-      and not refusal.obstacles.is_empty()
-  }
+  claim if fails refusal { is_for_trip(refusal, boat.trips[slot]) }
 
   current = open_trip(request, boat, slot)
 
@@ -56,7 +40,7 @@ pub fn best_option(request: Request, boat: Boat, slot: Size) -> Option fails Ref
     }
   }
 
-  best else fail Refusal { trip: boat.trips[slot].id, obstacles }
+  best else fail :no_placement(Misses { trip: boat.trips[slot].id, obstacles })
 }
 
 // Returns the trip's timetable as it stands, unless no placement is worth trying.
@@ -78,16 +62,19 @@ pub fn open_trip(request: Request, boat: Boat, slot: Size) -> Timetable fails Re
 
   // These two come first, so that a season's other days cost no questions to the river.
   trip = boat.trips[slot]
-  if trip.daylight.latest < request.now { fail Refusal { trip: trip.id, obstacles: [:passed] } }
+  if trip.daylight.latest < request.now {
+    fail :no_placement(Misses { trip: trip.id, obstacles: [:passed] })
+  }
+
   if is_at_other_time(request.party, trip) {
-    fail Refusal { trip: trip.id, obstacles: [:other_time] }
+    fail :no_placement(Misses { trip: trip.id, obstacles: [:other_time] })
   }
 
   {
     check_boat_is_back(request.river, boat, :in_place_of(slot), trip)
     check_trip(request.river, boat, :in_place_of(slot), trip)
   } catch obstacle {
-    fail Refusal { trip: trip.id, is_already_broken: true, obstacles: [obstacle] }
+    fail :already_broken(Breach { trip: trip.id, obstacle })
   }
 }
 
@@ -125,6 +112,15 @@ pub spec fn wins_over(option: Option, other: Option) -> Bool {
 spec fn is_before(option: Option, pickup_at: Int, dropoff_at: Int) -> Bool {
   option.dropoff_at < dropoff_at
     or (option.dropoff_at == dropoff_at and option.pickup_at < pickup_at)
+}
+
+// The refusal names this existing trip, and at least one obstacle.
+pub spec fn is_for_trip(refusal: Refusal, trip: Trip) -> Bool {
+  match refusal {
+    :no_placement(misses) => misses.trip == trip.id and not misses.obstacles.is_empty()
+    :already_broken(breach) => breach.trip == trip.id
+    :no_start(_) | :no_trips => false
+  }
 }
 
 // No option at all keeps the rules on this trip.

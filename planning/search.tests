@@ -19,7 +19,9 @@ fn best(trip: Trip, riders: Party, now: Moment = clock(6)) -> Option {
   best_option(Request { river: high_water, party: riders, now }, boat(1, [trip]), 0)
 }
 
-fn refusal(obstacles: [Obstacle]) -> Refusal { Refusal { trip: TripId(1), obstacles } }
+fn refusal(obstacles: [Obstacle]) -> Refusal {
+  :no_placement(Misses { trip: TripId(1), obstacles })
+}
 
 test "it would rather delay two guests by minutes than add an hour to the trip" {
   option = best(flight_run(clock(9)), party(2, 1, village, airstrip))
@@ -84,12 +86,10 @@ test "a party that's too large for the boat is told only that" {
 
 test "a trip that's already late takes nobody" {
   late = Obstacle.late(Lateness { party: PartyId(1), action: :dropoff, by: 7m })
-  expect best(flight_run(clock(8)), party(2, 1, airstrip, lodge)) fails Refusal {
+  expect best(flight_run(clock(8)), party(2, 1, airstrip, lodge)) fails :already_broken(Breach {
     trip: TripId(1),
-    is_new_trip: false,
-    is_already_broken: true,
-    obstacles: [late],
-  }
+    obstacle: late,
+  })
 }
 
 test "a trip on another day is ruled out without asking the river" {

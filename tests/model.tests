@@ -3,13 +3,12 @@
 
 import random
 import /rivertrips { Answer, book, cancel_ride, find_options }
-import /planning/obstacle { Lateness, Obstacle, Reach }
+import /planning/obstacle { Breach, Lateness, Misses, Obstacle, Reach, Refusal }
 import /planning/placement { Disruption, Option, Request }
 import /planning/samples { between, clock, dropoff, pickup }
 import /planning/schedule {
   Boat, BoatId, Call, LandingId, Mistake, Party, PartyId, Span, Stop, Terms, Trip, TripId, Window,
 }
-import /planning/search { Refusal }
 import /planning/timetable { Leg, Load, River, RiverId }
 
 // No rule of thumb holds on this river: any change of hour or load gives an unrelated answer.
@@ -140,7 +139,7 @@ fn first_limit(broken: [Obstacle]) -> Obstacle {
     :before_sunrise | :after_sunset | :impassable(_) => (2, 0)
     :late(_) => (3, 0)
     :next_trip(_) => (4, 0)
-    :held_up(_) | :passed | :other_time | :no_start_left | :no_trips => panic("no run breaks these")
+    :held_up(_) | :passed | :other_time | :no_start_left => panic("no run breaks these")
   })
 
   first else panic("the run broke a limit")
@@ -149,7 +148,11 @@ fn first_limit(broken: [Obstacle]) -> Obstacle {
 data Offer { boat: BoatId, trip: Trip, is_new: Bool, begins: List<Moment>, disruption: Disruption }
 
 // Every way that a trip could take the party, and the limit that stops each of the other ways.
-data Ways { offers: List<Offer> = [], misses: List<Obstacle> = [], is_already_broken: Bool = false }
+data Ways {
+  offers: List<Offer> = [],
+  misses: List<Obstacle> = [],
+  already_broken: Obstacle? = none,
+}
 
 // The library has no calendar, and has to tell the days apart by their daylight.
 fn day_of(moment: Moment) -> Int { (moment - clock(0)) / 24h }
@@ -176,14 +179,12 @@ fn ways(request: Request, boat: Boat, slot: Int) -> Ways {
     is_same_day = day_of(boat.trips[earlier].starts) == day_of(trip.starts)
     back = run(request.river, boat, earlier, boat.trips[earlier].stops).ends
     if is_same_day and not (back is some(time) and time <= boat.trips[earlier + 1].starts) {
-      return Ways { misses: [:held_up(boat.trips[earlier].id)], is_already_broken: true }
+      return Ways { already_broken: :held_up(boat.trips[earlier].id) }
     }
   }
 
   before = run(request.river, boat, slot, trip.stops)
-  if not before.broken.is_empty() {
-    return Ways { misses: [first_limit(before.broken)], is_already_broken: true }
-  }
+  if not before.broken.is_empty() { return Ways { already_broken: first_limit(before.broken) } }
 
   var found = Ways {}
   for last in 0..=trip.stops.size {
@@ -311,17 +312,20 @@ fn still_out(river: RiverId, boat: Boat, slot: Int) -> TripId? {
 fn refusal_of(request: Request, trip: Trip, found: Ways) -> Refusal {
   boards = request.party.pickup.window
   lands = request.party.dropoff.window
-  if request.now > trip.daylight.latest { return Refusal { trip: trip.id, obstacles: [:passed] } }
-  if min(boards.latest, lands.latest) < trip.starts
-      or max(boards.earliest, lands.earliest) > trip.daylight.latest {
-    return Refusal { trip: trip.id, obstacles: [:other_time] }
+  if request.now > trip.daylight.latest {
+    return :no_placement(Misses { trip: trip.id, obstacles: [:passed] })
   }
 
-  Refusal {
-    trip: trip.id,
-    is_already_broken: found.is_already_broken,
-    obstacles: found.nearest_misses(),
+  if min(boards.latest, lands.latest) < trip.starts
+      or max(boards.earliest, lands.earliest) > trip.daylight.latest {
+    return :no_placement(Misses { trip: trip.id, obstacles: [:other_time] })
   }
+
+  if found.already_broken is some(obstacle) {
+    return :already_broken(Breach { trip: trip.id, obstacle })
+  }
+
+  :no_placement(Misses { trip: trip.id, obstacles: found.nearest_misses() })
 }
 
 fn Ways.nearest_misses(self) -> List<Obstacle> {
@@ -442,18 +446,12 @@ fn compare(boats: [Boat], request: Request, terms: Terms? = none) -> Answer {
       List.filled_by(boat.trips.size, slot => refusal_of(request, boat.trips[slot], all_ways[slot]))
     if terms is some(given) {
       starts = new_ways(request, given, boat)
-      refusals.push(Refusal {
-        trip: given.id,
-        is_new_trip: true,
-        obstacles: starts.nearest_misses(),
-      })
+      refusals.push(:no_start(Misses { trip: given.id, obstacles: starts.nearest_misses() }))
 
       all_ways.push(starts)
     }
 
-    if all_ways.is_empty() {
-      refusals.push(Refusal { trip: none, obstacles: [:no_trips] })
-    }
+    if all_ways.is_empty() { refusals.push(:no_trips) }
 
     for each_trip in all_ways {
       if each_trip.offers.min_by(rank) is some(best) { expected.push(best) }
@@ -462,15 +460,7 @@ fn compare(boats: [Boat], request: Request, terms: Terms? = none) -> Answer {
     ruled_out = answer.ruled_out.filter(out => out.boat == boat.id)
     expect ruled_out.size == if all_ways.all(found => found.offers.is_empty()) { 1 } else { 0 }
     for out in ruled_out {
-      expect out.refusals.map(refusal => refusal.trip) == refusals.map(refusal => refusal.trip)
-      for slot, refusal in out.refusals {
-        // The obstacles may come in any order.
-        reasons = refusals[slot]
-        expect refusal.is_new_trip == reasons.is_new_trip
-        expect refusal.is_already_broken == reasons.is_already_broken
-        expect refusal.obstacles.size == reasons.obstacles.size
-        expect reasons.obstacles.all(obstacle => refusal.obstacles.has(obstacle))
-      }
+      expect out.refusals.map(with_obstacles_sorted) == refusals.map(with_obstacles_sorted)
     }
   }
 
@@ -505,6 +495,29 @@ fn compare(boats: [Boat], request: Request, terms: Terms? = none) -> Answer {
   answer
 }
 
+// The obstacles may come in any order.
+fn with_obstacles_sorted(refusal: Refusal) -> Refusal {
+  match refusal {
+    :no_placement(misses) => :no_placement(sorted_misses(misses))
+    :no_start(misses) => :no_start(sorted_misses(misses))
+    :already_broken(_) | :no_trips => refusal
+  }
+}
+
+fn sorted_misses(misses: Misses) -> Misses {
+  Misses { ..misses, obstacles: misses.obstacles.sorted_by(obstacle => "{obstacle}") }
+}
+
+fn kind_of(obstacle: Obstacle) -> Text { "{obstacle}".cut('(').0 }
+
+fn kinds_of_reason(refusal: Refusal) -> List<Text> {
+  match refusal {
+    :no_placement(misses) | :no_start(misses) => misses.obstacles.map(kind_of)
+    :already_broken(breach) => [kind_of(breach.obstacle)]
+    :no_trips => ["no_trips"]
+  }
+}
+
 test "the library agrees with the model" (seed: u32) {
   var rng = random.new(seed)
   for _ in 0..10 { _ = compare_on_a_lodge(edit rng) }
@@ -532,7 +545,7 @@ test "the random lodges reach later days, late requests, exact fits and every ob
     }
 
     for refusal in answer.ruled_out.flat_map(out => out.refusals) {
-      for obstacle in refusal.obstacles { seen.add("{obstacle}".cut('(').0) }
+      seen.extend(kinds_of_reason(refusal))
     }
   }
 
@@ -714,8 +727,7 @@ test "the random new trips reach each place among a boat's trips, ties, and each
     }
 
     for refusal in answer.ruled_out.flat_map(out => out.refusals) {
-      if not refusal.is_new_trip { continue }
-      for obstacle in refusal.obstacles { seen.add("{obstacle}".cut('(').0) }
+      if refusal is :no_start(_) { seen.extend(kinds_of_reason(refusal)) }
     }
   }
 
