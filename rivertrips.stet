@@ -54,16 +54,14 @@ export fn find_options(boats: [Boat], request: Request, terms: Terms? = none) ->
   }
 
   claim if succeeds {
-    every boat in boats { is_mentioned(result, terms, boat) }
+    every boat in boats { is_mentioned(result, request, terms, boat) }
   }
 
   // A boat is ruled out only if no trip, existing or new, can take the party, and each has a
   // reason.
   claim if succeeds {
     every out in result.ruled_out {
-      any boat in boats {
-        out.boat == boat.id and refuses_all(out.refusals, request, terms, boat)
-      }
+      any boat in boats { rules_out(out, request, terms, boat) }
     }
   }
 
@@ -84,50 +82,55 @@ export fn find_options(boats: [Boat], request: Request, terms: Terms? = none) ->
     invariant every i in 0..done { has_best_start(options, request, terms, boats[i]) }
 
     // Each boat so far has an option or is ruled out.
-    invariant every i in 0..done { is_mentioned(Answer { options, ruled_out }, terms, boats[i]) }
+    invariant every i in 0..done {
+      is_mentioned(Answer { options, ruled_out }, request, terms, boats[i])
+    }
 
     // No boat is ruled out wrongly.
     invariant every out in ruled_out {
-      any other in boats {
-        out.boat == other.id and refuses_all(out.refusals, request, terms, other)
-      }
+      any other in boats { rules_out(out, request, terms, other) }
     }
 
-    spec earlier = options
-    offered = options.size
-    var refusals = List<Refusal>()
-    for slot in 0..boat.trips.size {
-      invariant earlier.is_prefix_of(options)
-        and options.size - earlier.size + refusals.size == slot
-
-      // The options since `earlier` are this boat's.
-      invariant every i in earlier.size..options.size {
-        is_best_on(request, terms, boat, options[i])
-      }
-
-      invariant if refusals.size == slot {
-        every at, refusal in refusals { refuses(refusal, request, boat, at) }
-      }
-
-      option = best_option(request, boat, slot) catch refusal {
-        refusals.push(refusal)
-        continue
-      }
-
-      options.push(option)
-    }
-
-    if terms is some(given) {
-      options.push(best_new_trip(request, given, boat)) catch refusal { refusals.push(refusal) }
-    }
-
-    if boat.trips.is_empty() and terms is none { refusals.push(:no_trips) }
-
-    if options.size == offered { ruled_out.push(RuledOut { boat: boat.id, refusals }) }
+    options.append(options_on(request, terms, boat)) catch out { ruled_out.push(out) }
   }
 
   options.sort_with((a, b) => a.rank() < b.rank())
   Answer { options, ruled_out }
+}
+
+// One boat's options: its trips' in order, and then its new trip's.
+fn options_on(request: Request, terms: Terms?, boat: Boat) -> List<Option> fails RuledOut {
+  claim if succeeds {
+    not result.is_empty()
+      and every option in result { is_best_on(request, terms, boat, option) }
+      and has_best_of(result, request, boat, boat.trips.size)
+      and has_best_start(result, request, terms, boat)
+  }
+
+  claim if fails out { rules_out(out, request, terms, boat) }
+
+  if boat.trips.is_empty() and terms is none {
+    fail RuledOut { boat: boat.id, refusals: [:no_trips] }
+  }
+
+  var options = List<Option>(), refusals = List<Refusal>()
+  for slot in 0..boat.trips.size {
+    invariant options.size + refusals.size == slot
+    invariant every option in options { is_best_on(request, terms, boat, option) }
+    invariant has_best_of(options, request, boat, slot)
+    invariant if options.is_empty() {
+      every at, refusal in refusals { refuses(refusal, request, boat, at) }
+    }
+
+    options.push(best_option(request, boat, slot)) catch refusal { refusals.push(refusal) }
+  }
+
+  if terms is some(given) {
+    options.push(best_new_trip(request, given, boat)) catch refusal { refusals.push(refusal) }
+  }
+
+  if options.is_empty() { fail RuledOut { boat: boat.id, refusals } }
+  options
 }
 
 // The first Moment that there is.
@@ -236,6 +239,8 @@ export fn cancel_ride(boats: [Boat], party: PartyId, river: RiverId, now: Moment
   fail :not_booked(party)
 }
 
+// The rest says what the exports promise, for the claims.
+
 pub spec fn after_cancelling(boat: Boat, slot: Int, ride: Ride) -> Boat {
   require 0 <= slot < boat.trips.size, ride.dropoff_at < boat.trips[slot].stops.size
 
@@ -319,10 +324,9 @@ spec fn may_precede(first: Option, second: Option) -> Bool {
   a <= b and is_no_worse(a, b)
 }
 
-spec fn is_mentioned(answer: Answer, terms: Terms?, boat: Boat) -> Bool {
-  any option in answer.options { option.boat == boat.id } or any out in answer.ruled_out {
-    out.boat == boat.id and out.refusals.size == max(trips_to_try(terms, boat), 1)
-  }
+spec fn is_mentioned(answer: Answer, request: Request, terms: Terms?, boat: Boat) -> Bool {
+  any option in answer.options { option.boat == boat.id }
+    or any out in answer.ruled_out { rules_out(out, request, terms, boat) }
 }
 
 spec fn has_best_of(options: [Option], request: Request, boat: Boat, trip_count: Int) -> Bool {
@@ -340,17 +344,15 @@ spec fn has_best_start(options: [Option], request: Request, terms: Terms?, boat:
     or any option in options { is_best_start(request, given, boat, option) }
 }
 
-spec fn trips_to_try(terms: Terms?, boat: Boat) -> Int {
-  boat.trips.size + if terms is none { 0 } else { 1 }
-}
+// It names this boat, and rightly refuses each of its trips and then any new one.
+spec fn rules_out(out: RuledOut, request: Request, terms: Terms?, boat: Boat) -> Bool {
+  if out.boat != boat.id { return false }
+  if boat.trips.is_empty() and terms is none { return out.refusals == [:no_trips] }
 
-spec fn refuses_all(refusals: [Refusal], request: Request, terms: Terms?, boat: Boat) -> Bool {
-  if trips_to_try(terms, boat) == 0 { return refusals == [:no_trips] }
-
-  refusals.size == trips_to_try(terms, boat)
-    and every slot in 0..boat.trips.size { refuses(refusals[slot], request, boat, slot) }
+  out.refusals.size == boat.trips.size + (if terms is none { 0 } else { 1 })
+    and every slot in 0..boat.trips.size { refuses(out.refusals[slot], request, boat, slot) }
     and if terms is some(given) {
-      has_no_start(request, given, boat) and is_for_new_trip(refusals[boat.trips.size], given)
+      has_no_start(request, given, boat) and is_for_new_trip(out.refusals[boat.trips.size], given)
     }
 }
 
