@@ -174,25 +174,36 @@ export fn book(boats: [Boat], option: Option, river: RiverId, now: Moment) -> Li
   party = if option.is_window_moved { pickup.party.ready_at(long_ago) } else { pickup.party }
   request = Request { river, party, now }
   check_request(boats, request.party.id)
+  if option.new_trip is some(terms) and is_taken(boats, terms.id) { fail :stale_option }
 
   at = boats.find_where(boat => boat.id == option.boat) else fail :stale_option
-  if option.new_trip is some(terms) {
-    if is_taken(boats, terms.id) { fail :stale_option }
-    fresh = best_new_trip(request, terms, boats[at]) catch _ { fail :stale_option }
-    if fresh != option { fail :stale_option }
-
-    var booked = copy boats
-    booked[at].trips.insert(slot_for(boats[at], option.trip.starts), option.trip)
-    return booked
+  slot = slot_of(option, boats[at]) else fail :stale_option
+  fresh = {
+    if option.new_trip is some(terms) {
+      best_new_trip(request, terms, boats[at])
+    } else {
+      best_option(request, boats[at], slot)
+    }
+  } catch _ {
+    fail :stale_option
   }
 
-  slot = boats[at].trips.find_where(trip => trip.id == option.trip.id) else fail :stale_option
-  fresh = best_option(request, boats[at], slot) catch _ { fail :stale_option }
   if fresh != option { fail :stale_option }
 
   var booked = copy boats
-  booked[at].trips[slot] = option.trip
+  if option.new_trip is none {
+    booked[at].trips[slot] = option.trip
+  } else {
+    booked[at].trips.insert(slot, option.trip)
+  }
+
   booked
+}
+
+// The number that the option's trip would have among the boat's, or none if it has been taken away.
+fn slot_of(option: Option, boat: Boat) -> Size? {
+  if option.new_trip is not none { return slot_for(boat, option.trip.starts) }
+  boat.trips.find_where(trip => trip.id == option.trip.id)
 }
 
 // Returns the schedule without the party's two stops. A trip that's left with none goes too, unless
