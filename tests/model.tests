@@ -2,7 +2,7 @@
 // NOTES.md, and uses only the library's types.
 
 import random
-import /rivertrips { Answer, book, cancel_ride, find_options }
+import /rivertrips { Answer, RuledOut, book, cancel_ride, find_options }
 import /planning/obstacle { Breach, Lateness, Misses, Obstacle, Reach, Refusal }
 import /planning/placement { Disruption, Option, Request }
 import /planning/samples { between, clock, dropoff, pickup }
@@ -350,6 +350,53 @@ fn rank(offer: Offer) -> (Duration, Duration, Duration, Bool) {
   (offer.disruption.total, offer.disruption.guest_delay, offer.disruption.ride_time, offer.is_new)
 }
 
+data Expected { offers: List<Offer> = [], ruled_out: List<RuledOut> = [] }
+
+// Rule 7: each trip's best offer and each boat's best new trip, or else why the boat has none.
+fn expected_answer(boats: [Boat], request: Request, terms: Terms?) -> Expected {
+  var expected = Expected {}
+  for boat in boats {
+    var all_ways = List<Ways>(), refusals = List<Refusal>()
+    for slot, trip in boat.trips {
+      found = ways(request, boat, slot)
+      refusals.push(refusal_of(request, trip, found))
+      all_ways.push(found)
+    }
+
+    if terms is some(given) {
+      found = new_ways(request, given, boat)
+      refusals.push(:no_start(Misses { trip: given.id, obstacles: found.nearest_misses() }))
+      all_ways.push(found)
+    }
+
+    if all_ways.is_empty() { refusals.push(:no_trips) }
+
+    offers = all_ways.filter_map(found => found.offers.min_by(rank))
+    if offers.is_empty() {
+      expected.ruled_out.push(RuledOut { boat: boat.id, refusals })
+    }
+
+    expected.offers.extend(offers)
+  }
+
+  expected.offers.sort_by(rank)
+  expected
+}
+
+// Rule 6: the option's trip replaces the one with its id, or is added if it's new.
+fn after_booking(boats: [Boat], option: Option) -> List<Boat> {
+  boats.map(boat => {
+    if option.new_trip is not none and boat.id == option.boat {
+      return with_new_trip(boat, option.trip).0
+    }
+
+    Boat {
+      ..boat,
+      trips: boat.trips.map(trip => if trip.id == option.trip.id { option.trip } else { trip }),
+    }
+  })
+}
+
 // Times are whole multiples of five minutes, so that they often fall exactly on a limit.
 fn random_call(edit rng: random.Rng, from: Moment) -> Call {
   earliest = from + (rng.below(24) - 12) * 5m
@@ -436,72 +483,42 @@ fn compare_on_a_lodge(edit rng: random.Rng) -> (Request, Answer) {
   (request, compare(boats, request))
 }
 
+// Asks both the library and the model, and books each option. It returns the library's answer.
 fn compare(boats: [Boat], request: Request, terms: Terms? = none) -> Answer {
   answer = find_options(boats, request, terms)
-
-  var expected = List<Offer>()
-  for boat in boats {
-    var all_ways = List.filled_by(boat.trips.size, slot => ways(request, boat, slot))
-    var refusals =
-      List.filled_by(boat.trips.size, slot => refusal_of(request, boat.trips[slot], all_ways[slot]))
-    if terms is some(given) {
-      starts = new_ways(request, given, boat)
-      refusals.push(:no_start(Misses { trip: given.id, obstacles: starts.nearest_misses() }))
-
-      all_ways.push(starts)
-    }
-
-    if all_ways.is_empty() { refusals.push(:no_trips) }
-
-    for each_trip in all_ways {
-      if each_trip.offers.min_by(rank) is some(best) { expected.push(best) }
-    }
-
-    ruled_out = answer.ruled_out.filter(out => out.boat == boat.id)
-    expect ruled_out.size == if all_ways.all(found => found.offers.is_empty()) { 1 } else { 0 }
-    for out in ruled_out {
-      expect out.refusals.map(with_obstacles_sorted) == refusals.map(with_obstacles_sorted)
-    }
-  }
-
-  offered = answer.options.map(option => Offer {
-    boat: option.boat,
-    trip: option.trip,
-    is_new: option.new_trip is not none,
-    begins: option.timetable.visits.map(visit => visit.begins),
-    disruption: option.disruption,
-  })
-
-  expect offered == expected.sorted_by(rank)
+  expected = expected_answer(boats, request, terms)
+  expect answer.options.map(as_offer) == expected.offers
+  expect answer.ruled_out.map(with_obstacles_sorted)
+    == expected.ruled_out.map(with_obstacles_sorted)
 
   for option in answer.options {
     booked = book(boats, option, request.river, request.now)
-    if option.new_trip is none {
-      expect booked.flat_map(boat => boat.trips)
-        == boats
-          .flat_map(boat => boat.trips)
-          .map(trip => if trip.id == option.trip.id { option.trip } else { trip })
-    } else {
-      expect booked == boats.map(boat => if boat.id == option.boat {
-        with_new_trip(boat, option.trip).0
-      } else {
-        boat
-      })
-    }
-
+    expect booked == after_booking(boats, option)
     expect find_options(booked, request) fails :already_booked(request.party.id)
   }
 
   answer
 }
 
-// The obstacles may come in any order.
-fn with_obstacles_sorted(refusal: Refusal) -> Refusal {
-  match refusal {
-    :no_placement(misses) => :no_placement(sorted_misses(misses))
-    :no_start(misses) => :no_start(sorted_misses(misses))
-    :already_broken(_) | :no_trips => refusal
+fn as_offer(option: Option) -> Offer {
+  Offer {
+    boat: option.boat,
+    trip: option.trip,
+    is_new: option.new_trip is not none,
+    begins: option.timetable.visits.map(visit => visit.begins),
+    disruption: option.disruption,
   }
+}
+
+// A refusal's obstacles may come in any order, so they're sorted.
+fn with_obstacles_sorted(out: RuledOut) -> RuledOut {
+  refusals = out.refusals.map(refusal => match refusal {
+    :no_placement(misses) => Refusal.no_placement(sorted_misses(misses))
+    :no_start(misses) => Refusal.no_start(sorted_misses(misses))
+    :already_broken(_) | :no_trips => refusal
+  })
+
+  RuledOut { ..out, refusals }
 }
 
 fn sorted_misses(misses: Misses) -> Misses {
@@ -774,15 +791,11 @@ fn lost_limits(before: Run, promised: [Stop], after: Run) -> List<Obstacle> {
   })
 }
 
-// What comes of cancelling the party that boards at stop `at` of this boat's trip.
-fn cancelled(
-  boats: [Boat],
-  boat: Boat,
-  slot: Int,
-  at: Int,
-  river: RiverId,
-  now: Moment,
-) -> Cancelled {
+// A call to cancel the party that boards at stop `at` of this boat's trip number `slot`.
+data Cancellation { boats: List<Boat>, boat: Boat, slot: Int, at: Int, river: RiverId, now: Moment }
+
+fn cancelled(call: Cancellation) -> Cancelled {
+  Cancellation { boats, boat, slot, at, river, now } = call
   trip = boat.trips[slot]
   id = trip.stops[at].party.id
   before = run_as_it_stands(river, boat, slot, trip.stops)
@@ -801,10 +814,10 @@ fn cancelled(
   :remaining(boats.map(other => if other == boat { left } else { other }))
 }
 
-// Cancels each party of a random lodge, at about its last chance.
-fn compare_cancellations(edit rng: random.Rng, edit seen: Set<Text>) {
+// One for each party of a random lodge, at about its last chance.
+fn random_cancellations(edit rng: random.Rng) -> List<Cancellation> {
   river = RiverId(u64(rng.below(1000)))
-  var boats = List<Boat>()
+  var boats = List<Boat>(), calls = List<Cancellation>()
   for id in 1..=2 { boats.push(random_boat(edit rng, id, days: 2)) }
 
   for boat in boats {
@@ -815,52 +828,94 @@ fn compare_cancellations(edit rng: random.Rng, edit seen: Set<Text>) {
 
         deadline = last_chance(trip, before, at)
         now = random_moment(edit rng, deadline - 1h, deadline)
-        match cancelled(boats, boat, slot, at, river, now) {
-          :refused(mistake) => {
-            expect cancel_ride(boats, stop.party.id, river, now) fails mistake
-            reason = if mistake is :spoils_trip(obstacle) { "{obstacle}" } else { "{mistake}" }
-            kind = reason.cut('(').0
-            seen.add(kind)
-            if mistake is :spoils_trip(_) {
-              if before.ends is none { seen.add("{kind}, unfinished") }
-              if trip.starts < trip.daylight.earliest { seen.add("spoiled before sunrise") }
-            }
-          }
-          :remaining(expected) => {
-            expect cancel_ride(boats, stop.party.id, river, now) == expected
-            after = run_as_it_stands(river, boat, slot, others(trip, stop.party.id))
-            expect after.done_by(now) == before.done_by(now)
-
-            if now > trip.starts {
-              seen.add("under way")
-              if at > before.leaves.size { seen.add("under way, pickup out of reach") }
-              if trip.starts < trip.daylight.earliest { seen.add("under way before sunrise") }
-            }
-
-            if expected.any(left => left.id == boat.id and left.trips.is_empty()) {
-              seen.add("only trip goes")
-            }
-
-            if before.ends is none { seen.add("no timetable") }
-            if before.ends is not none and not after.broken.is_empty() { seen.add("still broken") }
-            if trip.stops.size == 2 {
-              seen.add(if trip.origin == trip.destination { "trip goes" } else { "trip stays" })
-            }
-          }
-        }
+        calls.push(Cancellation { boats, boat, slot, at, river, now })
       }
     }
   }
+
+  calls
+}
+
+fn trip_of(call: Cancellation) -> Trip { call.boat.trips[call.slot] }
+
+fn party_of(call: Cancellation) -> PartyId { trip_of(call).stops[call.at].party.id }
+
+// How the trip runs with the party, and without it.
+fn runs_of(call: Cancellation) -> (Run, Run) {
+  trip = trip_of(call)
+  before = run_as_it_stands(call.river, call.boat, call.slot, trip.stops)
+  after = run_as_it_stands(call.river, call.boat, call.slot, others(trip, party_of(call)))
+  (before, after)
+}
+
+// The library refuses for the model's reason, or else it returns the model's schedule, and the boat
+// has done just what it had done.
+fn compare_cancellation(call: Cancellation) -> Cancelled {
+  outcome = cancelled(call)
+  match outcome {
+    :refused(mistake) => {
+      expect cancel_ride(call.boats, party_of(call), call.river, call.now) fails mistake
+    }
+    :remaining(boats) => {
+      expect cancel_ride(call.boats, party_of(call), call.river, call.now) == boats
+      (before, after) = runs_of(call)
+      expect after.done_by(call.now) == before.done_by(call.now)
+    }
+  }
+
+  outcome
 }
 
 test "the library agrees with the model about cancelling" (seed: u32) {
-  var rng = random.new(seed), seen = Set<Text>()
-  for _ in 0..5 { compare_cancellations(edit rng, edit seen) }
+  var rng = random.new(seed)
+  for _ in 0..5 {
+    for call in random_cancellations(edit rng) { _ = compare_cancellation(call) }
+  }
+}
+
+fn note_refusal(edit seen: Set<Text>, call: Cancellation, mistake: Mistake) {
+  :spoils_trip(obstacle) = mistake else {
+    seen.add("{mistake}".cut('(').0)
+    return
+  }
+
+  trip = trip_of(call)
+  (before, _) = runs_of(call)
+  seen.add(kind_of(obstacle))
+  if before.ends is none { seen.add("{kind_of(obstacle)}, unfinished") }
+  if trip.starts < trip.daylight.earliest { seen.add("spoiled before sunrise") }
+}
+
+fn note_success(edit seen: Set<Text>, call: Cancellation, remaining: [Boat]) {
+  trip = trip_of(call)
+  (before, after) = runs_of(call)
+  if call.now > trip.starts {
+    seen.add("under way")
+    if call.at > before.leaves.size { seen.add("under way, pickup out of reach") }
+    if trip.starts < trip.daylight.earliest { seen.add("under way before sunrise") }
+  }
+
+  if remaining.any(left => left.id == call.boat.id and left.trips.is_empty()) {
+    seen.add("only trip goes")
+  }
+
+  if before.ends is none { seen.add("no timetable") }
+  if before.ends is not none and not after.broken.is_empty() { seen.add("still broken") }
+  if trip.stops.size == 2 {
+    seen.add(if trip.origin == trip.destination { "trip goes" } else { "trip stays" })
+  }
 }
 
 test "the random cancellations reach each refusal, and each kind of trip" {
   var rng = random.new(5), seen = Set<Text>()
-  for _ in 0..1_000 { compare_cancellations(edit rng, edit seen) }
+  for _ in 0..1_000 {
+    for call in random_cancellations(edit rng) {
+      match compare_cancellation(call) {
+        :refused(mistake) => note_refusal(edit seen, call, mistake)
+        :remaining(boats) => note_success(edit seen, call, boats)
+      }
+    }
+  }
 
   expect seen.keys().sorted() == [
     "after_sunset",
