@@ -178,3 +178,36 @@ func obstacle(o C.rivertrips_Obstacle) Obstacle {
 	}
 	panic(fmt.Sprintf("rivertrips: unknown obstacle %d", o.kind))
 }
+
+func mistake(m C.rivertrips_Mistake) error {
+	invalid := func(format string) error {
+		return fmt.Errorf("%w: "+format, ErrInvalid, payload[C.int64_t](&m.anon0))
+	}
+	switch m.kind {
+	case C.rivertrips_Mistake_repeated_boat:
+		return invalid("two boats have the id %d")
+	case C.rivertrips_Mistake_repeated_trip:
+		return invalid("two trips have the id %d")
+	case C.rivertrips_Mistake_trip_out_of_order:
+		return invalid("trip %d starts earlier than the trip before it")
+	case C.rivertrips_Mistake_trip_starts_elsewhere:
+		return invalid("trip %d doesn't start where the trip before it ends")
+	case C.rivertrips_Mistake_repeated_party:
+		return invalid("party %d is picked up twice")
+	case C.rivertrips_Mistake_unpaired_stop:
+		return invalid("party %d needs a pickup and then a matching drop-off on one trip")
+	case C.rivertrips_Mistake_already_booked:
+		return ErrAlreadyBooked
+	case C.rivertrips_Mistake_trip_id_taken:
+		return invalid("a trip already has the id %d")
+	case C.rivertrips_Mistake_stale_option:
+		return ErrStale
+	case C.rivertrips_Mistake_not_booked:
+		return ErrNotBooked
+	case C.rivertrips_Mistake_too_late:
+		return ErrTooLate
+	case C.rivertrips_Mistake_spoils_trip:
+		return fmt.Errorf("%w: %v", ErrSpoilsTrip, obstacle(payload[C.rivertrips_Obstacle](&m.anon0)))
+	}
+	panic(fmt.Sprintf("rivertrips: unknown mistake %d", m.kind))
+}
