@@ -2,22 +2,12 @@ package main
 
 import (
 	"fmt"
-	"io"
 	"os/exec"
 	"path/filepath"
 	"slices"
 	"strings"
 	"testing"
 )
-
-func printed(t *testing.T, args string) string {
-	t.Helper()
-	var out strings.Builder
-	if err := run(strings.Fields(args), &out); err != nil {
-		t.Errorf("lodge %s: %v", args, err)
-	}
-	return out.String()
-}
 
 func expectSame(t *testing.T, args, plainArgs string) {
 	t.Helper()
@@ -26,7 +16,7 @@ func expectSame(t *testing.T, args, plainArgs string) {
 	}
 }
 
-// A bad flag ends the process, so those are tried on the built command.
+// A command is the built program, which shows the exit status and what goes to standard error.
 type command string
 
 func build(t *testing.T) command {
@@ -77,14 +67,12 @@ func TestEveryNumberIsReadAsDecimal(t *testing.T) {
 				fmt.Sprintf("-guests %s%d", zeros, n): fmt.Sprintf("trip 31: seats short by %d\n", n-2),
 				fmt.Sprintf("-kg %s2%d", zeros, n):    fmt.Sprintf("trip 31: baggage over by %d kg\n", 200+n-25),
 			} {
-				if out := printed(t, args); !strings.Contains(out, want) {
-					t.Errorf("lodge %s: wanted %q, but got\n%s", args, want, out)
-				}
+				expectPrinted(t, args, want)
 			}
 		}
 
 		expectSame(t, "-cancel "+zeros+"2", "-cancel 2")
-		if err := run([]string{"-cancel", zeros + "10"}, io.Discard); !strings.Contains(fmt.Sprint(err), "party 10:") {
+		if err := failure(t, "-cancel "+zeros+"10"); !strings.Contains(fmt.Sprint(err), "party 10:") {
 			t.Errorf("lodge -cancel %s10: got %v", zeros, err)
 		}
 	}

@@ -23,6 +23,8 @@ var boatNames = map[rivertrips.BoatID]string{1: "Arara", 2: "Boto", 3: "Tucano"}
 
 var manaus = time.FixedZone("AMT", -4*60*60)
 
+var planner = rivertrips.Planner{Zone: manaus, TravelTime: travelTime}
+
 // travelTime is the lodge's river knowledge.
 func travelTime(leg rivertrips.Leg) (time.Duration, error) {
 	loadKg := float64(leg.Load.Guests*75 + leg.Load.BaggageKg)

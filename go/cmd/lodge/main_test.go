@@ -8,6 +8,37 @@ import (
 	"rivertrips"
 )
 
+// printed returns what a run prints, and checks that it succeeds.
+func printed(t *testing.T, args string) string {
+	t.Helper()
+	var out strings.Builder
+	if err := run(strings.Fields(args), &out); err != nil {
+		t.Errorf("lodge %s: %v", args, err)
+	}
+	return out.String()
+}
+
+func expectPrinted(t *testing.T, args string, wants ...string) {
+	t.Helper()
+	out := printed(t, args)
+	for _, want := range wants {
+		if !strings.Contains(out, want) {
+			t.Errorf("lodge %s: wanted %q, but got\n%s", args, want, out)
+		}
+	}
+}
+
+// failure returns a run's error, and checks that it prints nothing.
+func failure(t *testing.T, args string) error {
+	t.Helper()
+	var out strings.Builder
+	err := run(strings.Fields(args), &out)
+	if out.Len() > 0 {
+		t.Errorf("lodge %s: got %v and %q", args, err, &out)
+	}
+	return err
+}
+
 func TestRequests(t *testing.T) {
 	for args, want := range map[string]string{
 		"-guests 5 -kg 20 -book": `1. Arara, trip 11: 0 guest-minutes of delay, 0 minutes longer
@@ -34,31 +65,23 @@ Tucano is ruled out:
    trip 31: seats short by 3
 `,
 	} {
-		var out strings.Builder
-		if err := run(strings.Fields(args), &out); err != nil || out.String() != want {
-			t.Errorf("lodge %s: got %v and\n%s", args, err, &out)
+		if out := printed(t, args); out != want {
+			t.Errorf("lodge %s: got\n%s", args, out)
 		}
 	}
 }
 
 func TestABadRequestIsAnError(t *testing.T) {
-	var out strings.Builder
-	if err := run([]string{"-guests", "0"}, &out); err == nil || out.Len() > 0 {
-		t.Errorf("got %v and %q", err, &out)
+	if err := failure(t, "-guests 0"); !errors.Is(err, rivertrips.ErrInvalid) {
+		t.Errorf("got %v", err)
 	}
 }
 
 // Arara is tied up at the airstrip from 08:08 until 09:30.
 func TestBeingReadySoonerDoesNotCostTheRide(t *testing.T) {
 	for _, ready := range []string{"08:15", "08:25"} {
-		args := "-now 08:22 -from airstrip -to village -by 09:20 -book -ready " + ready
-		var out strings.Builder
-		err := run(strings.Fields(args), &out)
-		for _, want := range []string{"+ 08:25 airstrip pickup", "+ 09:03 village  drop-off", "Booked party 100 on trip 11."} {
-			if err != nil || !strings.Contains(out.String(), want) {
-				t.Errorf("lodge %s: wanted %q, but got %v and\n%s", args, want, err, &out)
-			}
-		}
+		expectPrinted(t, "-now 08:22 -from airstrip -to village -by 09:20 -book -ready "+ready,
+			"+ 08:25 airstrip pickup", "+ 09:03 village  drop-off", "Booked party 100 on trip 11.")
 	}
 }
 
@@ -80,28 +103,20 @@ Booked party 100 on trip 50.
 		"-notice 6h": {"Boto is ruled out:\n   trip 21: already gone by\n   new trip 50: no start is left\n"},
 		"":           {"Boto is ruled out:\n   trip 21: already gone by\nTucano"},
 	} {
-		args := "-now 12:00 -from airstrip -to lodge -ready 14:00 -by 16:00 " + terms
-		var out strings.Builder
-		err := run(strings.Fields(args), &out)
-		for _, want := range wants {
-			if err != nil || !strings.Contains(out.String(), want) {
-				t.Errorf("lodge %s: wanted %q, but got %v and\n%s", args, want, err, &out)
-			}
-		}
+		expectPrinted(t, "-now 12:00 -from airstrip -to lodge -ready 14:00 -by 16:00 "+terms, wants...)
 	}
 }
 
 // Party 2 holds six of Arara's eight seats from the airstrip.
 func TestCancellingComesBeforeTheRequest(t *testing.T) {
-	for cancel, want := range map[string]string{
+	for cancelling, want := range map[string]string{
 		"":                    "Arara is ruled out:\n",
 		"-cancel 2":           "Cancelled party 2.\n1. Arara, trip 11:",
 		"-cancel 2 -cancel 3": "Cancelled party 2.\nCancelled party 3.\n1. Arara, trip 11:",
 	} {
-		args := "-guests 5 -from airstrip -to lodge -ready 09:30 -by 12:00 -book " + cancel
-		var out strings.Builder
-		if err := run(strings.Fields(args), &out); err != nil || !strings.HasPrefix(out.String(), want) {
-			t.Errorf("lodge %s: wanted %q, but got %v and\n%s", args, want, err, &out)
+		args := "-guests 5 -from airstrip -to lodge -ready 09:30 -by 12:00 -book " + cancelling
+		if out := printed(t, args); !strings.HasPrefix(out, want) {
+			t.Errorf("lodge %s: wanted %q, but got\n%s", args, want, out)
 		}
 	}
 }
@@ -111,9 +126,8 @@ func TestARefusedCancellationIsAnError(t *testing.T) {
 		"-cancel 0":            rivertrips.ErrNotBooked,
 		"-cancel 2 -now 08:09": rivertrips.ErrTooLate,
 	} {
-		var out strings.Builder
-		if err := run(strings.Fields(args), &out); !errors.Is(err, want) || out.Len() > 0 {
-			t.Errorf("lodge %s: got %v and %q", args, err, &out)
+		if err := failure(t, args); !errors.Is(err, want) {
+			t.Errorf("lodge %s: got %v", args, err)
 		}
 	}
 }
@@ -124,9 +138,6 @@ func TestABoatWithNoTripsIsSaidToHaveNone(t *testing.T) {
 		"-cancel 3":                      "has no trips",
 		"-cancel 3 -guests 9 -notice 0s": "new trip 50: seats short by 5",
 	} {
-		want := "Boto is ruled out:\n   " + reason + "\nTucano"
-		if out := printed(t, args); !strings.Contains(out, want) {
-			t.Errorf("lodge %s: wanted %q, but got\n%s", args, want, out)
-		}
+		expectPrinted(t, args, "Boto is ruled out:\n   "+reason+"\nTucano")
 	}
 }
