@@ -33,6 +33,9 @@ type Planner struct {
 	Zone *time.Location
 	// TravelTime says how long a leg takes, or returns ErrImpassable if the boat can't make it.
 	// Any other error ends the request. Within a request, it's asked about each leg only once.
+	//
+	// It runs on a locked OS thread, so it mustn't read from an iter.Pull that was made outside it.
+	// Go would kill the process, with a fatal error that can't be recovered from.
 	TravelTime func(Leg) (time.Duration, error)
 }
 
