@@ -116,6 +116,8 @@ fn options_on(request: Request, terms: Terms?, boat: Boat) -> List<Option> fails
   var options = List<Option>(), refusals = List<Refusal>()
   for slot in 0..boat.trips.size {
     invariant options.size + refusals.size == slot
+
+    // Each trip so far has offered its best option, or else is rightly refused.
     invariant every option in options { is_best_on(request, terms, boat, option) }
     invariant has_best_of(options, request, boat, slot)
     invariant if options.is_empty() {

@@ -13,8 +13,6 @@ proof fn offers_have_their_boats(boats: [Boat], request: Request, terms: Terms?)
         }
       }
     }
-  } by {
-    best_option_has_its_boat(request, boat, slot, option)
   }
 
   claim every option: Option {
@@ -26,13 +24,6 @@ proof fn offers_have_their_boats(boats: [Boat], request: Request, terms: Terms?)
       }
     }
   }
-}
-
-proof fn best_option_has_its_boat(request: Request, boat: Boat, slot: Int, option: Option) {
-  require is_best(request, boat, slot, option), are_valid_trips(boat.trips)
-  claim are_over_before(request.river, boat.trips[..slot], boat.trips[slot])
-
-  prove every i in 0..=slot { boat.trips[i].starts <= boat.trips[slot].starts }
 }
 
 proof fn best_option_spoils_nothing(boats: [Boat], request: Request, option: Option) {

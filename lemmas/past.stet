@@ -82,7 +82,6 @@ proof fn taking_out_keeps_past(river: RiverId, boat: Boat, slot: Int, ride: Ride
       are_alike_until(river, now, trip, rest)
     }
   } by {
-    same_stops_same_visits(river, trip, rest, shared)
     past_is_in_same_start(river, now, trip, rest, shared)
 
     // Nor has the trip that's left done anything new.
@@ -104,9 +103,4 @@ proof fn past_is_in_same_start(river: RiverId, now: Moment, a: Trip, b: Trip, sh
       time_runs_forward(river, a, visits, shared.size - 1, visits.size - 1)
     }
   }
-}
-
-proof fn same_stops_same_visits(river: RiverId, a: Trip, b: Trip, visits: [Visit]) {
-  require are_true_visits(river, a, visits), begin_alike(a, b, visits.size)
-  claim are_true_visits(river, b, visits)
 }
